@@ -1,0 +1,97 @@
+// Cuts a reading into lessons. The cut doesn't depend on the calendar or on her progress, so a
+// lesson keeps its number when she's replanned.
+
+// The whole Torah has just under 80,000 words.
+pub type WordCount = Int where 1 <= it <= 80_000
+
+pub data Phrase {
+  name: Text,
+  words: WordCount,
+  new_melodies: List<Text> = [],  // Those that she doesn't know, and that no earlier phrase has.
+  opening: Text = "",
+  may_break_after: Bool = false,
+}
+
+// A lesson goes over these only if the tutor allows no break inside it.
+pub data Limits { words: Int = 12, new_melodies: Int = 1 }
+
+// The phrases at the positions `first..end`.
+pub data Lesson { first: Size, end: Size, words: Int, new_melodies: List<Text> }
+
+pub fn Lesson.is_within(self, limits: Limits) -> Bool {
+  @words <= limits.words and @new_melodies.size <= limits.new_melodies
+}
+
+fn lesson_of(phrases: [Phrase], first: Size, end: Size) -> Lesson {
+  require first <= end <= phrases.size
+  claim result.first == first and result.end == end
+  claim result.words == phrases[first..end].sum(phrase => phrase.words)
+
+  Lesson {
+    first,
+    end,
+    words: phrases[first..end].sum(phrase => phrase.words),
+    new_melodies: phrases[first..end].flat_map(phrase => phrase.new_melodies),
+  }
+}
+
+// Returns the longest lesson from `first` that's within the limits, or else the shortest one that
+// the tutor allows.
+fn next_lesson(phrases: [Phrase], first: Size, limits: Limits) -> Lesson {
+  require first < phrases.size
+  claim result.first == first and first < result.end <= phrases.size
+  claim result.end == phrases.size or phrases[result.end - 1].may_break_after
+  claim result.words == phrases[first..result.end].sum(phrase => phrase.words)
+
+  var lesson = lesson_of(phrases, first, next_break(phrases, first))
+  while lesson.end < phrases.size {
+    longer = lesson_of(phrases, first, next_break(phrases, lesson.end))
+    if not longer.is_within(limits) { break }
+    lesson = longer
+  }
+
+  lesson
+}
+
+// Returns the first position after `from` at which a lesson may end.
+fn next_break(phrases: [Phrase], from: Size) -> Size {
+  require from < phrases.size
+  claim from < result <= phrases.size
+  claim result == phrases.size or phrases[result - 1].may_break_after
+
+  for at in from..phrases.size {
+    if phrases[at].may_break_after { return at + 1 }
+  }
+
+  phrases.size
+}
+
+pub fn cut(phrases: [Phrase], limits: Limits) -> List<Lesson> {
+  // Every phrase, and so every word, is in exactly one lesson.
+  claim every at in 0..phrases.size { result.count(lesson => lesson.first <= at < lesson.end) == 1 }
+
+  // No lesson is empty, and each ends where the tutor allows or where the reading does.
+  claim every lesson in result {
+    lesson.first < lesson.end <= phrases.size
+      and (lesson.end == phrases.size or phrases[lesson.end - 1].may_break_after)
+  }
+
+  // No word is left out of the time that's planned, or counted twice.
+  claim result.sum(lesson => lesson.words) == phrases.sum(phrase => phrase.words)
+
+  var lessons = List<Lesson>(), done: Size = 0
+  while done < phrases.size {
+    invariant done <= phrases.size
+    invariant every at in 0..phrases.size {
+      lessons.count(lesson => lesson.first <= at < lesson.end) == if at < done { 1 } else { 0 }
+    }
+
+    invariant lessons.sum(lesson => lesson.words) == phrases[..done].sum(phrase => phrase.words)
+
+    lesson = next_lesson(phrases, done, limits)
+    done = lesson.end
+    lessons.push(lesson)
+  }
+
+  lessons
+}
