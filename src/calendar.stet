@@ -2,7 +2,9 @@
 import time { Date }
 import zone
 
-pub type Minutes = Int where 0 <= it <= 24 * 60
+pub const max_minutes = 24 * 60
+
+pub type Minutes = Int where 0 <= it <= max_minutes
 
 // The dates from `first` to `last`, including both.
 pub data Dates { first: Date, last: Date } where first <= last

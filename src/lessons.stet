@@ -1,8 +1,9 @@
 // Cuts a reading into lessons. The cut doesn't depend on the calendar or on her progress, so a
 // lesson keeps its number when she's replanned.
 
-// The whole Torah has just under 80,000 words.
-pub type WordCount = Int where 1 <= it <= 80_000
+pub const max_words = 80_000  // The whole Torah has just under this many.
+
+pub type WordCount = Int where 1 <= it <= max_words
 
 pub data Phrase {
   name: Text,

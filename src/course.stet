@@ -1,0 +1,29 @@
+// Everything that the tutor decides: the reading, its lessons and the time there is to learn it.
+import time { Date }
+import ./calendar { Calendar }
+import ./lessons { Lesson, Limits, Phrase }
+
+pub const min_pace = 10
+pub const max_pace = 1000
+
+// How long she needs, as a percentage of the usual times.
+pub type Pace = Int where min_pace <= it <= max_pace
+
+pub type RehearsalCount = Int where it >= 1
+
+pub data Course {
+  student: Text,
+  reading: Text,
+  start: Date,
+  ceremony: Date,
+  calendar: Calendar,
+  phrases: List<Phrase>,
+  limits: Limits,
+  lessons: List<Lesson>,
+  rehearsals: RehearsalCount,
+  pace: Pace,
+}
+
+pub fn Course.words(self) -> Int { @phrases.sum(phrase => phrase.words) }
+
+pub fn Course.phrases_of(self, lesson: Lesson) -> [Phrase] { @phrases[lesson.first..lesson.end] }

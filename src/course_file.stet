@@ -1,0 +1,188 @@
+// Reads the file that the tutor writes. README.md describes it.
+import time { Date }
+import unicode
+import ./calendar { Calendar, Dates, Exception, Minutes }
+import ./course { Course, Pace, RehearsalCount }
+import ./lessons { Limits, Phrase, WordCount }
+
+// The line is none for something that's missing from the whole file.
+pub data Mistake { line: Int? = none, message: Text }
+
+// What the lines so far have said.
+type Draft {
+  student: Text? = none,
+  reading: Text? = none,
+  start: Date? = none,
+  ceremony: Date? = none,
+  calendar: Calendar = Calendar {},
+  known_melodies: List<Text> = [],
+  phrases: List<Phrase> = [],  // Here `new_melodies` still has all of a phrase's melodies.
+  phrase_names: Set<Text> = Set(),
+  limits: Limits = Limits {},
+  rehearsals: RehearsalCount = 3,
+  pace: Pace = 100,
+  settings_given: Set<Text> = Set(),
+}
+
+pub fn parse(text: Str) -> Course {
+  claim if succeeds { result.lessons == lessons.cut(result.phrases, result.limits) }
+
+  var draft = Draft {}
+  for index, line in text.trim_prefix("\u{feff}").lines() {
+    draft.add_line(unicode.trim(line.replace("\t", " "))) catch mistake {
+      fail Mistake { line: index + 1, message: mistake.message }
+    }
+  }
+
+  student = draft.student else fail missing("student: NAME")
+  reading = draft.reading else fail missing("reading: TITLE")
+  start = draft.start else fail missing("start: DATE")
+  ceremony = draft.ceremony else fail missing("ceremony: DATE")
+  if draft.phrases.is_empty() { fail missing("PHRASE | WORDS | MELODIES") }
+  if start >= ceremony {
+    fail Mistake { message: "the start has to be before the ceremony" }
+  }
+
+  phrases = with_only_new_melodies(draft.phrases, draft.known_melodies)
+  Course {
+    student,
+    reading,
+    start,
+    ceremony,
+    calendar: draft.calendar,
+    lessons: lessons.cut(phrases, draft.limits),
+    phrases,
+    limits: draft.limits,
+    rehearsals: draft.rehearsals,
+    pace: draft.pace,
+  }
+}
+
+fn missing(line: Str) -> Mistake { Mistake { message: "it needs a line \"{line}\"" } }
+
+fn with_only_new_melodies(take phrases: List<Phrase>, known: [Text]) -> List<Phrase> {
+  var seen = Set.of(known.map(melody => unicode.name_key(melody)))
+  for edit phrase in phrases {
+    var unfamiliar = List<Text>()
+    for melody in phrase.new_melodies {
+      if seen.add(unicode.name_key(melody)) { unfamiliar.push(melody) }
+    }
+
+    phrase.new_melodies = unfamiliar
+  }
+
+  phrases
+}
+
+fn Draft.add_line(edit self, line: Str) {
+  if line.is_empty() or line.starts_with("#") { return }
+  if line.chars.any(char => unicode.category(char) is :control) {
+    fail Mistake { message: "the line has a control character" }
+  }
+
+  if line.has('|') { return @add_phrase(line) }
+  if line.equals_no_case_ascii("break") {
+    edit phrase = @phrases.last() else fail Mistake { message: "a break has to follow a phrase" }
+    phrase.may_break_after = true
+    return
+  }
+
+  (name, some(value)) = line.cut(':') else fail Mistake {
+    message: "expected \"SETTING: VALUE\", \"PHRASE | WORDS | MELODIES\" or \"break\"",
+  }
+
+  @add_setting(name.trim().lower_ascii(), unicode.trim(value))
+}
+
+fn Draft.add_phrase(edit self, line: Str) {
+  fields = line.split('|').map(field => unicode.trim(field))
+  if fields.size is not 3..=4 or fields[0].is_empty() {
+    fail Mistake {
+      message: "expected \"PHRASE | WORDS | MELODIES\", and at most its opening words after that",
+    }
+  }
+
+  name = fields[0]
+  if not @phrase_names.add(name) { fail Mistake { message: "another phrase is named {name}" } }
+  @phrases.push(Phrase {
+    name,
+    words: number(fields[1], "a word count", 1, lessons.max_words),
+    new_melodies: melodies(fields[2]),
+    opening: fields.get(3) else "",
+  })
+}
+
+fn Draft.add_setting(edit self, name: Str, value: Str) {
+  if value.is_empty() { fail Mistake { message: "\"{name}\" needs a value" } }
+  may_repeat = name is "practice" | "on" | "off" | "knows"
+  if not may_repeat and not @settings_given.add(name) {
+    fail Mistake { message: "\"{name}\" is given twice" }
+  }
+
+  match name {
+    "student" => @student = value
+    "reading" => @reading = value
+    "start" => @start = date(value)
+    "ceremony" => @ceremony = date(value)
+    "practice" => @add_weekdays(value)
+    "on" => {
+      (days, minutes) = split_off_minutes(value, "on: 2027-03-07 45")
+      @calendar.exceptions.push(Exception { dates: dates(days), minutes })
+    }
+    "off" => @calendar.exceptions.push(Exception { dates: dates(value), minutes: 0 })
+    "knows" => @known_melodies.append(melodies(value))
+    "lesson words" => @limits.words = number(value, name, 1)
+    "lesson melodies" => @limits.new_melodies = number(value, name, 1)
+    "rehearsals" => @rehearsals = number(value, name, 1)
+    "pace" => @pace = number(value.trim_suffix("%"), name, course.min_pace, course.max_pace)
+    else => fail Mistake { message: "there's no setting named \"{name}\"" }
+  }
+}
+
+const weekday_names = ["sunday", "monday", "tuesday", "wednesday", "thursday", "friday", "saturday"]
+
+fn Draft.add_weekdays(edit self, value: Str) {
+  (names, minutes) = split_off_minutes(value, "practice: Mon Wed 20")
+  for word in names.replace(",", " ").words() {
+    weekday = weekday_names.find_where(
+      name => word.size >= 3 and name.starts_with(word.lower_ascii())
+    ) else fail Mistake { message: "\"{word}\" isn't a day of the week" }
+
+    if @calendar.weekly[weekday] > 0 { fail Mistake { message: "{word} is given twice" } }
+    @calendar.weekly[weekday] = minutes
+  }
+}
+
+fn split_off_minutes(value: Str, example: Str) -> (Str, Minutes) {
+  (days, some(minutes)) = value.cut_last(' ')
+    else fail Mistake { message: "expected days and then minutes, as in \"{example}\"" }
+
+  (days, number(minutes, "minutes", 1, calendar.max_minutes))
+}
+
+fn melodies(text: Str) -> List<Text> {
+  names: List<Text> = text.split(',').map(name => copy unicode.trim(name))
+  if names.has("") {
+    fail Mistake { message: "expected melody names, with commas between them" }
+  }
+
+  names
+}
+
+fn number(text: Str, what: Str, low: Int, high: Int? = none) -> Int {
+  claim if succeeds { low <= result and result <= (high else result) }
+
+  if text.to_int() is some(value) and low <= value <= (high else value) { return value }
+  range = if high is some(most) { "from {low} to {most}" } else { "of at least {low}" }
+  fail Mistake { message: "{what} has to be a whole number {range}, not \"{text}\"" }
+}
+
+fn date(text: Str) -> Date {
+  Date.parse(text) else fail Mistake { message: "\"{text}\" isn't a date such as 2027-03-13" }
+}
+
+fn dates(text: Str) -> Dates {
+  Dates.parse(text) else fail Mistake {
+    message: "\"{text}\" isn't a date or a range such as 2027-02-14..2027-02-20",
+  }
+}

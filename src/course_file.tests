@@ -1,0 +1,89 @@
+import ./samples { heading }
+
+fn mistake_in(text: Str) -> Text {
+  _ = parse(text) catch mistake { return "{mistake.line else 0}: {mistake.message}" }
+  "no mistake"
+}
+
+test "every setting is read, as an editor on Windows would save it" {
+  text = """
+    # A comment
+    Student: Maya
+    reading: Genesis 1:1
+    start: 2027-01-10
+    ceremony: 2027-03-13
+    practice: Sunday 30
+    practice: mon, Thurs 15
+    off: 2027-02-14 .. 2027-02-20
+    on: 2027-02-16 45
+    lesson words: 4
+    lesson melodies: 2
+    rehearsals: 5
+    pace: 150%
+
+    1:1 a\t| 3 | etnachta | בְּרֵאשִׁ֖ית
+    break
+    1:1 b | 4 | sof pasuk
+    """
+  read = parse("\u{feff}" + text.replace("\n", "\r\n"))
+  expect (read.student, read.reading) == ("Maya", "Genesis 1:1")
+  expect (read.start, read.ceremony) == (date("2027-01-10"), date("2027-03-13"))
+  expect read.calendar.weekly == [30, 15, 0, 0, 15, 0, 0]
+  expect read.calendar.minutes_on(date("2027-02-15")) == 0
+  expect read.calendar.minutes_on(date("2027-02-16")) == 45
+  expect read.limits == Limits { words: 4, new_melodies: 2 }
+  expect (read.rehearsals, read.pace, read.lessons.size) == (5, 150, 2)
+  expect read.phrases == [
+    Phrase {
+      name: "1:1 a",
+      words: 3,
+      new_melodies: ["etnachta"],
+      opening: "בְּרֵאשִׁ֖ית",
+      may_break_after: true,
+    },
+    Phrase { name: "1:1 b", words: 4, new_melodies: ["sof pasuk"] },
+  ]
+}
+
+test "a melody is new only once, whatever its case, and never if she knows it" {
+  read = parse(heading + "a | 1 | Katon, tevir, katon\nb | 1 | KATON, revia\nknows: Tevir")
+  expect read.phrases.map(phrase => phrase.new_melodies.join(",")) == ["Katon", "revia"]
+}
+
+table Bad         | line: Str                | message: Str {
+  stray_text      | "hello"                  | `expected "SETTING: VALUE", "PHRASE | WORDS | MELODIES" or "break"`
+  unknown_setting | "speed: 3"               | `there's no setting named "speed"`
+  repeated        | "start: 2027-01-11"      | `"start" is given twice`
+  no_value        | "pace:"                  | `"pace" needs a value`
+  slow_pace       | "pace: 1001"             | `pace has to be a whole number from 10 to 1000, not "1001"`
+  no_rehearsals   | "rehearsals: 0"          | `rehearsals has to be a whole number of at least 1, not "0"`
+  no_minutes      | "practice: Mon"          | `expected days and then minutes, as in "practice: Mon Wed 20"`
+  long_day        | "practice: Mon 1441"     | `minutes has to be a whole number from 1 to 1440, not "1441"`
+  unclear_day     | "practice: T 5"          | `"T" isn't a day of the week`
+  repeated_day    | "practice: Mon Monday 5" | "Monday is given twice"
+  no_such_date    | "off: 2027-02-29"        | `"2027-02-29" isn't a date or a range such as 2027-02-14..2027-02-20`
+  early_break     | "break"                  | "a break has to follow a phrase"
+  no_words        | "a | 0 | katon"          | `a word count has to be a whole number from 1 to 80000, not "0"`
+  no_melody       | "a | 1 |"                | "expected melody names, with commas between them"
+  escape          | "a\u{1b}[2J | 1 | katon" | "the line has a control character"
+}
+
+test "a mistake is reported with its line" {
+  bad = each(Bad.all)
+  expect mistake_in(heading + bad.line) == "5: {bad.message}"
+}
+
+test "the file as a whole has to make sense" {
+  expect mistake_in("") == `0: it needs a line "student: NAME"`
+  expect mistake_in(heading) == `0: it needs a line "PHRASE | WORDS | MELODIES"`
+  expect mistake_in(heading + "a | 1 | x\na | 2 | x") == "6: another phrase is named a"
+  expect mistake_in(heading.replace("2027-03-13", "2027-01-10") + "a | 1 | x")
+    == "0: the start has to be before the ceremony"
+}
+
+test "no damage to a line makes it panic" (position: u8, inserted: Text) {
+  for bad in Bad.all {
+    at = Int(position) % (bad.line.size + 1)
+    _ = mistake_in(heading + bad.line[..at] + inserted + bad.line[at..])
+  }
+}
