@@ -1,0 +1,56 @@
+// The steps that each lesson goes through, and how long they take.
+import time { Date }
+import ./course { Pace }
+import ./lessons { Lesson }
+
+// `wait_days` is the least time since the lesson was last practiced.
+pub table Step  | seconds_per_word: Int | wait_days: Int | title: Str {
+  learn         | 40                    | 1              | "Learn with marks"
+  repeat        | 25                    | 1              | "Repeat with marks"
+  drop_marks    | 40                    | 1              | "Learn without marks"
+  first_review  | 10                    | 2              | "Review without marks"
+  second_review | 10                    | 4              | "Review without marks"
+  refresh       | 5                     | 7              | "Refresh without marks"
+  later_refresh | 5                     | 14             | "Refresh without marks"
+}
+
+const seconds_per_new_melody = 180
+
+pub fn Step.has_marks(self) -> Bool { self is :learn | :repeat }
+
+// Whether a lesson with this step ahead of it is ready for the day.
+pub fn Step.is_ready(self) -> Bool { self is :refresh | :later_refresh }
+
+// Returns the step that follows when this one goes well.
+pub fn Step.next(self) -> Step {
+  match self {
+    :learn => :repeat
+    :repeat => :drop_marks
+    :drop_marks => :first_review
+    :first_review => :second_review
+    :second_review => :refresh
+    :refresh | :later_refresh => :later_refresh
+  }
+}
+
+pub fn Step.minutes(self, lesson: Lesson, pace: Pace) -> Int {
+  melodies = if self is :learn { lesson.new_melodies.size } else { 0 }
+  minutes_at(pace, lesson.words * @seconds_per_word + melodies * seconds_per_new_melody)
+}
+
+fn minutes_at(pace: Pace, usual_seconds: Int) -> Int {
+  // Rounding never makes a day look shorter than it is, and adds less than a minute.
+  claim (result - 1) * 60 * 100 < usual_seconds * pace <= result * 60 * 100
+
+  (usual_seconds * pace).ceil_div(60 * 100)
+}
+
+// How far she has come with a lesson or a phrase. `step` is the one that she does next.
+pub data Standing { step: Step = :learn, last_practiced: Date? = none }
+
+// Returns none if the step isn't due yet, and otherwise how many days it has been waiting.
+pub fn Standing.days_overdue(self, date: Date) -> Int? {
+  last = @last_practiced else return 0
+  days = time.days_between(last, date) - @step.wait_days
+  if days >= 0 { days } else { none }
+}
