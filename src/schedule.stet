@@ -1,21 +1,29 @@
 // Fills her practice days. A day depends only on where she stands that morning, so if she follows
 // the sheets, replanning gives the same sheets again.
 import time { Date }
-import ./calendar { Minutes, PracticeDay }
+import ./calendar { Minutes }
 import ./course { Course }
+import ./rehearsals { Slot }
 import ./steps { Standing, Step }
 
 // `lesson` is a position in the course's lessons.
 pub data Task { lesson: Size, step: Step, minutes: Int }
 
+// She chants the whole reading, and uses the marks for the lessons in `with_marks`.
+pub data Rehearsal { minutes: Int, with_marks: List<Size> }
+
 pub type Day {
   pub readonly date: Date,
   pub readonly allowed: Minutes,
+  pub readonly rehearsal: Rehearsal?,
   pub readonly tasks: List<Task> = [],
-  pub readonly minutes: Int = 0,
+  pub readonly minutes: Int,
 }
   // A day never exceeds her minutes.
-  claim @minutes == @tasks.sum(task => task.minutes) and @minutes <= @allowed
+  claim @minutes == (@rehearsal?.minutes else 0) + @tasks.sum(task => task.minutes)
+  claim @minutes <= @allowed
+
+pub fn Day.has_work(self) -> Bool { @rehearsal is not none or not @tasks.is_empty() }
 
 spec fn is_next_step(task: Task, standings: [Standing]) -> Bool {
   task.lesson < standings.size and task.step == standings[task.lesson].step
@@ -60,11 +68,45 @@ fn due_lessons(standings: [Standing], date: Date, is_wanted: fn(Step) -> Bool) -
   due.map(each => each.1)
 }
 
-fn plan_day(course: Course, standings: [Standing], practice: PracticeDay) -> Day {
-  claim result.date == practice.date and result.allowed == practice.minutes
+fn lessons_needing_marks(standings: [Standing]) -> List<Size> {
+  claim every lesson, standing in standings {
+    standing.step.is_learned_unmarked() or result.has(lesson)
+  }
+
+  var lessons = List<Size>()
+  for lesson, standing in standings {
+    if not standing.step.is_learned_unmarked() { lessons.push(lesson) }
+  }
+
+  lessons
+}
+
+pub spec fn fits_slot(day: Day, slot: Slot) -> Bool {
+  day.date == slot.date
+    and day.allowed == slot.minutes
+    and day.rehearsal?.minutes == slot.rehearsal_minutes
+}
+
+pub fn plan_day(course: Course, standings: [Standing], slot: Slot) -> Day {
+  claim fits_slot(result, slot)
+  claim if result.rehearsal is some(rehearsal) {
+    every lesson, standing in standings {
+      standing.step.is_learned_unmarked() or rehearsal.with_marks.has(lesson)
+    }
+  }
+
   claim every task in result.tasks { is_next_step(task, standings) }
 
-  var day = Day { date: practice.date, allowed: practice.minutes }
+  var day = Day {
+    date: slot.date,
+    allowed: slot.minutes,
+    rehearsal: slot.rehearsal_minutes.map(minutes => Rehearsal {
+      minutes,
+      with_marks: lessons_needing_marks(standings),
+    }),
+    minutes: slot.rehearsal_minutes else 0,
+  }
+
   for lesson in due_lessons(
     standings,
     day.date,
@@ -76,8 +118,10 @@ fn plan_day(course: Course, standings: [Standing], practice: PracticeDay) -> Day
   // Refreshing never ends, so one new lesson goes ahead of it, or she might never finish. Further
   // ones go after it, or she'd forget the beginning while she learns the end.
   day.start_lessons(course, standings, 1)
-  for lesson in due_lessons(standings, day.date, step => step.is_ready()) {
-    _ = day.try_add(course, standings, lesson)
+  if day.rehearsal is none {
+    for lesson in due_lessons(standings, day.date, step => step.is_ready()) {
+      _ = day.try_add(course, standings, lesson)
+    }
   }
 
   day.start_lessons(course, standings, standings.size)
@@ -99,29 +143,36 @@ spec fn is_learned_with_marks(lesson: Int, start: [Standing], days: [Day]) -> Bo
     })
 }
 
-// `start` has her standing in each lesson.
-pub fn fill(course: Course, start: [Standing], practice_days: [PracticeDay]) -> List<Day> {
-  // Each day has the date and the minutes that it was given.
-  claim result.size == practice_days.size
-  claim every at, day in result {
-    day.date == practice_days[at].date and day.allowed == practice_days[at].minutes
-  }
-
-  // No lesson is practiced unmarked unless it was learned with marks on an earlier day.
-  claim every at, day in result {
-    every task in day.tasks {
-      task.step is :learn | :repeat or is_learned_with_marks(task.lesson, start, result[..at])
+// Whatever she chants unmarked on day `at`, alone or in a rehearsal, she has learned with marks by
+// the day before.
+pub spec fn has_marks_first(start: [Standing], days: [Day], at: Int) -> Bool {
+  0 <= at < days.size
+    and every task in days[at].tasks {
+      task.step is :learn | :repeat or is_learned_with_marks(task.lesson, start, days[..at])
     }
-  }
+    and if days[at].rehearsal is some(rehearsal) {
+      every lesson in 0..start.size {
+        rehearsal.with_marks.has(lesson) or is_learned_with_marks(lesson, start, days[..at])
+      }
+    } else {
+      true
+    }
+}
+
+// `start` has her standing in each lesson.
+pub fn fill(course: Course, start: [Standing], slots: [Slot]) -> List<Day> {
+  // Each day keeps its minutes and its rehearsal, wherever she stands.
+  claim result.size == slots.size and every at, day in result { fits_slot(day, slots[at]) }
+  claim every at in 0..result.size { has_marks_first(start, result, at) }
 
   var days = List<Day>(), standings = copy start
-  for practice in practice_days {
+  for slot in slots {
     invariant standings.size == start.size
     invariant every lesson, standing in standings {
       standing.step is :learn | :repeat or is_learned_with_marks(lesson, start, days)
     }
 
-    day = plan_day(course, standings, practice)
+    day = plan_day(course, standings, slot)
     advance(edit standings, day)
     days.push(day)
   }

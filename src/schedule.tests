@@ -2,14 +2,22 @@ import ./samples { course_with, date, lessons_with }
 
 const every_day = "Sun Mon Tue Wed Thu Fri Sat"
 
+fn describe(day: Day) -> Text {
+  var parts = day.tasks.map(task => "{task.step.name} {task.lesson + 1}")
+  if day.rehearsal is some(rehearsal) {
+    parts.insert(0, "rehearse with marks for {rehearsal.with_marks.map(lesson => lesson + 1)}")
+  }
+
+  "{day.date.day}: " + parts.join(", ")
+}
+
 // Describes each day in January that has work, as in "10: learn 1, repeat 2".
-fn january(lines: Str) -> List<Text> {
+fn january(lines: Str, rehearsal_count: Int = 0) -> List<Text> {
   sample = course_with(lines)
+  days = sample.calendar.practice_days(sample.start, date("2027-02-01"))
+  slots = rehearsals.reserve(days, steps.rehearsal_minutes(sample), rehearsal_count)
   start = List.filled(sample.lessons.size, Standing {})
-  days = fill(sample, start, sample.calendar.practice_days(sample.start, date("2027-02-01")))
-  days.filter(day => day.minutes > 0).map(day => {
-    "{day.date.day}: " + day.tasks.map(task => "{task.step.name} {task.lesson + 1}").join(", ")
-  })
+  fill(sample, start, slots).filter(day => day.has_work()).map(describe)
 }
 
 test "reviews come further and further apart" {
@@ -52,4 +60,23 @@ test "times follow her pace, and are rounded up" {
   lesson = course_with(lessons_with(["a"])).lessons[0]
   expect Step.all.map(step => step.minutes(lesson, 100)) == [11, 5, 8, 2, 2, 1, 1]
   expect Step.all.map(step => step.minutes(lesson, 150)) == [17, 8, 12, 3, 3, 2, 2]
+}
+
+test "rehearsals take the last days that are long enough, and replace refreshing" {
+  lines = "practice: {every_day} 20\non: 2027-01-30 1\npace: 200\nknows: a\n" + lessons_with(["a"])
+  expect january(lines, 3).last_items(3) == [
+    "28: rehearse with marks for []",
+    "29: rehearse with marks for []",
+    "31: rehearse with marks for []",
+  ]
+  expect january(lines, 7).has("25: rehearse with marks for []")
+}
+
+test "a student who is behind keeps her rehearsals, with marks where she needs them" {
+  expect january("practice: Sun 12\nknows: a\n" + lessons_with(["a", "a"]), 2) == [
+    "10: learn 1",
+    "17: repeat 1",
+    "24: rehearse with marks for [1, 2], drop_marks 1",
+    "31: rehearse with marks for [2], first_review 1, learn 2",
+  ]
 }

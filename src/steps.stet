@@ -1,6 +1,6 @@
 // The steps that each lesson goes through, and how long they take.
 import time { Date }
-import ./course { Pace }
+import ./course { Course, Pace }
 import ./lessons { Lesson }
 
 // `wait_days` is the least time since the lesson was last practiced.
@@ -15,8 +15,12 @@ pub table Step  | seconds_per_word: Int | wait_days: Int | title: Str {
 }
 
 const seconds_per_new_melody = 180
+const rehearsal_seconds_per_word = 3
 
 pub fn Step.has_marks(self) -> Bool { self is :learn | :repeat }
+
+// Whether a lesson with this step ahead of it can be chanted from the scroll.
+pub fn Step.is_learned_unmarked(self) -> Bool { self is not :learn | :repeat | :drop_marks }
 
 // Whether a lesson with this step ahead of it is ready for the day.
 pub fn Step.is_ready(self) -> Bool { self is :refresh | :later_refresh }
@@ -36,6 +40,10 @@ pub fn Step.next(self) -> Step {
 pub fn Step.minutes(self, lesson: Lesson, pace: Pace) -> Int {
   melodies = if self is :learn { lesson.new_melodies.size } else { 0 }
   minutes_at(pace, lesson.words * @seconds_per_word + melodies * seconds_per_new_melody)
+}
+
+pub fn rehearsal_minutes(course: Course) -> Int {
+  minutes_at(course.pace, course.words() * rehearsal_seconds_per_word)
 }
 
 fn minutes_at(pace: Pace, usual_seconds: Int) -> Int {
