@@ -2,17 +2,24 @@
 import cli
 import io
 import system
+import time { Date }
+import zone
 import ./course { Course }
 import ./course_file
 import ./pages
+import ./planning { Status }
+import ./steps { Standing }
 
 // Divides a Torah reading into daily practice. FOLDER holds the tutor's reading.txt.
-data Options { command: Command }
+data Options {
+  today: Date?,  // act as if it were this date
+  command: Command,
+}
 
 type Command =
-  | plan(folder: cli.File)  // show the lessons
+  | plan(folder: cli.File)  // show the lessons and the date she should be ready
 
-Options is cli.Cli { command as "COMMAND" }
+Options is cli.Cli { today as "--today DATE", command as "COMMAND" }
 
 // Why a command can't go on, in words for the user.
 data Stop { message: Text }
@@ -25,21 +32,46 @@ fn read_course(folder: Path) -> Course {
   }
 }
 
-fn run(options: Options) -> Text {
+fn local_today() -> Date {
+  here = zone.local(system.time_zone()) catch e { fail Stop { message: "{e}" } }
+  here.to_local(Clock.now()).date
+}
+
+data Output { text: Text, exit_code: u8 }
+
+fn run(options: Options) -> Output {
+  today = options.today else local_today()
   match options.command {
-    :plan(folder) => pages.overview(read_course(folder.path()))
+    :plan(folder) => {
+      course = read_course(folder.path())
+      if today >= course.ceremony {
+        fail Stop {
+          message: "the ceremony's date is {course.ceremony}, so there's nothing left to plan",
+        }
+      }
+
+      standings = List.filled(course.lessons.size, Standing {})
+      plan = planning.make(course, Status { date: max(today, course.start), standings })
+      Output {
+        text: pages.overview(course, plan),
+        exit_code: if plan.is_on_track() { 0 } else { 1 },
+      }
+    }
   }
 }
 
 fn main() -> u8 {
   options = cli.read<Options>("leyn") catch e { return cli.report(e) }
-  text = run(options) catch failure {
+  output = run(options) catch failure {
     return match failure {
       Stop(stop) => io.report(2, "leyn: {system.unquoted_line(stop.message)}")
       io.Error(e) => io.report(2, "leyn: {e}")
     }
   }
 
-  io.write_stdout(text) catch e { return io.report(3, "leyn: the output is incomplete: {e}") }
-  0
+  io.write_stdout(output.text) catch e {
+    return io.report(3, "leyn: the output is incomplete: {e}")
+  }
+
+  output.exit_code
 }

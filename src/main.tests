@@ -21,20 +21,58 @@ fn refused(message: Str) -> CommandResult {
   CommandResult { exit_code: 2, stderr: "leyn: {message}\n" }
 }
 
-test "plan lists the lessons" with scenarios {
+fn run_on(today: Str, arguments: Str) -> CommandResult {
+  run_command("{arguments} --today 2027-{today}")
+}
+
+test "plan shows the ready date and the lessons" with scenarios {
   with_folder(() => {
-    expect run_command("plan maya") == CommandResult {
+    expect run_on("01-07", "plan maya") == CommandResult {
       stdout: """
         Maya: Genesis 1
         Ceremony: Sat 13 Mar 2027
+        Ready: Tue 26 Jan 2027
+        Final rehearsals: Sun 7 Mar, Tue 9 Mar, Thu 11 Mar
 
-        Lesson  Phrases       Words  New melodies
-             1  1:1a to 1:1b      7  etnachta
-             2  1:2a              7  katon
-             3  1:2b              7
+        Lesson  Phrases       Words  New melodies  Next step
+             1  1:1a to 1:1b      7  etnachta      Learn with marks
+             2  1:2a              7  katon         Learn with marks
+             3  1:2b              7                Learn with marks
 
         """,
     }
+  })
+}
+
+test "a plan that falls short says so, and exits with 1" with scenarios {
+  with_folder(() => {
+    late = run_on("03-08", "plan maya")
+    expect late.exit_code == 1
+    expect late.stdout.contains("""
+      Ready: Thu 25 Mar 2027
+      Final rehearsals: Tue 9 Mar, Thu 11 Mar
+
+      WARNING: She won't be ready before the next final rehearsal. At the ceremony
+      she would still need the marks for lessons 1-3.
+
+      WARNING: There's no day left for 1 final rehearsal of the 3 wanted. Each needs
+      a practice day of at least 2 minutes.
+      """)
+
+    expect run_on("03-13", "plan maya")
+      == refused("the ceremony's date is 2027-03-13, so there's nothing left to plan")
+  })
+}
+
+test "a lesson that's too long is explained" with scenarios {
+  with_folder(() => {
+    write_file("maya/reading.txt", reading + "\n1:3 | 30 | katon")
+    words = run_on("01-07", "plan maya").stdout.replace("\n", " ")
+    expect words.contains("Ready: no date")
+    expect words.contains("Lesson 3 needs a session of 25 minutes")
+    expect words.contains(
+      "The breaks don't allow lesson 3 to be kept to 12 words and 1 new melody."
+    )
   })
 }
 

@@ -1,30 +1,93 @@
 // The text that's printed for the tutor and the student.
 import unicode
-import ./calendar { long_date }
+import unicode/wrapping
+import ./calendar { long_date, short_date }
 import ./course { Course }
 import ./lessons { Lesson }
+import ./planning { Plan }
+import ./steps
 
-pub fn overview(course: Course) -> Text {
-  """
-    {course.student}: {course.reading}
-    Ceremony: {long_date(course.ceremony)}
+const page_width = 78.0
 
-    {lesson_table(course)}
-    """
+pub fn overview(course: Course, plan: Plan) -> Text {
+  "{course.student}: {course.reading}\n{outlook(course, plan)}\n{lesson_table(course, plan)}"
 }
 
-fn lesson_table(course: Course) -> Text {
-  var rows: List<List<Text>> = [["Lesson", "Phrases", "Words", "New melodies"]]
+// The dates that matter, and a warning for each thing that's wrong with the plan.
+pub fn outlook(course: Course, plan: Plan) -> Text {
+  var text = "Ceremony: {long_date(course.ceremony)}\nReady: {ready_date(plan)}\n"
+  text.add(paragraph("Final rehearsals: {rehearsal_dates(plan)}"))
+  for warning in warnings(course, plan) { text.add("\n" + paragraph("WARNING: {warning}")) }
+  text
+}
+
+fn ready_date(plan: Plan) -> Text {
+  match plan.ready {
+    :already => "now"
+    :on(date) => long_date(date)
+    :stuck(_, _) | :after_year_9999 => "no date"
+  }
+}
+
+fn rehearsal_dates(plan: Plan) -> Text {
+  var parts = plan.days.filter(day => day.rehearsal is not none).map(day => short_date(day.date))
+  if plan.status.rehearsals_held > 0 { parts.insert(0, "{plan.status.rehearsals_held} done") }
+  if parts.is_empty() { "none" } else { parts.join(", ") }
+}
+
+fn warnings(course: Course, plan: Plan) -> List<Text> {
+  claim result.is_empty() == plan.is_on_track()
+
+  var found = List<Text>()
+  if plan.is_late { found.push(lateness(course, plan)) }
+  if plan.missing_rehearsals != 0 {
+    minutes = steps.rehearsal_minutes(course).with_noun("minute", "minutes")
+    found.push(
+      "There's no day left for {plan.missing_rehearsals.with_noun("final rehearsal", "final rehearsals")} "
+        + "of the {course.rehearsals} wanted. Each needs a practice day of at least {minutes}."
+    )
+  }
+
+  found
+}
+
+fn lateness(course: Course, plan: Plan) -> Text {
+  has_rehearsals = plan.days.any(day => day.rehearsal is not none)
+  var text = "She won't be ready before the {if has_rehearsals { "next final rehearsal" } else { "ceremony" }}."
+  if not plan.unlearned.is_empty() {
+    text.add(" At the ceremony she would still need the marks for {lesson_list(plan.unlearned)}.")
+  }
+
+  if plan.ready is :stuck(lesson, minutes) {
+    text.add(" Lesson {lesson + 1} needs a session of {minutes.with_noun("minute", "minutes")},")
+    text.add(" and no weekly practice day is that long. Lengthen a day")
+    can_shorten = course.lessons[lesson].end - course.lessons[lesson].first > 1
+    text.add(if can_shorten { ", or make the lesson shorter." } else { ", or split its phrase." })
+  }
+
+  text
+}
+
+fn lesson_table(course: Course, plan: Plan) -> Text {
+  var rows: List<List<Text>> = [["Lesson", "Phrases", "Words", "New melodies", "Next step"]]
+  var oversized = List<Size>()
   for index, lesson in course.lessons {
+    if not lesson.is_within(course.limits) { oversized.push(index) }
     rows.push([
       "{index + 1}",
       span(course, lesson),
       "{lesson.words}",
       lesson.new_melodies.join(", "),
+      plan.status.standings[index].step.title,
     ])
   }
 
-  unicode.format_table(rows, [:right, :left, :right])
+  table = unicode.format_table(rows, [:right, :left, :right])
+  if oversized.is_empty() { return table }
+  limits = "{course.limits.words.with_noun("word", "words")} and {course.limits.new_melodies.with_noun("new melody", "new melodies")}"
+  table
+    + "\n"
+    + paragraph("The breaks don't allow {lesson_list(oversized)} to be kept to {limits}.")
 }
 
 // As in "1:1a to 1:2b".
@@ -32,4 +95,26 @@ fn span(course: Course, lesson: Lesson) -> Text {
   first = course.phrases[lesson.first].name
   last = course.phrases[lesson.end - 1].name
   if lesson.end - lesson.first == 1 { first } else { "{first} to {last}" }
+}
+
+// As in "lessons 1, 4-6", for positions that are in order.
+fn lesson_list(positions: [Size]) -> Text {
+  var runs = List<(Int, Int)>()
+  for position in positions {
+    if edit runs.last() is some(run) and run.1 == position {
+      run.1 += 1
+    } else {
+      runs.push((position + 1, position + 1))
+    }
+  }
+
+  numbers = runs.map(((first, last)) => if first == last { "{first}" } else { "{first}-{last}" })
+  "{if positions.size == 1 { "lesson" } else { "lessons" }} {numbers.join(", ")}"
+}
+
+expect lesson_list([0, 3, 4, 5]) == "lessons 1, 4-6"
+expect lesson_list([1]) == "lesson 2"
+
+fn paragraph(text: Str) -> Text {
+  wrapping.at_spaces(text, page_width, word => F64(unicode.display_width(word))).join("\n") + "\n"
 }

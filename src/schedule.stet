@@ -68,7 +68,7 @@ fn due_lessons(standings: [Standing], date: Date, is_wanted: fn(Step) -> Bool) -
   due.map(each => each.1)
 }
 
-fn lessons_needing_marks(standings: [Standing]) -> List<Size> {
+pub fn lessons_needing_marks(standings: [Standing]) -> List<Size> {
   claim every lesson, standing in standings {
     standing.step.is_learned_unmarked() or result.has(lesson)
   }

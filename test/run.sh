@@ -21,8 +21,8 @@ expect_text() {
 mkdir maya
 cp "$(dirname "$0")/../examples/maya/reading.txt" maya/
 
-expect_exit 0 "$PROGRAM" plan maya
-expect_text out 'Ceremony: Sat 13 Mar 2027'
+expect_exit 0 "$PROGRAM" plan maya --today 2027-01-07
+expect_text out 'Ready: '
 
 expect_exit 2 "$PROGRAM" plan missing
 expect_text err 'no such file or folder'
