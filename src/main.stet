@@ -7,7 +7,8 @@ import zone
 import ./course { Course }
 import ./course_file
 import ./pages
-import ./planning { Status }
+import ./planning { Plan, Status }
+import ./sheets
 import ./steps { Standing }
 
 // Divides a Torah reading into daily practice. FOLDER holds the tutor's reading.txt.
@@ -17,9 +18,17 @@ data Options {
 }
 
 type Command =
-  | plan(folder: cli.File)  // show the lessons and the date she should be ready
+  | plan(folder: cli.File)                  // show the lessons and the date she should be ready
+  | sheets(folder: cli.File, SheetOptions)  // print a practice sheet for each week
+
+type WeekCount = Int where it >= 1
+
+data SheetOptions {
+  weeks: WeekCount?,  // print only the first N sheets
+}
 
 Options is cli.Cli { today as "--today DATE", command as "COMMAND" }
+SheetOptions is cli.Cli
 
 // Why a command can't go on, in words for the user.
 data Stop { message: Text }
@@ -39,24 +48,26 @@ fn local_today() -> Date {
 
 data Output { text: Text, exit_code: u8 }
 
+// Prints a view of today's plan, and exits with 1 if the plan has a warning.
+fn show(folder: Path, today: Date, view: fn(Course, Plan) -> Text) -> Output {
+  course = read_course(folder)
+  if today >= course.ceremony {
+    fail Stop {
+      message: "the ceremony's date is {course.ceremony}, so there's nothing left to plan",
+    }
+  }
+
+  standings = List.filled(course.lessons.size, Standing {})
+  plan = planning.make(course, Status { date: max(today, course.start), standings })
+  Output { text: view(course, plan), exit_code: if plan.is_on_track() { 0 } else { 1 } }
+}
+
 fn run(options: Options) -> Output {
   today = options.today else local_today()
   match options.command {
-    :plan(folder) => {
-      course = read_course(folder.path())
-      if today >= course.ceremony {
-        fail Stop {
-          message: "the ceremony's date is {course.ceremony}, so there's nothing left to plan",
-        }
-      }
-
-      standings = List.filled(course.lessons.size, Standing {})
-      plan = planning.make(course, Status { date: max(today, course.start), standings })
-      Output {
-        text: pages.overview(course, plan),
-        exit_code: if plan.is_on_track() { 0 } else { 1 },
-      }
-    }
+    :plan(folder) => show(folder.path(), today, pages.overview)
+    :sheets(folder, wanted) =>
+      show(folder.path(), today, (course, plan) => sheets.weekly(course, plan, wanted.weeks))
   }
 }
 

@@ -83,3 +83,12 @@ test "a missing file or a mistake in it is reported" with scenarios {
     expect run_command("plan maya") == refused(`reading.txt, line 5: "pace" needs a value`)
   })
 }
+
+test "sheets prints every week, or the first few" with scenarios {
+  with_folder(() => {
+    expect run_on("01-07", "sheets maya").stdout.count("== Week ending") == 9
+    expect run_on("01-07", "sheets maya --weeks 2").stdout.count("== Week ending") == 2
+    expect run_on("01-07", "sheets maya --weeks 0").exit_code == 2
+    expect run_on("03-08", "sheets maya").exit_code == 1
+  })
+}

@@ -1,4 +1,4 @@
-// The text that's printed for the tutor and the student.
+// The tutor's overview of a plan, and the pieces of text that other output shares with it.
 import unicode
 import unicode/wrapping
 import ./calendar { long_date, short_date }
@@ -10,7 +10,11 @@ import ./steps
 const page_width = 78.0
 
 pub fn overview(course: Course, plan: Plan) -> Text {
-  "{course.student}: {course.reading}\n{outlook(course, plan)}\n{lesson_table(course, plan)}"
+  "{heading(course, plan)}\n{lesson_table(course, plan)}"
+}
+
+pub fn heading(course: Course, plan: Plan) -> Text {
+  "{course.student}: {course.reading}\n{outlook(course, plan)}"
 }
 
 // The dates that matter, and a warning for each thing that's wrong with the plan.
@@ -91,14 +95,14 @@ fn lesson_table(course: Course, plan: Plan) -> Text {
 }
 
 // As in "1:1a to 1:2b".
-fn span(course: Course, lesson: Lesson) -> Text {
+pub fn span(course: Course, lesson: Lesson) -> Text {
   first = course.phrases[lesson.first].name
   last = course.phrases[lesson.end - 1].name
   if lesson.end - lesson.first == 1 { first } else { "{first} to {last}" }
 }
 
 // As in "lessons 1, 4-6", for positions that are in order.
-fn lesson_list(positions: [Size]) -> Text {
+pub fn lesson_list(positions: [Size]) -> Text {
   var runs = List<(Int, Int)>()
   for position in positions {
     if edit runs.last() is some(run) and run.1 == position {
@@ -115,6 +119,6 @@ fn lesson_list(positions: [Size]) -> Text {
 expect lesson_list([0, 3, 4, 5]) == "lessons 1, 4-6"
 expect lesson_list([1]) == "lesson 2"
 
-fn paragraph(text: Str) -> Text {
+pub fn paragraph(text: Str) -> Text {
   wrapping.at_spaces(text, page_width, word => F64(unicode.display_width(word))).join("\n") + "\n"
 }

@@ -1,0 +1,85 @@
+// The weekly sheets that she practices from.
+import time { Date }
+import unicode
+import ./calendar { long_date, short_date }
+import ./course { Course }
+import ./pages { lesson_list, paragraph }
+import ./planning { Plan }
+import ./schedule { Day }
+
+const footer: Str = "If you miss a step, or it's still shaky, report it and print a new sheet. Don't go on to the lesson's next step from this one."
+
+// Returns a sheet for each week that has a practice day, with form feeds between them. Each has the
+// warnings, since she may see only one.
+pub fn weekly(course: Course, plan: Plan, most_sheets: Int?) -> Text {
+  heading = pages.heading(course, plan)
+  var sheets = List<Text>()
+  for week in plan.days.chunks_by(day => sunday_number(day.date)) {
+    if sheets.size == most_sheets { break }
+    sheets.push("{heading}\n{week_text(course, week)}")
+  }
+
+  if sheets.is_empty() { "{heading}\nNo practice days are left.\n" } else { sheets.join("\u{c}\n") }
+}
+
+fn sunday_number(date: Date) -> Int { date.day_number() - calendar.days_since_sunday(date) }
+
+fn week_text(course: Course, week: [Day]) -> Text {
+  first = week[0].date
+  shabbat = first.plus_days(6 - calendar.days_since_sunday(first)) else course.ceremony
+  var parts: List<Text> = ["== Week ending {long_date(min(shabbat, course.ceremony))} ==\n"]
+  for day in week { parts.push(day_text(course, day)) }
+
+  var lessons = week.flat_map(day => day.tasks.map(task => task.lesson)).sorted()
+  lessons.dedup()
+  if not lessons.is_empty() {
+    parts.push(lesson_key(course, lessons))
+    parts.push(paragraph(footer))
+  }
+
+  parts.join("\n")
+}
+
+fn day_text(course: Course, day: Day) -> Text {
+  if not day.has_work() { return "{short_date(day.date)}: nothing to practice\n" }
+
+  var text = "{short_date(day.date)}: {day.minutes.with_noun("minute", "minutes")}\n"
+  if day.rehearsal is some(rehearsal) {
+    marks = if rehearsal.with_marks.is_empty() {
+      "without marks"
+    } else {
+      "with marks for {lesson_list(rehearsal.with_marks)}"
+    }
+
+    text.add(checkbox(rehearsal.minutes, "FINAL REHEARSAL of the whole reading, {marks}"))
+  }
+
+  for task in day.tasks {
+    text.add(checkbox(task.minutes, "Lesson {task.lesson + 1}: {task.step.title}"))
+    if task.step is :learn {
+      for melody in course.lessons[task.lesson].new_melodies {
+        text.add("                New melody: {melody}\n")
+      }
+    }
+  }
+
+  text
+}
+
+fn checkbox(minutes: Int, what: Str) -> Text { "  [ ] {"{minutes}".pad_start(2)} min  {what}\n" }
+
+// Says where to find each of these lessons.
+fn lesson_key(course: Course, lessons: [Size]) -> Text {
+  var rows = List<List<Text>>()
+  for index in lessons {
+    lesson = course.lessons[index]
+    rows.push([
+      "Lesson {index + 1}",
+      pages.span(course, lesson),
+      lesson.words.with_noun("word", "words"),
+      course.phrases[lesson.first].opening,
+    ])
+  }
+
+  unicode.format_table(rows, [:left, :left, :right])
+}
