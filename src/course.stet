@@ -26,4 +26,6 @@ pub data Course {
 
 pub fn Course.words(self) -> Int { @phrases.sum(phrase => phrase.words) }
 
-pub fn Course.phrases_of(self, lesson: Lesson) -> [Phrase] { @phrases[lesson.first..lesson.end] }
+pub fn Course.phrase_names(self, lesson: Lesson) -> List<Text> {
+  @phrases[lesson.first..lesson.end].map(phrase => phrase.name)
+}

@@ -1,15 +1,16 @@
 // The command line, and the files in a student's folder.
 import cli
 import io
+import json
 import system
 import time { Date }
 import zone
 import ./course { Course }
 import ./course_file
 import ./pages
-import ./planning { Plan, Status }
+import ./planning { Plan }
+import ./progress { Progress }
 import ./sheets
-import ./steps { Standing }
 
 // Divides a Torah reading into daily practice. FOLDER holds the tutor's reading.txt.
 data Options {
@@ -41,6 +42,19 @@ fn read_course(folder: Path) -> Course {
   }
 }
 
+// A file that can't be understood is refused, since saving over it would lose her reports.
+fn decode_progress(saved: [u8]) -> Progress {
+  json.decode_saved<Progress>(saved) catch e { fail Stop { message: "progress.json: {e}" } }
+}
+
+fn read_progress(folder: Path) -> Progress {
+  saved = io.read("{folder}/progress.json") catch io.Error { reason: :missing, .. } {
+    return Progress {}
+  }
+
+  decode_progress(saved)
+}
+
 fn local_today() -> Date {
   here = zone.local(system.time_zone()) catch e { fail Stop { message: "{e}" } }
   here.to_local(Clock.now()).date
@@ -57,8 +71,7 @@ fn show(folder: Path, today: Date, view: fn(Course, Plan) -> Text) -> Output {
     }
   }
 
-  standings = List.filled(course.lessons.size, Standing {})
-  plan = planning.make(course, Status { date: max(today, course.start), standings })
+  plan = planning.make(course, read_progress(folder).status(course, today))
   Output { text: view(course, plan), exit_code: if plan.is_on_track() { 0 } else { 1 } }
 }
 

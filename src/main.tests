@@ -92,3 +92,16 @@ test "sheets prints every week, or the first few" with scenarios {
     expect run_on("03-08", "sheets maya").exit_code == 1
   })
 }
+
+test "the plan starts from her saved progress" with scenarios {
+  with_folder(() => {
+    write_file(
+      "maya/progress.json",
+      `{"days":{"2027-01-10":{"sessions":[{"phrases":["1:1a","1:1b","gone"],"outcome":"done"}]}}}`,
+    )
+    words = run_on("01-15", "sheets maya --weeks 1").stdout.replace("\n", " ")
+    expect words.contains("Sun 17 Jan: 3 minutes   [ ]  3 min  Lesson 1: Repeat with marks")
+    expect words.contains("Note: There's no report for 2 practice days, starting Tue 12 Jan.")
+    expect words.contains("Note: Her reports name phrases that aren't in the reading: gone.")
+  })
+}

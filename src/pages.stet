@@ -4,7 +4,7 @@ import unicode/wrapping
 import ./calendar { long_date, short_date }
 import ./course { Course }
 import ./lessons { Lesson }
-import ./planning { Plan }
+import ./planning { Plan, Status }
 import ./steps
 
 const page_width = 78.0
@@ -22,6 +22,7 @@ pub fn outlook(course: Course, plan: Plan) -> Text {
   var text = "Ceremony: {long_date(course.ceremony)}\nReady: {ready_date(plan)}\n"
   text.add(paragraph("Final rehearsals: {rehearsal_dates(plan)}"))
   for warning in warnings(course, plan) { text.add("\n" + paragraph("WARNING: {warning}")) }
+  for note in notes(plan.status) { text.add("\n" + paragraph("Note: {note}")) }
   text
 }
 
@@ -70,6 +71,24 @@ fn lateness(course: Course, plan: Plan) -> Text {
   }
 
   text
+}
+
+fn notes(status: Status) -> List<Text> {
+  var found = List<Text>()
+  if status.unreported.first() is some(first) {
+    count = status.unreported.size.with_noun("practice day", "practice days")
+    found.push(
+      "There's no report for {count}, starting {short_date(first)}. A day counts as missed until it's reported."
+    )
+  }
+
+  if not status.unknown_phrases.is_empty() {
+    found.push(
+      "Her reports name phrases that aren't in the reading: {status.unknown_phrases.join(", ")}."
+    )
+  }
+
+  found
 }
 
 fn lesson_table(course: Course, plan: Plan) -> Text {

@@ -10,6 +10,8 @@ pub data Status {
   date: Date,
   standings: List<Standing>,  // One for each lesson.
   rehearsals_held: Size = 0,
+  unreported: List<Date> = [],       // The days since her last report, which count as missed.
+  unknown_phrases: List<Text> = [],  // She reported these, but they aren't in the reading.
 }
 
 // When she'll have learned every lesson without marks and reviewed it twice.
