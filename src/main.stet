@@ -5,11 +5,13 @@ import json
 import system
 import time { Date }
 import zone
+import ./calendar { Dates }
 import ./course { Course }
 import ./course_file
 import ./pages
 import ./planning { Plan }
-import ./progress { Progress }
+import ./progress { Outcome, Progress }
+import ./reporting
 import ./sheets
 
 // Divides a Torah reading into daily practice. FOLDER holds the tutor's reading.txt.
@@ -21,6 +23,12 @@ data Options {
 type Command =
   | plan(folder: cli.File)                  // show the lessons and the date she should be ready
   | sheets(folder: cli.File, SheetOptions)  // print a practice sheet for each week
+  // report the day's sheet as done, or just these lessons
+  | done(folder: cli.File, lessons: List<Text>, ReportOptions)
+  // report lessons that need another try
+  | shaky(folder: cli.File, lessons: List<Text>, ReportOptions)
+  // report the day as missed, or just these lessons
+  | missed(folder: cli.File, lessons: List<Text>, ReportOptions)
 
 type WeekCount = Int where it >= 1
 
@@ -28,18 +36,31 @@ data SheetOptions {
   weeks: WeekCount?,  // print only the first N sheets
 }
 
+data ReportOptions {
+  on: Dates?,  // the day, or FIRST..LAST, if it isn't today
+}
+
 Options is cli.Cli { today as "--today DATE", command as "COMMAND" }
 SheetOptions is cli.Cli
+ReportOptions is cli.Cli { on as "--on DATES" }
 
 // Why a command can't go on, in words for the user.
 data Stop { message: Text }
 
-fn read_course(folder: Path) -> Course {
+fn read_course(folder: Path, today: Date) -> Course {
   text = io.read_text("{folder}/reading.txt")
-  course_file.parse(text) catch mistake {
+  course = course_file.parse(text) catch mistake {
     place = if mistake.line is some(line) { ", line {line}" } else { "" }
     fail Stop { message: "reading.txt{place}: {mistake.message}" }
   }
+
+  if today >= course.ceremony {
+    fail Stop {
+      message: "the ceremony's date is {course.ceremony}, so there's nothing left to plan",
+    }
+  }
+
+  course
 }
 
 // A file that can't be understood is refused, since saving over it would lose her reports.
@@ -64,15 +85,41 @@ data Output { text: Text, exit_code: u8 }
 
 // Prints a view of today's plan, and exits with 1 if the plan has a warning.
 fn show(folder: Path, today: Date, view: fn(Course, Plan) -> Text) -> Output {
-  course = read_course(folder)
-  if today >= course.ceremony {
-    fail Stop {
-      message: "the ceremony's date is {course.ceremony}, so there's nothing left to plan",
-    }
-  }
+  claim never uses files except [files.read]
 
+  course = read_course(folder, today)
   plan = planning.make(course, read_progress(folder).status(course, today))
   Output { text: view(course, plan), exit_code: if plan.is_on_track() { 0 } else { 1 } }
+}
+
+// Saves a report, and prints what's now on record and the new outlook.
+fn report(
+  folder: Path,
+  today: Date,
+  outcome: Outcome,
+  words: [Text],
+  options: ReportOptions,
+) -> Output {
+  course = read_course(folder, today)
+  items = words.map(word => reporting.parse_item(course, word))
+  dates = options.on else Dates { first: today, last: today }
+  var now = Progress {}, recorded = List<Date>()
+  io.update("{folder}/progress.json", contents => {
+    now = if contents is some(saved) { decode_progress(saved) } else { Progress {} }
+    recorded = reporting.record(edit now, course, today, dates, outcome, items)
+    (json.pretty(json.encode(now)) + "\n").into_bytes()
+  })
+
+  var text = ""
+  for date in recorded { text.add(reporting.describe(now, course, date) + "\n") }
+  if recorded.is_empty() {
+    text.add("There was nothing to report for {dates}.\n")
+  } else if outcome is not :done or not items.is_empty() {
+    text.add("If that isn't all that the sheet asked for, print new sheets.\n")
+  }
+
+  text.add("\n" + pages.outlook(course, planning.make(course, now.status(course, today))))
+  Output { text, exit_code: 0 }
 }
 
 fn run(options: Options) -> Output {
@@ -81,6 +128,9 @@ fn run(options: Options) -> Output {
     :plan(folder) => show(folder.path(), today, pages.overview)
     :sheets(folder, wanted) =>
       show(folder.path(), today, (course, plan) => sheets.weekly(course, plan, wanted.weeks))
+    :done(folder, words, when) => report(folder.path(), today, :done, words, when)
+    :shaky(folder, words, when) => report(folder.path(), today, :shaky, words, when)
+    :missed(folder, words, when) => report(folder.path(), today, :missed, words, when)
   }
 }
 
@@ -89,6 +139,7 @@ fn main() -> u8 {
   output = run(options) catch failure {
     return match failure {
       Stop(stop) => io.report(2, "leyn: {system.unquoted_line(stop.message)}")
+      reporting.Refusal(refusal) => io.report(2, "leyn: {system.unquoted_line(refusal.message)}")
       io.Error(e) => io.report(2, "leyn: {e}")
     }
   }

@@ -1,5 +1,7 @@
 // These tests run the real main on a simulated machine.
-import server/scenarios { CommandResult, run_command, write_file }
+import server/scenarios {
+  CommandResult, check_all_or_nothing, check_concurrent, read_file, run_command, write_file,
+}
 import ./samples { heading }
 
 const reading = heading + """
@@ -103,5 +105,60 @@ test "the plan starts from her saved progress" with scenarios {
     expect words.contains("Sun 17 Jan: 3 minutes   [ ]  3 min  Lesson 1: Repeat with marks")
     expect words.contains("Note: There's no report for 2 practice days, starting Tue 12 Jan.")
     expect words.contains("Note: Her reports name phrases that aren't in the reading: gone.")
+  })
+}
+
+test "a report is saved, and moves the ready date" with scenarios {
+  with_folder(() => {
+    expect run_on("01-10", "done maya") == CommandResult {
+      stdout: """
+        Sun 10 Jan: lesson 1 done
+
+        Ceremony: Sat 13 Mar 2027
+        Ready: Tue 26 Jan 2027
+        Final rehearsals: Sun 7 Mar, Tue 9 Mar, Thu 11 Mar
+
+        """,
+    }
+
+    expect run_on("01-11", "done maya").stdout
+      .starts_with("There was nothing to report for 2027-01-11.")
+    expect run_on("01-13", "shaky maya 1 --on 2027-01-12").stdout.contains("Ready: Thu 28 Jan 2027")
+    expect run_on("01-13", "plan maya").stdout.contains("etnachta      Repeat with marks")
+    expect run_on("01-13", "done maya 4")
+      == refused(`expected a lesson from 1 to 3 or "rehearsal", not "4"`)
+  })
+}
+
+test "damaged progress is refused, and left as it is" with scenarios {
+  with_folder(() => {
+    damaged = each("", `{"days":{"2027-01-10":{"sess`, `{"dais":{}}`)
+    write_file("maya/progress.json", damaged)
+    result = run_on("01-10", each("done maya", "plan maya"))
+    expect result.exit_code == 2 and result.stderr.starts_with("leyn: progress.json: ")
+    expect read_file("maya/progress.json") == damaged
+  })
+}
+
+const show_plan: Text = "plan maya --today 2027-01-12"
+
+table Concurrent | arguments: Str {
+  whole_day      | "done maya --today 2027-01-10"
+  one_lesson     | "shaky maya 1 --today 2027-01-10"
+  another_day    | "done maya 2 --today 2027-01-12"
+  plan           | "plan maya --today 2027-01-12"
+}
+
+test "two commands at once act as if one ran after the other" (
+  first: Concurrent,
+  second: Concurrent,
+) with scenarios {
+  with_folder(() => check_concurrent(first.arguments, second.arguments, reads: [show_plan]))
+}
+
+test "whatever fails, a report is saved whole or not at all" with scenarios {
+  with_folder(() => {
+    expect run_on("01-10", "done maya").exit_code == 0
+    check_all_or_nothing("done maya --today 2027-01-12", reads: [show_plan])
   })
 }

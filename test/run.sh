@@ -24,6 +24,15 @@ cp "$(dirname "$0")/../examples/maya/reading.txt" maya/
 expect_exit 0 "$PROGRAM" plan maya --today 2027-01-07
 expect_text out 'Ready: '
 
+expect_exit 0 "$PROGRAM" done maya --on 2027-01-10..2027-01-14 --today 2027-01-14
+expect_text out 'Thu 14 Jan: lessons 2-3 done'
+expect_exit 0 "$PROGRAM" sheets maya --weeks 1 --today 2027-01-15
+expect_text out 'Lesson 3: Repeat with marks'
+
+expect_exit 1 "$PROGRAM" plan maya --today 2027-03-01
+expect_text out 'WARNING'
+expect_text out 'Final rehearsals: Mon 8 Mar, Wed 10 Mar, Thu 11 Mar'
+
 expect_exit 2 "$PROGRAM" plan missing
 expect_text err 'no such file or folder'
 

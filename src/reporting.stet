@@ -1,0 +1,165 @@
+// Turns what she says about her practice into reports.
+import time { Date }
+import ./calendar { Dates, short_date }
+import ./course { Course }
+import ./pages
+import ./planning
+import ./progress { DayReport, Outcome, Progress, RehearsalReport, Session }
+import ./schedule
+
+// `lesson` holds a position in the course's lessons.
+pub type Item = lesson(Size) | rehearsal
+
+pub data Refusal { message: Text }
+
+pub fn parse_item(course: Course, word: Str) -> Item {
+  if word == "rehearsal" { return :rehearsal }
+  if word.to_int() is some(number) and 1 <= number <= course.lessons.size {
+    return :lesson(number - 1)
+  }
+
+  fail Refusal {
+    message: "expected a lesson from 1 to {course.lessons.size} or \"rehearsal\", not \"{word}\"",
+  }
+}
+
+// Records an outcome for these items, or for the whole of each day if there are none. Returns the
+// days that it recorded.
+pub fn record(
+  edit progress: Progress,
+  course: Course,
+  today: Date,
+  dates: Dates,
+  outcome: Outcome,
+  items: [Item],
+) -> List<Date> {
+  // Her reports for other days stay as they were.
+  claim every date: Date {
+    dates.first <= date <= dates.last or progress.days.get(date) == (old progress).days.get(date)
+  }
+
+  is_range = dates.first != dates.last
+  if dates.last > today { fail Refusal { message: "{dates.last} hasn't come yet" } }
+  if dates.first < course.start {
+    fail Refusal { message: "{dates.first} is before the start, which is {course.start}" }
+  }
+
+  if is_range and not items.is_empty() {
+    fail Refusal { message: "lessons can be named for only one day at a time" }
+  }
+
+  if outcome is :shaky and (items.is_empty() or items.has(:rehearsal)) {
+    fail Refusal { message: "name the lessons that were shaky" }
+  }
+
+  var recorded = List<Date>()
+  for date in dates.first.through(dates.last) {
+    if is_range and (progress.days.has(date) or course.calendar.minutes_on(date) == 0) { continue }
+    report = if not items.is_empty() {
+      with_items(progress, course, date, outcome, items)
+    } else if outcome is :done {
+      as_planned(progress, course, date) else continue
+    } else {
+      DayReport {}
+    }
+
+    progress.days[date] = report
+    recorded.push(date)
+  }
+
+  recorded
+}
+
+fn with_items(
+  progress: Progress,
+  course: Course,
+  date: Date,
+  outcome: Outcome,
+  items: [Item],
+) -> DayReport {
+  if outcome is :done and items.has(:rehearsal) and not is_rehearsal_time(course, date) {
+    fail Refusal { message: "the final rehearsals haven't begun by {date}" }
+  }
+
+  var report = progress.days.get(date) else DayReport {}
+  for item in items { set_outcome(edit report, course, item, outcome) }
+  report
+}
+
+// An early run-through doesn't count, or it would hide the loss of a final rehearsal.
+fn is_rehearsal_time(course: Course, date: Date) -> Bool {
+  planning.slots_from(course, course.start)
+    .any(slot => slot.rehearsal_minutes is not none and slot.date <= date)
+}
+
+// Marks as done what the day's sheet had, apart from what she has reported already. Returns none if
+// the sheet had nothing.
+fn as_planned(progress: Progress, course: Course, date: Date) -> DayReport? {
+  // After a gap, her sheet and the plan may differ, and she'd get credit for the wrong lessons.
+  if progress.unreported_before(course, date).first() is some(gap) {
+    fail Refusal {
+      message: "{gap} has no report. Report the days in order, with --on, or name the lessons",
+    }
+  }
+
+  slot = try planning.slots_from(course, date).first_where(each => each.date == date)
+  day = schedule.plan_day(course, progress.on_morning(course, date).standings, slot)
+  if not day.has_work() { return none }
+
+  var items: List<Item> = day.tasks.map(task => Item.lesson(task.lesson))
+  if day.rehearsal is not none { items.push(:rehearsal) }
+  var report = progress.days.get(date) else DayReport {}
+  for item in items {
+    if outcome_of(report, course, item) is none { set_outcome(edit report, course, item, :done) }
+  }
+
+  report
+}
+
+fn set_outcome(edit report: DayReport, course: Course, item: Item, outcome: Outcome) {
+  match item {
+    :rehearsal => report.rehearsal = RehearsalReport {
+      ceremony: course.ceremony,
+      was_held: outcome is :done,
+    }
+    :lesson(index) => {
+      phrases = course.phrase_names(course.lessons[index])
+      for edit session in report.sessions { session.phrases.retain(name => not phrases.has(name)) }
+      report.sessions.retain(session => not session.phrases.is_empty())
+      report.sessions.push(Session { phrases, outcome })
+    }
+  }
+}
+
+fn outcome_of(report: DayReport, course: Course, item: Item) -> Outcome? {
+  match item {
+    :rehearsal => if (try report.rehearsal).was_held { :done } else { :missed }
+    :lesson(index) => {
+      lesson = course.lessons[index]
+      phrases = course.phrases[lesson.first..lesson.end]
+      report.sessions.first_where(
+        session => phrases.any(phrase => session.phrases.has(phrase.name))
+      )?.outcome
+    }
+  }
+}
+
+// Says all that's on record for a day, as in "Sun 10 Jan: lessons 1-2 done; lesson 3 shaky".
+pub fn describe(progress: Progress, course: Course, date: Date) -> Text {
+  report = progress.days.get(date) else return "{short_date(date)}: no report"
+  var parts = List<Text>()
+  if outcome_of(report, course, :rehearsal) is some(outcome) {
+    parts.push("rehearsal {outcome.name}")
+  }
+
+  for outcome in Outcome.all {
+    var lessons = List<Size>()
+    for index in 0..course.lessons.size {
+      if outcome_of(report, course, :lesson(index)) == outcome { lessons.push(index) }
+    }
+
+    if not lessons.is_empty() { parts.push("{pages.lesson_list(lessons)} {outcome.name}") }
+  }
+
+  "{short_date(date)}: {if parts.is_empty() { "missed" } else { parts.join("; ") }}"
+}
