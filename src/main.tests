@@ -59,6 +59,8 @@ test "a plan that falls short says so, and exits with 1" with scenarios {
 
       WARNING: There's no day left for 1 final rehearsal of the 3 wanted. Each needs
       a practice day of at least 2 minutes.
+
+      Adding 60 minutes to each practice day wouldn't be enough.
       """)
 
     expect run_on("03-13", "plan maya")
@@ -72,6 +74,7 @@ test "a lesson that's too long is explained" with scenarios {
     words = run_on("01-07", "plan maya").stdout.replace("\n", " ")
     expect words.contains("Ready: no date")
     expect words.contains("Lesson 3 needs a session of 25 minutes")
+    expect words.contains("Adding 5 minutes to each practice day would put her on track.")
     expect words.contains(
       "The breaks don't allow lesson 3 to be kept to 12 words and 1 new melody."
     )

@@ -1,6 +1,7 @@
 // The tutor's overview of a plan, and the pieces of text that other output shares with it.
 import unicode
 import unicode/wrapping
+import ./advice
 import ./calendar { long_date, short_date }
 import ./course { Course }
 import ./lessons { Lesson }
@@ -22,6 +23,7 @@ pub fn outlook(course: Course, plan: Plan) -> Text {
   var text = "Ceremony: {long_date(course.ceremony)}\nReady: {ready_date(plan)}\n"
   text.add(paragraph("Final rehearsals: {rehearsal_dates(plan)}"))
   for warning in warnings(course, plan) { text.add("\n" + paragraph("WARNING: {warning}")) }
+  if not plan.is_on_track() { text.add("\n" + paragraph(remedy(course, plan.status))) }
   for note in notes(plan.status) { text.add("\n" + paragraph("Note: {note}")) }
   text
 }
@@ -71,6 +73,14 @@ fn lateness(course: Course, plan: Plan) -> Text {
   }
 
   text
+}
+
+fn remedy(course: Course, status: Status) -> Text {
+  if advice.extra_minutes(course, status) is some(extra) {
+    "Adding {extra} minutes to each practice day would put her on track."
+  } else {
+    "Adding {advice.most_extra_minutes} minutes to each practice day wouldn't be enough."
+  }
 }
 
 fn notes(status: Status) -> List<Text> {
