@@ -10,7 +10,7 @@ const extras: List<Minutes> = [5, 10, 15, 20, 30, 45, most_extra_minutes]
 // Returns the least of a few amounts that puts her on track if it's added to each practice day.
 pub fn extra_minutes(course: Course, status: Status) -> Int? {
   for extra in extras {
-    if planning.make(with_longer_days(course, extra), status).is_on_track() { return extra }
+    if planning.make(with_longer_days(copy course, extra), status).is_on_track() { return extra }
   }
 
   none

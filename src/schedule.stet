@@ -64,7 +64,7 @@ fn due_lessons(standings: [Standing], date: Date, is_wanted: fn(Step) -> Bool) -
     }
   }
 
-  due.sort()
+  due.sort_by_int(each => each.0)
   due.map(each => each.1)
 }
 
