@@ -49,8 +49,14 @@ pub fn Calendar.practice_days(self, from: Date, until: Date) -> List<PracticeDay
     day.date < until and 0 < day.minutes == @minutes_on(day.date)
   }
 
+  claim every at in 1..result.size {
+    result[at - 1].date.day_number() < result[at].date.day_number()
+  }
+
   var days = List<PracticeDay>()
-  for date in from.through(until) {
+  for offset, date in from.through(until) {
+    invariant every day in days { day.date.day_number() < from.day_number() + offset }
+
     minutes = @minutes_on(date)
     if date < until and minutes > 0 { days.push(PracticeDay { date, minutes }) }
   }

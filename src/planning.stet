@@ -38,6 +38,11 @@ pub fn slots_from(course: Course, from: Date) -> List<Slot> {
 }
 
 pub fn make(course: Course, status: Status) -> Plan {
+  // The days are in order, so no date's minutes are spent twice.
+  claim every at in 1..result.days.size {
+    result.days[at - 1].date.day_number() < result.days[at].date.day_number()
+  }
+
   // No day asks for more minutes than the calendar gives her.
   claim every day in result.days {
     day.date < course.ceremony and day.minutes <= course.calendar.minutes_on(day.date)
