@@ -115,7 +115,7 @@ fn report(
   if recorded.is_empty() {
     text.add("There was nothing to report for {dates}.\n")
   } else if outcome is not :done or not items.is_empty() {
-    text.add("If that isn't all that the sheet asked for, print new sheets.\n")
+    text.add("Unless all went as the sheet said, print new sheets.\n")
   }
 
   text.add("\n" + pages.outlook(course, planning.make(course, now.status(course, today))))
