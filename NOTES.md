@@ -13,3 +13,24 @@
 4. No day asks for more minutes than I have that day.
 5. Falling behind never takes away my final rehearsals. If one can't be held, or I won't be ready for it, I'm told.
 6. What I've reported is never lost, and I'm never credited with a lesson that I didn't report.
+
+## Other rules
+- A lesson's number depends only on the phrases, the breaks, `knows` and the two lesson limits. Editing those can renumber lessons, but her progress stays with each phrase.
+- A lesson is only as far along as its weakest phrase.
+- Reports that name a phrase that has left the reading are kept, and a note names the phrase.
+- Where `on` and `off` lines overlap, the later line applies. The day of the ceremony has no practice.
+- Melody names are compared without regard to case.
+- Each step is rounded up to whole minutes, and is never split across days. Nor is a rehearsal. One that fits no day gives a warning.
+- A day's time goes first to its rehearsal, then to lessons under way with the longest overdue first, then to one new lesson, then to refreshing, and then to more new lessons. A rehearsal day has no refreshing.
+- Lessons start in the reading's order, but she may report any lesson on any day. A lesson moves at most one step a day.
+- Once today has a report, the plan starts tomorrow, and whatever she didn't report for today counts as missed.
+- `done` with no lessons means the day's sheet as replanned from her earlier reports, apart from what she has already reported for that day. It's refused while a day with work since her last report has none.
+- `missed` with no lessons erases that day's other reports. A range of dates leaves alone each day that has a report, and can't name lessons.
+- Reports for the future, or for before the start, are refused. `--today` ignores the reports after that date.
+- A rehearsal can be reported as done on any day from the first final rehearsal on, so a missed one can be made up. It stops counting if the ceremony is moved.
+- Once the rehearsals have begun, she's on track if she'll be ready before the next one, or before the ceremony if none is left.
+- If she won't be ready by the ceremony, the ready date assumes that she goes on with her usual week after it.
+- The advice tries 5, 10, 15, 20, 30, 45 and 60 more minutes on each practice day.
+- Weeks run from Sunday to Shabbat, and sheets are separated by form feeds. A week with no practice days has no sheet.
+- From the day of the ceremony on, every command is refused.
+- A damaged progress.json is refused and left as it is.
