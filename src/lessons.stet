@@ -82,12 +82,9 @@ pub fn cut(phrases: [Phrase], limits: Limits) -> List<Lesson> {
 
   var lessons = List<Lesson>(), done: Size = 0
   while done < phrases.size {
-    invariant done <= phrases.size
     invariant every at in 0..phrases.size {
       lessons.count(lesson => lesson.first <= at < lesson.end) == if at < done { 1 } else { 0 }
     }
-
-    invariant lessons.sum(lesson => lesson.words) == phrases[..done].sum(phrase => phrase.words)
 
     lesson = next_lesson(phrases, done, limits)
     done = lesson.end

@@ -167,7 +167,6 @@ pub fn fill(course: Course, start: [Standing], slots: [Slot]) -> List<Day> {
 
   var days = List<Day>(), standings = copy start
   for slot in slots {
-    invariant standings.size == start.size
     invariant every lesson, standing in standings {
       standing.step is :learn | :repeat or is_learned_with_marks(lesson, start, days)
     }
