@@ -13,6 +13,7 @@
 4. No day asks for more minutes than I have that day.
 5. Falling behind never takes away my final rehearsals. If one can't be held, or I won't be ready for it, I'm told.
 6. What I've reported is never lost, and I'm never credited with a lesson that I didn't report.
+7. Printing never loses or changes a report, even through a crash or beside another command.
 
 ## Other rules
 - A lesson's number depends only on the phrases, the breaks, `knows` and the two lesson limits. Editing those can renumber lessons, but her progress stays with each phrase.
@@ -33,4 +34,4 @@
 - The advice tries 5, 10, 15, 20, 30, 45 and 60 more minutes on each practice day.
 - Weeks run from Sunday to Shabbat, and sheets are separated by form feeds. A week with no practice days has no sheet.
 - From the day of the ceremony on, every command is refused.
-- A damaged progress.json is refused and left as it is.
+- A damaged progress.json or printed.json is refused and left as it is.

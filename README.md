@@ -4,7 +4,7 @@ Divides a bat mitzvah Torah reading into daily practice. It cuts the reading int
 
 ## Running it
 
-Build it with `stet release -o out/leyn`, and put out/ on your PATH. Each student has a folder, with the tutor's `reading.txt` in it. Her reports are saved beside that, in `progress.json`.
+Build it with `stet release -o out/leyn`, and put out/ on your PATH. Each student has a folder, with the tutor's `reading.txt` in it. Her reports are saved beside that, in `progress.json`, and `sheets` remembers what it printed for each date in `printed.json`. If it can't save that, it prints no sheets.
 
     cp -r examples/maya /tmp/maya
     leyn plan /tmp/maya --today 2027-01-10                # the lessons and the ready date

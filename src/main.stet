@@ -10,6 +10,7 @@ import ./course { Course }
 import ./course_file
 import ./pages
 import ./planning { Plan }
+import ./printed { Printed }
 import ./progress { Outcome, Progress }
 import ./reporting
 import ./sheets
@@ -76,6 +77,19 @@ fn read_progress(folder: Path) -> Progress {
   decode_progress(saved)
 }
 
+// A file that can't be understood is refused, since without it she could get the wrong credit.
+fn decode_printed(saved: [u8]) -> Printed {
+  json.decode_saved<Printed>(saved) catch e { fail Stop { message: "printed.json: {e}" } }
+}
+
+fn save_printed(folder: Path, course: Course, printing: sheets.Printing) {
+  io.update("{folder}/printed.json", contents => {
+    var all = if contents is some(saved) { decode_printed(saved) } else { Printed {} }
+    all.remember(course, printing.days)
+    (json.encode(all) + "\n").into_bytes()
+  })
+}
+
 fn local_today() -> Date {
   here = zone.local(system.time_zone()) catch e { fail Stop { message: "{e}" } }
   here.to_local(Clock.now()).date
@@ -83,13 +97,28 @@ fn local_today() -> Date {
 
 data Output { text: Text, exit_code: u8 }
 
-// Prints a view of today's plan, and exits with 1 if the plan has a warning.
-fn show(folder: Path, today: Date, view: fn(Course, Plan) -> Text) -> Output {
+fn exit_code_for(plan: Plan) -> u8 {
+  if plan.is_on_track() { 0 } else { 1 }
+}
+
+fn show_overview(folder: Path, today: Date) -> Output {
   claim never uses files except [files.read]
 
   course = read_course(folder, today)
   plan = planning.make(course, read_progress(folder).status(course, today))
-  Output { text: view(course, plan), exit_code: if plan.is_on_track() { 0 } else { 1 } }
+  Output { text: pages.overview(course, plan), exit_code: exit_code_for(plan) }
+}
+
+fn print_sheets(folder: Path, today: Date, options: SheetOptions) -> Output {
+  // No sheet goes out unless it has been remembered, and nothing else is written.
+  claim if succeeds { save_printed returned _ }
+  claim never uses files except [files.read, save_printed]
+
+  course = read_course(folder, today)
+  plan = planning.make(course, read_progress(folder).status(course, today))
+  printing = sheets.weekly(course, plan, options.weeks)
+  save_printed(folder, course, printing)
+  Output { text: printing.text, exit_code: exit_code_for(plan) }
 }
 
 // Saves a report, and prints what's now on record and the new outlook.
@@ -125,9 +154,8 @@ fn report(
 fn run(options: Options) -> Output {
   today = options.today else local_today()
   match options.command {
-    :plan(folder) => show(folder.path(), today, pages.overview)
-    :sheets(folder, wanted) =>
-      show(folder.path(), today, (course, plan) => sheets.weekly(course, plan, wanted.weeks))
+    :plan(folder) => show_overview(folder.path(), today)
+    :sheets(folder, wanted) => print_sheets(folder.path(), today, wanted)
     :done(folder, words, when) => report(folder.path(), today, :done, words, when)
     :shaky(folder, words, when) => report(folder.path(), today, :shaky, words, when)
     :missed(folder, words, when) => report(folder.path(), today, :missed, words, when)

@@ -1,6 +1,7 @@
 // These tests run the real main on a simulated machine.
 import server/scenarios {
-  CommandResult, check_all_or_nothing, check_concurrent, read_file, run_command, write_file,
+  CommandResult, check_all_or_nothing, check_concurrent, main_host, read_file, run_command,
+  write_file,
 }
 import ./paper
 import ./progress { DayReport }
@@ -165,6 +166,67 @@ test "whatever fails, a report is saved whole or not at all" with scenarios {
   with_folder(() => {
     expect run_on("01-10", "done maya").exit_code == 0
     check_all_or_nothing("done maya --today 2027-01-12", reads: [show_plan])
+  })
+}
+
+fn saved_sheets() -> Printed {
+  saved = read_file("maya/printed.json") else return Printed {}
+  json.decode<Printed>(saved) catch e { panic("{e}") }
+}
+
+fn sheet_of(date: Str) -> printed.DaySheet? { saved_sheets().days.get(samples.date("2027-{date}")) }
+
+test "sheets remembers just the dates that it prints, and plan saves nothing" with scenarios {
+  with_folder(() => {
+    _ = run_on("01-07", "plan maya")
+    expect read_file("maya/printed.json") is none
+
+    _ = run_on("01-07", "sheets maya --weeks 1")
+    expect saved_sheets().days.size == 3
+    expect sheet_of("01-10")?.lessons
+      == Set.of([printed.SheetLesson { phrases: ["1:1a", "1:1b"], title: "Learn with marks" }])
+
+    _ = run_on("01-07", "sheets maya")
+    first = saved_sheets()
+    expect sheet_of("03-04") == printed.DaySheet { lessons: Set(), has_rehearsal: false }
+    expect sheet_of("03-07") == printed.DaySheet { lessons: Set(), has_rehearsal: true }
+
+    expect run_on("03-01", "sheets maya --weeks 1").exit_code == 1
+    changed = saved_sheets().days
+      .keys()
+      .filter(date => saved_sheets().days.get(date) != first.days.get(date))
+    expect changed == [samples.date("2027-03-02"), samples.date("2027-03-04")]
+    expect saved_sheets().days.size == 27 and read_file("maya/progress.json") is none
+  })
+}
+
+test "sheets that can't be remembered aren't printed" with scenarios {
+  with_folder(() => {
+    main_host().edit_disk(disk => { disk.free_bytes = 0 })
+    result = run_on("01-07", "sheets maya")
+    expect result.exit_code == 2 and result.stdout == "" and result.stderr.contains("printed.json")
+  })
+}
+
+test "a damaged record of the sheets is refused, and left as it is" with scenarios {
+  with_folder(() => {
+    damaged = each("", `{"days":{"2027-01-10":{"less`, `{"dais":{}}`)
+    write_file("maya/printed.json", damaged)
+    result = run_on("01-10", "sheets maya")
+    expect result.exit_code == 2 and result.stdout == ""
+    expect result.stderr.starts_with("leyn: printed.json: ")
+    expect read_file("maya/printed.json") == damaged
+  })
+}
+
+test "whatever fails, a printing is saved whole or not at all, and her reports stay"
+    with scenarios {
+  with_folder(() => {
+    expect run_on("01-10", "sheets maya --weeks 2").exit_code == 0
+    expect run_on("01-10", "shaky maya 1").exit_code == 0
+    reports = read_file("maya/progress.json")
+    check_all_or_nothing("sheets maya --weeks 1 --today 2027-01-12")
+    expect read_file("maya/progress.json") == reports
   })
 }
 

@@ -9,17 +9,22 @@ import ./schedule { Day }
 
 const footer: Str = "If you miss a step, or it's still shaky, report it and print a new sheet. Don't go on to the lesson's next step from this one."
 
+// `days` has the days that are in the text.
+pub data Printing { text: Text, days: List<Day> }
+
 // Returns a sheet for each week that has a practice day, with form feeds between them. Each has the
 // warnings, since she may see only one.
-pub fn weekly(course: Course, plan: Plan, most_sheets: Int?) -> Text {
+pub fn weekly(course: Course, plan: Plan, most_sheets: Int?) -> Printing {
   heading = pages.heading(course, plan)
-  var sheets = List<Text>()
+  var sheets = List<Text>(), days = List<Day>()
   for week in plan.days.chunks_by(day => sunday_number(day.date)) {
     if sheets.size == most_sheets { break }
     sheets.push("{heading}\n{week_text(course, week)}")
+    days.extend(week)
   }
 
-  if sheets.is_empty() { "{heading}\nNo practice days are left.\n" } else { sheets.join("\u{c}\n") }
+  if sheets.is_empty() { sheets.push("{heading}\nNo practice days are left.\n") }
+  Printing { text: sheets.join("\u{c}\n"), days }
 }
 
 fn sunday_number(date: Date) -> Int { date.day_number() - calendar.days_since_sunday(date) }

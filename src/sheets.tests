@@ -12,7 +12,7 @@ fn sheets_from(from: Str, most_sheets: Int? = none) -> List<Text> {
     1:2 | 7 | etnachta | Veha'aretz
     """)
   status = Status { date: date(from), standings: List.filled(2, Standing {}) }
-  weekly(sample, planning.make(sample, status), most_sheets)
+  weekly(sample, planning.make(sample, status), most_sheets).text
     .split_text("\u{c}\n")
     .map(each => copy each)
 }
