@@ -13,7 +13,9 @@
 4. No day asks for more minutes than I have that day.
 5. Falling behind never takes away my final rehearsals. If one can't be held, or I won't be ready for it, I'm told.
 6. What I've reported is never lost, and I'm never credited with a lesson that I didn't report.
-7. Printing never loses or changes a report, even through a crash or beside another command.
+7. `done` with no lessons never credits work that wasn't on the day's last printed sheet, if it has one.
+8. If I follow the sheets, my reports are in before each reprinting, and nothing is edited, no sheet is outdated.
+9. Printing never loses or changes a report, even through a crash or beside another command.
 
 ## Other rules
 - A lesson's number depends only on the phrases, the breaks, `knows` and the two lesson limits. Editing those can renumber lessons, but her progress stays with each phrase.

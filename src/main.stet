@@ -82,6 +82,14 @@ fn decode_printed(saved: [u8]) -> Printed {
   json.decode_saved<Printed>(saved) catch e { fail Stop { message: "printed.json: {e}" } }
 }
 
+fn read_printed(folder: Path) -> Printed {
+  saved = io.read("{folder}/printed.json") catch io.Error { reason: :missing, .. } {
+    return Printed {}
+  }
+
+  decode_printed(saved)
+}
+
 fn save_printed(folder: Path, course: Course, printing: sheets.Printing) {
   io.update("{folder}/printed.json", contents => {
     var all = if contents is some(saved) { decode_printed(saved) } else { Printed {} }
@@ -132,10 +140,12 @@ fn report(
   course = read_course(folder, today)
   items = words.map(word => reporting.parse_item(course, word))
   dates = options.on else Dates { first: today, last: today }
+  is_whole_sheet = outcome is :done and items.is_empty()
+  last_printed = if is_whole_sheet { read_printed(folder) } else { Printed {} }
   var now = Progress {}, recorded = List<Date>()
   io.update("{folder}/progress.json", contents => {
     now = if contents is some(saved) { decode_progress(saved) } else { Progress {} }
-    recorded = reporting.record(edit now, course, today, dates, outcome, items)
+    recorded = reporting.record(edit now, course, last_printed, today, dates, outcome, items)
     (json.pretty(json.encode(now)) + "\n").into_bytes()
   })
 
@@ -143,7 +153,7 @@ fn report(
   for date in recorded { text.add(reporting.describe(now, course, date) + "\n") }
   if recorded.is_empty() {
     text.add("There was nothing to report for {dates}.\n")
-  } else if outcome is not :done or not items.is_empty() {
+  } else if not is_whole_sheet {
     text.add("Unless all went as the sheet said, print new sheets.\n")
   }
 

@@ -212,9 +212,14 @@ test "a damaged record of the sheets is refused, and left as it is" with scenari
   with_folder(() => {
     damaged = each("", `{"days":{"2027-01-10":{"less`, `{"dais":{}}`)
     write_file("maya/printed.json", damaged)
-    result = run_on("01-10", "sheets maya")
+    result = run_on("01-10", each("sheets maya", "done maya"))
     expect result.exit_code == 2 and result.stdout == ""
     expect result.stderr.starts_with("leyn: printed.json: ")
+    expect read_file("maya/progress.json") is none
+    for unaffected in ["plan maya", "done maya 1", "shaky maya 1", "missed maya"] {
+      expect run_on("01-10", unaffected).exit_code == 0
+    }
+
     expect read_file("maya/printed.json") == damaged
   })
 }
@@ -428,6 +433,22 @@ test "after a missed day, she's credited only with the lessons that are named" w
 
         """,
     }
+  })
+}
+
+test "an edit can outdate a sheet, and then none of a range is recorded" with scenarios {
+  with_folder(() => {
+    write_file("maya/reading.txt", edited_reading(:shorter_lessons))
+    _ = run_on("01-10", "sheets maya --weeks 1")
+    write_file("maya/reading.txt", edited_reading(:faster))
+    expect run_on("01-11", "done maya --on 2027-01-10..2027-01-11") == outdated("01-10")
+
+    write_file("maya/reading.txt", edited_reading(:shorter_lessons) + "on: 2027-01-13 1")
+    expect run_on("01-14", "done maya --on 2027-01-10..2027-01-14") == outdated("01-13")
+    expect read_file("maya/progress.json") is none
+
+    _ = run_on("01-10", "sheets maya --weeks 1")
+    expect run_on("01-14", "done maya --on 2027-01-10..2027-01-14").exit_code == 0
   })
 }
 

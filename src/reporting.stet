@@ -4,6 +4,7 @@ import ./calendar { Dates, short_date }
 import ./course { Course }
 import ./pages
 import ./planning
+import ./printed { Printed }
 import ./progress { DayReport, Outcome, Progress, RehearsalReport, Session }
 import ./schedule
 
@@ -28,6 +29,7 @@ pub fn parse_item(course: Course, word: Str) -> Item {
 pub fn record(
   edit progress: Progress,
   course: Course,
+  sheets: Printed,
   today: Date,
   dates: Dates,
   outcome: Outcome,
@@ -58,7 +60,7 @@ pub fn record(
     report = if not items.is_empty() {
       with_items(progress, course, date, outcome, items)
     } else if outcome is :done {
-      as_planned(progress, course, date) else continue
+      as_planned(progress, course, sheets, date) else continue
     } else {
       DayReport {}
     }
@@ -94,7 +96,7 @@ fn is_rehearsal_time(course: Course, date: Date) -> Bool {
 
 // Marks as done what the day's sheet had, apart from what she has reported already. Returns none if
 // the sheet had nothing.
-fn as_planned(progress: Progress, course: Course, date: Date) -> DayReport? {
+fn as_planned(progress: Progress, course: Course, sheets: Printed, date: Date) -> DayReport? {
   // After a gap, her sheet and the plan may differ, and she'd get credit for the wrong lessons.
   if progress.unreported_before(course, date).first() is some(gap) {
     fail Refusal {
@@ -104,6 +106,12 @@ fn as_planned(progress: Progress, course: Course, date: Date) -> DayReport? {
 
   slot = try planning.slots_from(course, date).first_where(each => each.date == date)
   day = schedule.plan_day(course, progress.on_morning(course, date).standings, slot)
+  if sheets.days.get(date) is some(sheet) and sheet != printed.sheet_for(course, day) {
+    fail Refusal {
+      message: "the printed sheet for {date} is outdated. Name the lessons that she did",
+    }
+  }
+
   if not day.has_work() { return none }
 
   var items: List<Item> = day.tasks.map(task => Item.lesson(task.lesson))

@@ -9,7 +9,15 @@ fn three_lessons() -> Course {
 fn Progress.say(edit self, on: Str, outcome: Outcome, items: [Item] = []) -> Text {
   sample = three_lessons()
   dates = Dates.parse(on) else panic("the test's dates are valid")
-  recorded = record(edit self, sample, date("2027-03-12"), dates, outcome, items) catch refusal {
+  recorded = record(
+    edit self,
+    sample,
+    Printed {},
+    date("2027-03-12"),
+    dates,
+    outcome,
+    items,
+  ) catch refusal {
     return refusal.message
   }
 
@@ -93,13 +101,14 @@ test "replanning keeps the rules, and changes nothing while she follows the shee
     first = day.tasks.first_items(1).map(task => Item.lesson(task.lesson))
     dates = Dates { first: day.date, last: day.date }
     if habit is :first_is_shaky {
-      _ = record(edit saved, sample, day.date, dates, :shaky, first)
+      _ = record(edit saved, sample, Printed {}, day.date, dates, :shaky, first)
     }
 
     _ = match habit {
-      :follows_sheet | :first_is_shaky => record(edit saved, sample, day.date, dates, :done, [])
-      :does_only_first => record(edit saved, sample, day.date, dates, :done, first)
-      :skips => record(edit saved, sample, day.date, dates, :missed, [])
+      :follows_sheet | :first_is_shaky =>
+        record(edit saved, sample, Printed {}, day.date, dates, :done, [])
+      :does_only_first => record(edit saved, sample, Printed {}, day.date, dates, :done, first)
+      :skips => record(edit saved, sample, Printed {}, day.date, dates, :missed, [])
     }
 
     did_rest = habit is :follows_sheet | :first_is_shaky
@@ -116,3 +125,96 @@ test "replanning keeps the rules, and changes nothing while she follows the shee
 }
 
 fn outline(day: schedule.Day) -> Text { "{day.date} {day.minutes} {day.tasks}" }
+
+// Prints every sheet for one reading, and reports these days as done by another.
+fn done_after_edit(before: Str, after: Str, on: Str) -> Text {
+  first = course_with("practice: Sun Tue Thu 20\nknows: a\n" + before)
+  edited = course_with("practice: Sun Tue Thu 20\nknows: a\n" + after)
+  var saved = Progress {}, sheets = Printed {}
+  sheets.remember(first, planning.make(first, saved.status(first, first.start)).days)
+  dates = Dates.parse(on) else panic("the test's dates are valid")
+  recorded = record(edit saved, edited, sheets, dates.last, dates, :done, []) catch refusal {
+    return refusal.message
+  }
+
+  recorded.map(each => describe(saved, edited, each)).join("\n")
+}
+
+fn outdated(on: Str) -> Text {
+  "the printed sheet for {on} is outdated. Name the lessons that she did"
+}
+
+const phrases_pqr: Str = "p | 4 | a\nq | 4 | a\nr | 4 | a\nbreak\n"
+const phrase_s: Str = "s | 12 | a\nbreak\n"
+
+test "a sheet stays good if only the order, the numbers or the minutes change" {
+  after = each(
+    phrase_s + phrases_pqr,
+    "r | 4 | a\nq | 4 | a\np | 4 | a\nbreak\n" + phrase_s,
+    "pace: 50\n" + phrases_pqr + phrase_s,
+  )
+  expect done_after_edit(phrases_pqr + phrase_s, after, "2027-01-10")
+    == "Sun 10 Jan: lessons 1-2 done"
+}
+
+test "a sheet is outdated by a lesson more or less, other phrases or a rehearsal" {
+  (one, other) = each(
+    (phrases_pqr, phrases_pqr + phrase_s),
+    (phrases_pqr, phrases_pqr.replace("q |", "x |")),
+    (phrases_pqr, phrases_pqr + "rehearsals: 27"),
+    (phrases_pqr, phrases_pqr + "on: 2027-01-10 1"),  // This one has nothing to practice.
+  )
+  expect done_after_edit(one, other, "2027-01-10") == outdated("2027-01-10")
+  expect done_after_edit(other, one, "2027-01-10") == outdated("2027-01-10")
+}
+
+test "a sheet is outdated by another step of the same lesson" {
+  expect done_after_edit(phrase_s, phrase_s + "off: 2027-01-10", "2027-01-12")
+    == outdated("2027-01-12")
+}
+
+test "a day off and a day that was never printed aren't outdated" {
+  expect done_after_edit(phrase_s, phrase_s + "off: 2027-01-10", "2027-01-10") == ""
+  expect done_after_edit(phrase_s + "off: 2027-01-10", phrase_s, "2027-01-10")
+    == "Sun 10 Jan: lesson 1 done"
+}
+
+test "a day with no report is named before an outdated sheet is" {
+  expect done_after_edit(phrase_s, phrases_pqr, "2027-01-12")
+    .starts_with("2027-01-10 has no report.")
+}
+
+type DayLength = Int where 0 <= it <= 30
+type EarlyDay = Int where 0 <= it <= 6
+type Stretch = Int where 1 <= it <= 60
+
+// The earlier reports are for single phrases, as if the tutor had moved the breaks since.
+test "whatever came before, no sheet is outdated while she follows them" (
+  weekly: [DayLength; 7],
+  earlier: List<(EarlyDay, u8, Outcome)>,
+  visits: List<(Stretch, Bool)>,
+) {
+  var sample = course_with(phrases_pqr + phrase_s + lessons_with(["b", "a", "c", "a"]))
+  for index, minutes in weekly { sample.calendar.weekly[index] = minutes }
+  var saved = Progress {}, sheets = Printed {}, today = date("2027-01-16")
+  saved.days[today] = DayReport {}
+  for (offset, phrase, outcome) in earlier {
+    name = sample.phrases[Int(phrase) % sample.phrases.size].name
+    on = sample.start.plus_days(offset) else panic("it's in 2027")
+    saved.days.get_or_insert(on, DayReport {}).sessions.push(Session { phrases: [name], outcome })
+  }
+
+  for (days, reprints) in [(1, true)] + visits + [(60, false)] {
+    if reprints {
+      sheets.remember(sample, planning.make(sample, saved.status(sample, today)).days)
+    }
+
+    last = min(today.plus_days(days) else panic("it's in 2027"), date("2027-03-12"))
+    _ = record(edit saved, sample, sheets, last, Dates { first: today, last }, :done, [])
+    today = last
+  }
+
+  for on, sheet in sheets.days {
+    expect (saved.days.get(on)?.sessions.size else 0) == sheet.lessons.size
+  }
+}
