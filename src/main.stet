@@ -98,6 +98,9 @@ fn save_printed(folder: Path, course: Course, printing: sheets.Printing) {
   })
 }
 
+// A printing depends on her reports, and a report on what was printed, so they take turns.
+fn lock_folder(folder: Path) -> io.Lock { io.lock("{folder}/") }
+
 fn local_today() -> Date {
   here = zone.local(system.time_zone()) catch e { fail Stop { message: "{e}" } }
   here.to_local(Clock.now()).date
@@ -120,9 +123,10 @@ fn show_overview(folder: Path, today: Date) -> Output {
 fn print_sheets(folder: Path, today: Date, options: SheetOptions) -> Output {
   // No sheet goes out unless it has been remembered, and nothing else is written.
   claim if succeeds { save_printed returned _ }
-  claim never uses files except [files.read, save_printed]
+  claim never uses files except [files.read, lock_folder, save_printed]
 
   course = read_course(folder, today)
+  _lock = lock_folder(folder)
   plan = planning.make(course, read_progress(folder).status(course, today))
   printing = sheets.weekly(course, plan, options.weeks)
   save_printed(folder, course, printing)
@@ -141,6 +145,7 @@ fn report(
   items = words.map(word => reporting.parse_item(course, word))
   dates = options.on else Dates { first: today, last: today }
   is_whole_sheet = outcome is :done and items.is_empty()
+  lock = lock_folder(folder)
   last_printed = if is_whole_sheet { read_printed(folder) } else { Printed {} }
   var now = Progress {}, recorded = List<Date>()
   io.update("{folder}/progress.json", contents => {
@@ -148,6 +153,8 @@ fn report(
     recorded = reporting.record(edit now, course, last_printed, today, dates, outcome, items)
     (json.pretty(json.encode(now)) + "\n").into_bytes()
   })
+
+  _ = take lock
 
   var text = ""
   for date in recorded { text.add(reporting.describe(now, course, date) + "\n") }

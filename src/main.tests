@@ -162,6 +162,27 @@ test "two commands at once act as if one ran after the other" (
   with_folder(() => check_concurrent(first.arguments, second.arguments, reads: [show_plan]))
 }
 
+table Rival      | arguments: Str {
+  catch_up       | "done maya --on 2027-01-10..2027-01-12 --today 2027-01-12"
+  correction     | "shaky maya 1 --on 2027-01-10 --today 2027-01-12"
+  other_printing | "sheets maya --weeks 2 --today 2027-01-10"
+}
+
+// The order matters. A printing that comes before the catch-up takes Sunday to be missed.
+test "a printing beside another command acts as if one ran after the other" with scenarios {
+  set_time_limit(120s)
+  with_folder(() => {
+    expect run_on("01-10", "sheets maya --weeks 1").exit_code == 0
+    printing = "sheets maya --weeks 1 --today 2027-01-12"
+    rival = each(Rival.all).arguments
+    if each(true, false) {
+      check_concurrent(printing, rival)
+    } else {
+      check_concurrent(rival, printing)
+    }
+  })
+}
+
 test "whatever fails, a report is saved whole or not at all" with scenarios {
   with_folder(() => {
     expect run_on("01-10", "done maya").exit_code == 0
