@@ -15,7 +15,16 @@ pub data Printed { days: Map<Date, DaySheet> = Map() }
 
 pub Printed is Json { is_saved = true }
 
+pub spec fn has_phrase(sheet: DaySheet, phrase: Text) -> Bool {
+  any lesson in sheet.lessons { lesson.phrases.has(phrase) }
+}
+
 pub fn sheet_for(course: Course, day: Day) -> DaySheet {
+  claim result.has_rehearsal == (day.rehearsal is not none)
+  claim every task in day.tasks {
+    every phrase in course.phrase_names(course.lessons[task.lesson]) { has_phrase(result, phrase) }
+  }
+
   lessons = day.tasks.map(task => SheetLesson {
     phrases: course.phrase_names(course.lessons[task.lesson]).sorted(),
     title: task.step.title,

@@ -4,7 +4,7 @@ import ./calendar { Dates, short_date }
 import ./course { Course }
 import ./pages
 import ./planning
-import ./printed { Printed }
+import ./printed { DaySheet, Printed }
 import ./progress { DayReport, Outcome, Progress, RehearsalReport, Session }
 import ./schedule
 
@@ -24,6 +24,21 @@ pub fn parse_item(course: Course, word: Str) -> Item {
   }
 }
 
+spec fn has_outcome(report: DayReport?, phrase: Text, outcome: Outcome) -> Bool {
+  report is some(known)
+    and any session in known.sessions { session.outcome == outcome and session.phrases.has(phrase) }
+}
+
+// Whatever `after` says of a phrase or a rehearsal, `before` said too, or else it's on the sheet.
+spec fn adds_only_from(sheet: DaySheet, before: DayReport?, after: DayReport) -> Bool {
+  (sheet.has_rehearsal or after.rehearsal == before?.rehearsal)
+    and every session in after.sessions {
+      every phrase in session.phrases {
+        has_outcome(before, phrase, session.outcome) or printed.has_phrase(sheet, phrase)
+      }
+    }
+}
+
 // Records an outcome for these items, or for the whole of each day if there are none. Returns the
 // days that it recorded.
 pub fn record(
@@ -38,6 +53,16 @@ pub fn record(
   // Her reports for other days stay as they were.
   claim every date: Date {
     dates.first <= date <= dates.last or progress.days.get(date) == (old progress).days.get(date)
+  }
+
+  // `done` with no lessons credits nothing that wasn't on the day's printed sheet.
+  claim every date: Date {
+    if items.is_empty()
+        and outcome is :done
+        and sheets.days.get(date) is some(sheet)
+        and progress.days.get(date) is some(report) {
+      adds_only_from(sheet, (old progress).days.get(date), report)
+    }
   }
 
   is_range = dates.first != dates.last
@@ -55,7 +80,21 @@ pub fn record(
   }
 
   var recorded = List<Date>()
-  for date in dates.first.through(dates.last) {
+  for offset, date in dates.first.through(dates.last) {
+    invariant every other: Date {
+      other.day_number() < dates.first.day_number() + offset
+        or progress.days.get(other) == (old progress).days.get(other)
+    }
+
+    invariant every other: Date {
+      if items.is_empty()
+          and outcome is :done
+          and sheets.days.get(other) is some(sheet)
+          and progress.days.get(other) is some(report) {
+        adds_only_from(sheet, (old progress).days.get(other), report)
+      }
+    }
+
     if is_range and (progress.days.has(date) or course.calendar.minutes_on(date) == 0) { continue }
     report = if not items.is_empty() {
       with_items(progress, course, date, outcome, items)
@@ -97,6 +136,10 @@ fn is_rehearsal_time(course: Course, date: Date) -> Bool {
 // Marks as done what the day's sheet had, apart from what she has reported already. Returns none if
 // the sheet had nothing.
 fn as_planned(progress: Progress, course: Course, sheets: Printed, date: Date) -> DayReport? {
+  claim if succeeds and result is some(report) and sheets.days.get(date) is some(sheet) {
+    adds_only_from(sheet, progress.days.get(date), report)
+  }
+
   // After a gap, her sheet and the plan may differ, and she'd get credit for the wrong lessons.
   if progress.unreported_before(course, date).first() is some(gap) {
     fail Refusal {
@@ -116,8 +159,16 @@ fn as_planned(progress: Progress, course: Course, sheets: Printed, date: Date) -
 
   var items: List<Item> = day.tasks.map(task => Item.lesson(task.lesson))
   if day.rehearsal is not none { items.push(:rehearsal) }
+  prove if sheets.days.get(date) is some(sheet) {
+    sheet.has_rehearsal or every item in items { item is not :rehearsal }
+  }
+
   var report = progress.days.get(date) else DayReport {}
   for item in items {
+    invariant if sheets.days.get(date) is some(sheet) {
+      adds_only_from(sheet, progress.days.get(date), report)
+    }
+
     if outcome_of(report, course, item) is none { set_outcome(edit report, course, item, :done) }
   }
 
@@ -125,6 +176,15 @@ fn as_planned(progress: Progress, course: Course, sheets: Printed, date: Date) -
 }
 
 fn set_outcome(edit report: DayReport, course: Course, item: Item, outcome: Outcome) {
+  // It says nothing new of anything but the item.
+  claim item is :rehearsal or report.rehearsal == old report.rehearsal
+  claim every session in report.sessions {
+    every phrase in session.phrases {
+      has_outcome(old report, phrase, session.outcome)
+        or (item is :lesson(index) and course.phrase_names(course.lessons[index]).has(phrase))
+    }
+  }
+
   match item {
     :rehearsal => report.rehearsal = RehearsalReport {
       ceremony: course.ceremony,
