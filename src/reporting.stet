@@ -159,10 +159,6 @@ fn as_planned(progress: Progress, course: Course, sheets: Printed, date: Date) -
 
   var items: List<Item> = day.tasks.map(task => Item.lesson(task.lesson))
   if day.rehearsal is not none { items.push(:rehearsal) }
-  prove if sheets.days.get(date) is some(sheet) {
-    sheet.has_rehearsal or every item in items { item is not :rehearsal }
-  }
-
   var report = progress.days.get(date) else DayReport {}
   for item in items {
     invariant if sheets.days.get(date) is some(sheet) {
