@@ -29,6 +29,10 @@ expect_text out 'Thu 14 Jan: lessons 2-3 done'
 expect_exit 0 "$PROGRAM" sheets maya --weeks 1 --today 2027-01-15
 expect_text out 'Lesson 3: Repeat with marks'
 
+expect_exit 0 "$PROGRAM" missed maya --today 2027-01-17
+expect_exit 2 "$PROGRAM" done maya --today 2027-01-18
+expect_text err 'the printed sheet for 2027-01-18 is outdated'
+
 expect_exit 1 "$PROGRAM" plan maya --today 2027-03-01
 expect_text out 'WARNING'
 expect_text out 'Final rehearsals: Mon 8 Mar, Wed 10 Mar, Thu 11 Mar'
