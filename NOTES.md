@@ -1,10 +1,8 @@
 # Notes
 
 ## Open questions about the spec
-- **How long does practice take?** The spec gives no times. The ones in README.md are guesses, which the tutor can scale with `pace`. A tutor should look them over.
-- **What is "learned with marks"?** We take it to be two sessions with marks that went well, on different days. The plan assumes that the sessions it lists will go well, until she reports otherwise.
-- **What is "ready"?** We take it to be the day on which every lesson has been learned without marks and reviewed twice. The final rehearsals come after it.
-- **What if she hasn't learned everything by a final rehearsal?** The rehearsal stays, she uses the marks for what she hasn't yet learned without them, and the plan says that she's behind.
+- **Is `done` refused for a printed day that the tutor has since made a day off?** We take it that it's no longer a practice day, so there's nothing to report and nothing is credited. Its lessons can still be named.
+- **Should a report keep the step that was on its sheet?** Today it names only phrases, and the step follows from the days before it. So correcting an earlier day can change which step a later report counts as.
 
 ## Rules that must always hold
 1. Every word of my reading is in exactly one lesson.
@@ -19,6 +17,7 @@
 
 ## Other rules
 - A lesson's number depends only on the phrases, the breaks, `knows` and the two lesson limits. Editing those can renumber lessons, but her progress stays with each phrase.
+- A lesson is learned with marks after two sessions with marks that went well, on different days. The plan assumes that the sessions it lists will go well, until she reports otherwise.
 - A lesson is only as far along as its weakest phrase.
 - Reports that name a phrase that has left the reading are kept, and a note names the phrase.
 - Where `on` and `off` lines overlap, the later line applies. The day of the ceremony has no practice.
@@ -27,7 +26,8 @@
 - A day's time goes first to its rehearsal, then to lessons under way with the longest overdue first, then to one new lesson, then to refreshing, and then to more new lessons. A rehearsal day has no refreshing.
 - Lessons start in the reading's order, but she may report any lesson on any day. A lesson moves at most one step a day.
 - Once today has a report, the plan starts tomorrow, and whatever she didn't report for today counts as missed.
-- `done` with no lessons means the day's sheet as replanned from her earlier reports, apart from what she has already reported for that day. It's refused while a day with work since her last report has none.
+- `done` with no lessons means the day's sheet as replanned from her earlier reports, apart from what she has already reported for that day. It's refused while a day with work since her last report has none. For any one day, that refusal and the others come before the one for an outdated sheet.
+- A printing counts once it's saved, even if its output is then lost.
 - `missed` with no lessons erases that day's other reports. A range of dates leaves alone each day that has a report, and can't name lessons.
 - Reports for the future, or for before the start, are refused. `--today` ignores the reports after that date.
 - A rehearsal can be reported as done on any day from the first final rehearsal on, so a missed one can be made up. It stops counting if the ceremony is moved.
@@ -36,4 +36,4 @@
 - The advice tries 5, 10, 15, 20, 30, 45 and 60 more minutes on each practice day.
 - Weeks run from Sunday to Shabbat, and sheets are separated by form feeds. A week with no practice days has no sheet.
 - From the day of the ceremony on, every command is refused.
-- A damaged progress.json or printed.json is refused and left as it is.
+- A damaged progress.json or printed.json is refused and left as it is. Only `sheets`, and `done` with no lessons, read printed.json. Deleting it makes every date count as never printed.

@@ -16,6 +16,10 @@ Build it with `stet release -o out/leyn`, and put out/ on your PATH. Each studen
 
 In real use, leave out `--today`. `done` and `missed` can also name lessons, or `rehearsal`. To correct a report, give it again. A day with no report counts as missed.
 
+`done` with no lessons is refused if a practice day's printed sheet is outdated, and then it records nothing, even for the rest of a range. Name the lessons that she did instead, by the numbers that `plan` shows now. A sheet is outdated if the day as now replanned has other lessons (going by their phrases) or other step titles, or has gained or lost a rehearsal, as can happen after a missed day or an edit to `reading.txt`. Order and minutes don't count, and a date that was never printed isn't checked.
+
+The program can't know which paper she holds, so **the latest printing of each date counts**, even if it was only shown on the screen. Report what she has done before you reprint, and give her the new sheets. `plan` saves nothing.
+
 `plan` and `sheets` exit with 1 if they print a warning that she's behind or short of a rehearsal. Any command exits with 2 for a mistake in its input or a file that it can't use, and with 3 if its output was lost.
 
 ## The tutor's file
@@ -67,10 +71,13 @@ Proved, for any reading, calendar and progress, whenever a plan is made:
 - A lesson is planned without marks, alone or in a rehearsal, only if her progress shows it learned with marks or its repeat with marks is planned for an earlier day.
 - However far behind she is, a plan has all the rehearsals wanted, or one on each of its days that's long enough. It isn't called on track unless those planned and those held add up to the number wanted.
 - Recording a report changes no other date's report.
+- `done` with no lessons credits no phrase or rehearsal that isn't on the sheet remembered for that day, if there is one.
+- Remembering a printing changes no other date's sheet, and `sheets` succeeds only if it has saved it.
 
 Only tested:
 - Reading the tutor's file, finding all her practice days, and working out her progress and the rehearsals held from her reports.
 - The times, the spacing of reviews, the pacing of new melodies, the ready date, the warning that she's late and the advice.
-- That replanning changes nothing while she follows the sheets.
-- That the printed text matches the plan.
-- That a report is saved whole or not at all, through a crash or beside another command.
+- That replanning changes nothing while she follows the sheets, so that none is outdated.
+- That the printed text matches the plan, and that what's remembered matches the text.
+- That `done` is refused just when a sheet is outdated, which includes another step of the same lesson, and that it then records nothing.
+- That a report or a printing is saved whole or not at all, and that printing leaves her reports alone, through a crash or beside another command.
