@@ -72,12 +72,12 @@ Proved, for any reading, calendar and progress, whenever a plan is made:
 - However far behind she is, a plan has all the rehearsals wanted, or one on each of its days that's long enough. It isn't called on track unless those planned and those held add up to the number wanted.
 - Recording a report changes no other date's report.
 - `done` with no lessons credits no phrase or rehearsal that isn't on the sheet remembered for that day, if there is one.
-- Remembering a printing changes no other date's sheet, and `sheets` succeeds only if it has saved it.
+- Remembering a printing changes no other date's sheet.
 
 Only tested:
 - Reading the tutor's file, finding all her practice days, and working out her progress and the rehearsals held from her reports.
 - The times, the spacing of reviews, the pacing of new melodies, the ready date, the warning that she's late and the advice.
 - That replanning changes nothing while she follows the sheets, so that none is outdated.
-- That the printed text matches the plan, and that what's remembered matches the text.
+- That the printed text matches the plan, that what's remembered matches the text, and that it's saved before it's printed and read back by `done`.
 - That `done` is refused just when a sheet is outdated, which includes another step of the same lesson, and that it then records nothing.
 - That a report or a printing is saved whole or not at all, and that printing leaves her reports alone, through a crash or beside another command.
