@@ -23,10 +23,17 @@ pub fn Lesson.is_within(self, limits: Limits) -> Bool {
   @words <= limits.words and @new_melodies.size <= limits.new_melodies
 }
 
+// The lesson has the words and the new melodies of its phrases, which its times go by.
+spec fn is_sized_by(lesson: Lesson, phrases: [Phrase]) -> Bool {
+  lesson.first <= lesson.end <= phrases.size
+    and lesson.words == phrases[lesson.first..lesson.end].sum(phrase => phrase.words)
+    and lesson.new_melodies
+      == phrases[lesson.first..lesson.end].flat_map(phrase => phrase.new_melodies)
+}
+
 fn lesson_of(phrases: [Phrase], first: Size, end: Size) -> Lesson {
   require first <= end <= phrases.size
-  claim result.first == first and result.end == end
-  claim result.words == phrases[first..end].sum(phrase => phrase.words)
+  claim result.first == first and result.end == end and is_sized_by(result, phrases)
 
   Lesson {
     first,
@@ -42,7 +49,7 @@ fn next_lesson(phrases: [Phrase], first: Size, limits: Limits) -> Lesson {
   require first < phrases.size
   claim result.first == first and first < result.end <= phrases.size
   claim result.end == phrases.size or phrases[result.end - 1].may_break_after
-  claim result.words == phrases[first..result.end].sum(phrase => phrase.words)
+  claim is_sized_by(result, phrases)
 
   var lesson = lesson_of(phrases, first, next_break(phrases, first))
   while lesson.end < phrases.size {
@@ -79,6 +86,7 @@ pub fn cut(phrases: [Phrase], limits: Limits) -> List<Lesson> {
 
   // No word is left out of the time that's planned, or counted twice.
   claim result.sum(lesson => lesson.words) == phrases.sum(phrase => phrase.words)
+  claim every lesson in result { is_sized_by(lesson, phrases) and lesson.words >= 1 }
 
   var lessons = List<Lesson>(), done: Size = 0
   while done < phrases.size {

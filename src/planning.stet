@@ -48,6 +48,11 @@ pub fn make(course: Course, status: Status) -> Plan {
     day.date < course.ceremony and day.minutes <= course.calendar.minutes_on(day.date)
   }
 
+  // Nor is work squeezed in by giving it less time than it takes.
+  claim every day in result.days {
+    every task in day.tasks { schedule.is_fully_timed(task, course) }
+  }
+
   claim every at in 0..result.days.size {
     schedule.has_marks_first(status.standings, result.days, at)
   }

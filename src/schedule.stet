@@ -29,6 +29,12 @@ spec fn is_next_step(task: Task, standings: [Standing]) -> Bool {
   task.lesson < standings.size and task.step == standings[task.lesson].step
 }
 
+// The task has the time that its step takes for its lesson.
+pub spec fn is_fully_timed(task: Task, course: Course) -> Bool {
+  course.lessons.get(task.lesson) is some(lesson)
+    and steps.is_time_for_step(task.minutes, task.step, lesson, course.pace)
+}
+
 // Adds the lesson's next step if it's due and there's time for it.
 fn Day.try_add(edit self, course: Course, standings: [Standing], lesson: Size) -> Bool {
   standing = standings[lesson]
@@ -95,7 +101,9 @@ pub fn plan_day(course: Course, standings: [Standing], slot: Slot) -> Day {
     }
   }
 
-  claim every task in result.tasks { is_next_step(task, standings) }
+  claim every task in result.tasks {
+    is_next_step(task, standings) and is_fully_timed(task, course)
+  }
 
   var day = Day {
     date: slot.date,
@@ -164,6 +172,9 @@ pub fn fill(course: Course, start: [Standing], slots: [Slot]) -> List<Day> {
   // Each day keeps its minutes and its rehearsal, wherever she stands.
   claim result.size == slots.size and every at, day in result { fits_slot(day, slots[at]) }
   claim every at in 0..result.size { has_marks_first(start, result, at) }
+  claim every day in result {
+    every task in day.tasks { is_fully_timed(task, course) }
+  }
 
   var days = List<Day>(), standings = copy start
   for slot in slots {

@@ -37,18 +37,42 @@ pub fn Step.next(self) -> Step {
   }
 }
 
+// `minutes` is long enough for these seconds at her pace, and a minute less wouldn't be.
+spec fn is_time_for(minutes: Int, usual_seconds: Int, pace: Int) -> Bool {
+  (minutes - 1) * 60 * 100 < usual_seconds * pace <= minutes * 60 * 100
+}
+
+pub spec fn is_time_for_step(minutes: Int, step: Step, lesson: Lesson, pace: Int) -> Bool {
+  for_words = lesson.words * step.seconds_per_word
+  for_melodies = lesson.new_melodies.size * seconds_per_new_melody
+  is_time_for(minutes, if step is :learn { for_words + for_melodies } else { for_words }, pace)
+}
+
+pub spec fn is_time_for_rehearsal(minutes: Int, course: Course) -> Bool {
+  words = course.phrases.sum(phrase => phrase.words)
+  is_time_for(minutes, words * rehearsal_seconds_per_word, course.pace)
+}
+
 pub fn Step.minutes(self, lesson: Lesson, pace: Pace) -> Int {
+  claim is_time_for_step(result, self, lesson, pace)
+
+  // No work is free, whatever the table says.
+  claim if lesson.words >= 1 { result >= 1 }
+
   melodies = if self is :learn { lesson.new_melodies.size } else { 0 }
   minutes_at(pace, lesson.words * @seconds_per_word + melodies * seconds_per_new_melody)
 }
 
 pub fn rehearsal_minutes(course: Course) -> Int {
+  claim is_time_for_rehearsal(result, course)
+  claim course.phrases.is_empty() or result >= 1
+
   minutes_at(course.pace, course.words() * rehearsal_seconds_per_word)
 }
 
 fn minutes_at(pace: Pace, usual_seconds: Int) -> Int {
   // Rounding never makes a day look shorter than it is, and adds less than a minute.
-  claim (result - 1) * 60 * 100 < usual_seconds * pace <= result * 60 * 100
+  claim is_time_for(result, usual_seconds, pace)
 
   (usual_seconds * pace).ceil_div(60 * 100)
 }
