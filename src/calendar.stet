@@ -36,7 +36,22 @@ pub data Calendar {
   exceptions: List<Exception> = [],  // Where two overlap, the later one applies.
 }
 
+spec fn covers(exception: Exception, date: Date) -> Bool {
+  exception.dates.first.day_number() <= date.day_number() <= exception.dates.last.day_number()
+}
+
 pub fn Calendar.minutes_on(self, date: Date) -> Minutes {
+  // The last exception that covers the date applies.
+  claim every at, exception in @exceptions {
+    if covers(exception, date) and not @exceptions[at + 1..].any(later => covers(later, date)) {
+      result == exception.minutes
+    }
+  }
+
+  // If none does, its weekday does. Day 0, January 1, 1970, was a Thursday.
+  claim @exceptions.any(exception => covers(exception, date))
+    or result == @weekly[(date.day_number() + 4).floor_mod(7)]
+
   exception = @exceptions.last_where(each => each.dates.first <= date <= each.dates.last)
   exception?.minutes else @weekly[days_since_sunday(date)]
 }
@@ -46,7 +61,14 @@ pub data PracticeDay { date: Date, minutes: Minutes }
 // Lists the days with time to practice, starting at `from` and stopping before `until`.
 pub fn Calendar.practice_days(self, from: Date, until: Date) -> List<PracticeDay> {
   claim every day in result {
-    day.date < until and 0 < day.minutes == @minutes_on(day.date)
+    from <= day.date < until and 0 < day.minutes == @minutes_on(day.date)
+  }
+
+  // None is left out.
+  claim every date: Date {
+    if from <= date < until and @minutes_on(date) > 0 {
+      any day in result { day.date == date }
+    }
   }
 
   claim every at in 1..result.size {
@@ -56,6 +78,13 @@ pub fn Calendar.practice_days(self, from: Date, until: Date) -> List<PracticeDay
   var days = List<PracticeDay>()
   for offset, date in from.through(until) {
     invariant every day in days { day.date.day_number() < from.day_number() + offset }
+    invariant every other: Date {
+      if from.day_number() <= other.day_number() < from.day_number() + offset
+          and other < until
+          and @minutes_on(other) > 0 {
+        any day in days { day.date == other }
+      }
+    }
 
     minutes = @minutes_on(date)
     if date < until and minutes > 0 { days.push(PracticeDay { date, minutes }) }

@@ -43,9 +43,16 @@ pub fn make(course: Course, status: Status) -> Plan {
     result.days[at - 1].date.day_number() < result.days[at].date.day_number()
   }
 
+  // They're all the practice days that she has left, and no others.
+  claim every date: Date {
+    result.days.any(day => day.date == date)
+      == (status.date <= date < course.ceremony and course.calendar.minutes_on(date) > 0)
+  }
+
   // No day asks for more minutes than the calendar gives her.
   claim every day in result.days {
-    day.date < course.ceremony and day.minutes <= course.calendar.minutes_on(day.date)
+    day.date < course.ceremony
+      and day.minutes <= day.allowed == course.calendar.minutes_on(day.date)
   }
 
   // Nor is work squeezed in by giving it less time than it takes.
