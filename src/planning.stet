@@ -70,7 +70,23 @@ pub fn make(course: Course, status: Status) -> Plan {
     result.days.count(day => day.allowed >= steps.rehearsal_minutes(course)),
   )
 
-  // A plan that's short of a rehearsal is never called on track.
+  // Each is full length, and they take the last days that are long enough.
+  claim every at, day in result.days {
+    if day.rehearsal is some(rehearsal) {
+      steps.is_time_for_rehearsal(rehearsal.minutes, course) and every later in result.days[at..] {
+        (later.rehearsal is not none) == (later.allowed >= rehearsal.minutes)
+      }
+    }
+  }
+
+  // She's told just how many are missing, and a plan that's short of one is never called on track.
+  claim result.missing_rehearsals == max(
+    course.rehearsals
+      - status.rehearsals_held
+      - result.days.count(day => day.rehearsal is not none),
+    0,
+  )
+
   claim if result.is_on_track() {
     status.rehearsals_held + result.days.count(day => day.rehearsal is not none)
       >= course.rehearsals
