@@ -64,6 +64,10 @@ pub fn make(course: Course, status: Status) -> Plan {
     schedule.has_marks_first(status.standings, result.days, at)
   }
 
+  claim every at in 0..result.days.size {
+    schedule.skips_no_step(status.standings, result.days, at)
+  }
+
   // However far behind she is, she has as many rehearsals as the calendar has room for.
   claim result.days.count(day => day.rehearsal is not none) == min(
     course.rehearsals,

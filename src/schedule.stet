@@ -79,6 +79,10 @@ pub fn lessons_needing_marks(standings: [Standing]) -> List<Size> {
     standing.step.is_learned_unmarked() or result.has(lesson)
   }
 
+  claim every lesson in result {
+    lesson < standings.size and standings[lesson].step is :learn | :repeat | :drop_marks
+  }
+
   var lessons = List<Size>()
   for lesson, standing in standings {
     if not standing.step.is_learned_unmarked() { lessons.push(lesson) }
@@ -98,6 +102,12 @@ pub fn plan_day(course: Course, standings: [Standing], slot: Slot) -> Day {
   claim if result.rehearsal is some(rehearsal) {
     every lesson, standing in standings {
       standing.step.is_learned_unmarked() or rehearsal.with_marks.has(lesson)
+    }
+  }
+
+  claim if result.rehearsal is some(rehearsal) {
+    every lesson in rehearsal.with_marks {
+      lesson < standings.size and standings[lesson].step is :learn | :repeat | :drop_marks
     }
   }
 
@@ -136,8 +146,40 @@ pub fn plan_day(course: Course, standings: [Standing], slot: Slot) -> Day {
   day
 }
 
+pub spec fn has_lesson(day: Day, lesson: Int) -> Bool {
+  any task in day.tasks { task.lesson == lesson }
+}
+
+// The position of the lesson's next step, if she takes one step on each of these days that has it.
+pub spec fn step_reached(lesson: Int, start: [Standing], days: [Day]) -> Int {
+  first = start.get(lesson)?.step else Step.learn
+  min(Int(first) + days.count(day => has_lesson(day, lesson)), Int(Step.later_refresh))
+}
+
+// Day `at` has only its lessons' next steps, and its rehearsal has marks only where they're needed.
+pub spec fn skips_no_step(start: [Standing], days: [Day], at: Int) -> Bool {
+  0 <= at < days.size
+    and every task in days[at].tasks {
+      task.lesson < start.size and Int(task.step) == step_reached(task.lesson, start, days[..at])
+    }
+    and if days[at].rehearsal is some(rehearsal) {
+      every lesson in rehearsal.with_marks {
+        lesson < start.size and step_reached(lesson, start, days[..at]) <= Int(Step.drop_marks)
+      }
+    } else {
+      true
+    }
+}
+
 // Moves her on as if the day has gone well.
 pub fn advance(edit standings: List<Standing>, day: Day) {
+  claim standings.size == old standings.size
+  claim if every task in day.tasks { is_next_step(task, old standings) } {
+    every lesson, was in old standings {
+      standings[lesson].step == if has_lesson(day, lesson) { was.step.next() } else { was.step }
+    }
+  }
+
   for task in day.tasks {
     standings[task.lesson] = Standing { step: task.step.next(), last_practiced: day.date }
   }
@@ -172,6 +214,7 @@ pub fn fill(course: Course, start: [Standing], slots: [Slot]) -> List<Day> {
   // Each day keeps its minutes and its rehearsal, wherever she stands.
   claim result.size == slots.size and every at, day in result { fits_slot(day, slots[at]) }
   claim every at in 0..result.size { has_marks_first(start, result, at) }
+  claim every at in 0..result.size { skips_no_step(start, result, at) }
   claim every day in result {
     every task in day.tasks { is_fully_timed(task, course) }
   }
@@ -180,6 +223,11 @@ pub fn fill(course: Course, start: [Standing], slots: [Slot]) -> List<Day> {
   for slot in slots {
     invariant every lesson, standing in standings {
       standing.step is :learn | :repeat or is_learned_with_marks(lesson, start, days)
+    }
+
+    invariant standings.size == start.size
+    invariant every lesson, standing in standings {
+      Int(standing.step) == step_reached(lesson, start, days)
     }
 
     day = plan_day(course, standings, slot)
