@@ -1,5 +1,8 @@
 // Plans the days that are left, and works out whether they're enough.
+part proofs/planning
+
 import time { Date }
+import ./calendar { PracticeDay }
 import ./course { Course }
 import ./rehearsals { Slot }
 import ./schedule { Day }
@@ -35,6 +38,41 @@ pub fn Plan.is_on_track(self) -> Bool { not @is_late and @missing_rehearsals == 
 pub fn slots_from(course: Course, from: Date) -> List<Slot> {
   days = course.calendar.practice_days(from, course.ceremony)
   rehearsals.reserve(days, steps.rehearsal_minutes(course), course.rehearsals)
+}
+
+// From the first rehearsal on, the days that have one are just those that are long enough.
+spec fn has_rehearsals_last(days: [Day]) -> Bool {
+  every at, day in days {
+    if day.rehearsal is some(rehearsal) {
+      every later in days[at..] {
+        (later.rehearsal is not none) == (later.allowed >= rehearsal.minutes)
+      }
+    }
+  }
+}
+
+// By the end of these days, every lesson has had its five sessions, up to the second review.
+spec fn is_ready_after(start: [Standing], days: [Day]) -> Bool {
+  every lesson in 0..start.size {
+    schedule.step_reached(lesson, start, days) >= Int(Step.refresh)
+  }
+}
+
+spec fn is_ready_by(ready: Ready, date: Date) -> Bool {
+  ready is :already or (ready is :on(first) and first.day_number() <= date.day_number())
+}
+
+spec fn lists_unlearned(lessons: [Size], start: [Standing], days: [Day]) -> Bool {
+  every lesson: Size {
+    lessons.has(lesson)
+      == (lesson < start.size
+        and schedule.step_reached(lesson, start, days) <= Int(Step.drop_marks))
+  }
+}
+
+// The days before the first rehearsal, or all of them if there's none.
+spec fn before_rehearsals(days: [Day]) -> [Day] {
+  days[..days.find_where(day => day.rehearsal is not none) else days.size]
 }
 
 pub fn make(course: Course, status: Status) -> Plan {
@@ -75,13 +113,11 @@ pub fn make(course: Course, status: Status) -> Plan {
   )
 
   // Each is full length, and they take the last days that are long enough.
-  claim every at, day in result.days {
-    if day.rehearsal is some(rehearsal) {
-      steps.is_time_for_rehearsal(rehearsal.minutes, course) and every later in result.days[at..] {
-        (later.rehearsal is not none) == (later.allowed >= rehearsal.minutes)
-      }
-    }
+  claim every day in result.days {
+    if day.rehearsal is some(rehearsal) { steps.is_time_for_rehearsal(rehearsal.minutes, course) }
   }
+
+  claim has_rehearsals_last(result.days)
 
   // She's told just how many are missing, and a plan that's short of one is never called on track.
   claim result.missing_rehearsals == max(
@@ -95,6 +131,27 @@ pub fn make(course: Course, status: Status) -> Plan {
     status.rehearsals_held + result.days.count(day => day.rehearsal is not none)
       >= course.rehearsals
   }
+
+  // She's called late just when she won't be ready for the next rehearsal, or else the ceremony.
+  claim result.is_late == not is_ready_after(status.standings, before_rehearsals(result.days))
+  claim result.is_on_track() == (not result.is_late and result.missing_rehearsals == 0)
+
+  // If she isn't called late, no rehearsal has her use the marks.
+  claim result.is_late or every day in result.days {
+    if day.rehearsal is some(rehearsal) { rehearsal.with_marks.is_empty() }
+  }
+
+  // The ready date is the first of the plan's days that leaves her ready. If none does, any date
+  // that it gives is after the ceremony.
+  claim is_ready_after(status.standings, result.days)
+    or not is_ready_by(result.ready, course.ceremony)
+  claim (result.ready is :already) == is_ready_after(status.standings, [])
+  claim every at, day in result.days {
+    is_ready_after(status.standings, result.days[..at + 1]) == is_ready_by(result.ready, day.date)
+  }
+
+  // The lessons that it says will still need marks are just those that will.
+  claim lists_unlearned(result.unlearned, status.standings, result.days)
 
   slots = slots_from(course, status.date)
   days = schedule.fill(course, status.standings, slots)
@@ -113,38 +170,87 @@ pub fn make(course: Course, status: Status) -> Plan {
     day => day.minutes >= length,
   )
 
-  var standings = copy status.standings
-  var ready: Ready? = if is_all_ready(standings) { :already } else { none }
-  for day in days {
-    schedule.advance(edit standings, day)
-    if ready is none and is_all_ready(standings) { ready = :on(day.date) }
-  }
-
-  unlearned = schedule.lessons_needing_marks(standings)
-  forecast = ready else ready_after_ceremony(course, standings)
+  proof rehearsals_come_last(days, practice_days, length, course.rehearsals)
+  outlook = forecast(course, status.standings, days)
+  proof no_marks_once_ready(status.standings, days)
   deadline = days.first_where(day => day.rehearsal is not none)?.date else course.ceremony
   planned = days.count(day => day.rehearsal is not none)
   Plan {
     status,
     days,
-    ready: forecast,
-    unlearned,
-    is_late: not is_before(forecast, deadline),
+    ready: outlook.ready,
+    unlearned: outlook.unlearned,
+    is_late: not is_before(outlook.ready, deadline),
     missing_rehearsals: max(course.rehearsals - planned - status.rehearsals_held, 0),
   }
 }
 
-// Two lists have the same count if their items agree at each position.
-proof fn count_in_step<A: Exact, B: Exact>(
-  a: [A],
-  b: [B],
-  in_a: fn(A) -> Bool,
-  in_b: fn(B) -> Bool,
-) {
-  require a.size == b.size, every at in 0..a.size { in_a(a[at]) == in_b(b[at]) }
-  claim a.count(in_a) == b.count(in_b)
+data Forecast { ready: Ready, unlearned: List<Size> }
 
-  if a.size > 0 { count_in_step(a[..a.size - 1], b[..b.size - 1], in_a, in_b) }
+// Follows the days as if each goes well.
+fn forecast(course: Course, start: [Standing], days: [Day]) -> Forecast {
+  proved require every at in 0..days.size { schedule.skips_no_step(start, days, at) }
+  proved require every at in 1..days.size {
+    days[at - 1].date.day_number() < days[at].date.day_number()
+  }
+
+  proved require every day in days { day.date < course.ceremony }
+  claim (result.ready is :already) == is_ready_after(start, [])
+  claim every at, day in days {
+    is_ready_after(start, days[..at + 1]) == is_ready_by(result.ready, day.date)
+  }
+
+  claim every at, day in days {
+    is_ready_after(start, days[..at]) == is_before(result.ready, day.date)
+  }
+
+  claim is_ready_after(start, days) == is_ready_by(result.ready, course.ceremony)
+  claim lists_unlearned(result.unlearned, start, days)
+
+  var standings = copy start
+  var ready: Ready? = if is_all_ready(standings) { :already } else { none }
+  spec var days_needed = 0
+  for done, day in days {
+    invariant standings.size == start.size
+    invariant every lesson, standing in standings {
+      Int(standing.step) == schedule.step_reached(lesson, start, days[..done])
+    }
+
+    invariant 0 <= days_needed <= done
+    invariant if ready is some(known) {
+      is_ready_after(start, days[..days_needed])
+        and if days_needed == 0 {
+          known is :already
+        } else {
+          known is :on(date)
+            and date == days[days_needed - 1].date
+            and not is_ready_after(start, days[..days_needed - 1])
+        }
+    } else {
+      days_needed == done and not is_ready_after(start, days[..done])
+    }
+
+    schedule.advance(edit standings, day)
+    prove every lesson, standing in standings {
+      Int(standing.step) == schedule.step_reached(lesson, start, days[..done + 1])
+    }
+
+    prove is_all_ready(standings) == is_ready_after(start, days[..done + 1])
+    spec days_needed += Int(ready is none)
+    if ready is none and is_all_ready(standings) { ready = :on(day.date) }
+  }
+
+  prove every count in 0..=days.size {
+    is_ready_after(start, days[..count]) == (ready is not none and count >= days_needed)
+  } by {
+    stays_ready(start, days, days_needed, count)
+    stays_ready(start, days, count, days_needed)
+    stays_ready(start, days, count, days_needed - 1)
+  }
+
+  proof dates_follow_positions(days)
+  unlearned = schedule.lessons_needing_marks(standings)
+  Forecast { ready: ready else ready_after_ceremony(course, standings), unlearned }
 }
 
 fn is_all_ready(standings: [Standing]) -> Bool { standings.all(each => each.step.is_ready()) }
@@ -159,6 +265,10 @@ fn is_before(ready: Ready, deadline: Date) -> Bool {
 
 // Goes on planning as if the ceremony weren't there, to show how far behind she is.
 fn ready_after_ceremony(course: Course, take standings: List<Standing>) -> Ready {
+  proved require not is_all_ready(standings)
+  claim result is not :already
+  claim if result is :on(date) { date.day_number() > course.ceremony.day_number() }
+
   for lesson, standing in standings {
     ahead = Step.all.filter(step => Int(step) >= Int(standing.step) and not step.is_ready())
     longest =

@@ -1,0 +1,58 @@
+// Lemmas for the claims in planning.stet.
+part of planning
+
+proof fn rehearsals_come_last(days: [Day], practice_days: [PracticeDay], length: Int, wanted: Int) {
+  require days.size == practice_days.size
+  require every at, day in days {
+    day.allowed == practice_days[at].minutes
+      and day.rehearsal?.minutes
+        == if rehearsals.is_rehearsal_day(practice_days, at, length, wanted) {
+          length
+        } else {
+          none
+        }
+  }
+
+  claim has_rehearsals_last(days)
+}
+
+proof fn dates_follow_positions(days: [Day]) {
+  require every at in 1..days.size { days[at - 1].date.day_number() < days[at].date.day_number() }
+  claim every later, day in days {
+    every at in 0..later { days[at].date.day_number() < day.date.day_number() }
+  }
+}
+
+proof fn stays_ready(start: [Standing], days: [Day], fewer: Int, more: Int) {
+  claim if 0 <= fewer <= more <= days.size and is_ready_after(start, days[..fewer]) {
+    is_ready_after(start, days[..more])
+  }
+}
+
+proof fn no_marks_once_ready(start: [Standing], days: [Day]) {
+  require every at in 0..days.size { schedule.skips_no_step(start, days, at) }
+  claim if is_ready_after(start, before_rehearsals(days)) {
+    every day in days {
+      if day.rehearsal is some(rehearsal) { rehearsal.with_marks.is_empty() }
+    }
+  }
+
+  prove every at in before_rehearsals(days).size..days.size {
+    if is_ready_after(start, before_rehearsals(days)) { is_ready_after(start, days[..at]) }
+  } by {
+    stays_ready(start, days, before_rehearsals(days).size, at)
+  }
+}
+
+// Two lists have the same count if their items agree at each position.
+proof fn count_in_step<A: Exact, B: Exact>(
+  a: [A],
+  b: [B],
+  in_a: fn(A) -> Bool,
+  in_b: fn(B) -> Bool,
+) {
+  require a.size == b.size, every at in 0..a.size { in_a(a[at]) == in_b(b[at]) }
+  claim a.count(in_a) == b.count(in_b)
+
+  if a.size > 0 { count_in_step(a[..a.size - 1], b[..b.size - 1], in_a, in_b) }
+}
