@@ -11,22 +11,30 @@ import ./steps
 const page_width = 78.0
 
 pub fn overview(course: Course, plan: Plan) -> Text {
+  claim result.starts_with(heading(course, plan))
+
   "{heading(course, plan)}\n{lesson_table(course, plan)}"
 }
 
 pub fn heading(course: Course, plan: Plan) -> Text {
+  claim result.ends_with(outlook(course, plan))
+
   "{course.student}: {course.reading}\n{outlook(course, plan)}"
 }
 
 // The dates that matter, and a warning for each thing that's wrong with the plan.
 pub fn outlook(course: Course, plan: Plan) -> Text {
+  claim every warning in warnings(course, plan) { result.contains(warning_text(warning)) }
+
   var text = "Ceremony: {long_date(course.ceremony)}\nReady: {ready_date(plan)}\n"
   text.add(paragraph("Final rehearsals: {rehearsal_dates(plan)}"))
-  for warning in warnings(course, plan) { text.add("\n" + paragraph("WARNING: {warning}")) }
+  for warning in warnings(course, plan) { text.add(warning_text(warning)) }
   if not plan.is_on_track() { text.add("\n" + paragraph(remedy(course, plan.status))) }
   for note in notes(plan.status) { text.add("\n" + paragraph("Note: {note}")) }
   text
 }
+
+fn warning_text(warning: Str) -> Text { "\n" + paragraph("WARNING: {warning}") }
 
 fn ready_date(plan: Plan) -> Text {
   match plan.ready {
@@ -44,6 +52,9 @@ fn rehearsal_dates(plan: Plan) -> Text {
 
 fn warnings(course: Course, plan: Plan) -> List<Text> {
   claim result.is_empty() == plan.is_on_track()
+
+  // One doesn't hide the other.
+  claim result.size == Int(plan.is_late) + Int(plan.missing_rehearsals != 0)
 
   var found = List<Text>()
   if plan.is_late { found.push(lateness(course, plan)) }

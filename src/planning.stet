@@ -134,7 +134,9 @@ pub fn make(course: Course, status: Status) -> Plan {
 
   // She's called late just when she won't be ready for the next rehearsal, or else the ceremony.
   claim result.is_late == not is_ready_after(status.standings, before_rehearsals(result.days))
-  claim result.is_on_track() == (not result.is_late and result.missing_rehearsals == 0)
+  claim if result.is_on_track() {
+    is_ready_after(status.standings, before_rehearsals(result.days))
+  }
 
   // If she isn't called late, no rehearsal has her use the marks.
   claim result.is_late or every day in result.days {

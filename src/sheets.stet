@@ -15,9 +15,19 @@ pub data Printing { text: Text, days: List<Day> }
 // Returns a sheet for each week that has a practice day, with form feeds between them. Each has the
 // warnings, since she may see only one.
 pub fn weekly(course: Course, plan: Plan, most_sheets: Int?) -> Printing {
+  claim result.text.starts_with(pages.heading(course, plan))
+
+  // The days that it says were printed are the plan's first ones, or all of them.
+  claim result.days.is_prefix_of(plan.days)
+  claim most_sheets is not none or result.days.size == plan.days.size
+
   heading = pages.heading(course, plan)
   var sheets = List<Text>(), days = List<Day>()
-  for week in plan.days.chunks_by(day => sunday_number(day.date)) {
+  weeks = plan.days.chunks_by(day => sunday_number(day.date))
+  prove weeks.flat_map(each => each) == plan.days
+  for done, week in weeks {
+    invariant days == weeks[..done].flat_map(each => each)
+
     if sheets.size == most_sheets { break }
     sheets.push("{heading}\n{week_text(course, week)}")
     days.extend(week)
