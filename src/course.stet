@@ -27,5 +27,10 @@ pub data Course {
 pub fn Course.words(self) -> Int { @phrases.sum(phrase => phrase.words) }
 
 pub fn Course.phrase_names(self, lesson: Lesson) -> List<Text> {
+  claim result.size == lesson.end - lesson.first
+  claim every at, phrase in @phrases {
+    if lesson.first <= at < lesson.end { result[at - lesson.first] == phrase.name }
+  }
+
   @phrases[lesson.first..lesson.end].map(phrase => phrase.name)
 }

@@ -1,5 +1,7 @@
 // What she has reported, and where that leaves her. Reports name phrases and not lessons, so they
 // stay true if the tutor moves a break.
+part proofs/progress
+
 import json { Json }
 import time { Date }
 import ./course { Course }
@@ -22,6 +24,36 @@ pub data Progress { days: Map<Date, DayReport> = Map() }
 
 pub Progress is Json { is_saved = true }
 
+pub spec fn has_outcome(report: DayReport?, phrase: Text, outcome: Outcome) -> Bool {
+  report is some(known)
+    and any session in known.sessions { session.outcome == outcome and session.phrases.has(phrase) }
+}
+
+// The number of days before `date` on which she reported the phrase as done.
+spec fn Progress.good_days(self, phrase: Text, date: Date) -> Int {
+  @days.keys().count(day => day < date and has_outcome(@days.get(day), phrase, :done))
+}
+
+spec fn has_rehearsal_held(report: DayReport?, ceremony: Date) -> Bool {
+  report?.rehearsal is some(rehearsal) and rehearsal.was_held and rehearsal.ceremony == ceremony
+}
+
+// The number of days before `date` on which she reported a rehearsal for this ceremony as done.
+spec fn Progress.rehearsal_days(self, ceremony: Date, date: Date) -> Int {
+  @days.keys().count(day => day < date and has_rehearsal_held(@days.get(day), ceremony))
+}
+
+// No lesson has taken more steps than any of its phrases has had good days.
+spec fn Progress.accounts_for(self, course: Course, status: Status) -> Bool {
+  status.standings.size == course.lessons.size and every at, lesson in course.lessons {
+    every index, phrase in course.phrases {
+      if lesson.first <= index < lesson.end {
+        Int(status.standings[at].step) <= @good_days(phrase.name, status.date)
+      }
+    }
+  }
+}
+
 fn step_after(step: Step, outcome: Outcome) -> Step {
   // Only a repeat that went well lets her put the marks away.
   claim if step is :learn | :repeat {
@@ -43,11 +75,17 @@ fn step_after(step: Step, outcome: Outcome) -> Step {
   }
 }
 
+spec fn standing_of(by_phrase: Map<Text, Standing>, name: Text) -> Standing {
+  by_phrase.get(name) else Standing {}
+}
+
 // Phrases that are practiced together are only as far along as the weakest of them.
 fn weakest(by_phrase: Map<Text, Standing>, names: [Text]) -> Standing {
-  claim every name in names {
-    Int(result.step) <= Int(by_phrase.get(name)?.step else Step.learn)
-  }
+  claim every name in names { Int(result.step) <= Int(standing_of(by_phrase, name).step) }
+
+  // Nor are they further back than that.
+  claim result.step is :later_refresh
+    or any name in names { result.step == standing_of(by_phrase, name).step }
 
   var together = Standing { step: :later_refresh }
   for name in names {
@@ -61,10 +99,40 @@ fn weakest(by_phrase: Map<Text, Standing>, names: [Text]) -> Standing {
   together
 }
 
+// A session at the step `practiced` moves a phrase that's at that step, unless it has already been
+// practiced that day.
+spec fn after_session(was: Standing, practiced: Step, date: Date, outcome: Outcome) -> Standing {
+  moves = was.step == practiced and was.last_practiced != date
+  Standing {
+    step: if moves { step_after(was.step, outcome) } else { was.step },
+    last_practiced: date,
+  }
+}
+
 fn apply(edit by_phrase: Map<Text, Standing>, date: Date, session: Session) {
+  claim every name: Text {
+    was = standing_of(old by_phrase, name)
+    standing_of(by_phrase, name)
+      == if session.outcome is not :missed and session.phrases.has(name) {
+        after_session(was, weakest(old by_phrase, session.phrases).step, date, session.outcome)
+      } else {
+        was
+      }
+  }
+
   if session.outcome is :missed { return }
   practiced = weakest(by_phrase, session.phrases).step
-  for name in session.phrases {
+  for done, name in session.phrases {
+    invariant every other: Text {
+      was = standing_of(old by_phrase, other)
+      standing_of(by_phrase, other)
+        == if session.phrases[..done].has(other) {
+          after_session(was, practiced, date, session.outcome)
+        } else {
+          was
+        }
+    }
+
     edit standing = by_phrase.get_or_insert(name, Standing {})
     if standing.step == practiced and standing.last_practiced != date {
       standing.step = step_after(practiced, session.outcome)
@@ -74,17 +142,60 @@ fn apply(edit by_phrase: Map<Text, Standing>, date: Date, session: Session) {
   }
 }
 
+fn apply_day(edit by_phrase: Map<Text, Standing>, date: Date, report: DayReport) {
+  // A phrase moves ahead by one step at most, and only if it went well.
+  claim every name: Text {
+    Int(standing_of(by_phrase, name).step)
+      <= Int(standing_of(old by_phrase, name).step) + Int(has_outcome(report, name, :done))
+  }
+
+  for session in report.sessions {
+    invariant every name: Text {
+      Int(standing_of(by_phrase, name).step)
+        <= Int(standing_of(old by_phrase, name).step) + Int(
+          standing_of(by_phrase, name).last_practiced == date and has_outcome(report, name, :done)
+        )
+    }
+
+    apply(edit by_phrase, date, session)
+  }
+}
+
 // Where she stands on the morning of `date`, going by the reports for earlier days.
 pub fn Progress.on_morning(self, course: Course, date: Date) -> Status {
+  claim result.date == date and @accounts_for(course, result)
+  claim result.rehearsals_held == @rehearsal_days(course.ceremony, date)
+
   var by_phrase = Map<Text, Standing>(), rehearsals_held: Size = 0
-  for reported in @days.keys().filter(each => each < date).sorted() {
+  dates = @days.keys().filter(each => each < date).sorted()
+  for done, reported in dates {
+    invariant every name: Text {
+      Int(standing_of(by_phrase, name).step)
+        <= dates[..done].count(day => has_outcome(@days.get(day), name, :done))
+    }
+
+    invariant rehearsals_held
+      == dates[..done].count(day => has_rehearsal_held(@days.get(day), course.ceremony))
+
     report = @days.get(reported) else panic("it's one of the map's keys")
-    for session in report.sessions { apply(edit by_phrase, reported, session) }
+    apply_day(edit by_phrase, reported, report)
     if report.rehearsal == RehearsalReport { ceremony: course.ceremony, was_held: true } {
       rehearsals_held += 1
     }
   }
 
+  prove every name: Text {
+    Int(standing_of(by_phrase, name).step) <= @good_days(name, date)
+  } by {
+    count_before(@days.keys(), dates, date, day => has_outcome(@days.get(day), name, :done))
+  }
+
+  proof count_before(
+    @days.keys(),
+    dates,
+    date,
+    day => has_rehearsal_held(@days.get(day), course.ceremony),
+  )
   names = Set.of(course.phrases.map(phrase => phrase.name))
   Status {
     date,

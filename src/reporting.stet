@@ -5,7 +5,7 @@ import ./course { Course }
 import ./pages
 import ./planning
 import ./printed { DaySheet, Printed }
-import ./progress { DayReport, Outcome, Progress, RehearsalReport, Session }
+import ./progress { DayReport, Outcome, Progress, RehearsalReport, Session, has_outcome }
 import ./schedule
 
 // `lesson` holds a position in the course's lessons.
@@ -22,11 +22,6 @@ pub fn parse_item(course: Course, word: Str) -> Item {
   fail Refusal {
     message: "expected a lesson from 1 to {course.lessons.size} or \"rehearsal\", not \"{word}\"",
   }
-}
-
-spec fn has_outcome(report: DayReport?, phrase: Text, outcome: Outcome) -> Bool {
-  report is some(known)
-    and any session in known.sessions { session.outcome == outcome and session.phrases.has(phrase) }
 }
 
 // Whatever `after` says of a phrase or a rehearsal, `before` said too, or else it's on the sheet.
