@@ -116,7 +116,7 @@ fn show_overview(folder: Path, today: Date) -> Output {
   claim never uses files except [files.read]
 
   course = read_course(folder, today)
-  plan = planning.make(course, read_progress(folder).status(course, today))
+  plan = read_progress(folder).plan(course, today)
   Output { text: pages.overview(course, plan), exit_code: exit_code_for(plan) }
 }
 
@@ -127,7 +127,7 @@ fn print_sheets(folder: Path, today: Date, options: SheetOptions) -> Output {
 
   course = read_course(folder, today)
   _lock = lock_folder(folder)
-  plan = planning.make(course, read_progress(folder).status(course, today))
+  plan = read_progress(folder).plan(course, today)
   printing = sheets.weekly(course, plan, options.weeks)
   save_printed(folder, course, printing)
   Output { text: printing.text, exit_code: exit_code_for(plan) }
@@ -164,7 +164,7 @@ fn report(
     text.add("Unless all went as the sheet said, print new sheets.\n")
   }
 
-  text.add("\n" + pages.outlook(course, planning.make(course, now.status(course, today))))
+  text.add("\n" + pages.outlook(course, now.plan(course, today)))
   Output { text, exit_code: 0 }
 }
 

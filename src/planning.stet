@@ -62,20 +62,14 @@ spec fn is_ready_by(ready: Ready, date: Date) -> Bool {
   ready is :already or (ready is :on(first) and first.day_number() <= date.day_number())
 }
 
-spec fn lists_unlearned(lessons: [Size], start: [Standing], days: [Day]) -> Bool {
-  every lesson: Size {
-    lessons.has(lesson)
-      == (lesson < start.size
-        and schedule.step_reached(lesson, start, days) <= Int(Step.drop_marks))
-  }
-}
-
 // The days before the first rehearsal, or all of them if there's none.
 spec fn before_rehearsals(days: [Day]) -> [Day] {
   days[..days.find_where(day => day.rehearsal is not none) else days.size]
 }
 
 pub fn make(course: Course, status: Status) -> Plan {
+  claim result.status == status
+
   // The days are in order, so no date's minutes are spent twice.
   claim every at in 1..result.days.size {
     result.days[at - 1].date.day_number() < result.days[at].date.day_number()
@@ -153,7 +147,7 @@ pub fn make(course: Course, status: Status) -> Plan {
   }
 
   // The lessons that it says will still need marks are just those that will.
-  claim lists_unlearned(result.unlearned, status.standings, result.days)
+  claim schedule.lists_unlearned(result.unlearned, status.standings, result.days)
 
   slots = slots_from(course, status.date)
   days = schedule.fill(course, status.standings, slots)
@@ -207,7 +201,7 @@ fn forecast(course: Course, start: [Standing], days: [Day]) -> Forecast {
   }
 
   claim is_ready_after(start, days) == is_ready_by(result.ready, course.ceremony)
-  claim lists_unlearned(result.unlearned, start, days)
+  claim schedule.lists_unlearned(result.unlearned, start, days)
 
   var standings = copy start
   var ready: Ready? = if is_all_ready(standings) { :already } else { none }

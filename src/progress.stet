@@ -5,8 +5,8 @@ part proofs/progress
 import json { Json }
 import time { Date }
 import ./course { Course }
-import ./planning { Status }
-import ./schedule
+import ./planning { Plan, Status }
+import ./schedule { Day }
 import ./steps { Standing, Step }
 
 pub type Outcome = done | shaky | missed
@@ -217,12 +217,82 @@ pub fn Progress.unreported_before(self, course: Course, date: Date) -> List<Date
 // Once today has a report it's over, so that replanning can't ask for its minutes twice.
 pub fn Progress.status(self, course: Course, today: Date) -> Status {
   require today < course.ceremony
+  claim result.date.day_number()
+    == max(today.day_number() + Int(@days.has(today)), course.start.day_number())
+  claim @accounts_for(course, result)
+  claim result.rehearsals_held == @rehearsal_days(course.ceremony, result.date)
 
   from = if @days.has(today) { day_after(today) } else { today }
   Status {
     ..@on_morning(course, max(from, course.start)),
     unreported: @unreported_before(course, today),
   }
+}
+
+// The number of these days on which the lesson is to be chanted with marks.
+spec fn days_with_marks(days: [Day], lesson: Int) -> Int {
+  days.count(day => day.tasks.any(task => task.lesson == lesson and task.step is :learn | :repeat))
+}
+
+spec fn is_unmarked_on(day: Day, lesson: Int) -> Bool {
+  day.tasks.any(task => task.lesson == lesson and task.step is not :learn | :repeat)
+    or (day.rehearsal is some(rehearsal) and rehearsal.with_marks.all(each => each != lesson))
+}
+
+// Each of the lesson's phrases has two days behind it by day `at` of the plan. They're days that
+// she reported as done, or earlier days of the plan with marks.
+spec fn Progress.has_two_days_first(
+  self,
+  course: Course,
+  plan: Plan,
+  at: Int,
+  lesson: Int,
+) -> Bool {
+  0 <= at < plan.days.size
+    and course.lessons.get(lesson) is some(span)
+    and every index, phrase in course.phrases {
+      if span.first <= index < span.end {
+        @good_days(phrase.name, plan.status.date) + days_with_marks(plan.days[..at], lesson) >= 2
+      }
+    }
+}
+
+// Plans the days that are left, from her reports.
+pub fn Progress.plan(self, course: Course, today: Date) -> Plan {
+  require today < course.ceremony
+
+  // She's never asked to chant a phrase without marks before two good days with them.
+  claim every at, day in result.days {
+    every lesson in 0..course.lessons.size {
+      if is_unmarked_on(day, lesson) { @has_two_days_first(course, result, at, lesson) }
+    }
+  }
+
+  // A day that has passed, or today once it has a report, is asked for no more minutes.
+  claim every day in result.days {
+    day.date > today or (day.date == today and not @days.has(today))
+  }
+
+  // She's only on track if each rehearsal is one that she reported as done or one that's planned.
+  claim if result.is_on_track() {
+    @rehearsal_days(course.ceremony, result.status.date)
+        + result.days.count(day => day.rehearsal is not none)
+      >= course.rehearsals
+  }
+
+  status = @status(course, today)
+  plan = planning.make(course, status)
+  prove every at, day in plan.days {
+    every lesson in 0..course.lessons.size {
+      if is_unmarked_on(day, lesson) {
+        Int(status.standings[lesson].step) + days_with_marks(plan.days[..at], lesson) >= 2
+      }
+    }
+  } by {
+    marks_come_first(status.standings, plan.days, at)
+  }
+
+  plan
 }
 
 fn day_after(date: Date) -> Date { date.plus_days(1) else panic("a later date exists") }

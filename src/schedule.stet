@@ -156,16 +156,22 @@ pub spec fn step_reached(lesson: Int, start: [Standing], days: [Day]) -> Int {
   min(Int(first) + days.count(day => has_lesson(day, lesson)), Int(Step.later_refresh))
 }
 
-// Day `at` has only its lessons' next steps, and its rehearsal has marks only where they're needed.
+// These are the lessons that she won't have learned without marks by the end of the days.
+pub spec fn lists_unlearned(lessons: [Size], start: [Standing], days: [Day]) -> Bool {
+  every lesson: Size {
+    lessons.has(lesson)
+      == (lesson < start.size and step_reached(lesson, start, days) <= Int(Step.drop_marks))
+  }
+}
+
+// Day `at` has only its lessons' next steps, and its rehearsal has marks just where they're needed.
 pub spec fn skips_no_step(start: [Standing], days: [Day], at: Int) -> Bool {
   0 <= at < days.size
     and every task in days[at].tasks {
       task.lesson < start.size and Int(task.step) == step_reached(task.lesson, start, days[..at])
     }
     and if days[at].rehearsal is some(rehearsal) {
-      every lesson in rehearsal.with_marks {
-        lesson < start.size and step_reached(lesson, start, days[..at]) <= Int(Step.drop_marks)
-      }
+      lists_unlearned(rehearsal.with_marks, start, days[..at])
     } else {
       true
     }

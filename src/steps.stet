@@ -19,6 +19,11 @@ const rehearsal_seconds_per_word = 3
 
 pub fn Step.has_marks(self) -> Bool { self is :learn | :repeat }
 
+// The sheets go by the titles, so those mustn't say otherwise.
+claim every step: Step {
+  step.title.ends_with(" with marks") == (step is :learn | :repeat)
+}
+
 // Whether a lesson with this step ahead of it can be chanted from the scroll.
 pub fn Step.is_learned_unmarked(self) -> Bool { self is not :learn | :repeat | :drop_marks }
 

@@ -13,3 +13,25 @@ proof fn count_before(all: [Date], earlier: [Date], date: Date, counts: fn(Date)
 proof fn count_filtered(all: [Date], date: Date, counts: fn(Date) -> Bool) {
   claim all.filter(day => day < date).count(counts) == all.count(day => day < date and counts(day))
 }
+
+// A lesson's first two steps are the ones with marks.
+proof fn marks_are_counted(start: [Standing], days: [Day], count: Int, lesson: Int) {
+  require every at in 0..days.size { schedule.skips_no_step(start, days, at) }
+  require 0 <= count <= days.size, 0 <= lesson < start.size
+  claim Int(start[lesson].step) + days_with_marks(days[..count], lesson)
+    >= min(schedule.step_reached(lesson, start, days[..count]), 2)
+
+  if count > 0 { marks_are_counted(start, days, count - 1, lesson) }
+}
+
+proof fn marks_come_first(start: [Standing], days: [Day], at: Int) {
+  require every each in 0..days.size { schedule.skips_no_step(start, days, each) }
+  require 0 <= at < days.size
+  claim every lesson in 0..start.size {
+    if is_unmarked_on(days[at], lesson) {
+      Int(start[lesson].step) + days_with_marks(days[..at], lesson) >= 2
+    }
+  } by {
+    marks_are_counted(start, days, at, lesson)
+  }
+}
