@@ -26,7 +26,12 @@ pub data Course {
 
 pub fn Course.words(self) -> Int { @phrases.sum(phrase => phrase.words) }
 
+pub spec fn Course.has_phrase(self, lesson: Lesson, name: Text) -> Bool {
+  any at, phrase in @phrases { lesson.first <= at < lesson.end and phrase.name == name }
+}
+
 pub fn Course.phrase_names(self, lesson: Lesson) -> List<Text> {
+  claim every name: Text { result.has(name) == @has_phrase(lesson, name) }
   claim result.size == lesson.end - lesson.first
   claim every at, phrase in @phrases {
     if lesson.first <= at < lesson.end { result[at - lesson.first] == phrase.name }

@@ -14,6 +14,13 @@ pub type Item = lesson(Size) | rehearsal
 pub data Refusal { message: Text }
 
 pub fn parse_item(course: Course, word: Str) -> Item {
+  claim if succeeds {
+    match result {
+      :rehearsal => word == "rehearsal"
+      :lesson(index) => index < course.lessons.size and word.to_int() == index + 1
+    }
+  }
+
   if word == "rehearsal" { return :rehearsal }
   if word.to_int() is some(number) and 1 <= number <= course.lessons.size {
     return :lesson(number - 1)
@@ -34,6 +41,70 @@ spec fn adds_only_from(sheet: DaySheet, before: DayReport?, after: DayReport) ->
     }
 }
 
+spec fn is_named(course: Course, items: [Item], phrase: Text) -> Bool {
+  any item in items {
+    item is :lesson(index)
+      and course.lessons.get(index) is some(lesson)
+      and course.has_phrase(lesson, phrase)
+  }
+}
+
+// The items have this outcome and no other, and everything else has what it had.
+spec fn changes_only(
+  course: Course,
+  items: [Item],
+  outcome: Outcome,
+  before: DayReport?,
+  after: DayReport,
+) -> Bool {
+  rehearsal = RehearsalReport { ceremony: course.ceremony, was_held: outcome is :done }
+  after.rehearsal == (if items.has(:rehearsal) { rehearsal } else { before?.rehearsal })
+    and keeps_sessions(course, items, before, after)
+    and every phrase: Text {
+      every said: Outcome {
+        has_outcome(after, phrase, said)
+          == if is_named(course, items, phrase) {
+            said == outcome
+          } else {
+            has_outcome(before, phrase, said)
+          }
+      }
+    }
+}
+
+// Each session that has none of the items' phrases is still there, whole.
+spec fn keeps_sessions(
+  course: Course,
+  items: [Item],
+  before: DayReport?,
+  after: DayReport,
+) -> Bool {
+  if before is some(known) {
+    every session in known.sessions {
+      session.phrases.is_empty()
+        or session.phrases.any(phrase => is_named(course, items, phrase))
+        or after.sessions.has(session)
+    }
+  } else {
+    true
+  }
+}
+
+// Each phrase or rehearsal that `before` reports on has the same outcome `after`.
+spec fn keeps_outcomes(before: DayReport?, after: DayReport) -> Bool {
+  (before?.rehearsal is none or after.rehearsal == before?.rehearsal) and every phrase: Text {
+    if is_reported(before, phrase) {
+      every said: Outcome {
+        has_outcome(after, phrase, said) == has_outcome(before, phrase, said)
+      }
+    }
+  }
+}
+
+spec fn is_reported(report: DayReport?, phrase: Text) -> Bool {
+  report is some(known) and any session in known.sessions { session.phrases.has(phrase) }
+}
+
 // Records an outcome for these items, or for the whole of each day if there are none. Returns the
 // days that it recorded.
 pub fn record(
@@ -48,6 +119,40 @@ pub fn record(
   // Her reports for other days stay as they were.
   claim every date: Date {
     dates.first <= date <= dates.last or progress.days.get(date) == (old progress).days.get(date)
+  }
+
+  // Naming lessons records them and credits nothing else, and the day's other reports stay.
+  claim if succeeds and not items.is_empty() {
+    dates.first == dates.last
+      and progress.days.get(dates.first) is some(report)
+      and changes_only(course, items, outcome, (old progress).days.get(dates.first), report)
+  }
+
+  // Lessons can be named for any day from the start until today.
+  claim if dates.first == dates.last
+      and course.start <= dates.first <= today
+      and not items.is_empty()
+      and not items.has(:rehearsal) {
+    succeeds
+  }
+
+  // A range leaves alone each day that has a report.
+  claim every date: Date {
+    if dates.first != dates.last and (old progress).days.has(date) {
+      progress.days.get(date) == (old progress).days.get(date)
+    }
+  }
+
+  // With no lessons, `done` changes nothing that she has said, and `missed` credits nothing.
+  claim every date: Date {
+    if items.is_empty() and progress.days.get(date) != (old progress).days.get(date) {
+      progress.days.get(date) is some(report)
+        and if outcome is :done {
+          keeps_outcomes((old progress).days.get(date), report)
+        } else {
+          report == DayReport {}
+        }
+    }
   }
 
   // `done` with no lessons credits nothing that wasn't on the day's printed sheet.
@@ -113,12 +218,22 @@ fn with_items(
   outcome: Outcome,
   items: [Item],
 ) -> DayReport {
+  claim items.has(:rehearsal) or succeeds
+  claim if succeeds {
+    changes_only(course, items, outcome, progress.days.get(date), result)
+  }
+
   if outcome is :done and items.has(:rehearsal) and not is_rehearsal_time(course, date) {
     fail Refusal { message: "the final rehearsals haven't begun by {date}" }
   }
 
   var report = progress.days.get(date) else DayReport {}
-  for item in items { set_outcome(edit report, course, item, outcome) }
+  for done, item in items {
+    invariant changes_only(course, items[..done], outcome, progress.days.get(date), report)
+
+    set_outcome(edit report, course, item, outcome)
+  }
+
   report
 }
 
@@ -131,6 +246,7 @@ fn is_rehearsal_time(course: Course, date: Date) -> Bool {
 // Marks as done what the day's sheet had, apart from what she has reported already. Returns none if
 // the sheet had nothing.
 fn as_planned(progress: Progress, course: Course, sheets: Printed, date: Date) -> DayReport? {
+  claim if succeeds and result is some(report) { keeps_outcomes(progress.days.get(date), report) }
   claim if succeeds and result is some(report) and sheets.days.get(date) is some(sheet) {
     adds_only_from(sheet, progress.days.get(date), report)
   }
@@ -156,6 +272,7 @@ fn as_planned(progress: Progress, course: Course, sheets: Printed, date: Date) -
   if day.rehearsal is not none { items.push(:rehearsal) }
   var report = progress.days.get(date) else DayReport {}
   for item in items {
+    invariant keeps_outcomes(progress.days.get(date), report)
     invariant if sheets.days.get(date) is some(sheet) {
       adds_only_from(sheet, progress.days.get(date), report)
     }
@@ -167,6 +284,8 @@ fn as_planned(progress: Progress, course: Course, sheets: Printed, date: Date) -
 }
 
 fn set_outcome(edit report: DayReport, course: Course, item: Item, outcome: Outcome) {
+  claim changes_only(course, [item], outcome, old report, report)
+
   // It says nothing new of anything but the item.
   claim item is :rehearsal or report.rehearsal == old report.rehearsal
   claim every session in report.sessions {
@@ -183,14 +302,50 @@ fn set_outcome(edit report: DayReport, course: Course, item: Item, outcome: Outc
     }
     :lesson(index) => {
       phrases = course.phrase_names(course.lessons[index])
-      for edit session in report.sessions { session.phrases.retain(name => not phrases.has(name)) }
-      report.sessions.retain(session => not session.phrases.is_empty())
+      forget(edit report, phrases)
       report.sessions.push(Session { phrases, outcome })
     }
   }
 }
 
+// Takes these phrases out of the day's sessions.
+fn forget(edit report: DayReport, phrases: [Text]) {
+  claim report.rehearsal == old report.rehearsal
+  claim every phrase: Text {
+    every said: Outcome {
+      has_outcome(report, phrase, said)
+        == (has_outcome(old report, phrase, said) and not phrases.has(phrase))
+    }
+  }
+
+  // A session with none of them stays whole, since its phrases take their steps together.
+  claim every session in old report.sessions {
+    session.phrases.is_empty()
+      or session.phrases.any(name => phrases.has(name))
+      or report.sessions.has(session)
+  }
+
+  for done, edit session in report.sessions {
+    invariant report.sessions.size == old report.sessions.size
+      and report.rehearsal == old report.rehearsal
+    invariant every at, was in old report.sessions {
+      report.sessions[at].outcome == was.outcome
+        and report.sessions[at].phrases
+          == if at < done { was.phrases.filter(name => not phrases.has(name)) } else { was.phrases }
+    }
+
+    session.phrases.retain(name => not phrases.has(name))
+  }
+
+  report.sessions.retain(session => not session.phrases.is_empty())
+}
+
 fn outcome_of(report: DayReport, course: Course, item: Item) -> Outcome? {
+  claim if item is :rehearsal { (result is none) == (report.rehearsal is none) }
+  claim every phrase: Text {
+    if is_named(course, [item], phrase) and is_reported(report, phrase) { result is not none }
+  }
+
   match item {
     :rehearsal => if (try report.rehearsal).was_held { :done } else { :missed }
     :lesson(index) => {
