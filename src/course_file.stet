@@ -23,9 +23,20 @@ type Draft {
   pace: Pace = 100,
   settings_given: Set<Text> = Set(),
 }
+  claim every phrase in @phrases { @phrase_names.has(phrase.name) }
+  claim has_distinct_names(@phrases)
+
+spec fn has_distinct_names(phrases: [Phrase]) -> Bool {
+  every later, phrase in phrases {
+    every at in 0..later { phrases[at].name != phrase.name }
+  }
+}
 
 pub fn parse(text: Str) -> Course {
   claim if succeeds { result.lessons == lessons.cut(result.phrases, result.limits) }
+
+  // Reports go by these names, so a report on one lesson is never a report on another.
+  claim if succeeds { has_distinct_names(result.phrases) }
 
   var draft = Draft {}
   for index, line in text.trim_prefix("\u{feff}").lines() {
@@ -61,6 +72,11 @@ pub fn parse(text: Str) -> Course {
 fn missing(line: Str) -> Mistake { Mistake { message: "it needs a line \"{line}\"" } }
 
 fn with_only_new_melodies(take phrases: List<Phrase>, known: [Text]) -> List<Phrase> {
+  // No word or break is lost on the way to the lessons.
+  claim result.size == old phrases.size and every at, was in old phrases {
+    result[at] == Phrase { ..was, new_melodies: result[at].new_melodies }
+  }
+
   var seen = Set.of(known.map(melody => unicode.name_key(melody)))
   for edit phrase in phrases {
     var unfamiliar = List<Text>()
