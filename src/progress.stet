@@ -64,6 +64,10 @@ fn step_after(step: Step, outcome: Outcome) -> Step {
   claim if outcome is not :done { Int(result) <= Int(step) }
   claim if outcome is :shaky { not result.is_ready() }
 
+  // A shaky first try without the marks brings them back, and a good session is one step ahead.
+  claim if outcome is :shaky and step is :drop_marks { result is :repeat }
+  claim if outcome is :done { Int(result) == min(Int(step) + 1, Int(Step.later_refresh)) }
+
   match outcome {
     :done => step.next()
     :missed => step
@@ -142,14 +146,61 @@ fn apply(edit by_phrase: Map<Text, Standing>, date: Date, session: Session) {
   }
 }
 
-fn apply_day(edit by_phrase: Map<Text, Standing>, date: Date, report: DayReport) {
+spec fn sessions_of(report: DayReport?, date: Date) -> [(Date, Session)] {
+  if report is some(known) { known.sessions.map(session => (date, session)) } else { [] }
+}
+
+// Every session that she reported for a day before `date`, in order.
+pub spec fn Progress.history(self, date: Date) -> [(Date, Session)] {
+  @days.keys().filter(day => day < date).sorted().flat_map(day => sessions_of(@days.get(day), day))
+}
+
+spec fn standing_after(history: [(Date, Session)], name: Text) -> Standing {
+  (date, session) = history.last() else return Standing {}
+  earlier = history[..history.size - 1]
+  was = standing_after(earlier, name)
+  if session.outcome is :missed or not session.phrases.has(name) { return was }
+  is_furthest_back = every other in session.phrases {
+    Int(was.step) <= Int(standing_after(earlier, other).step)
+  }
+
+  moves = is_furthest_back and was.last_practiced != date
+  Standing {
+    step: if moves { step_after(was.step, session.outcome) } else { was.step },
+    last_practiced: date,
+  }
+}
+
+// After these sessions, `step` is next for the weakest of the phrases.
+pub spec fn is_step_after(history: [(Date, Session)], names: [Text], step: Step) -> Bool {
+  every name in names { Int(step) <= Int(standing_after(history, name).step) }
+    and (step is :later_refresh or any name in names { step == standing_after(history, name).step })
+}
+
+spec fn reflects(by_phrase: Map<Text, Standing>, history: [(Date, Session)]) -> Bool {
+  every name: Text {
+    standing_of(by_phrase, name) == standing_after(history, name)
+  }
+}
+
+// `earlier` has the sessions that were applied before these.
+fn apply_day(
+  edit by_phrase: Map<Text, Standing>,
+  date: Date,
+  report: DayReport,
+  earlier: ProofOnly<List<(Date, Session)>>,
+) {
+  proved require reflects(by_phrase, earlier)
+  claim reflects(by_phrase, earlier + sessions_of(report, date))
+
   // A phrase moves ahead by one step at most, and only if it went well.
   claim every name: Text {
     Int(standing_of(by_phrase, name).step)
       <= Int(standing_of(old by_phrase, name).step) + Int(has_outcome(report, name, :done))
   }
 
-  for session in report.sessions {
+  for done, session in report.sessions {
+    invariant reflects(by_phrase, earlier + sessions_of(report, date)[..done])
     invariant every name: Text {
       Int(standing_of(by_phrase, name).step)
         <= Int(standing_of(old by_phrase, name).step) + Int(
@@ -157,7 +208,10 @@ fn apply_day(edit by_phrase: Map<Text, Standing>, date: Date, report: DayReport)
         )
     }
 
+    spec so_far = earlier + sessions_of(report, date)[..done]
+    prove earlier + sessions_of(report, date)[..done + 1] == so_far + [(date, session)]
     apply(edit by_phrase, date, session)
+    prove reflects(by_phrase, so_far + [(date, session)])
   }
 }
 
@@ -166,9 +220,15 @@ pub fn Progress.on_morning(self, course: Course, date: Date) -> Status {
   claim result.date == date and @accounts_for(course, result)
   claim result.rehearsals_held == @rehearsal_days(course.ceremony, date)
 
+  // Nor is any session left out, so a shaky one sends her back.
+  claim every at, lesson in course.lessons {
+    is_step_after(@history(date), course.phrase_names(lesson), result.standings[at].step)
+  }
+
   var by_phrase = Map<Text, Standing>(), rehearsals_held: Size = 0
   dates = @days.keys().filter(each => each < date).sorted()
   for done, reported in dates {
+    invariant reflects(by_phrase, dates[..done].flat_map(day => sessions_of(@days.get(day), day)))
     invariant every name: Text {
       Int(standing_of(by_phrase, name).step)
         <= dates[..done].count(day => has_outcome(@days.get(day), name, :done))
@@ -178,7 +238,12 @@ pub fn Progress.on_morning(self, course: Course, date: Date) -> Status {
       == dates[..done].count(day => has_rehearsal_held(@days.get(day), course.ceremony))
 
     report = @days.get(reported) else panic("it's one of the map's keys")
-    apply_day(edit by_phrase, reported, report)
+    apply_day(
+      edit by_phrase,
+      reported,
+      report,
+      proof_only(dates[..done].flat_map(day => sessions_of(@days.get(day), day))),
+    )
     if report.rehearsal == RehearsalReport { ceremony: course.ceremony, was_held: true } {
       rehearsals_held += 1
     }
@@ -196,6 +261,7 @@ pub fn Progress.on_morning(self, course: Course, date: Date) -> Status {
     date,
     day => has_rehearsal_held(@days.get(day), course.ceremony),
   )
+  prove reflects(by_phrase, @history(date))
   names = Set.of(course.phrases.map(phrase => phrase.name))
   Status {
     date,
@@ -221,6 +287,9 @@ pub fn Progress.status(self, course: Course, today: Date) -> Status {
     == max(today.day_number() + Int(@days.has(today)), course.start.day_number())
   claim @accounts_for(course, result)
   claim result.rehearsals_held == @rehearsal_days(course.ceremony, result.date)
+  claim every at, lesson in course.lessons {
+    is_step_after(@history(result.date), course.phrase_names(lesson), result.standings[at].step)
+  }
 
   from = if @days.has(today) { day_after(today) } else { today }
   Status {
@@ -260,6 +329,7 @@ spec fn Progress.has_two_days_first(
 // Plans the days that are left, from her reports.
 pub fn Progress.plan(self, course: Course, today: Date) -> Plan {
   require today < course.ceremony
+  claim result == planning.make(course, @status(course, today))
 
   // She's never asked to chant a phrase without marks before two good days with them.
   claim every at, day in result.days {
