@@ -155,6 +155,24 @@ pub spec fn Progress.history(self, date: Date) -> [(Date, Session)] {
   @days.keys().filter(day => day < date).sorted().flat_map(day => sessions_of(@days.get(day), day))
 }
 
+pub fn Progress.set(edit self, date: Date, report: DayReport) {
+  claim every day: Date {
+    @days.get(day) == if day == date { report } else { (old self).days.get(day) }
+  }
+
+  // A report has no bearing on where she stood that morning, or before.
+  claim every day: Date { day > date or @history(day) == (old self).history(day) }
+
+  spec was = self
+  @days[date] = report
+  prove @days.keys() == was.days.keys() or @days.keys() == was.days.keys() + [date]
+  prove every day: Date { day > date or @history(day) == was.history(day) } by {
+    prove day > date
+      or @days.keys().filter(each => each < day) == was.days.keys().filter(each => each < day)
+    same_history(self, was, day)
+  }
+}
+
 spec fn standing_after(history: [(Date, Session)], name: Text) -> Standing {
   (date, session) = history.last() else return Standing {}
   earlier = history[..history.size - 1]

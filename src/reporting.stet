@@ -1,12 +1,17 @@
 // Turns what she says about her practice into reports.
+part proofs/reporting
+
 import time { Date }
 import ./calendar { Dates, short_date }
 import ./course { Course }
 import ./pages
 import ./planning
 import ./printed { DaySheet, Printed }
-import ./progress { DayReport, Outcome, Progress, RehearsalReport, Session, has_outcome }
+import ./progress {
+  DayReport, Outcome, Progress, RehearsalReport, Session, has_outcome, is_step_after,
+}
 import ./schedule
+import ./steps { Step }
 
 // `lesson` holds a position in the course's lessons.
 pub type Item = lesson(Size) | rehearsal
@@ -39,6 +44,29 @@ spec fn adds_only_from(sheet: DaySheet, before: DayReport?, after: DayReport) ->
         has_outcome(before, phrase, session.outcome) or printed.has_phrase(sheet, phrase)
       }
     }
+}
+
+// The sheet has a line with just these phrases, and with the step that's next for them.
+spec fn is_step_on(sheet: DaySheet, history: [(Date, Session)], phrases: [Text]) -> Bool {
+  any line in sheet.lessons {
+    any step: Step {
+      printed.is_line_for(line, phrases, step) and is_step_after(history, phrases, step)
+    }
+  }
+}
+
+// Each session that `after` adds is a step on the sheet, for phrases with no other report that day.
+spec fn adds_only_steps_from(
+  sheet: DaySheet,
+  history: [(Date, Session)],
+  before: DayReport?,
+  after: DayReport,
+) -> Bool {
+  every session in after.sessions {
+    (before is some(known) and known.sessions.has(session))
+      or (is_step_on(sheet, history, session.phrases)
+        and every phrase in session.phrases { not is_reported(before, phrase) })
+  }
 }
 
 spec fn is_named(course: Course, items: [Item], phrase: Text) -> Bool {
@@ -165,6 +193,16 @@ pub fn record(
     }
   }
 
+  // Nor does it credit another step than the printed one, going by her reports for earlier days.
+  claim every date: Date {
+    if items.is_empty()
+        and outcome is :done
+        and sheets.days.get(date) is some(sheet)
+        and progress.days.get(date) is some(report) {
+      adds_only_steps_from(sheet, progress.history(date), (old progress).days.get(date), report)
+    }
+  }
+
   is_range = dates.first != dates.last
   if dates.last > today { fail Refusal { message: "{dates.last} hasn't come yet" } }
   if dates.first < course.start {
@@ -195,6 +233,15 @@ pub fn record(
       }
     }
 
+    invariant every other: Date {
+      if items.is_empty()
+          and outcome is :done
+          and sheets.days.get(other) is some(sheet)
+          and progress.days.get(other) is some(report) {
+        adds_only_steps_from(sheet, progress.history(other), (old progress).days.get(other), report)
+      }
+    }
+
     if is_range and (progress.days.has(date) or course.calendar.minutes_on(date) == 0) { continue }
     report = if not items.is_empty() {
       with_items(progress, course, date, outcome, items)
@@ -204,7 +251,7 @@ pub fn record(
       DayReport {}
     }
 
-    progress.days[date] = report
+    progress.set(date, report)
     recorded.push(date)
   }
 
@@ -251,6 +298,10 @@ fn as_planned(progress: Progress, course: Course, sheets: Printed, date: Date) -
     adds_only_from(sheet, progress.days.get(date), report)
   }
 
+  claim if succeeds and result is some(report) and sheets.days.get(date) is some(sheet) {
+    adds_only_steps_from(sheet, progress.history(date), progress.days.get(date), report)
+  }
+
   // After a gap, her sheet and the plan may differ, and she'd get credit for the wrong lessons.
   if progress.unreported_before(course, date).first() is some(gap) {
     fail Refusal {
@@ -270,11 +321,58 @@ fn as_planned(progress: Progress, course: Course, sheets: Printed, date: Date) -
 
   var items: List<Item> = day.tasks.map(task => Item.lesson(task.lesson))
   if day.rehearsal is not none { items.push(:rehearsal) }
-  var report = progress.days.get(date) else DayReport {}
+  prove every task in day.tasks {
+    is_step_after(
+      progress.history(date),
+      course.phrase_names(course.lessons[task.lesson]),
+      task.step,
+    )
+  }
+
+  prove if sheets.days.get(date) is some(sheet) {
+    every item in items { is_item_on(sheet, progress.history(date), course, item) }
+  }
+
+  report = with_rest_done(progress.days.get(date) else DayReport {}, course, items)
+  proof adds_only_items(
+    sheets.days.get(date),
+    progress.history(date),
+    course,
+    items,
+    progress.days.get(date),
+    report,
+  )
+  report
+}
+
+// The session is one of these lessons, whole and done, and `before` says nothing of its phrases.
+spec fn is_new_lesson(course: Course, items: [Item], before: DayReport, session: Session) -> Bool {
+  session.outcome is :done
+    and every phrase in session.phrases { not is_reported(before, phrase) }
+    and any item in items {
+      item is :lesson(index)
+        and course.lessons.get(index) is some(lesson)
+        and session.phrases == course.phrase_names(lesson)
+    }
+}
+
+// Marks as done the items that have no report yet.
+fn with_rest_done(before: DayReport, course: Course, items: [Item]) -> DayReport {
+  claim keeps_outcomes(before, result)
+  claim items.has(:rehearsal) or result.rehearsal == before.rehearsal
+  claim every session in result.sessions {
+    before.sessions.has(session) or is_new_lesson(course, items, before, session)
+  }
+
+  var report = copy before
   for item in items {
-    invariant keeps_outcomes(progress.days.get(date), report)
-    invariant if sheets.days.get(date) is some(sheet) {
-      adds_only_from(sheet, progress.days.get(date), report)
+    invariant keeps_outcomes(before, report)
+    invariant every phrase: Text {
+      if is_reported(before, phrase) { is_reported(report, phrase) }
+    }
+
+    invariant every session in report.sessions {
+      before.sessions.has(session) or is_new_lesson(course, items, before, session)
     }
 
     if outcome_of(report, course, item) is none { set_outcome(edit report, course, item, :done) }
@@ -285,6 +383,16 @@ fn as_planned(progress: Progress, course: Course, sheets: Printed, date: Date) -
 
 fn set_outcome(edit report: DayReport, course: Course, item: Item, outcome: Outcome) {
   claim changes_only(course, [item], outcome, old report, report)
+
+  // A lesson that had no report gets one session, and splits no other.
+  claim every session in report.sessions {
+    (old report).sessions.has(session)
+      or (item is :lesson(index)
+        and session == Session { phrases: course.phrase_names(course.lessons[index]), outcome })
+      or any phrase: Text {
+        is_named(course, [item], phrase) and is_reported(old report, phrase)
+      }
+  }
 
   // It says nothing new of anything but the item.
   claim item is :rehearsal or report.rehearsal == old report.rehearsal
@@ -324,6 +432,9 @@ fn forget(edit report: DayReport, phrases: [Text]) {
       or session.phrases.any(name => phrases.has(name))
       or report.sessions.has(session)
   }
+
+  claim any phrase in phrases { is_reported(old report, phrase) }
+    or every session in report.sessions { (old report).sessions.has(session) }
 
   for done, edit session in report.sessions {
     invariant report.sessions.size == old report.sessions.size

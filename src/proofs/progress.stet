@@ -35,3 +35,21 @@ proof fn marks_come_first(start: [Standing], days: [Day], at: Int) {
     marks_are_counted(start, days, at, lesson)
   }
 }
+
+proof fn same_history(a: Progress, b: Progress, date: Date) {
+  claim if a.days.keys().filter(day => day < date) == b.days.keys().filter(day => day < date)
+      and every day: Date { day >= date or a.days.get(day) == b.days.get(day) } {
+    a.history(date) == b.history(date)
+  }
+
+  dates = a.days.keys().filter(day => day < date).sorted()
+  prove every day in dates { day < date }
+  same_sessions(a, b, dates)
+}
+
+proof fn same_sessions(a: Progress, b: Progress, dates: [Date]) {
+  claim if every day in dates { a.days.get(day) == b.days.get(day) } {
+    dates.flat_map(day => sessions_of(a.days.get(day), day))
+      == dates.flat_map(day => sessions_of(b.days.get(day), day))
+  }
+}
