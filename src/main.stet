@@ -45,6 +45,11 @@ Options is cli.Cli { today as "--today DATE", command as "COMMAND" }
 SheetOptions is cli.Cli
 ReportOptions is cli.Cli { on as "--on DATES" }
 
+// Every command writes only by `io.update`, which replaces a file whole, and locks the folder
+// first.
+claim never uses files except [files.read, lock_folder, io.update]
+claim before io.update(_, _, _, _) { lock_folder returned _ }
+
 // Why a command can't go on, in words for the user.
 data Stop { message: Text }
 
@@ -82,8 +87,10 @@ fn decode_printed(saved: [u8]) -> Printed {
   json.decode_saved<Printed>(saved) catch e { fail Stop { message: "printed.json: {e}" } }
 }
 
+fn printed_path(folder: Path) -> Path { "{folder}/printed.json" }
+
 fn read_printed(folder: Path) -> Printed {
-  saved = io.read("{folder}/printed.json") catch io.Error { reason: :missing, .. } {
+  saved = io.read(printed_path(folder)) catch io.Error { reason: :missing, .. } {
     return Printed {}
   }
 
@@ -91,7 +98,10 @@ fn read_printed(folder: Path) -> Printed {
 }
 
 fn save_printed(folder: Path, course: Course, printing: sheets.Printing) {
-  io.update("{folder}/printed.json", contents => {
+  claim before io.update(path, _, _, _) { path == printed_path(folder) }
+  claim if succeeds { io.update returned _ }
+
+  io.update(printed_path(folder), contents => {
     var all = if contents is some(saved) { decode_printed(saved) } else { Printed {} }
     all.remember(course, printing.days)
     (json.encode(all) + "\n").into_bytes()
@@ -109,11 +119,23 @@ fn local_today() -> Date {
 data Output { text: Text, exit_code: u8 }
 
 fn exit_code_for(plan: Plan) -> u8 {
+  claim result == Int(plan.is_late or plan.missing_rehearsals != 0)
+
   if plan.is_on_track() { 0 } else { 1 }
 }
 
 fn show_overview(folder: Path, today: Date) -> Output {
   claim never uses files except [files.read]
+
+  // It shows the plan that her saved reports give, and exits with 1 if that has a warning.
+  claim if succeeds {
+    any read_course(_, _) returned course {
+      any read_progress(_) returned saved {
+        plan = saved.plan(course, today)
+        result.text == pages.overview(course, plan) and result.exit_code == exit_code_for(plan)
+      }
+    }
+  }
 
   course = read_course(folder, today)
   plan = read_progress(folder).plan(course, today)
@@ -124,6 +146,23 @@ fn print_sheets(folder: Path, today: Date, options: SheetOptions) -> Output {
   // No sheet goes out unless it has been remembered, and nothing else is written.
   claim if succeeds { save_printed returned _ }
   claim never uses files except [files.read, lock_folder, save_printed]
+  claim before read_progress(_) { lock_folder returned _ }
+
+  // It prints the plan that her saved reports give, and exits with 1 if that has a warning.
+  claim if succeeds {
+    any read_course(_, _) returned course {
+      any read_progress(_) returned saved {
+        plan = saved.plan(course, today)
+        result.text == sheets.weekly(course, plan, options.weeks).text
+          and result.exit_code == exit_code_for(plan)
+      }
+    }
+  }
+
+  // What goes out is the printing that was remembered.
+  claim if succeeds {
+    any save_printed(_, _, printing) returned _ { result.text == printing.text }
+  }
 
   course = read_course(folder, today)
   _lock = lock_folder(folder)
@@ -141,6 +180,17 @@ fn report(
   words: [Text],
   options: ReportOptions,
 ) -> Output {
+  // A report is confirmed only once it has been saved.
+  claim if succeeds { io.update returned _ }
+  claim before read_printed(_) { lock_folder returned _ }
+
+  // `done` with no lessons is checked against the sheets that were saved.
+  claim before reporting.record(_, _, checked, _, _, said, items) {
+    said is not :done
+      or not items.is_empty()
+      or (last read_printed returned saved and identical(saved, checked))
+  }
+
   course = read_course(folder, today)
   items = words.map(word => reporting.parse_item(course, word))
   dates = options.on else Dates { first: today, last: today }
