@@ -43,12 +43,12 @@ spec fn Progress.rehearsal_days(self, ceremony: Date, date: Date) -> Int {
   @days.keys().count(day => day < date and has_rehearsal_held(@days.get(day), ceremony))
 }
 
-// No lesson has taken more steps than any of its phrases has had good days.
-spec fn Progress.accounts_for(self, course: Course, status: Status) -> Bool {
-  status.standings.size == course.lessons.size and every at, lesson in course.lessons {
+// No lesson has taken more steps than any of its phrases had good days before `date`.
+spec fn Progress.accounts_for(self, course: Course, standings: [Standing], date: Date) -> Bool {
+  standings.size == course.lessons.size and every at, lesson in course.lessons {
     every index, phrase in course.phrases {
       if lesson.first <= index < lesson.end {
-        Int(status.standings[at].step) <= @good_days(phrase.name, status.date)
+        Int(standings[at].step) <= @good_days(phrase.name, date)
       }
     }
   }
@@ -235,7 +235,7 @@ fn apply_day(
 
 // Where she stands on the morning of `date`, going by the reports for earlier days.
 pub fn Progress.on_morning(self, course: Course, date: Date) -> Status {
-  claim result.date == date and @accounts_for(course, result)
+  claim result.date == date and @accounts_for(course, result.standings, date)
   claim result.rehearsals_held == @rehearsal_days(course.ceremony, date)
 
   // Nor is any session left out, so a shaky one sends her back.
@@ -299,19 +299,27 @@ pub fn Progress.unreported_before(self, course: Course, date: Date) -> List<Date
 }
 
 // Once today has a report it's over, so that replanning can't ask for its minutes twice.
+fn Progress.first_open_day(self, today: Date) -> Date {
+  claim result.day_number() == today.day_number() + Int(@days.has(today))
+
+  if @days.has(today) { day_after(today) } else { today }
+}
+
+// Where she stands on the plan's first morning, going by her reports up to today.
 pub fn Progress.status(self, course: Course, today: Date) -> Status {
   require today < course.ceremony
-  claim result.date.day_number()
-    == max(today.day_number() + Int(@days.has(today)), course.start.day_number())
-  claim @accounts_for(course, result)
-  claim result.rehearsals_held == @rehearsal_days(course.ceremony, result.date)
+  spec open = @first_open_day(today)
+  claim result.date == max(open, course.start)
+  claim @accounts_for(course, result.standings, open)
+  claim result.rehearsals_held == @rehearsal_days(course.ceremony, open)
   claim every at, lesson in course.lessons {
-    is_step_after(@history(result.date), course.phrase_names(lesson), result.standings[at].step)
+    is_step_after(@history(open), course.phrase_names(lesson), result.standings[at].step)
   }
 
-  from = if @days.has(today) { day_after(today) } else { today }
+  from = @first_open_day(today)
   Status {
-    ..@on_morning(course, max(from, course.start)),
+    ..@on_morning(course, from),
+    date: max(from, course.start),
     unreported: @unreported_before(course, today),
   }
 }
@@ -326,33 +334,23 @@ spec fn is_unmarked_on(day: Day, lesson: Int) -> Bool {
     or (day.rehearsal is some(rehearsal) and rehearsal.with_marks.all(each => each != lesson))
 }
 
-// Each of the lesson's phrases has two days behind it by day `at` of the plan. They're days that
-// she reported as done, or earlier days of the plan with marks.
-spec fn Progress.has_two_days_first(
-  self,
-  course: Course,
-  plan: Plan,
-  at: Int,
-  lesson: Int,
-) -> Bool {
-  0 <= at < plan.days.size
-    and course.lessons.get(lesson) is some(span)
-    and every index, phrase in course.phrases {
-      if span.first <= index < span.end {
-        @good_days(phrase.name, plan.status.date) + days_with_marks(plan.days[..at], lesson) >= 2
-      }
-    }
-}
-
 // Plans the days that are left, from her reports.
 pub fn Progress.plan(self, course: Course, today: Date) -> Plan {
   require today < course.ceremony
   claim result == planning.make(course, @status(course, today))
 
-  // She's never asked to chant a phrase without marks before two good days with them.
+  // She's never asked to chant a phrase without marks until it has had two days: ones that she
+  // reported as done, or earlier days of the plan with marks.
+  spec open = @first_open_day(today)
   claim every at, day in result.days {
-    every lesson in 0..course.lessons.size {
-      if is_unmarked_on(day, lesson) { @has_two_days_first(course, result, at, lesson) }
+    every index, lesson in course.lessons {
+      if is_unmarked_on(day, index) {
+        every position, phrase in course.phrases {
+          if lesson.first <= position < lesson.end {
+            @good_days(phrase.name, open) + days_with_marks(result.days[..at], index) >= 2
+          }
+        }
+      }
     }
   }
 
@@ -363,8 +361,7 @@ pub fn Progress.plan(self, course: Course, today: Date) -> Plan {
 
   // She's only on track if each rehearsal is one that she reported as done or one that's planned.
   claim if result.is_on_track() {
-    @rehearsal_days(course.ceremony, result.status.date)
-        + result.days.count(day => day.rehearsal is not none)
+    @rehearsal_days(course.ceremony, open) + result.days.count(day => day.rehearsal is not none)
       >= course.rehearsals
   }
 

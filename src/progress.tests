@@ -73,6 +73,14 @@ test "the plan starts today unless today is reported, and later reports don't co
     == [date("2027-01-17"), date("2027-01-19")]
 }
 
+test "later reports don't count even if the start has since been moved past them" {
+  var progress = Progress {}
+  progress.add(3, ["p1"], :done)
+  progress.add(5, ["p1"], :done)
+  status = progress.status(two_lessons(), date("2027-01-04"))
+  expect status.date == date("2027-01-10") and status.standings[0].step == :repeat
+}
+
 test "a rehearsal counts only for the ceremony that it was held for" {
   var progress = Progress {}
   for (day, ceremony, was_held) in [
