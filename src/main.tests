@@ -6,6 +6,7 @@ import server/scenarios {
 import ./paper
 import ./progress { DayReport }
 import ./samples { heading }
+import ./tutor
 
 const reading = heading + """
   practice: Sun Tue Thu 20
@@ -592,5 +593,107 @@ test "done credits only what's on her paper, and is refused just when that's out
         :nothing => {}
       }
     }
+  })
+}
+
+type Remark = done(u8) | all_done | shaky(u8) | missed(u8) | day_missed | rehearsal(was_held: Bool)
+type DaysAgo = Int where 0 <= it <= 7
+type Remarks = List<(DaysAgo, Remark)> where it.size <= 12
+
+table Season | day: Int {
+  early      | 8
+  midway     | 40
+  late       | 55
+  rehearsing | 60
+  eve        | 61
+  start      | 0
+}
+
+// Notes the remark in her diary, and returns the arguments that report it.
+fn note(edit diary: tutor.Diary, day: Int, remark: Remark, lesson_count: Int) -> Text {
+  diary.days.add(day)
+  match remark {
+    :done(number) | :shaky(number) | :missed(number) => {
+      word = match remark {
+        :done(_) => "done"
+        :shaky(_) => "shaky"
+        else => "missed"
+      }
+
+      lesson = Int(number) % lesson_count
+      diary.lessons[(day, lesson)] = word
+      "{word} maya {lesson + 1}"
+    }
+    :all_done => {
+      for lesson in 0..lesson_count { diary.lessons[(day, lesson)] = "done" }
+      "done maya " + List.filled_by(lesson_count, lesson => "{lesson + 1}").join(" ")
+    }
+    :day_missed => {
+      diary.lessons.retain((key, _) => key.0 != day)
+      diary.rehearsals.retain((held, _) => held != day)
+      "missed maya"
+    }
+    :rehearsal(was_held) => {
+      word = if was_held { "done" } else { "missed" }
+      diary.rehearsals[day] = word
+      "{word} maya rehearsal"
+    }
+  }
+}
+
+// Her reports come in any order, and some correct others. Returns the number of warnings.
+fn check_as_tutor(drawn: tutor.Reading, today: Int, remarks: [(DaysAgo, Remark)]) -> Int {
+  write_file("maya/reading.txt", drawn.file())
+  as_of = "--today {tutor.date_of(today)}"
+  lessons = drawn.lessons_in(run_command("plan maya {as_of}").stdout)
+  var diary = tutor.Diary {}, last_reply: Text? = none
+  for (ago, remark) in remarks {
+    day = max(today - ago, 0)
+    var noted = copy diary
+    result =
+      run_command("{note(edit noted, day, remark, lessons.size)} --on {tutor.date_of(day)} {as_of}")
+    is_too_early = remark is :rehearsal(true) and not drawn.have_rehearsals_begun(day)
+    expect result.exit_code == if is_too_early { 2 } else { 0 }
+    if not is_too_early { (diary, last_reply) = (noted, result.stdout) }
+  }
+
+  printing = run_command("sheets maya {as_of}")
+  overview = run_command("plan maya {as_of}")
+  warnings = drawn.check_days(lessons, diary, today, printing.stdout)
+  for sheet in printing.stdout.split_text("\u{c}") { tutor.expect_warnings(sheet, warnings) }
+  tutor.expect_warnings(overview.stdout, warnings)
+  if last_reply is some(reply) { tutor.expect_warnings(reply, warnings) }
+  expect printing.exit_code == Int(not warnings.is_empty())
+    and overview.exit_code == printing.exit_code
+  warnings.size
+}
+
+test "what's printed keeps the rules, going by the tutor's file and what she has said" (
+  drawn: tutor.Reading,
+  season: Season,
+  remarks: Remarks,
+) with scenarios {
+  set_time_limit(120s)
+  with_folder(() => { _ = check_as_tutor(drawn, season.day, remarks) })
+}
+
+// Drawn reports seldom take her this far.
+test "what's printed keeps the rules when she's ready, until a lesson or a rehearsal slips"
+    with scenarios {
+  with_folder(() => {
+    drawn = tutor.Reading {
+      phrases: [(12, 1, true), (5, 2, false), (7, 0, true)],
+      weekly: [:usual; 7],
+      exceptions: [],
+      speed: :usual,
+      extra_rehearsals: 2,
+    }
+
+    var remarks = List.filled_by<(DaysAgo, Remark)>(5, ago => (ago + 1, :all_done))
+    remarks.push((1, :rehearsal(true)))
+    (slip, warnings) =
+      each((Remark.missed(0), 0), (Remark.shaky(1), 1), (Remark.rehearsal(false), 1))
+    remarks.extend([(0, Remark.rehearsal(true)), (0, slip)])
+    expect check_as_tutor(drawn, 60, remarks) == warnings
   })
 }

@@ -1,0 +1,260 @@
+// Checks what's printed against the tutor's file and what she has said, going by README.md alone.
+// It shares no code with the program. A day is a number of days since the start, 10 January.
+
+const ceremony = 62
+const weekdays = ["Sun", "Mon", "Tue", "Wed", "Thu", "Fri", "Sat"]
+
+// A lesson's sessions, in order. The last one is repeated. `if_shaky` is a position in this table.
+table Stage     | seconds: Int | if_shaky: Int | title: Str {
+  learn         | 40           | 0             | "Learn with marks"
+  repeat        | 25           | 1             | "Repeat with marks"
+  unmarked      | 40           | 1             | "Learn without marks"
+  first_review  | 10           | 2             | "Review without marks"
+  second_review | 10           | 2             | "Review without marks"
+  refresh       | 5            | 2             | "Refresh without marks"
+}
+
+fn Stage.next(self) -> Stage { Stage.all.get(Int(self) + 1) else self }
+
+// Long days come first, since drawn values are mostly small and she should often be on track.
+pub table Length | minutes: Int {
+  long           | 45
+  usual          | 20
+  off            | 0
+  short          | 6
+  tiny           | 1
+}
+
+pub table Speed | percent: Int {
+  usual         | 100
+  quick         | 45
+  slow          | 250
+}
+
+type DayNumber = Int where 0 <= it < ceremony
+type Words = Int where 1 <= it <= 14
+type Few = Int where 0 <= it <= 3
+type Phrases = List<(Words, Few, Bool)> where 1 <= it.size <= 8
+type Exceptions = List<(DayNumber, Few, Length)> where it.size <= 4
+
+pub data Reading {
+  phrases: Phrases,  // Each has its words, its melody and whether a break follows.
+  weekly: [Length; 7],
+  // Each covers a day and a few before it, counting back from the ceremony.
+  exceptions: Exceptions,
+  speed: Speed,
+  extra_rehearsals: Few,
+}
+
+fn month_and_day(day: Int) -> (Int, Int) {
+  if day <= 21 { (1, day + 10) } else if day <= 49 { (2, day - 21) } else { (3, day - 49) }
+}
+
+pub fn date_of(day: Int) -> Text {
+  (month, number) = month_and_day(day)
+  "2027-0{month}-{number.zero_pad(2)}"
+}
+
+fn name_of(day: Int) -> Text {
+  (month, number) = month_and_day(day)
+  "{weekdays[day % 7]} {number} {["Jan", "Feb", "Mar"][month - 1]}"
+}
+
+fn days_covered(back: Int, more: Int) -> (Int, Int) {
+  (max(ceremony - 1 - back - more, 0), ceremony - 1 - back)
+}
+
+pub fn Reading.file(self) -> Text {
+  var text = "student: Maya\nreading: Genesis\nstart: {date_of(0)}\nceremony: {date_of(ceremony)}\n"
+  text.add("pace: {@speed.percent}%\nrehearsals: {@extra_rehearsals + 1}\nknows: m0\n")
+  for at, length in @weekly {
+    if length is not :off { text.add("practice: {weekdays[at]} {length.minutes}\n") }
+  }
+
+  for (back, more, length) in @exceptions {
+    (first, last) = days_covered(back, more)
+    dates = "{date_of(first)}..{date_of(last)}"
+    text.add(if length is :off { "off: {dates}\n" } else { "on: {dates} {length.minutes}\n" })
+  }
+
+  for at, (words, melody, has_break) in @phrases {
+    text.add("p{at} | {words} | m{melody}\n{if has_break { "break\n" } else { "" }}")
+  }
+
+  text
+}
+
+fn Reading.minutes_on(self, day: Int) -> Int {
+  var length = @weekly[day % 7]
+  for (back, more, instead) in @exceptions {
+    (first, last) = days_covered(back, more)
+    if first <= day <= last { length = instead }
+  }
+
+  length.minutes
+}
+
+fn Reading.minutes_for(self, seconds: Int) -> Int { (seconds * @speed.percent).ceil_div(6000) }
+
+fn Reading.rehearsal_minutes(self) -> Int { @minutes_for(3 * @phrases.sum(phrase => phrase.0)) }
+
+// These go by the whole calendar, and so can't depend on how far behind she is.
+fn Reading.rehearsal_days(self) -> List<Int> {
+  days = List.filled_by(ceremony, day => Int(day))
+  copy days
+    .filter(day => @minutes_on(day) >= @rehearsal_minutes())
+    .last_items(@extra_rehearsals + 1)
+}
+
+pub fn Reading.have_rehearsals_begun(self, day: Int) -> Bool {
+  @rehearsal_days().any(each => each <= day)
+}
+
+pub data Lesson { span: Text, words: Int, new_melodies: Int }
+
+fn number_in(text: Str) -> Int { text.trim().to_int() else panic("\"{text}\" is a number") }
+
+// Reads the lessons from what `plan` prints, and checks that they divide the reading at its breaks.
+pub fn Reading.lessons_in(self, overview: Str) -> List<Lesson> {
+  var lessons = List<Lesson>(), next = 0, heard = Set.of([0])
+  for row in (overview.cut_text("Next step\n").1 else panic("it has a table")).lines() {
+    (number, first, last, words) = match row.words().list() {
+      [number, first, "to", last, words, ..] => (number, first, last, words)
+      [number, only, words, ..] => (number, only, only, words)
+      else => break
+    }
+
+    end = number_in(last[1..]) + 1
+    expect number_in(number) == lessons.size + 1 and first == "p{next}"
+    expect number_in(words) == @phrases[next..end].sum(phrase => phrase.0)
+    expect end == @phrases.size or @phrases[end - 1].2
+    var new_melodies = 0
+    for (_, melody, _) in @phrases[next..end] { new_melodies += Int(heard.add(melody)) }
+    span = if first == last { "{first}" } else { "{first} to {last}" }
+    lessons.push(Lesson { span, words: number_in(words), new_melodies })
+    next = end
+  }
+
+  expect next == @phrases.size
+  lessons
+}
+
+// Her last word on each lesson and rehearsal, by the day: "done", "shaky" or "missed".
+pub data Diary {
+  days: Set<Int> = Set(),
+  lessons: Map<(Int, Int), Text> = Map(),
+  rehearsals: Map<Int, Text> = Map(),
+}
+
+fn Diary.stage_of(self, lesson: Int) -> Stage {
+  var stage = Stage.learn
+  for day in 0..ceremony {
+    said = @lessons.get((day, lesson)) else continue
+    if said == "done" { stage = stage.next() }
+    if said == "shaky" { stage = Stage.all[stage.if_shaky] }
+  }
+
+  stage
+}
+
+// The lines under each day's heading, as their minutes and their words.
+fn work_on(sheets: Str) -> Map<Text, List<(Int, Text)>> {
+  var work = Map<Text, List<(Int, Text)>>(), totals = Map<Text, Int>(), day = ""
+  for line in sheets.lines() {
+    if line.strip_prefix("  [ ] ") is some(task)
+        and task.cut_text(" min  ") is (minutes, some(what)) {
+      work.get_or_insert(day, []).push((number_in(minutes), what))
+    } else if line.cut_text(": ") is (name, some(total)) and weekdays.has(name.cut(' ').0) {
+      day = copy name
+      expect work.put(day, []) is none
+      totals[day] = if total == "nothing to practice" { 0 } else { number_in(total.cut(' ').0) }
+    }
+  }
+
+  for name, total in totals {
+    expect work.get(name).map(lines => lines.sum(line => line.0)) == total
+  }
+
+  work
+}
+
+// The positions of the lessons in a list such as "lessons 1, 4-6".
+fn lessons_named(list: Str) -> List<Int> {
+  var positions = List<Int>()
+  for run in (list.cut(' ').1 else panic("it has numbers")).split(',') {
+    (first, last) = run.cut('-')
+    for number in number_in(first)..=number_in(last else first) { positions.push(number - 1) }
+  }
+
+  positions
+}
+
+fn expect_marks_where_needed(rehearsal: Str, stages: [Stage]) {
+  marked = rehearsal.cut_text("with marks for ").1.map(lessons_named) else []
+  for lesson, stage in stages {
+    expect marked.has(lesson) == (Int(stage) <= Int(Stage.unmarked))
+  }
+}
+
+// Checks each day of these sheets, and returns the warnings that she's owed.
+pub fn Reading.check_days(
+  self,
+  lessons: [Lesson],
+  diary: Diary,
+  today: Int,
+  sheets: Str,
+) -> List<Text> {
+  work = work_on(sheets)
+  var stages = List.filled_by(lessons.size, lesson => diary.stage_of(lesson))
+  var is_late: Bool? = none, rehearsals = diary.rehearsals.count((_, said) => said == "done")
+  for day in 0..ceremony {
+    is_ahead = day > today or (day == today and not diary.days.has(day))
+    expect work.has(name_of(day)) == (is_ahead and @minutes_on(day) > 0)
+    lines = work.get(name_of(day)) else continue
+    expect lines.sum(line => line.0) <= @minutes_on(day)
+    expect lines.count(line => line.1.starts_with("FINAL REHEARSAL"))
+      == Int(@rehearsal_days().has(day))
+    morning = copy stages
+    for (minutes, what) in lines {
+      if what.starts_with("FINAL REHEARSAL") {
+        expect minutes == @rehearsal_minutes()
+        expect_marks_where_needed(what, morning)
+        is_late = is_late else morning.any(stage => stage is not :refresh)
+        rehearsals += 1
+        continue
+      }
+
+      at = number_in(what.cut(':').0.trim_prefix("Lesson")) - 1
+      (lesson, stage) = (lessons[at], morning[at])
+      for_melodies = if stage is :learn { 180 * lesson.new_melodies } else { 0 }
+      expect what == "Lesson {at + 1}: {stage.title}" and stages[at] == stage
+      expect minutes == @minutes_for(lesson.words * stage.seconds + for_melodies)
+      expect sheets.words()
+        .list()
+        .join(" ")
+        .contains("Lesson {at + 1} {lesson.span} {lesson.words} word")
+      stages[at] = stage.next()
+    }
+  }
+
+  var warnings = List<Text>()
+  if is_late else stages.any(stage => stage is not :refresh) {
+    warnings.push(
+      "She won't be ready before the {if is_late is none { "ceremony" } else { "next final rehearsal" }}."
+    )
+  }
+
+  missing = @extra_rehearsals + 1 - rehearsals
+  if missing > 0 {
+    warnings.push("There's no day left for {missing} final rehearsal")
+  }
+
+  warnings
+}
+
+pub fn expect_warnings(page: Str, warnings: [Text]) {
+  expect page.count("WARNING") == warnings.size
+  for warning in warnings {
+    expect page.replace("\n", " ").contains("WARNING: {warning}")
+  }
+}
