@@ -90,6 +90,7 @@ pub fn cut(phrases: [Phrase], limits: Limits) -> List<Lesson> {
 
   var lessons = List<Lesson>(), done: Size = 0
   while done < phrases.size {
+    // The lessons so far cover the phrases before `done` once each, and no others.
     invariant every at in 0..phrases.size {
       lessons.count(lesson => lesson.first <= at < lesson.end) == if at < done { 1 } else { 0 }
     }

@@ -205,9 +205,8 @@ fn forecast(course: Course, start: [Standing], days: [Day]) -> Forecast {
 
   var standings = copy start
   var ready: Ready? = if is_all_ready(standings) { :already } else { none }
-  spec var days_needed = 0
+  spec var days_needed = 0  // The days so far that began before she was ready.
   for done, day in days {
-    invariant standings.size == start.size
     invariant every lesson, standing in standings {
       Int(standing.step) == schedule.step_reached(lesson, start, days[..done])
     }
@@ -231,7 +230,6 @@ fn forecast(course: Course, start: [Standing], days: [Day]) -> Forecast {
       Int(standing.step) == schedule.step_reached(lesson, start, days[..done + 1])
     }
 
-    prove is_all_ready(standings) == is_ready_after(start, days[..done + 1])
     spec days_needed += Int(ready is none)
     if ready is none and is_all_ready(standings) { ready = :on(day.date) }
   }
@@ -239,8 +237,6 @@ fn forecast(course: Course, start: [Standing], days: [Day]) -> Forecast {
   prove every count in 0..=days.size {
     is_ready_after(start, days[..count]) == (ready is not none and count >= days_needed)
   } by {
-    stays_ready(start, days, days_needed, count)
-    stays_ready(start, days, count, days_needed)
     stays_ready(start, days, count, days_needed - 1)
   }
 

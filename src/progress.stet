@@ -167,8 +167,6 @@ pub fn Progress.set(edit self, date: Date, report: DayReport) {
   @days[date] = report
   prove @days.keys() == was.days.keys() or @days.keys() == was.days.keys() + [date]
   prove every day: Date { day > date or @history(day) == was.history(day) } by {
-    prove day > date
-      or @days.keys().filter(each => each < day) == was.days.keys().filter(each => each < day)
     same_history(self, was, day)
   }
 }
@@ -226,10 +224,7 @@ fn apply_day(
         )
     }
 
-    spec so_far = earlier + sessions_of(report, date)[..done]
-    prove earlier + sessions_of(report, date)[..done + 1] == so_far + [(date, session)]
     apply(edit by_phrase, date, session)
-    prove reflects(by_phrase, so_far + [(date, session)])
   }
 }
 

@@ -366,7 +366,6 @@ fn with_rest_done(before: DayReport, course: Course, items: [Item]) -> DayReport
 
   var report = copy before
   for item in items {
-    invariant keeps_outcomes(before, report)
     invariant every phrase: Text {
       if is_reported(before, phrase) { is_reported(report, phrase) }
     }
@@ -437,8 +436,6 @@ fn forget(edit report: DayReport, phrases: [Text]) {
     or every session in report.sessions { (old report).sessions.has(session) }
 
   for done, edit session in report.sessions {
-    invariant report.sessions.size == old report.sessions.size
-      and report.rehearsal == old report.rehearsal
     invariant every at, was in old report.sessions {
       report.sessions[at].outcome == was.outcome
         and report.sessions[at].phrases

@@ -231,7 +231,6 @@ pub fn fill(course: Course, start: [Standing], slots: [Slot]) -> List<Day> {
       standing.step is :learn | :repeat or is_learned_with_marks(lesson, start, days)
     }
 
-    invariant standings.size == start.size
     invariant every lesson, standing in standings {
       Int(standing.step) == step_reached(lesson, start, days)
     }

@@ -39,8 +39,6 @@ proof fn no_marks_once_ready(start: [Standing], days: [Day]) {
 
   prove every at in before_rehearsals(days).size..days.size {
     if is_ready_after(start, before_rehearsals(days)) { is_ready_after(start, days[..at]) }
-  } by {
-    stays_ready(start, days, before_rehearsals(days).size, at)
   }
 }
 
