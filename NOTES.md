@@ -3,6 +3,7 @@
 ## Open questions about the spec
 - **Is `done` refused for a printed day that the tutor has since made a day off?** We take it that it's no longer a practice day, so there's nothing to report and nothing is credited. Its lessons can still be named.
 - **Should a report keep the step that was on its sheet?** Today it names only phrases, and the step follows from the days before it. So correcting an earlier day can change which step a later report counts as.
+- **What should `done` with no lessons do with a lesson that's partly reported?** That happens if the tutor joins two lessons after one was reported for the same day. We leave it alone, so the rest of it gets no credit, though the reply lists the whole lesson with the reported part's outcome. Naming the lesson records all of it.
 
 ## Rules that must always hold
 1. Every word of my reading is in exactly one lesson.

@@ -65,19 +65,38 @@ The final rehearsals are of the whole reading, at 3 seconds a word. They take th
 
 ## What's proved, and what's tested
 
-Proved, for any reading, calendar and progress, whenever a plan is made:
-- Every word is in exactly one lesson, and a lesson ends only at a break or at the end of the reading.
-- No date is planned twice, and the minutes planned for a day never add up to more than the calendar gives it.
-- A lesson is planned without marks, alone or in a rehearsal, only if her progress shows it learned with marks or its repeat with marks is planned for an earlier day.
-- However far behind she is, a plan has all the rehearsals wanted, or one on each of its days that's long enough. It isn't called on track unless those planned and those held add up to the number wanted.
-- Recording a report changes no other date's report.
-- `done` with no lessons credits no phrase or rehearsal that isn't on the sheet remembered for that day, if there is one.
-- Remembering a printing changes no other date's sheet.
+The proofs hold for any reading, calendar and reports. They start from the tutor's file and the saved files once those have been read, and they cover the commands that run to the end. They don't rule out a crash: indexes and overflow are checked at run time, and stop the program.
 
-Only tested:
-- Reading the tutor's file, finding all her practice days, and working out her progress and the rehearsals held from her reports.
-- The times, the spacing of reviews, the pacing of new melodies, the ready date, the warning that she's late and the advice.
-- That replanning changes nothing while she follows the sheets, so that none is outdated.
-- That the printed text matches the plan, that what's remembered matches the text, and that it's saved before it's printed and read back by `done`.
-- That `done` is refused just when a sheet is outdated, which includes another step of the same lesson, and that it then records nothing.
-- That a report or a printing is saved whole or not at all, and that printing leaves her reports alone, through a crash or beside another command.
+**Lessons**
+- Proved: every word is in exactly one lesson, and a lesson ends only at a break or at the end of the reading. No two phrases share a name.
+- Only tested: reading the phrases, breaks, dates and settings from the tutor's file, and keeping lessons to their limits.
+
+**Marks first**
+- Proved: a phrase is planned without marks, alone or in a rehearsal, only after two days that she reported as done or that the plan has with marks.
+- Proved: each lesson's next step follows from all the sessions that she has reported up to today, in order. It has never taken more steps than any of its phrases has days reported as done, and a plan skips no step.
+- Only tested: the spacing of reviews, the pacing of new melodies, which work a day takes first, and that a day is given work at all.
+
+**Her minutes**
+- Proved: a plan has each practice day that's left, once, with the minutes that the calendar gives it. Today isn't one once it has a report.
+- Proved: each step and rehearsal gets the time that its words and new melodies take at her pace, rounded up and at least a minute. A day's times never add up to more than its minutes.
+- Only tested: that the seconds for a word or a melody are those given above.
+
+**Rehearsals and warnings**
+- Proved: however far behind she is, a plan has all the rehearsals wanted, or one on each day that's long enough. They're full length, and take the last such days.
+- Proved: the number that's missing is the number wanted, less those planned and those that she reported as done for this ceremony.
+- Proved: she's called late just when the plan doesn't finish every lesson's second review before the next rehearsal, or before the ceremony if there's none. If she isn't, no rehearsal needs the marks. A ready date before the ceremony is the first day that leaves her ready.
+- Proved: the text for `plan` and `sheets` begins with a heading that has a warning if she's late and another if a rehearsal is missing, and their exit code is then 1.
+- Only tested: the warnings' wording, that they're also on each later sheet and in the reply to a report, a ready date after the ceremony, and the advice.
+
+**Her reports**
+- Proved: a report changes no other date's, and a range changes no day that has one. `missed` with no lessons credits nothing.
+- Proved: naming lessons gives their phrases that outcome and no others, and the day's other reports stay. Lessons can be named for any one day from the start until today.
+- Proved: `done` with no lessons changes no outcome that she has already given. If the day has a remembered sheet, it credits only a rehearsal that's on it, and whole lessons that are on it at the step that her earlier reports make next. Correcting one of those afterward can still change the step (see NOTES.md).
+- Only tested: that `done` with no lessons credits the whole of the day's sheet, and just that if it was never printed. That it's refused just when a sheet is outdated, and then records nothing. That none is outdated while she follows them.
+
+**Her files and her paper**
+- Proved: remembering a printing gives each of its days just the lessons, steps and rehearsal that were planned, and changes no other date's sheet.
+- Proved: `plan` writes nothing, and `sheets` writes only printed.json. A command locks the folder before it writes, and saves before it gives its sheets or confirms a report.
+- Only tested: that the printed text matches the plan and what's remembered, that the files hold what was recorded and read back the same, and that a report or a printing is saved whole or not at all, through a crash or beside another command.
+
+src/tutor.tests checks the printed pages for drawn readings, calendars and reports against the rules on this page, and shares no code with the program.
