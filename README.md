@@ -90,7 +90,7 @@ The proofs hold for any reading, calendar and reports. They start from the tutor
 
 **Her reports**
 - Proved: a report changes no other date's, and a range changes no day that has one. `missed` with no lessons credits nothing.
-- Proved: naming lessons gives their phrases that outcome and no others, and the day's other reports stay. Lessons can be named for any one day from the start until today.
+- Proved: naming lessons gives their phrases that outcome and credits nothing else, and the day's other reports stay. Lessons can be named for any one day from the start until today.
 - Proved: `done` with no lessons changes no outcome that she has already given. If the day has a remembered sheet, it credits only a rehearsal that's on it, and whole lessons that are on it at the step that her earlier reports make next. Correcting one of those afterward can still change the step (see NOTES.md).
 - Only tested: that `done` with no lessons credits the whole of the day's sheet, and just that if it was never printed. That it's refused just when a sheet is outdated, and then records nothing. That none is outdated while she follows them.
 

@@ -33,7 +33,8 @@ spec fn is_sized_by(lesson: Lesson, phrases: [Phrase]) -> Bool {
 
 fn lesson_of(phrases: [Phrase], first: Size, end: Size) -> Lesson {
   require first <= end <= phrases.size
-  claim result.first == first and result.end == end and is_sized_by(result, phrases)
+  claim result.first == first and result.end == end
+  claim is_sized_by(result, phrases)
 
   Lesson {
     first,
