@@ -16,7 +16,15 @@ proof fn marks_are_counted(start: [Standing], days: [Day], count: Int, lesson: I
   if count > 0 { marks_are_counted(start, days, count - 1, lesson) }
 }
 
+proof fn unmarked_is_third_or_later(start: [Standing], days: [Day], at: Int, lesson: Size) {
+  require schedule.skips_no_step(start, days, at), lesson < start.size
+  claim if is_unmarked_on(days[at], lesson) {
+    schedule.step_reached(lesson, start, days[..at]) >= 2
+  }
+}
+
 proof fn marks_come_first(start: [Standing], days: [Day], at: Int) {
+  require start.size <= 1 << 56
   require every each in 0..days.size { schedule.skips_no_step(start, days, each) }
   require 0 <= at < days.size
   claim every lesson in 0..start.size {
@@ -24,6 +32,8 @@ proof fn marks_come_first(start: [Standing], days: [Day], at: Int) {
       Int(start[lesson].step) + days_with_marks(days[..at], lesson) >= 2
     }
   } by {
+    // Without this, the proof needs a long search.
+    unmarked_is_third_or_later(start, days, at, lesson)
     marks_are_counted(start, days, at, lesson)
   }
 }
