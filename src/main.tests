@@ -474,6 +474,42 @@ test "an edit can outdate a sheet, and then none of a range is recorded" with sc
   })
 }
 
+// The step that `plan` shows next for a lesson.
+fn next_step(today: Str, lesson: Int) -> Text {
+  row = run_on(today, "plan maya").stdout
+      .lines()
+      .first_where(line => line.trim().starts_with("{lesson}  "))
+    else panic("it's in the table")
+  copy row.split_text("  ").last() else panic("it has columns")
+}
+
+test "days without marks don't stand in for a repeat with marks that's taken back" with scenarios {
+  with_folder(() => {
+    write_file("maya/reading.txt", samples.maya)
+    expect run_on("01-10", "sheets maya --weeks 2").exit_code == 0
+    expect run_on("01-17", "done maya --on 2027-01-10..2027-01-17").exit_code == 0
+    expect run_on("01-17", "{each("missed maya", "shaky maya 1")} --on 2027-01-11").exit_code == 0
+    expect next_step("01-17", 1) == "Repeat with marks"
+
+    expect run_on("01-17", "done maya 1 --on 2027-01-11").exit_code == 0
+    expect next_step("01-17", 1) == "Review without marks"
+  })
+}
+
+test "a day with marks doesn't become one without them when an earlier day is made good"
+    with scenarios {
+  with_folder(() => {
+    write_file("maya/reading.txt", samples.maya)
+    expect run_on("01-10", "done maya").exit_code == 0
+    expect run_on("01-11", "missed maya").exit_code == 0
+    expect run_on("01-13", "sheets maya --weeks 1").stdout
+      .contains("Wed 13 Jan: 3 minutes\n  [ ]  3 min  Lesson 1: Repeat with marks")
+    expect run_on("01-13", "done maya").exit_code == 0
+    expect run_on("01-13", "done maya --on 2027-01-11").exit_code == 0
+    expect next_step("01-13", 1) == "Learn without marks"
+  })
+}
+
 // Most of these change some days' work, and some change only its minutes or its lessons' numbers.
 table Edit        | lines: Str {
   as_at_first     | ""
