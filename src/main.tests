@@ -657,11 +657,11 @@ fn note(edit diary: tutor.Diary, day: Int, remark: Remark, lesson_count: Int) ->
       }
 
       lesson = Int(number) % lesson_count
-      diary.lessons[(day, lesson)] = word
+      diary.name_lesson(day, lesson, word)
       "{word} maya {lesson + 1}"
     }
     :all_done => {
-      for lesson in 0..lesson_count { diary.lessons[(day, lesson)] = "done" }
+      for lesson in 0..lesson_count { diary.name_lesson(day, lesson, "done") }
       "done maya " + List.filled_by(lesson_count, lesson => "{lesson + 1}").join(" ")
     }
     :day_missed => {
@@ -677,12 +677,34 @@ fn note(edit diary: tutor.Diary, day: Int, remark: Remark, lesson_count: Int) ->
   }
 }
 
+// She's given a new sheet on each of the first days, and does all of it or none.
+fn diary_of(followed: [Bool]) -> tutor.Diary {
+  var diary = tutor.Diary {}
+  for day, follows in followed {
+    as_of = "--today {tutor.date_of(day)}"
+    sheet = run_command("sheets maya --weeks 1 {as_of}").stdout
+    expect run_command("missed maya {as_of}").exit_code == 0
+    diary.days.add(day)
+    if follows {
+      expect run_command("done maya {as_of}").exit_code == 0
+      diary.follow(day, sheet)
+    }
+  }
+
+  diary
+}
+
 // Her reports come in any order, and some correct others. Returns the number of warnings.
-fn check_as_tutor(drawn: tutor.Reading, today: Int, remarks: [(DaysAgo, Remark)]) -> Int {
+fn check_as_tutor(
+  drawn: tutor.Reading,
+  today: Int,
+  remarks: [(DaysAgo, Remark)],
+  followed: [Bool] = [],
+) -> Int {
   write_file("maya/reading.txt", drawn.file())
   as_of = "--today {tutor.date_of(today)}"
   lessons = drawn.lessons_in(run_command("plan maya {as_of}").stdout)
-  var diary = tutor.Diary {}, last_reply: Text? = none
+  var diary = diary_of(followed), last_reply: Text? = none
   for (ago, remark) in remarks {
     day = max(today - ago, 0)
     var noted = copy diary
@@ -711,6 +733,17 @@ test "what's printed keeps the rules, going by the tutor's file and what she has
 ) with scenarios {
   set_time_limit(120s)
   with_folder(() => { _ = check_as_tutor(drawn, season.day, remarks) })
+}
+
+test "however days are corrected, work on a sheet counts as no other step than the printed one" (
+  drawn: tutor.Reading,
+  skipped: [Bool; 14],
+  more_days: DaysAgo,
+  remarks: Remarks,
+) with scenarios {
+  set_time_limit(120s)
+  followed = skipped[..7 + more_days].map(is_skipped => not is_skipped)
+  with_folder(() => { _ = check_as_tutor(drawn, followed.size, remarks, followed) })
 }
 
 // Drawn reports seldom take her this far.

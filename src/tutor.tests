@@ -144,12 +144,32 @@ pub data Diary {
   days: Set<Int> = Set(),
   lessons: Map<(Int, Int), Text> = Map(),
   rehearsals: Map<Int, Text> = Map(),
+  titles: Map<(Int, Int), Text> = Map(),  // The printed step, where her word was for a whole sheet.
+}
+
+// Notes that she did all that these sheets have for the day.
+pub fn Diary.follow(edit self, day: Int, sheets: Str) {
+  for (_, what) in work_on(sheets).get(name_of(day)) else [] {
+    if what.cut_text(": ") is (name, some(title)) {
+      lesson = number_in(name.trim_prefix("Lesson")) - 1
+      @lessons[(day, lesson)] = "done"
+      @titles[(day, lesson)] = title
+    } else {
+      @rehearsals[day] = "done"
+    }
+  }
+}
+
+pub fn Diary.name_lesson(edit self, day: Int, lesson: Int, said: Str) {
+  @lessons[(day, lesson)] = said
+  _ = @titles.swap_remove((day, lesson))
 }
 
 fn Diary.stage_of(self, lesson: Int) -> Stage {
   var stage = Stage.learn
   for day in 0..ceremony {
     said = @lessons.get((day, lesson)) else continue
+    if @titles.get((day, lesson)) is some(title) and title != stage.title { continue }
     if said == "done" { stage = stage.next() }
     if said == "shaky" { stage = Stage.all[stage.if_shaky] }
   }
