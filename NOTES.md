@@ -2,7 +2,7 @@
 
 ## Open questions about the spec
 - **Is `done` refused for a printed day that the tutor has since made a day off?** We take it that it's no longer a practice day, so there's nothing to report and nothing is credited. Its lessons can still be named.
-- **Should a report keep the step that was on its sheet?** Today it names only phrases, and the step follows from the days before it. So correcting an earlier day can change which step a later report counts as.
+- **Should a named lesson go by the step on her sheet too?** Today it counts as whichever step her earlier reports make next. So if she misses a repeat with marks, goes on to "Learn without marks" from the old sheet, and that lesson is named as done, it counts as the repeat. The other choice is to refuse it or to ask for its step.
 - **What should `done` with no lessons do with a lesson that's partly reported?** That happens if the tutor joins two lessons after one was reported for the same day. We leave it alone, so the rest of it gets no credit, though the reply lists the whole lesson with the reported part's outcome. Naming the lesson records all of it.
 
 ## Rules that must always hold
@@ -12,7 +12,7 @@
 4. No day asks for more minutes than I have that day.
 5. Falling behind never takes away my final rehearsals. If one can't be held, or I won't be ready for it, I'm told.
 6. What I've reported is never lost, and I'm never credited with a lesson that I didn't report.
-7. `done` with no lessons never credits work that wasn't on the day's last printed sheet, if it has one.
+7. `done` with no lessons never credits work that wasn't on the day's last printed sheet, if it has one, even after an earlier day is corrected.
 8. If I follow the sheets, my reports are in before each reprinting, and nothing is edited, no sheet is outdated.
 9. Printing never loses or changes a report, even through a crash or beside another command.
 
@@ -28,6 +28,7 @@
 - Lessons start in the reading's order, but she may report any lesson on any day. A lesson moves at most one step a day.
 - Once today has a report, the plan starts tomorrow, and whatever she didn't report for today counts as missed.
 - `done` with no lessons means the day's sheet as replanned from her earlier reports, apart from what she has already reported for that day. It's refused while a day with work since her last report has none. For any one day, that refusal and the others come before the one for an outdated sheet.
+- Reports that were saved without their step, by an earlier version, count as named lessons do.
 - A printing counts once it's saved, even if its output is then lost.
 - `missed` with no lessons erases that day's other reports. A range of dates leaves alone each day that has a report, and can't name lessons.
 - Reports for the future, or for before the start, are refused. `--today` ignores the reports after that date.

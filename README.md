@@ -16,6 +16,8 @@ Build it with `stet release -o out/leyn`, and put out/ on your PATH. Each studen
 
 In real use, leave out `--today`. `done` and `missed` can also name lessons, or `rehearsal`. To correct a report, give it again. A day with no report counts as missed.
 
+A lesson that's reported with its whole sheet counts only as the step on that sheet. If you correct an earlier day so that another step comes first, she goes back to that step. A lesson that you name counts as whichever step was next that day.
+
 `done` with no lessons is refused if a practice day's printed sheet is outdated, and then it records nothing, even for the rest of a range. Name the lessons that she did instead, by the numbers that `plan` shows now. A sheet is outdated if the day as now replanned has other lessons (going by their phrases) or other step titles, or has gained or lost a rehearsal, as can happen after a missed day or an edit to `reading.txt`. Order and minutes don't count, and a date that was never printed isn't checked.
 
 The program can't know which paper she holds, so **the latest printing of each date counts**, even if it was only shown on the screen. Report what she has done before you reprint, and give her the new sheets. `plan` saves nothing.
@@ -91,7 +93,7 @@ The proofs hold for any reading, calendar and reports. They start from the tutor
 **Her reports**
 - Proved: a report changes no other date's, and a range changes no day that has one. `missed` with no lessons credits nothing.
 - Proved: naming lessons gives their phrases that outcome and credits nothing else, and the day's other reports stay. Lessons can be named for any one day from the start until today.
-- Proved: `done` with no lessons changes no outcome that she has already given. If the day has a remembered sheet, it credits only a rehearsal that's on it, and whole lessons that are on it at the step that her earlier reports make next. Correcting one of those afterward can still change the step (see NOTES.md).
+- Proved: `done` with no lessons changes no outcome that she has already given. If the day has a remembered sheet, it credits only a rehearsal that's on it, and whole lessons that are on it at the step that her earlier reports make next. The report keeps that step, and never counts as a step with another title.
 - Only tested: that `done` with no lessons credits the whole of the day's sheet, and just that if it was never printed. That it's refused just when a sheet is outdated, and then records nothing. That none is outdated while she follows them.
 
 **Her files and her paper**

@@ -11,9 +11,12 @@ import ./steps { Standing, Step }
 
 pub type Outcome = done | shaky | missed
 
-// A session doesn't name its step. That follows from the days before it, so it's still right if
-// one of those is reported late or corrected.
-pub data Session { phrases: List<Text>, outcome: Outcome }
+// `step` is the one on her sheet, if she reported the whole sheet. A lesson that she names has
+// none, and counts as whichever step the days before it make next.
+pub data Session { phrases: List<Text>, outcome: Outcome, step: Step? = none }
+
+// Steps go by their titles, since her sheet doesn't tell the two reviews apart.
+fn Session.can_count_as(self, next: Step) -> Bool { (@step else next).title == next.title }
 
 // A rehearsal stops counting as a final one if the ceremony is moved.
 pub data RehearsalReport { ceremony: Date, was_held: Bool }
@@ -103,12 +106,17 @@ fn weakest(by_phrase: Map<Text, Standing>, names: [Text]) -> Standing {
   together
 }
 
-// A session at the step `practiced` moves a phrase that's at that step, unless it has already been
-// practiced that day.
-spec fn after_session(was: Standing, practiced: Step, date: Date, outcome: Outcome) -> Standing {
-  moves = was.step == practiced and was.last_practiced != date
+// The session's sheet had some other work than this step.
+spec fn is_other_work(session: Session, step: Step) -> Bool {
+  session.step is some(printed) and printed.title != step.title
+}
+
+// A session moves a phrase that's at the step `next`, unless it was other work or the phrase has
+// already been practiced that day.
+spec fn after_session(was: Standing, next: Step, date: Date, session: Session) -> Standing {
+  moves = was.step == next and was.last_practiced != date and not is_other_work(session, next)
   Standing {
-    step: if moves { step_after(was.step, outcome) } else { was.step },
+    step: if moves { step_after(was.step, session.outcome) } else { was.step },
     last_practiced: date,
   }
 }
@@ -118,28 +126,28 @@ fn apply(edit by_phrase: Map<Text, Standing>, date: Date, session: Session) {
     was = standing_of(old by_phrase, name)
     standing_of(by_phrase, name)
       == if session.outcome is not :missed and session.phrases.has(name) {
-        after_session(was, weakest(old by_phrase, session.phrases).step, date, session.outcome)
+        after_session(was, weakest(old by_phrase, session.phrases).step, date, session)
       } else {
         was
       }
   }
 
   if session.outcome is :missed { return }
-  practiced = weakest(by_phrase, session.phrases).step
+  next = weakest(by_phrase, session.phrases).step
   for done, name in session.phrases {
     invariant every other: Text {
       was = standing_of(old by_phrase, other)
       standing_of(by_phrase, other)
         == if session.phrases[..done].has(other) {
-          after_session(was, practiced, date, session.outcome)
+          after_session(was, next, date, session)
         } else {
           was
         }
     }
 
     edit standing = by_phrase.get_or_insert(name, Standing {})
-    if standing.step == practiced and standing.last_practiced != date {
-      standing.step = step_after(practiced, session.outcome)
+    if standing.step == next and standing.last_practiced != date and session.can_count_as(next) {
+      standing.step = step_after(next, session.outcome)
     }
 
     standing.last_practiced = date
@@ -180,7 +188,7 @@ spec fn standing_after(history: [(Date, Session)], name: Text) -> Standing {
     Int(was.step) <= Int(standing_after(earlier, other).step)
   }
 
-  moves = is_furthest_back and was.last_practiced != date
+  moves = is_furthest_back and was.last_practiced != date and not is_other_work(session, was.step)
   Standing {
     step: if moves { step_after(was.step, session.outcome) } else { was.step },
     last_practiced: date,

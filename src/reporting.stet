@@ -10,7 +10,7 @@ import ./printed { DaySheet, Printed }
 import ./progress {
   DayReport, Outcome, Progress, RehearsalReport, Session, has_outcome, is_step_after,
 }
-import ./schedule
+import ./schedule { Day, Task }
 import ./steps { Step }
 
 // `lesson` holds a position in the course's lessons.
@@ -46,16 +46,19 @@ spec fn adds_only_from(sheet: DaySheet, before: DayReport?, after: DayReport) ->
     }
 }
 
-// The sheet has a line with just these phrases, and with the step that's next for them.
-spec fn is_step_on(sheet: DaySheet, history: [(Date, Session)], phrases: [Text]) -> Bool {
-  any line in sheet.lessons {
-    any step: Step {
-      printed.is_line_for(line, phrases, step) and is_step_after(history, phrases, step)
-    }
-  }
+// The sheet has a line with just these phrases and this step, which is the next one for them.
+spec fn is_step_on(
+  sheet: DaySheet,
+  history: [(Date, Session)],
+  phrases: [Text],
+  step: Step,
+) -> Bool {
+  is_step_after(history, phrases, step)
+    and any line in sheet.lessons { printed.is_line_for(line, phrases, step) }
 }
 
-// Each session that `after` adds is a step on the sheet, for phrases with no other report that day.
+// Each session that `after` adds keeps a step on the sheet, for phrases with no other report that
+// day.
 spec fn adds_only_steps_from(
   sheet: DaySheet,
   history: [(Date, Session)],
@@ -64,7 +67,8 @@ spec fn adds_only_steps_from(
 ) -> Bool {
   every session in after.sessions {
     (before is some(known) and known.sessions.has(session))
-      or (is_step_on(sheet, history, session.phrases)
+      or (session.step is some(step)
+        and is_step_on(sheet, history, session.phrases, step)
         and every phrase in session.phrases { not is_reported(before, phrase) })
   }
 }
@@ -319,8 +323,6 @@ fn as_planned(progress: Progress, course: Course, sheets: Printed, date: Date) -
 
   if not day.has_work() { return none }
 
-  var items: List<Item> = day.tasks.map(task => Item.lesson(task.lesson))
-  if day.rehearsal is not none { items.push(:rehearsal) }
   prove every task in day.tasks {
     is_step_after(
       progress.history(date),
@@ -330,51 +332,55 @@ fn as_planned(progress: Progress, course: Course, sheets: Printed, date: Date) -
   }
 
   prove if sheets.days.get(date) is some(sheet) {
-    every item in items { is_item_on(sheet, progress.history(date), course, item) }
+    every task in day.tasks { is_task_on(sheet, progress.history(date), course, task) }
   }
 
-  report = with_rest_done(progress.days.get(date) else DayReport {}, course, items)
-  proof adds_only_items(
+  report = with_rest_done(progress.days.get(date) else DayReport {}, course, day)
+  proof adds_only_tasks(
     sheets.days.get(date),
     progress.history(date),
     course,
-    items,
+    day,
     progress.days.get(date),
     report,
   )
   report
 }
 
-// The session is one of these lessons, whole and done, and `before` says nothing of its phrases.
-spec fn is_new_lesson(course: Course, items: [Item], before: DayReport, session: Session) -> Bool {
+// The session is one of these tasks, whole and done, and `before` says nothing of its phrases.
+spec fn is_new_task(course: Course, tasks: [Task], before: DayReport, session: Session) -> Bool {
   session.outcome is :done
     and every phrase in session.phrases { not is_reported(before, phrase) }
-    and any item in items {
-      item is :lesson(index)
-        and course.lessons.get(index) is some(lesson)
+    and any task in tasks {
+      course.lessons.get(task.lesson) is some(lesson)
         and session.phrases == course.phrase_names(lesson)
+        and session.step == task.step
     }
 }
 
-// Marks as done the items that have no report yet.
-fn with_rest_done(before: DayReport, course: Course, items: [Item]) -> DayReport {
+// Marks as done the day's work that has no report yet.
+fn with_rest_done(before: DayReport, course: Course, day: Day) -> DayReport {
   claim keeps_outcomes(before, result)
-  claim items.has(:rehearsal) or result.rehearsal == before.rehearsal
+  claim day.rehearsal is not none or result.rehearsal == before.rehearsal
   claim every session in result.sessions {
-    before.sessions.has(session) or is_new_lesson(course, items, before, session)
+    before.sessions.has(session) or is_new_task(course, day.tasks, before, session)
   }
 
   var report = copy before
-  for item in items {
-    invariant every phrase: Text {
-      if is_reported(before, phrase) { is_reported(report, phrase) }
-    }
+  if day.rehearsal is not none and before.rehearsal is none {
+    report.rehearsal = RehearsalReport { ceremony: course.ceremony, was_held: true }
+  }
 
+  for task in day.tasks {
+    invariant every session in before.sessions { report.sessions.has(session) }
     invariant every session in report.sessions {
-      before.sessions.has(session) or is_new_lesson(course, items, before, session)
+      before.sessions.has(session) or is_new_task(course, day.tasks, before, session)
     }
 
-    if outcome_of(report, course, item) is none { set_outcome(edit report, course, item, :done) }
+    if outcome_of(before, course, :lesson(task.lesson)) is none {
+      phrases = course.phrase_names(course.lessons[task.lesson])
+      report.sessions.push(Session { phrases, outcome: :done, step: task.step })
+    }
   }
 
   report

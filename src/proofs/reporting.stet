@@ -1,36 +1,33 @@
 // Lemmas for the claims in reporting.stet.
 part of reporting
 
-spec fn is_item_on(
+spec fn is_task_on(
   sheet: DaySheet,
   history: [(Date, Session)],
   course: Course,
-  item: Item,
+  task: Task,
 ) -> Bool {
-  match item {
-    :rehearsal => sheet.has_rehearsal
-    :lesson(index) => course.lessons.get(index) is some(lesson)
-      and is_step_on(sheet, history, course.phrase_names(lesson))
-  }
+  course.lessons.get(task.lesson) is some(lesson)
+    and is_step_on(sheet, history, course.phrase_names(lesson), task.step)
 }
 
-// If the items are all on the sheet, so is all that's added by marking them as done.
-proof fn adds_only_items(
+// If the day's work is all on the sheet, so is all that's added by marking it as done.
+proof fn adds_only_tasks(
   paper: DaySheet?,
   history: [(Date, Session)],
   course: Course,
-  items: [Item],
+  day: Day,
   before: DayReport?,
   after: DayReport,
 ) {
   require if paper is some(sheet) {
-    every item in items { is_item_on(sheet, history, course, item) }
+    (sheet.has_rehearsal or after.rehearsal == before?.rehearsal)
+      and every task in day.tasks { is_task_on(sheet, history, course, task) }
   }
 
-  require items.has(:rehearsal) or after.rehearsal == before?.rehearsal
   require every session in after.sessions {
     (before else DayReport {}).sessions.has(session)
-      or is_new_lesson(course, items, before else DayReport {}, session)
+      or is_new_task(course, day.tasks, before else DayReport {}, session)
   }
 
   claim if paper is some(sheet) { adds_only_steps_from(sheet, history, before, after) }
