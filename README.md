@@ -74,7 +74,7 @@ The proofs hold for any reading, calendar and reports. They start from the tutor
 - Only tested: reading the phrases, breaks, dates and settings from the tutor's file, and keeping lessons to their limits.
 
 **Marks first**
-- Proved: a phrase is planned without marks, alone or in a rehearsal, only after two days that she reported as done or that the plan has with marks.
+- Proved: a phrase is planned without marks, alone or in a rehearsal, only after two days with marks, which she reported as done or the plan has. A lesson that was named as done is taken to have had the marks if it still needed them.
 - Proved: each lesson's next step follows from all the sessions that she has reported up to today, in order. It has never taken more steps than any of its phrases has days reported as done, and a plan skips no step.
 - Only tested: the spacing of reviews, the pacing of new melodies, which work a day takes first, and that a day is given work at all.
 

@@ -37,6 +37,19 @@ spec fn Progress.good_days(self, phrase: Text, date: Date) -> Int {
   @days.keys().count(day => day < date and has_outcome(@days.get(day), phrase, :done))
 }
 
+// She reported the phrase as done, and not from a sheet that had it without marks.
+spec fn is_done_with_marks(report: DayReport?, phrase: Text) -> Bool {
+  report is some(known) and any session in known.sessions {
+    session.outcome is :done
+      and session.phrases.has(phrase)
+      and (session.step else Step.learn) is :learn | :repeat
+  }
+}
+
+spec fn Progress.good_days_with_marks(self, phrase: Text, date: Date) -> Int {
+  @days.keys().count(day => day < date and is_done_with_marks(@days.get(day), phrase))
+}
+
 spec fn has_rehearsal_held(report: DayReport?, ceremony: Date) -> Bool {
   report?.rehearsal is some(rehearsal) and rehearsal.was_held and rehearsal.ceremony == ceremony
 }
@@ -46,12 +59,14 @@ spec fn Progress.rehearsal_days(self, ceremony: Date, date: Date) -> Int {
   @days.keys().count(day => day < date and has_rehearsal_held(@days.get(day), ceremony))
 }
 
-// No lesson has taken more steps than any of its phrases had good days before `date`.
+// No lesson has taken more steps than any of its phrases had good days before `date`. Its first two
+// steps took days with marks.
 spec fn Progress.accounts_for(self, course: Course, standings: [Standing], date: Date) -> Bool {
   standings.size == course.lessons.size and every at, lesson in course.lessons {
     every index, phrase in course.phrases {
       if lesson.first <= index < lesson.end {
         Int(standings[at].step) <= @good_days(phrase.name, date)
+          and min(Int(standings[at].step), 2) <= @good_days_with_marks(phrase.name, date)
       }
     }
   }
@@ -223,7 +238,18 @@ fn apply_day(
       <= Int(standing_of(old by_phrase, name).step) + Int(has_outcome(report, name, :done))
   }
 
+  // Work without marks never takes it through the two steps that need them.
+  claim every name: Text {
+    min(Int(standing_of(by_phrase, name).step), 2)
+      <= Int(standing_of(old by_phrase, name).step) + Int(is_done_with_marks(report, name))
+  }
+
   for done, session in report.sessions {
+    invariant every name: Text {
+      min(Int(standing_of(by_phrase, name).step), 2)
+        <= Int(standing_of(old by_phrase, name).step) + Int(is_done_with_marks(report, name))
+    }
+
     invariant reflects(by_phrase, earlier + sessions_of(report, date)[..done])
     invariant every name: Text {
       Int(standing_of(by_phrase, name).step)
@@ -255,6 +281,11 @@ pub fn Progress.on_morning(self, course: Course, date: Date) -> Status {
         <= dates[..done].count(day => has_outcome(@days.get(day), name, :done))
     }
 
+    invariant every name: Text {
+      min(Int(standing_of(by_phrase, name).step), 2)
+        <= dates[..done].count(day => is_done_with_marks(@days.get(day), name))
+    }
+
     invariant rehearsals_held
       == dates[..done].count(day => has_rehearsal_held(@days.get(day), course.ceremony))
 
@@ -274,6 +305,12 @@ pub fn Progress.on_morning(self, course: Course, date: Date) -> Status {
     Int(standing_of(by_phrase, name).step) <= @good_days(name, date)
   } by {
     count_before(@days.keys(), dates, date, day => has_outcome(@days.get(day), name, :done))
+  }
+
+  prove every name: Text {
+    min(Int(standing_of(by_phrase, name).step), 2) <= @good_days_with_marks(name, date)
+  } by {
+    count_before(@days.keys(), dates, date, day => is_done_with_marks(@days.get(day), name))
   }
 
   proof count_before(
@@ -342,15 +379,16 @@ pub fn Progress.plan(self, course: Course, today: Date) -> Plan {
   require today < course.ceremony
   claim result == planning.make(course, @status(course, today))
 
-  // She's never asked to chant a phrase without marks until it has had two days: ones that she
-  // reported as done, or earlier days of the plan with marks.
+  // She's never asked to chant a phrase without marks until it has had two days with them: ones
+  // that she reported as done, or earlier days of the plan.
   spec open = @first_open_day(today)
   claim every at, day in result.days {
     every index, lesson in course.lessons {
       if is_unmarked_on(day, index) {
         every position, phrase in course.phrases {
           if lesson.first <= position < lesson.end {
-            @good_days(phrase.name, open) + days_with_marks(result.days[..at], index) >= 2
+            @good_days_with_marks(phrase.name, open) + days_with_marks(result.days[..at], index)
+              >= 2
           }
         }
       }
