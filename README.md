@@ -16,7 +16,7 @@ Build it with `stet release -o out/leyn`, and put out/ on your PATH. Each studen
 
 In real use, leave out `--today`. `done` and `missed` can also name lessons, or `rehearsal`. To correct a report, give it again. A day with no report counts as missed.
 
-A lesson that's reported with its whole sheet counts only as the step on that sheet. If you correct an earlier day so that another step comes first, she goes back to that step. A lesson that you name counts as whichever step was next that day.
+A lesson that's reported with its whole sheet counts only as the step on that sheet. If you correct an earlier day so that another step comes first, she goes back to that step, and the reply says which reports don't count. A lesson that you name counts as whichever step was next that day.
 
 `done` with no lessons is refused if a practice day's printed sheet is outdated, and then it records nothing, even for the rest of a range. Name the lessons that she did instead, by the numbers that `plan` shows now. A sheet is outdated if the day as now replanned has other lessons (going by their phrases) or other step titles, or has gained or lost a rehearsal, as can happen after a missed day or an edit to `reading.txt`. Order and minutes don't count, and a date that was never printed isn't checked.
 

@@ -214,6 +214,11 @@ fn report(
     text.add("Unless all went as the sheet said, print new sheets.\n")
   }
 
+  if reporting.uncounted_note(now, course, Dates { first: dates.first, last: today })
+      is some(note) {
+    text.add("\n" + note)
+  }
+
   text.add("\n" + pages.outlook(course, now.plan(course, today)))
   Output { text, exit_code: 0 }
 }

@@ -510,6 +510,22 @@ test "a day with marks doesn't become one without them when an earlier day is ma
   })
 }
 
+test "the reply to a correction says which later reports it leaves uncounted" with scenarios {
+  with_folder(() => {
+    write_file("maya/reading.txt", samples.maya)
+    expect not run_on("01-17", "done maya --on 2027-01-10..2027-01-17").stdout.contains("Note")
+    expect not run_on("01-11", "missed maya").stdout.contains("Note")
+    expect run_on("01-17", "missed maya --on 2027-01-14").stdout.contains("""
+      Note: Some reports for lessons 1-3 don't count, starting Sun 17 Jan, since
+      their sheets had steps that no longer come next.
+      """)
+
+    expect run_on("01-17", "done maya 1 --on 2027-01-11").stdout
+      .contains("Some reports for lessons 2-3 don't count, starting Sun 17 Jan")
+    expect not run_on("01-17", "done maya 2 3 --on 2027-01-14").stdout.contains("Note")
+  })
+}
+
 // Most of these change some days' work, and some change only its minutes or its lessons' numbers.
 table Edit        | lines: Str {
   as_at_first     | ""

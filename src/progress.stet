@@ -4,6 +4,7 @@ part proofs/progress
 
 import json { Json }
 import time { Date }
+import ./calendar { Dates }
 import ./course { Course }
 import ./planning { Plan, Status }
 import ./schedule { Day }
@@ -327,6 +328,21 @@ pub fn Progress.on_morning(self, course: Course, date: Date) -> Status {
     rehearsals_held,
     unknown_phrases: by_phrase.keys().filter(name => not names.has(name)),
   }
+}
+
+// Lists the sessions on these dates that count as no step, since an earlier day has been corrected.
+pub fn Progress.uncounted(self, dates: Dates) -> List<(Date, Session)> {
+  var by_phrase = Map<Text, Standing>(), found = List<(Date, Session)>()
+  for date in @days.keys().filter(each => each <= dates.last).sorted() {
+    report = @days.get(date) else panic("it's one of the map's keys")
+    for session in report.sessions {
+      next = weakest(by_phrase, session.phrases).step
+      if date >= dates.first and not session.can_count_as(next) { found.push((date, session)) }
+      apply(edit by_phrase, date, session)
+    }
+  }
+
+  found
 }
 
 // Lists the days that had work on their sheet, between her last report and `date`.

@@ -491,3 +491,20 @@ pub fn describe(progress: Progress, course: Course, date: Date) -> Text {
 
   "{short_date(date)}: {if parts.is_empty() { "missed" } else { parts.join("; ") }}"
 }
+
+// Says which reports on these dates don't count, if any.
+pub fn uncounted_note(progress: Progress, course: Course, dates: Dates) -> Text? {
+  uncounted = progress.uncounted(dates)
+  (first, _) = try uncounted.first()
+  names = Set.of(uncounted.flat_map(((_, session)) => session.phrases))
+  var lessons = List<Size>()
+  for index, lesson in course.lessons {
+    if course.phrase_names(lesson).any(name => names.has(name)) { lessons.push(index) }
+  }
+
+  if lessons.is_empty() { return none }
+  pages.paragraph(
+    "Note: Some reports for {pages.lesson_list(lessons)} don't count, starting {short_date(first)}, "
+      + "since their sheets had steps that no longer come next."
+  )
+}
