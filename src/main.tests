@@ -526,6 +526,19 @@ test "the reply to a correction says which later reports it leaves uncounted" wi
   })
 }
 
+test "a lesson that has been joined to a reported one isn't confirmed as done" with scenarios {
+  with_folder(() => {
+    expect run_on("01-10", "done maya 1").exit_code == 0
+    write_file("maya/reading.txt", reading + "\nlesson words: 14\nlesson melodies: 2\npace: 50")
+    expect run_on("01-10", "done maya").stdout.lines()[0]
+      == "Sun 10 Jan: lesson 2 done; part of lesson 1 done"
+    expect next_step("01-10", 1) == "Learn with marks"
+
+    expect run_on("01-10", "done maya 1").stdout.lines()[0] == "Sun 10 Jan: lessons 1-2 done"
+    expect next_step("01-10", 1) == "Repeat with marks"
+  })
+}
+
 // Most of these change some days' work, and some change only its minutes or its lessons' numbers.
 table Edit        | lines: Str {
   as_at_first     | ""
