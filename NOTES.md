@@ -3,7 +3,7 @@
 ## Open questions about the spec
 - **Is `done` refused for a printed day that the tutor has since made a day off?** We take it that it's no longer a practice day, so there's nothing to report and nothing is credited. Its lessons can still be named.
 - **Should a named lesson go by the step on her sheet too?** Today it counts as whichever step her earlier reports make next. So if she misses a repeat with marks, goes on to "Learn without marks" from the old sheet, and that lesson is named as done, it counts as the repeat. The other choice is to refuse it or to ask for its step.
-- **What should `done` with no lessons do with a lesson that's partly reported?** That happens if the tutor joins two lessons after one was reported for the same day. We leave it alone, so the rest of it gets no credit, though the reply lists the whole lesson with the reported part's outcome. Naming the lesson records all of it.
+- **What should `done` with no lessons do with a lesson that's partly reported?** That happens if the tutor joins two lessons after one was reported for the same day. We leave it alone, so the rest of it gets no credit, and the reply says "part of lesson 1 done". Naming the lesson records all of it.
 
 ## Rules that must always hold
 1. Every word of my reading is in exactly one lesson.

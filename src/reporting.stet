@@ -377,8 +377,8 @@ fn with_rest_done(before: DayReport, course: Course, day: Day) -> DayReport {
       before.sessions.has(session) or is_new_task(course, day.tasks, before, session)
     }
 
-    if outcome_of(before, course, :lesson(task.lesson)) is none {
-      phrases = course.phrase_names(course.lessons[task.lesson])
+    phrases = course.phrase_names(course.lessons[task.lesson])
+    if not mentions_any(before, phrases) {
       report.sessions.push(Session { phrases, outcome: :done, step: task.step })
     }
   }
@@ -454,39 +454,39 @@ fn forget(edit report: DayReport, phrases: [Text]) {
   report.sessions.retain(session => not session.phrases.is_empty())
 }
 
-fn outcome_of(report: DayReport, course: Course, item: Item) -> Outcome? {
-  claim if item is :rehearsal { (result is none) == (report.rehearsal is none) }
-  claim every phrase: Text {
-    if is_named(course, [item], phrase) and is_reported(report, phrase) { result is not none }
-  }
+// Whether she has reported on any of these phrases.
+fn mentions_any(report: DayReport, phrases: [Text]) -> Bool {
+  claim result == any phrase in phrases { is_reported(report, phrase) }
 
-  match item {
-    :rehearsal => if (try report.rehearsal).was_held { :done } else { :missed }
-    :lesson(index) => {
-      lesson = course.lessons[index]
-      phrases = course.phrases[lesson.first..lesson.end]
-      report.sessions.first_where(
-        session => phrases.any(phrase => session.phrases.has(phrase.name))
-      )?.outcome
-    }
-  }
+  report.sessions.any(session => phrases.any(phrase => session.phrases.has(phrase)))
 }
 
-// Says all that's on record for a day, as in "Sun 10 Jan: lessons 1-2 done; lesson 3 shaky".
+// Says all that's on record for a day, as in "Sun 10 Jan: lessons 1-2 done; lesson 3 shaky". If the
+// tutor has moved a break since, an outcome may be for only part of a lesson.
 pub fn describe(progress: Progress, course: Course, date: Date) -> Text {
   report = progress.days.get(date) else return "{short_date(date)}: no report"
   var parts = List<Text>()
-  if outcome_of(report, course, :rehearsal) is some(outcome) {
-    parts.push("rehearsal {outcome.name}")
+  if report.rehearsal is some(rehearsal) {
+    parts.push(if rehearsal.was_held { "rehearsal done" } else { "rehearsal missed" })
   }
 
   for outcome in Outcome.all {
-    var lessons = List<Size>()
-    for index in 0..course.lessons.size {
-      if outcome_of(report, course, :lesson(index)) == outcome { lessons.push(index) }
+    sessions = report.sessions.filter(session => session.outcome == outcome)
+    names = Set.of(sessions.flat_map(session => session.phrases))
+    var whole = List<Size>(), partial = List<Size>()
+    for index, lesson in course.lessons {
+      count = course.phrases[lesson.first..lesson.end].count(phrase => names.has(phrase.name))
+      if count == lesson.end - lesson.first {
+        whole.push(index)
+      } else if count > 0 {
+        partial.push(index)
+      }
     }
 
-    if not lessons.is_empty() { parts.push("{pages.lesson_list(lessons)} {outcome.name}") }
+    if not whole.is_empty() { parts.push("{pages.lesson_list(whole)} {outcome.name}") }
+    if not partial.is_empty() {
+      parts.push("part of {pages.lesson_list(partial)} {outcome.name}")
+    }
   }
 
   "{short_date(date)}: {if parts.is_empty() { "missed" } else { parts.join("; ") }}"
