@@ -1,9 +1,11 @@
 # Notes
 
 ## Open questions about the spec
+- **How early may a final rehearsal be?** They take the last days that are long enough, however early those are. With 420 words, 20 minutes a day and one longer week in February, all three are in February for a ceremony in October, mostly with marks. She's warned until they're over. Then she's on track with "3 done", and never chants the whole reading without marks. The other choice is to use only the last few weeks, and warn that no day there is long enough.
 - **Is `done` refused for a printed day that the tutor has since made a day off?** We take it that it's no longer a practice day, so there's nothing to report and nothing is credited. Its lessons can still be named.
 - **Should a named lesson go by the step on her sheet too?** Today it counts as whichever step her earlier reports make next. So if she misses a repeat with marks, goes on to "Learn without marks" from the old sheet, and that lesson is named as done, it counts as the repeat. The other choice is to refuse it or to ask for its step.
 - **What should `done` with no lessons do with a lesson that's partly reported?** That happens if the tutor joins two lessons after one was reported for the same day. We leave it alone, so the rest of it gets no credit, and the reply says "part of lesson 1 done". Naming the lesson records all of it.
+- **Should a sheet say where to find the lessons that a rehearsal has with marks?** It lists only those with a step that week. So if she's far behind, "with marks for lessons 2-10" can name lessons that are on none of her sheets. `plan` lists them all.
 
 ## Rules that must always hold
 1. Every word of my reading is in exactly one lesson.
@@ -30,12 +32,13 @@
 - `done` with no lessons means the day's sheet as replanned from her earlier reports, apart from what she has already reported for that day. It's refused while a day with work since her last report has none. For any one day, that refusal and the others come before the one for an outdated sheet.
 - Reports that were saved without their step, by an earlier version, count as named lessons do.
 - A printing counts once it's saved, even if its output is then lost.
-- `missed` with no lessons erases that day's other reports. A range of dates leaves alone each day that has a report, and can't name lessons.
+- `missed` with no lessons erases that day's other reports. A range of dates leaves alone each day that has a report, and can't name lessons. One from a date to itself is just that day, and not a range.
 - Reports for the future, or for before the start, are refused. `--today` ignores the reports after that date.
 - A rehearsal can be reported as done on any day from the first final rehearsal on, so a missed one can be made up. It stops counting if the ceremony is moved.
 - Once the rehearsals have begun, she's on track if she'll be ready before the next one, or before the ceremony if none is left.
-- If she won't be ready by the ceremony, the ready date assumes that she goes on with her usual week after it.
+- If she won't be ready by the ceremony, the ready date assumes that she goes on with her usual week after it, and any `on` and `off` lines. There's no date if a step that's left fits none of her `practice` days, even if an `on` line would fit it.
 - The advice tries 5, 10, 15, 20, 30, 45 and 60 more minutes on each practice day.
 - Weeks run from Sunday to Shabbat, and sheets are separated by form feeds. A week with no practice days has no sheet.
 - From the day of the ceremony on, every command is refused.
+- A file in her folder that's a link to somewhere outside it is refused. The folder itself may be a link.
 - A damaged progress.json or printed.json is refused and left as it is. Only `sheets`, and `done` with no lessons, read printed.json. Deleting it makes every date count as never printed.

@@ -67,7 +67,7 @@ The final rehearsals are of the whole reading, at 3 seconds a word. They take th
 
 ## What's proved, and what's tested
 
-The proofs hold for any reading, calendar and reports. They start from the tutor's file and the saved files once those have been read, and they cover the commands that run to the end. They don't rule out a crash: indexes and overflow are checked at run time, and stop the program.
+The proofs hold for any reading, calendar and reports. They start from the command line, the tutor's file and the saved files once those have been read, and they cover the commands that run to the end. They don't rule out a crash: indexes and overflow are checked at run time, and stop the program.
 
 **Lessons**
 - Proved: every word is in exactly one lesson, and a lesson ends only at a break or at the end of the reading. No two phrases share a name.
@@ -76,7 +76,7 @@ The proofs hold for any reading, calendar and reports. They start from the tutor
 **Marks first**
 - Proved: a phrase is planned without marks, alone or in a rehearsal, only after two days with marks, which she reported as done or the plan has. A lesson that was named as done is taken to have had the marks if it still needed them.
 - Proved: each lesson's next step follows from all the sessions that she has reported up to today, in order. It has never taken more steps than any of its phrases has days reported as done, and a plan skips no step.
-- Only tested: the spacing of reviews, the pacing of new melodies, which work a day takes first, and that a day is given work at all.
+- Only tested: how far back a shaky lesson goes, the spacing of reviews, the pacing of new melodies, which work a day takes first, and that a day is given work at all.
 
 **Her minutes**
 - Proved: a plan has each practice day that's left, once, with the minutes that the calendar gives it. Today isn't one once it has a report.
@@ -91,10 +91,10 @@ The proofs hold for any reading, calendar and reports. They start from the tutor
 - Only tested: the warnings' wording, that they're also on each later sheet and in the reply to a report, a ready date after the ceremony, and the advice.
 
 **Her reports**
-- Proved: a report changes no other date's, and a range changes no day that has one. `missed` with no lessons credits nothing.
+- Proved: a report changes no other date's, and a range of two or more days changes no day that has one. `missed` with no lessons credits nothing.
 - Proved: naming lessons gives their phrases that outcome and credits nothing else, and the day's other reports stay. Lessons can be named for any one day from the start until today.
-- Proved: `done` with no lessons changes no outcome that she has already given. If the day has a remembered sheet, it credits only a rehearsal that's on it, and whole lessons that are on it at the step that her earlier reports make next. The report keeps that step, and never counts as a step with another title.
-- Only tested: that `done` with no lessons credits the whole of the day's sheet, and just that if it was never printed. That it's refused just when a sheet is outdated, and then records nothing. That none is outdated while she follows them.
+- Proved: `done` with no lessons changes no outcome that she has already given for a lesson or a rehearsal. If the day has a remembered sheet, it credits only a rehearsal that's on it, and whole lessons that are on it at the step that her earlier reports make next. The report keeps that step, and never counts as a step with another title.
+- Only tested: that `done` with no lessons credits the whole of the day's sheet, and just that if it was never printed. That it's refused just when a sheet is outdated, and then records nothing. That none is outdated while she follows them. What the reply says was recorded.
 
 **Her files and her paper**
 - Proved: remembering a printing gives each of its days just the lessons, steps and rehearsal that were planned, and changes no other date's sheet.
