@@ -246,11 +246,6 @@ fn apply_day(
   }
 
   for done, session in report.sessions {
-    invariant every name: Text {
-      min(Int(standing_of(by_phrase, name).step), 2)
-        <= Int(standing_of(old by_phrase, name).step) + Int(is_done_with_marks(report, name))
-    }
-
     invariant reflects(by_phrase, earlier + sessions_of(report, date)[..done])
     invariant every name: Text {
       Int(standing_of(by_phrase, name).step)

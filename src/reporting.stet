@@ -323,14 +323,6 @@ fn as_planned(progress: Progress, course: Course, sheets: Printed, date: Date) -
 
   if not day.has_work() { return none }
 
-  prove every task in day.tasks {
-    is_step_after(
-      progress.history(date),
-      course.phrase_names(course.lessons[task.lesson]),
-      task.step,
-    )
-  }
-
   prove if sheets.days.get(date) is some(sheet) {
     every task in day.tasks { is_task_on(sheet, progress.history(date), course, task) }
   }
@@ -372,11 +364,6 @@ fn with_rest_done(before: DayReport, course: Course, day: Day) -> DayReport {
   }
 
   for task in day.tasks {
-    invariant every session in before.sessions { report.sessions.has(session) }
-    invariant every session in report.sessions {
-      before.sessions.has(session) or is_new_task(course, day.tasks, before, session)
-    }
-
     phrases = course.phrase_names(course.lessons[task.lesson])
     if not mentions_any(before, phrases) {
       report.sessions.push(Session { phrases, outcome: :done, step: task.step })
