@@ -795,3 +795,34 @@ test "what's printed keeps the rules when she's ready, until a lesson or a rehea
     expect check_as_tutor(drawn, 60, remarks) == warnings
   })
 }
+
+// Saves reports of rehearsals on these dates, as an earlier version or tutor's file allowed.
+fn write_rehearsals(folder: Str, ceremony: Str, dates: [Text]) {
+  report = `{"sessions":[],"rehearsal":{"ceremony":"` + ceremony + `","was_held":true}}`
+  days = dates.map(date => "\"{date}\":{report}").join(",")
+  write_file("{folder}/progress.json", `{"days":{` + days + "}}")
+}
+
+test "long days in February aren't final rehearsals for October" with scenarios {
+  with_folder(() => {
+    write_file("noa/reading.txt", samples.noa())
+    overview = run_on("01-10", "plan noa")
+    expect overview.stdout.contains("Final rehearsals: none\n") and overview.exit_code == 1
+    expect overview.stdout.contains("WARNING: There's no day left for 3 final rehearsals")
+    expect overview.stdout.contains("Adding 5 minutes to each practice day would put her on track.")
+    expect run_on("02-16", "done noa rehearsal")
+      == refused("the final rehearsals haven't begun by 2027-02-16")
+  })
+}
+
+test "rehearsals that were reported in February stay on record, and don't count" with scenarios {
+  with_folder(() => {
+    write_file("noa/reading.txt", samples.noa())
+    write_rehearsals("noa", "2027-10-30", ["2027-02-16", "2027-02-17", "2027-02-18"])
+    before = saved_progress("noa")
+    reply = run_on("02-21", "missed noa").stdout
+    expect reply.contains("Final rehearsals: none\n")
+    expect reply.contains("WARNING: There's no day left for 3 final rehearsals")
+    for date, report in before.days { expect saved_progress("noa").days.get(date) == report }
+  })
+}

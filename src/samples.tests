@@ -63,3 +63,10 @@ pub const maya: Str = """
   1:8b | 6 | sof pasuk               | vayhi erev
 
   """
+
+// Her 420 words take 21 minutes to rehearse, and only one week in February has days that long.
+pub fn noa(more_lines: Str = "") -> Text {
+  "student: Noa\nreading: Noach\nstart: 2027-01-10\nceremony: 2027-10-30\n"
+    + "practice: Sun Mon Tue Wed Thu 20\non: 2027-02-14..2027-02-18 45\n{more_lines}\n"
+    + lessons_with(List.filled(35, "etnachta"))
+}
