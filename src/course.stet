@@ -26,6 +26,11 @@ pub data Course {
 
 pub fn Course.words(self) -> Int { @phrases.sum(phrase => phrase.words) }
 
+// The final weeks are the 28 days before the ceremony, or 7 for each rehearsal if that's more.
+pub spec fn Course.is_before_final_weeks(self, date: Date) -> Bool {
+  @ceremony.day_number() - date.day_number() > max(28, 7 * @rehearsals)
+}
+
 pub spec fn Course.has_phrase(self, lesson: Lesson, name: Text) -> Bool {
   any at, phrase in @phrases { lesson.first <= at < lesson.end and phrase.name == name }
 }

@@ -706,9 +706,22 @@ fn note(edit diary: tutor.Diary, day: Int, remark: Remark, lesson_count: Int) ->
   }
 }
 
-// She's given a new sheet on each of the first days, and does all of it or none.
-fn diary_of(followed: [Bool]) -> tutor.Diary {
-  var diary = tutor.Diary {}
+// Saves reports of rehearsals on these dates, as an earlier version or tutor's file allowed.
+fn write_rehearsals(folder: Str, ceremony: Str, dates: [Text]) {
+  report = `{"sessions":[],"rehearsal":{"ceremony":"` + ceremony + `","was_held":true}}`
+  days = dates.map(date => "\"{date}\":{report}").join(",")
+  write_file("{folder}/progress.json", `{"days":{` + days + "}}")
+}
+
+// Her folder has rehearsals on the days in `rehearsed`. She's given a new sheet on each of the
+// first days, and does all of it or none.
+fn diary_of(rehearsed: [Int], followed: [Bool]) -> tutor.Diary {
+  var diary = tutor.Diary { days: Set.of(rehearsed) }
+  for day in rehearsed { diary.rehearsals[day] = "done" }
+  if not rehearsed.is_empty() {
+    write_rehearsals("maya", "2027-03-13", diary.days.keys().map(tutor.date_of))
+  }
+
   for day, follows in followed {
     as_of = "--today {tutor.date_of(day)}"
     sheet = run_command("sheets maya --weeks 1 {as_of}").stdout
@@ -729,11 +742,12 @@ fn check_as_tutor(
   today: Int,
   remarks: [(DaysAgo, Remark)],
   followed: [Bool] = [],
+  rehearsed: [Int] = [],
 ) -> Int {
   write_file("maya/reading.txt", drawn.file())
   as_of = "--today {tutor.date_of(today)}"
   lessons = drawn.lessons_in(run_command("plan maya {as_of}").stdout)
-  var diary = diary_of(followed), last_reply: Text? = none
+  var diary = diary_of(rehearsed, followed), last_reply: Text? = none
   for (ago, remark) in remarks {
     day = max(today - ago, 0)
     var noted = copy diary
@@ -775,6 +789,17 @@ test "however days are corrected, work on a sheet counts as no other step than t
   with_folder(() => { _ = check_as_tutor(drawn, followed.size, remarks, followed) })
 }
 
+test "whenever she has rehearsed, only the final weeks' rehearsals are planned or counted" (
+  drawn: tutor.Reading,
+  days_left: tutor.DayNumber,
+  days_ago: List<tutor.DayNumber>,
+) with scenarios {
+  set_time_limit(120s)
+  today = Season.eve.day - days_left
+  rehearsed = days_ago.map(ago => max(today - ago, 0))
+  with_folder(() => { _ = check_as_tutor(drawn, today, [], rehearsed: rehearsed) })
+}
+
 // Drawn reports seldom take her this far.
 test "what's printed keeps the rules when she's ready, until a lesson or a rehearsal slips"
     with scenarios {
@@ -794,13 +819,6 @@ test "what's printed keeps the rules when she's ready, until a lesson or a rehea
     remarks.extend([(0, Remark.rehearsal(true)), (0, slip)])
     expect check_as_tutor(drawn, 60, remarks) == warnings
   })
-}
-
-// Saves reports of rehearsals on these dates, as an earlier version or tutor's file allowed.
-fn write_rehearsals(folder: Str, ceremony: Str, dates: [Text]) {
-  report = `{"sessions":[],"rehearsal":{"ceremony":"` + ceremony + `","was_held":true}}`
-  days = dates.map(date => "\"{date}\":{report}").join(",")
-  write_file("{folder}/progress.json", `{"days":{` + days + "}}")
 }
 
 test "long days in February aren't final rehearsals for October" with scenarios {

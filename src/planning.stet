@@ -100,6 +100,11 @@ pub fn make(course: Course, status: Status) -> Plan {
     schedule.skips_no_step(status.standings, result.days, at)
   }
 
+  // No final rehearsal comes before the final weeks.
+  claim every day in result.days {
+    day.rehearsal is none or not course.is_before_final_weeks(day.date)
+  }
+
   // However far behind she is, she has as many rehearsals as the calendar has room for.
   claim result.days.count(day => day.rehearsal is not none) == min(
     course.rehearsals,

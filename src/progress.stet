@@ -51,13 +51,17 @@ spec fn Progress.good_days_with_marks(self, phrase: Text, date: Date) -> Int {
   @days.keys().count(day => day < date and is_done_with_marks(@days.get(day), phrase))
 }
 
-spec fn has_rehearsal_held(report: DayReport?, ceremony: Date) -> Bool {
-  report?.rehearsal is some(rehearsal) and rehearsal.was_held and rehearsal.ceremony == ceremony
+// She reported a rehearsal for this ceremony as done, on a day in its final weeks.
+spec fn Progress.has_final_rehearsal(self, course: Course, day: Date) -> Bool {
+  @days.get(day)?.rehearsal is some(rehearsal)
+    and rehearsal.was_held
+    and rehearsal.ceremony == course.ceremony
+    and not course.is_before_final_weeks(day)
 }
 
-// The number of days before `date` on which she reported a rehearsal for this ceremony as done.
-spec fn Progress.rehearsal_days(self, ceremony: Date, date: Date) -> Int {
-  @days.keys().count(day => day < date and has_rehearsal_held(@days.get(day), ceremony))
+// The number of final rehearsals that she held before `date`.
+spec fn Progress.rehearsal_days(self, course: Course, date: Date) -> Int {
+  @days.keys().count(day => day < date and @has_final_rehearsal(course, day))
 }
 
 // No lesson has taken more steps than any of its phrases had good days before `date`. Its first two
@@ -261,7 +265,7 @@ fn apply_day(
 // Where she stands on the morning of `date`, going by the reports for earlier days.
 pub fn Progress.on_morning(self, course: Course, date: Date) -> Status {
   claim result.date == date and @accounts_for(course, result.standings, date)
-  claim result.rehearsals_held == @rehearsal_days(course.ceremony, date)
+  claim result.rehearsals_held == @rehearsal_days(course, date)
 
   // Nor is any session left out, so a shaky one sends her back.
   claim every at, lesson in course.lessons {
@@ -282,8 +286,7 @@ pub fn Progress.on_morning(self, course: Course, date: Date) -> Status {
         <= dates[..done].count(day => is_done_with_marks(@days.get(day), name))
     }
 
-    invariant rehearsals_held
-      == dates[..done].count(day => has_rehearsal_held(@days.get(day), course.ceremony))
+    invariant rehearsals_held == dates[..done].count(day => @has_final_rehearsal(course, day))
 
     report = @days.get(reported) else panic("it's one of the map's keys")
     apply_day(
@@ -309,12 +312,7 @@ pub fn Progress.on_morning(self, course: Course, date: Date) -> Status {
     count_before(@days.keys(), dates, date, day => is_done_with_marks(@days.get(day), name))
   }
 
-  proof count_before(
-    @days.keys(),
-    dates,
-    date,
-    day => has_rehearsal_held(@days.get(day), course.ceremony),
-  )
+  proof count_before(@days.keys(), dates, date, day => @has_final_rehearsal(course, day))
   prove reflects(by_phrase, @history(date))
   names = Set.of(course.phrases.map(phrase => phrase.name))
   Status {
@@ -362,7 +360,7 @@ pub fn Progress.status(self, course: Course, today: Date) -> Status {
   spec open = @first_open_day(today)
   claim result.date == max(open, course.start)
   claim @accounts_for(course, result.standings, open)
-  claim result.rehearsals_held == @rehearsal_days(course.ceremony, open)
+  claim result.rehearsals_held == @rehearsal_days(course, open)
   claim every at, lesson in course.lessons {
     is_step_after(@history(open), course.phrase_names(lesson), result.standings[at].step)
   }
@@ -413,7 +411,7 @@ pub fn Progress.plan(self, course: Course, today: Date) -> Plan {
 
   // She's only on track if each rehearsal is one that she reported as done or one that's planned.
   claim if result.is_on_track() {
-    @rehearsal_days(course.ceremony, open) + result.days.count(day => day.rehearsal is not none)
+    @rehearsal_days(course, open) + result.days.count(day => day.rehearsal is not none)
       >= course.rehearsals
   }
 

@@ -31,9 +31,10 @@ pub table Speed | percent: Int {
   slow          | 250
 }
 
-type DayNumber = Int where 0 <= it < ceremony
+pub type DayNumber = Int where 0 <= it < ceremony
 type Words = Int where 1 <= it <= 14
 type Few = Int where 0 <= it <= 3
+type Several = Int where 0 <= it <= 9
 type Phrases = List<(Words, Few, Bool)> where 1 <= it.size <= 8
 type Exceptions = List<(DayNumber, Few, Length)> where it.size <= 4
 
@@ -43,7 +44,7 @@ pub data Reading {
   // Each covers a day and a few before it, counting back from the ceremony.
   exceptions: Exceptions,
   speed: Speed,
-  extra_rehearsals: Few,
+  extra_rehearsals: Several,
 }
 
 fn month_and_day(day: Int) -> (Int, Int) {
@@ -98,11 +99,14 @@ fn Reading.minutes_for(self, seconds: Int) -> Int { (seconds * @speed.percent).c
 
 fn Reading.rehearsal_minutes(self) -> Int { @minutes_for(3 * @phrases.sum(phrase => phrase.0)) }
 
+// This may be before the start.
+fn Reading.first_final_day(self) -> Int { ceremony - max(28, 7 * (@extra_rehearsals + 1)) }
+
 // These go by the whole calendar, and so can't depend on how far behind she is.
 fn Reading.rehearsal_days(self) -> List<Int> {
   days = List.filled_by(ceremony, day => Int(day))
   copy days
-    .filter(day => @minutes_on(day) >= @rehearsal_minutes())
+    .filter(day => day >= @first_final_day() and @minutes_on(day) >= @rehearsal_minutes())
     .last_items(@extra_rehearsals + 1)
 }
 
@@ -226,7 +230,9 @@ pub fn Reading.check_days(
 ) -> List<Text> {
   work = work_on(sheets)
   var stages = List.filled_by(lessons.size, lesson => diary.stage_of(lesson))
-  var is_late: Bool? = none, rehearsals = diary.rehearsals.count((_, said) => said == "done")
+  var is_late: Bool? = none
+  var rehearsals =
+    diary.rehearsals.count((day, said) => said == "done" and day >= @first_final_day())
   for day in 0..ceremony {
     is_ahead = day > today or (day == today and not diary.days.has(day))
     expect work.has(name_of(day)) == (is_ahead and @minutes_on(day) > 0)
