@@ -1,7 +1,6 @@
 # Notes
 
 ## Open questions about the spec
-- **How early may a final rehearsal be?** They take the last days that are long enough, however early those are. With 420 words, 20 minutes a day and one longer week in February, all three are in February for a ceremony in October, mostly with marks. She's warned until they're over. Then she's on track with "3 done", and never chants the whole reading without marks. The other choice is to use only the last few weeks, and warn that no day there is long enough.
 - **Is `done` refused for a printed day that the tutor has since made a day off?** We take it that it's no longer a practice day, so there's nothing to report and nothing is credited. Its lessons can still be named.
 - **Should a named lesson go by the step on her sheet too?** Today it counts as whichever step her earlier reports make next. So if she misses a repeat with marks, goes on to "Learn without marks" from the old sheet, and that lesson is named as done, it counts as the repeat. The other choice is to refuse it or to ask for its step.
 - **What should `done` with no lessons do with a lesson that's partly reported?** That happens if the tutor joins two lessons after one was reported for the same day. We leave it alone, so the rest of it gets no credit, and the reply says "part of lesson 1 done". Naming the lesson records all of it.
@@ -17,6 +16,7 @@
 7. `done` with no lessons never credits work that wasn't on the day's last printed sheet, if it has one, even after an earlier day is corrected.
 8. If I follow the sheets, my reports are in before each reprinting, and nothing is edited, no sheet is outdated.
 9. Printing never loses or changes a report, even through a crash or beside another command.
+10. A rehearsal before the final weeks is never planned or counted as a final one. If that leaves me short, I'm told.
 
 ## Other rules
 - A lesson's number depends only on the phrases, the breaks, `knows` and the two lesson limits. Editing those can renumber lessons, but her progress stays with each phrase.
@@ -34,7 +34,8 @@
 - A printing counts once it's saved, even if its output is then lost.
 - `missed` with no lessons erases that day's other reports. A range of dates leaves alone each day that has a report, and can't name lessons. One from a date to itself is just that day, and not a range.
 - Reports for the future, or for before the start, are refused. `--today` ignores the reports after that date.
-- A rehearsal can be reported as done on any day from the first final rehearsal on, so a missed one can be made up. It stops counting if the ceremony is moved.
+- A rehearsal can be reported as done on any day from the first final rehearsal on, so a missed one can be made up. That's refused if her calendar has none. It stops counting if the ceremony is moved.
+- A rehearsal that was reported for a day before the final weeks stays on record, but isn't a final one. That goes by the tutor's file as it now stands, so changing `rehearsals` can change which ones count.
 - Once the rehearsals have begun, she's on track if she'll be ready before the next one, or before the ceremony if none is left.
 - If she won't be ready by the ceremony, the ready date assumes that she goes on with her usual week after it, and any `on` and `off` lines. There's no date if a step that's left fits none of her `practice` days, even if an `on` line would fit it.
 - The advice tries 5, 10, 15, 20, 30, 45 and 60 more minutes on each practice day.

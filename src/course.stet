@@ -11,6 +11,9 @@ pub type Pace = Int where min_pace <= it <= max_pace
 
 pub type RehearsalCount = Int where it >= 1
 
+const min_final_weeks = 4
+const earliest_date = Date { year: 0, month: 1, day: 1 }
+
 pub data Course {
   student: Text,
   reading: Text,
@@ -29,6 +32,15 @@ pub fn Course.words(self) -> Int { @phrases.sum(phrase => phrase.words) }
 // The final weeks are the 28 days before the ceremony, or 7 for each rehearsal if that's more.
 pub spec fn Course.is_before_final_weeks(self, date: Date) -> Bool {
   @ceremony.day_number() - date.day_number() > max(28, 7 * @rehearsals)
+}
+
+// The first day of the final weeks, which may be before the start. If they reach back further than
+// dates do, they take in every date.
+pub fn Course.final_weeks_start(self) -> Date {
+  claim every date: Date { (date < result) == @is_before_final_weeks(date) }
+
+  days = max(@rehearsals, min_final_weeks).checked_mul(7) else return earliest_date
+  @ceremony.plus_days(-days) else earliest_date
 }
 
 pub spec fn Course.has_phrase(self, lesson: Lesson, name: Text) -> Bool {

@@ -4,7 +4,7 @@ part proofs/planning
 import time { Date }
 import ./calendar { PracticeDay }
 import ./course { Course }
-import ./rehearsals { Slot }
+import ./rehearsals { Needs, Slot }
 import ./schedule { Day }
 import ./steps { Standing, Step }
 
@@ -35,9 +35,13 @@ pub type Plan {
 
 pub fn Plan.is_on_track(self) -> Bool { not @is_late and @missing_rehearsals == 0 }
 
+fn rehearsal_needs(course: Course) -> Needs {
+  Needs { minutes: steps.rehearsal_minutes(course), from: course.final_weeks_start() }
+}
+
 pub fn slots_from(course: Course, from: Date) -> List<Slot> {
   days = course.calendar.practice_days(from, course.ceremony)
-  rehearsals.reserve(days, steps.rehearsal_minutes(course), course.rehearsals)
+  rehearsals.reserve(days, rehearsal_needs(course), course.rehearsals)
 }
 
 // From the first rehearsal on, the days that have one are just those that are long enough.
@@ -105,10 +109,13 @@ pub fn make(course: Course, status: Status) -> Plan {
     day.rehearsal is none or not course.is_before_final_weeks(day.date)
   }
 
-  // However far behind she is, she has as many rehearsals as the calendar has room for.
+  // However far behind she is, she has as many rehearsals as the final weeks have room for.
   claim result.days.count(day => day.rehearsal is not none) == min(
     course.rehearsals,
-    result.days.count(day => day.allowed >= steps.rehearsal_minutes(course)),
+    result.days.count(
+      day => day.allowed >= steps.rehearsal_minutes(course)
+        and not course.is_before_final_weeks(day.date)
+    ),
   )
 
   // Each is full length, and they take the last days that are long enough.
@@ -156,7 +163,7 @@ pub fn make(course: Course, status: Status) -> Plan {
 
   slots = slots_from(course, status.date)
   days = schedule.fill(course, status.standings, slots)
-  spec length = steps.rehearsal_minutes(course)
+  spec needs = rehearsal_needs(course)
   spec practice_days = course.calendar.practice_days(status.date, course.ceremony)
   proof count_in_step(
     days,
@@ -167,11 +174,11 @@ pub fn make(course: Course, status: Status) -> Plan {
   proof count_in_step(
     days,
     practice_days,
-    day => day.allowed >= length,
-    day => day.minutes >= length,
+    day => day.allowed >= needs.minutes and not course.is_before_final_weeks(day.date),
+    day => needs.are_met_by(day),
   )
 
-  proof rehearsals_come_last(days, practice_days, length, course.rehearsals)
+  proof rehearsals_come_last(days, practice_days, needs, course.rehearsals)
   outlook = forecast(course, status.standings, days)
   proof no_marks_once_ready(status.standings, days)
   deadline = days.first_where(day => day.rehearsal is not none)?.date else course.ceremony

@@ -43,6 +43,22 @@ test "a rehearsal that fits no day is missing, and not shortened" {
   expect rehearsal_dates(plan) == "" and plan.missing_rehearsals == 3 and not plan.is_on_track()
 }
 
+test "the final weeks are 28 days, or 7 for each rehearsal, and include their first day" {
+  (wanted, before, first) =
+    each((1, "02-12", "02-13"), (4, "02-12", "02-13"), (5, "02-05", "02-06"), (8, "01-15", "01-16"))
+  lines = "rehearsals: {wanted}\non: 2027-{before} 20\n" + lessons_with(["a"])
+  expect rehearsal_dates(fresh_plan(lines)) == ""
+
+  plan = fresh_plan(lines + "on: 2027-{first} 20")
+  expect rehearsal_dates(plan) == "2027-{first}" and plan.missing_rehearsals == wanted - 1
+}
+
+test "any number of rehearsals can be asked for" {
+  wanted = each(9, 200_000, Int.max_value() / 7, Int.max_value() / 7 + 1, Int.max_value())
+  plan = fresh_plan("rehearsals: {wanted}\n" + sundays)
+  expect plan.days.all(day => day.rehearsal is not none) and plan.missing_rehearsals == wanted - 9
+}
+
 test "the forecast stops at the end of the calendar" {
   set_time_limit(120s)
   expect fresh_plan("off: 2027-01-10..9999-12-31\n" + sundays).ready == :after_year_9999

@@ -19,7 +19,7 @@ pub data Session { phrases: List<Text>, outcome: Outcome, step: Step? = none }
 // Steps go by their titles, since her sheet doesn't tell the two reviews apart.
 fn Session.can_count_as(self, next: Step) -> Bool { (@step else next).title == next.title }
 
-// A rehearsal stops counting as a final one if the ceremony is moved.
+// A rehearsal counts as a final one only for this ceremony, and only if it's in the final weeks.
 pub data RehearsalReport { ceremony: Date, was_held: Bool }
 
 pub data DayReport { sessions: List<Session> = [], rehearsal: RehearsalReport? = none }
@@ -295,7 +295,8 @@ pub fn Progress.on_morning(self, course: Course, date: Date) -> Status {
       report,
       proof_only(dates[..done].flat_map(day => sessions_of(@days.get(day), day))),
     )
-    if report.rehearsal == RehearsalReport { ceremony: course.ceremony, was_held: true } {
+    if report.rehearsal == RehearsalReport { ceremony: course.ceremony, was_held: true }
+        and reported >= course.final_weeks_start() {
       rehearsals_held += 1
     }
   }

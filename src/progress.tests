@@ -95,3 +95,16 @@ test "a rehearsal counts only for the ceremony that it was held for" {
 
   expect progress.status(two_lessons(), date("2027-03-08")).rehearsals_held == 1
 }
+
+test "a rehearsal counts only in the final weeks, as the tutor's file now has them" {
+  var progress = Progress {}, sample = two_lessons()
+  for day in ["2027-02-05", "2027-02-06", "2027-02-12", "2027-02-13"] {
+    progress.days[date(day)] = DayReport {
+      rehearsal: RehearsalReport { ceremony: sample.ceremony, was_held: true },
+    }
+  }
+
+  (wanted, held) = each((1, 1), (4, 1), (5, 3), (6, 4), (Int.max_value(), 4))
+  sample.rehearsals = wanted
+  expect progress.status(sample, date("2027-03-08")).rehearsals_held == held
+}

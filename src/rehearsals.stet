@@ -7,38 +7,50 @@ import ./calendar { Minutes, PracticeDay }
 pub data Slot { date: Date, minutes: Minutes, rehearsal_minutes: Int? = none }
   where (rehearsal_minutes else 0) <= minutes
 
-// Puts a rehearsal on each of the last `wanted` days that are long enough for one.
-pub fn reserve(days: [PracticeDay], length: Int, wanted: Int) -> List<Slot> {
+// A rehearsal takes `minutes`, on a day no earlier than `from`.
+pub data Needs { minutes: Int, from: Date }
+
+pub fn Needs.are_met_by(self, day: PracticeDay) -> Bool {
+  day.minutes >= @minutes and day.date >= @from
+}
+
+// Puts a rehearsal on each of the last `wanted` days that can have one.
+pub fn reserve(days: [PracticeDay], needs: Needs, wanted: Int) -> List<Slot> {
   require wanted >= 0
   claim result.size == days.size
   claim every at, slot in result {
     slot.date == days[at].date
       and slot.minutes == days[at].minutes
       and slot.rehearsal_minutes
-        == if is_rehearsal_day(days, at, length, wanted) { length } else { none }
+        == if is_rehearsal_day(days, at, needs, wanted) { needs.minutes } else { none }
   }
 
   // None is left out unless there's no day for it.
   claim result.count(slot => slot.rehearsal_minutes is not none)
-    == min(wanted, days.count(day => day.minutes >= length))
+    == min(wanted, days.count(day => needs.are_met_by(day)))
 
-  var slots = List<Slot>(), long_days_left = days.count(day => day.minutes >= length)
+  var slots = List<Slot>(), suitable_days_left = days.count(day => needs.are_met_by(day))
   for at, day in days {
-    invariant long_days_left == days[at..].count(each => each.minutes >= length)
+    invariant suitable_days_left == days[at..].count(each => needs.are_met_by(each))
     invariant slots.count(slot => slot.rehearsal_minutes is not none)
-      == min(wanted, days.count(each => each.minutes >= length)) - min(wanted, long_days_left)
+      == min(wanted, days.count(each => needs.are_met_by(each))) - min(wanted, suitable_days_left)
 
-    is_long = day.minutes >= length
-    rehearsal_minutes = if is_long and long_days_left <= wanted { length } else { none }
+    is_suitable = needs.are_met_by(day)
+    rehearsal_minutes = if is_suitable and suitable_days_left <= wanted {
+      needs.minutes
+    } else {
+      none
+    }
+
     slots.push(Slot { date: day.date, minutes: day.minutes, rehearsal_minutes })
-    if is_long { long_days_left -= 1 }
+    if is_suitable { suitable_days_left -= 1 }
   }
 
   slots
 }
 
-pub spec fn is_rehearsal_day(days: [PracticeDay], at: Int, length: Int, wanted: Int) -> Bool {
+pub spec fn is_rehearsal_day(days: [PracticeDay], at: Int, needs: Needs, wanted: Int) -> Bool {
   0 <= at < days.size
-    and days[at].minutes >= length
-    and days[at..].count(day => day.minutes >= length) <= wanted
+    and needs.are_met_by(days[at])
+    and days[at..].count(day => needs.are_met_by(day)) <= wanted
 }

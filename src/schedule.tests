@@ -15,7 +15,8 @@ fn describe(day: Day) -> Text {
 fn january(lines: Str, rehearsal_count: Int = 0) -> List<Text> {
   sample = course_with(lines)
   days = sample.calendar.practice_days(sample.start, date("2027-02-01"))
-  slots = rehearsals.reserve(days, steps.rehearsal_minutes(sample), rehearsal_count)
+  needs = rehearsals.Needs { minutes: steps.rehearsal_minutes(sample), from: sample.start }
+  slots = rehearsals.reserve(days, needs, rehearsal_count)
   start = List.filled(sample.lessons.size, Standing {})
   fill(sample, start, slots).filter(day => day.has_work()).map(describe)
 }

@@ -1,19 +1,28 @@
 // Lemmas for the claims in planning.stet.
 part of planning
 
-proof fn rehearsals_come_last(days: [Day], practice_days: [PracticeDay], length: Int, wanted: Int) {
+proof fn rehearsals_come_last(
+  days: [Day],
+  practice_days: [PracticeDay],
+  needs: Needs,
+  wanted: Int,
+) {
   require days.size == practice_days.size
+  require every at in 1..days.size { days[at - 1].date.day_number() < days[at].date.day_number() }
   require every at, day in days {
-    day.allowed == practice_days[at].minutes
+    day.date == practice_days[at].date
+      and day.allowed == practice_days[at].minutes
       and day.rehearsal?.minutes
-        == if rehearsals.is_rehearsal_day(practice_days, at, length, wanted) {
-          length
+        == if rehearsals.is_rehearsal_day(practice_days, at, needs, wanted) {
+          needs.minutes
         } else {
           none
         }
   }
 
   claim has_rehearsals_last(days)
+
+  dates_follow_positions(days)
 }
 
 proof fn dates_follow_positions(days: [Day]) {
