@@ -63,7 +63,7 @@ The program can't know which paper she holds, so **the latest printing of each d
 
 She's ready when every lesson has had both reviews, and on track if that's before the first final rehearsal. A lesson with a new melody waits until the earlier such lessons are learned with marks.
 
-The final rehearsals are of the whole reading, at 3 seconds a word. They belong in the **final weeks**, which are the 28 days before the ceremony, or 7 days for each rehearsal wanted if that's more. They take the last practice days there that are long enough, before anything else is planned. Any that don't fit are missing, and she's warned. If she's behind, they stay, and she uses the marks where she still needs them. Every sheet then has a warning, and says whether longer days would be enough.
+The final rehearsals are of the whole reading, at 3 seconds a word. They belong in the **final weeks**, which are the 28 days before the ceremony, or 7 days for each rehearsal wanted if that's more. They take the last practice days there that are long enough, before anything else is planned. Any that don't fit are missing, and she's warned. Until the final weeks begin, that warning gives their first day. If she's behind, they stay, and she uses the marks where she still needs them. Every sheet then has a warning, and says whether longer days would be enough.
 
 ## What's proved, and what's tested
 

@@ -8,7 +8,7 @@ fn twelve_lessons(minutes: Int) -> Course {
 }
 
 fn unstarted(on: Str) -> Status {
-  Status { date: date(on), standings: List.filled(12, Standing {}) }
+  Status { date: date(on), today: date(on), standings: List.filled(12, Standing {}) }
 }
 
 test "a tutor who takes the advice gets a plan that's on track, and less wouldn't do" {

@@ -825,9 +825,19 @@ test "long days in February aren't final rehearsals for October" with scenarios 
   with_folder(() => {
     write_file("noa/reading.txt", samples.noa())
     overview = run_on("01-10", "plan noa")
-    expect overview.stdout.contains("Final rehearsals: none\n") and overview.exit_code == 1
-    expect overview.stdout.contains("WARNING: There's no day left for 3 final rehearsals")
-    expect overview.stdout.contains("Adding 5 minutes to each practice day would put her on track.")
+    expect overview.exit_code == 1
+    expect overview.stdout.starts_with("""
+      Noa: Noach
+      Ceremony: Sat 30 Oct 2027
+      Ready: Sun 21 Mar 2027
+      Final rehearsals: none
+
+      WARNING: There's no day left for 3 final rehearsals of the 3 wanted. Each
+      needs a practice day of at least 21 minutes, on or after Sat 2 Oct 2027.
+
+      Adding 5 minutes to each practice day would put her on track.
+      """)
+
     expect run_on("02-16", "done noa rehearsal")
       == refused("the final rehearsals haven't begun by 2027-02-16")
   })
@@ -838,9 +848,98 @@ test "rehearsals that were reported in February stay on record, and don't count"
     write_file("noa/reading.txt", samples.noa())
     write_rehearsals("noa", "2027-10-30", ["2027-02-16", "2027-02-17", "2027-02-18"])
     before = saved_progress("noa")
-    reply = run_on("02-21", "missed noa").stdout
-    expect reply.contains("Final rehearsals: none\n")
-    expect reply.contains("WARNING: There's no day left for 3 final rehearsals")
+    expect run_on("02-21", "missed noa") == CommandResult {
+      stdout: """
+        Sun 21 Feb: missed
+        Unless all went as the sheet said, print new sheets.
+
+        Ceremony: Sat 30 Oct 2027
+        Ready: Thu 13 May 2027
+        Final rehearsals: none
+
+        WARNING: There's no day left for 3 final rehearsals of the 3 wanted. Each
+        needs a practice day of at least 21 minutes, on or after Sat 2 Oct 2027.
+
+        Adding 5 minutes to each practice day would put her on track.
+
+        """,
+    }
+
     for date, report in before.days { expect saved_progress("noa").days.get(date) == report }
+  })
+}
+
+test "the first day of the final weeks can have a rehearsal, and the day before can't"
+    with scenarios {
+  with_folder(() => {
+    write_file("noa/reading.txt", samples.noa("on: 2027-10-01..2027-10-02 21\non: 2027-10-29 21"))
+    printing = run_on("01-10", "sheets noa --weeks 1")
+    expect printing.exit_code == 1
+    expect printing.stdout.starts_with("""
+      Noa: Noach
+      Ceremony: Sat 30 Oct 2027
+      Ready: Sun 21 Mar 2027
+      Final rehearsals: Sat 2 Oct, Fri 29 Oct
+
+      WARNING: There's no day left for 1 final rehearsal of the 3 wanted. Each needs
+      a practice day of at least 21 minutes, on or after Sat 2 Oct 2027.
+
+      Adding 5 minutes to each practice day would put her on track.
+      """)
+
+    expect run_on("10-01", "done noa rehearsal")
+      == refused("the final rehearsals haven't begun by 2027-10-01")
+    expect run_on("10-02", "done noa rehearsal").stdout
+      .contains("Final rehearsals: 1 done, Fri 29 Oct\n")
+  })
+}
+
+test "five rehearsals have five weeks, whose first day is named until it comes" with scenarios {
+  with_folder(() => {
+    write_file("tali/reading.txt", samples.tali("rehearsals: 5\noff: 2027-10-10"))
+    early = run_on("01-10", "plan tali")
+    expect early.exit_code == 1
+    expect early.stdout.starts_with("""
+      Tali: Bereshit, Genesis 1:1-2
+      Ceremony: Sat 30 Oct 2027
+      Ready: Sun 7 Feb 2027
+      Final rehearsals: Sun 26 Sep, Sun 3 Oct, Sun 17 Oct, Sun 24 Oct
+
+      WARNING: There's no day left for 1 final rehearsal of the 5 wanted. Each needs
+      a practice day of at least 1 minute, on or after Sat 25 Sep 2027.
+
+      Adding 60 minutes to each practice day wouldn't be enough.
+      """)
+
+    begun = run_on("09-25", "plan tali")
+    expect begun.exit_code == 1
+    expect begun.stdout.starts_with("""
+      Tali: Bereshit, Genesis 1:1-2
+      Ceremony: Sat 30 Oct 2027
+      Ready: Sun 31 Oct 2027
+      Final rehearsals: Sun 26 Sep, Sun 3 Oct, Sun 17 Oct, Sun 24 Oct
+
+      WARNING: She won't be ready before the next final rehearsal.
+
+      WARNING: There's no day left for 1 final rehearsal of the 5 wanted. Each needs
+      a practice day of at least 1 minute.
+
+      Adding 60 minutes to each practice day wouldn't be enough.
+
+      Note: There's no report for 21 practice days, starting Sun 10 Jan. A day
+      counts as missed until it's reported.
+      """)
+  })
+}
+
+test "the warning goes by today, even if the plan starts in the final weeks" with scenarios {
+  with_folder(() => {
+    ending = "at least 1 minute, on or after Sat 25 Sep 2027.\n"
+    tali = samples.tali("rehearsals: 5\noff: 2027-10-10")
+    write_file("tali/reading.txt", tali)
+    expect run_on("09-24", "missed tali").stdout.contains(ending)
+
+    write_file("tali/reading.txt", tali.replace("start: 2027-01-10", "start: 2027-10-01"))
+    expect run_on("09-23", "plan tali").stdout.contains(ending)
   })
 }

@@ -58,15 +58,17 @@ fn warnings(course: Course, plan: Plan) -> List<Text> {
 
   var found = List<Text>()
   if plan.is_late { found.push(lateness(course, plan)) }
-  if plan.missing_rehearsals != 0 {
-    minutes = steps.rehearsal_minutes(course).with_noun("minute", "minutes")
-    found.push(
-      "There's no day left for {plan.missing_rehearsals.with_noun("final rehearsal", "final rehearsals")} "
-        + "of the {course.rehearsals} wanted. Each needs a practice day of at least {minutes}."
-    )
-  }
-
+  if plan.missing_rehearsals != 0 { found.push(shortfall(course, plan)) }
   found
+}
+
+fn shortfall(course: Course, plan: Plan) -> Text {
+  missing = plan.missing_rehearsals.with_noun("final rehearsal", "final rehearsals")
+  minutes = steps.rehearsal_minutes(course).with_noun("minute", "minutes")
+  first = course.final_weeks_start()
+  when = if first > plan.status.today { ", on or after {long_date(first)}" } else { "" }
+  "There's no day left for {missing} of the {course.rehearsals} wanted. "
+    + "Each needs a practice day of at least {minutes}{when}."
 }
 
 fn lateness(course: Course, plan: Plan) -> Text {

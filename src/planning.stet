@@ -8,9 +8,11 @@ import ./rehearsals { Needs, Slot }
 import ./schedule { Day }
 import ./steps { Standing, Step }
 
-// Where she stands on the morning of `date`.
+// Where she stands on the morning of `date`. That's after `today` if today has a report, or is
+// before the start.
 pub data Status {
   date: Date,
+  today: Date,
   standings: List<Standing>,  // One for each lesson.
   rehearsals_held: Size = 0,
   unreported: List<Date> = [],       // The days since her last report, which count as missed.

@@ -4,6 +4,7 @@ fn fresh_plan(lines: Str, from: Str = "2027-01-10") -> Plan {
   sample = course_with(lines)
   make(sample, Status {
     date: date(from),
+    today: date(from),
     standings: List.filled(sample.lessons.size, Standing {}),
   })
 }
@@ -86,10 +87,8 @@ fn Drawn.course(self) -> Course {
 }
 
 fn Drawn.status(self, sample: Course) -> Status {
-  Status {
-    date: sample.start.plus_days(@days_lost) else panic("it's in 2027"),
-    standings: List.filled(sample.lessons.size, Standing {}),
-  }
+  today = sample.start.plus_days(@days_lost) else panic("it's in 2027")
+  Status { date: today, today, standings: List.filled(sample.lessons.size, Standing {}) }
 }
 
 // This counts each lesson's sessions, and knows nothing of the steps but their titles.

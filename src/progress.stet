@@ -318,6 +318,7 @@ pub fn Progress.on_morning(self, course: Course, date: Date) -> Status {
   names = Set.of(course.phrases.map(phrase => phrase.name))
   Status {
     date,
+    today: date,
     standings: course.lessons.map(lesson => weakest(by_phrase, course.phrase_names(lesson))),
     rehearsals_held,
     unknown_phrases: by_phrase.keys().filter(name => not names.has(name)),
@@ -359,7 +360,7 @@ fn Progress.first_open_day(self, today: Date) -> Date {
 pub fn Progress.status(self, course: Course, today: Date) -> Status {
   require today < course.ceremony
   spec open = @first_open_day(today)
-  claim result.date == max(open, course.start)
+  claim result.date == max(open, course.start) and result.today == today
   claim @accounts_for(course, result.standings, open)
   claim result.rehearsals_held == @rehearsal_days(course, open)
   claim every at, lesson in course.lessons {
@@ -370,6 +371,7 @@ pub fn Progress.status(self, course: Course, today: Date) -> Status {
   Status {
     ..@on_morning(course, from),
     date: max(from, course.start),
+    today,
     unreported: @unreported_before(course, today),
   }
 }

@@ -70,3 +70,11 @@ pub fn noa(more_lines: Str = "") -> Text {
     + "practice: Sun Mon Tue Wed Thu 20\non: 2027-02-14..2027-02-18 45\n{more_lines}\n"
     + lessons_with(List.filled(35, "etnachta"))
 }
+
+// She has two short lessons, and practices on Sundays.
+pub fn tali(more_lines: Str) -> Text {
+  "student: Tali\nreading: Bereshit, Genesis 1:1-2\nstart: 2027-01-10\nceremony: 2027-10-30\n"
+    + "practice: Sun 20\n{more_lines}\n"
+    + "1:1a | 3 | etnachta | Bereshit bara\n1:1b | 4 | etnachta\nbreak\n"
+    + "1:2a | 8 | etnachta | Veha'aretz\n"
+}

@@ -11,7 +11,7 @@ fn sheets_from(from: Str, most_sheets: Int? = none) -> List<Text> {
     break
     1:2 | 7 | etnachta | Veha'aretz
     """)
-  status = Status { date: date(from), standings: List.filled(2, Standing {}) }
+  status = Status { date: date(from), today: date(from), standings: List.filled(2, Standing {}) }
   weekly(sample, planning.make(sample, status), most_sheets).text
     .split_text("\u{c}\n")
     .map(each => copy each)

@@ -272,7 +272,13 @@ pub fn Reading.check_days(
 
   missing = @extra_rehearsals + 1 - rehearsals
   if missing > 0 {
-    warnings.push("There's no day left for {missing} final rehearsal")
+    first = @first_final_day()
+    warnings.push(
+      "There's no day left for {missing} final rehearsal{if missing == 1 { "" } else { "s" }} "
+        + "of the {@extra_rehearsals + 1} wanted. Each needs a practice day of at least "
+        + @rehearsal_minutes().with_noun("minute", "minutes")
+        + if first > today { ", on or after {name_of(first)} 2027." } else { "." }
+    )
   }
 
   warnings
