@@ -761,7 +761,11 @@ fn check_as_tutor(
   printing = run_command("sheets maya {as_of}")
   overview = run_command("plan maya {as_of}")
   warnings = drawn.check_days(lessons, diary, today, printing.stdout)
-  for sheet in printing.stdout.split_text("\u{c}") { tutor.expect_warnings(sheet, warnings) }
+  for sheet in printing.stdout.split_text("\u{c}") {
+    tutor.expect_warnings(sheet, warnings)
+    tutor.expect_lesson_list(sheet, lessons)
+  }
+
   tutor.expect_warnings(overview.stdout, warnings)
   if last_reply is some(reply) { tutor.expect_warnings(reply, warnings) }
   expect printing.exit_code == Int(not warnings.is_empty())

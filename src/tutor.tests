@@ -213,8 +213,33 @@ fn lessons_named(list: Str) -> List<Int> {
   positions
 }
 
+// The positions of the lessons that a line of work names, for a step or for a rehearsal's marks.
+fn lessons_in_line(what: Str) -> List<Int> {
+  if what.starts_with("Lesson") { return lessons_named(what.cut(':').0) }
+  what.cut_text("with marks for ").1.map(lessons_named) else []
+}
+
+// One sheet ends with where to find just the lessons that its days name, once each and in order,
+// and then the closing paragraph. It has neither if they name none.
+pub fn expect_lesson_list(sheet: Str, lessons: [Lesson]) {
+  lines = work_on(sheet).values().flat_map(day => day)
+  named = Set.of(lines.flat_map(line => lessons_in_line(line.1)))
+  var ending = ""
+  for at, lesson in lessons {
+    if named.has(at) {
+      ending.add("Lesson {at + 1} {lesson.span} {lesson.words.with_noun("word", "words")} ")
+    }
+  }
+
+  expect sheet.count("\nLesson ") == named.size
+  expect sheet.count("If you miss a step") == Int(not named.is_empty())
+  if not named.is_empty() {
+    expect sheet.words().list().join(" ").contains(ending + "If you miss a step")
+  }
+}
+
 fn expect_marks_where_needed(rehearsal: Str, stages: [Stage]) {
-  marked = rehearsal.cut_text("with marks for ").1.map(lessons_named) else []
+  marked = lessons_in_line(rehearsal)
   for lesson, stage in stages {
     expect marked.has(lesson) == (Int(stage) <= Int(Stage.unmarked))
   }
@@ -255,10 +280,6 @@ pub fn Reading.check_days(
       for_melodies = if stage is :learn { 180 * lesson.new_melodies } else { 0 }
       expect what == "Lesson {at + 1}: {stage.title}" and stages[at] == stage
       expect minutes == @minutes_for(lesson.words * stage.seconds + for_melodies)
-      expect sheets.words()
-        .list()
-        .join(" ")
-        .contains("Lesson {at + 1} {lesson.span} {lesson.words} word")
       stages[at] = stage.next()
     }
   }
