@@ -4,7 +4,6 @@
 - **Is `done` refused for a printed day that the tutor has since made a day off?** We take it that it's no longer a practice day, so there's nothing to report and nothing is credited. Its lessons can still be named.
 - **Should a named lesson go by the step on her sheet too?** Today it counts as whichever step her earlier reports make next. So if she misses a repeat with marks, goes on to "Learn without marks" from the old sheet, and that lesson is named as done, it counts as the repeat. The other choice is to refuse it or to ask for its step.
 - **What should `done` with no lessons do with a lesson that's partly reported?** That happens if the tutor joins two lessons after one was reported for the same day. We leave it alone, so the rest of it gets no credit, and the reply says "part of lesson 1 done". Naming the lesson records all of it.
-- **Should a sheet say where to find the lessons that a rehearsal has with marks?** It lists only those with a step that week. So if she's far behind, "with marks for lessons 2-10" can name lessons that are on none of her sheets. `plan` lists them all.
 
 ## Rules that must always hold
 1. Every word of my reading is in exactly one lesson.
@@ -17,6 +16,7 @@
 8. If I follow the sheets, my reports are in before each reprinting, and nothing is edited, no sheet is outdated.
 9. Printing never loses or changes a report, even through a crash or beside another command.
 10. A rehearsal before the final weeks is never planned or counted as a final one. If that leaves me short, I'm told.
+11. My sheet says where to find every lesson that its days name.
 
 ## Other rules
 - A lesson's number depends only on the phrases, the breaks, `knows` and the two lesson limits. Editing those can renumber lessons, but her progress stays with each phrase.
@@ -40,6 +40,7 @@
 - If she won't be ready by the ceremony, the ready date assumes that she goes on with her usual week after it, and any `on` and `off` lines. There's no date if a step that's left fits none of her `practice` days, even if an `on` line would fit it.
 - The advice tries 5, 10, 15, 20, 30, 45 and 60 more minutes on each practice day.
 - Weeks run from Sunday to Shabbat, and sheets are separated by form feeds. A week with no practice days has no sheet.
+- A sheet lists each lesson that has a step that week, or that a rehearsal that week has with marks, once and in order. The "If you miss a step" paragraph follows the list, so a week whose days name no lesson has neither. The list has no bearing on whether a sheet is outdated.
 - From the day of the ceremony on, every command is refused.
 - A file in her folder that's a link to somewhere outside it is refused. The folder itself may be a link.
 - A damaged progress.json or printed.json is refused and left as it is. Only `sheets`, and `done` with no lessons, read printed.json. Deleting it makes every date count as never printed.

@@ -99,6 +99,6 @@ The proofs hold for any reading, calendar and reports. They start from the comma
 **Her files and her paper**
 - Proved: remembering a printing gives each of its days just the lessons, steps and rehearsal that were planned, and changes no other date's sheet.
 - Proved: `plan` writes nothing, and `sheets` writes only printed.json. A command locks the folder before it writes, and saves before it gives its sheets or confirms a report.
-- Only tested: that the printed text matches the plan and what's remembered, that the files hold what was recorded and read back the same, and that a report or a printing is saved whole or not at all, through a crash or beside another command.
+- Only tested: that the printed text matches the plan and what's remembered, that each sheet says where to find every lesson that its days name, that the files hold what was recorded and read back the same, and that a report or a printing is saved whole or not at all, through a crash or beside another command.
 
 src/tutor.tests checks the printed pages for drawn readings, calendars and reports against the rules on this page, and shares no code with the program.

@@ -1035,3 +1035,14 @@ test "a week with only a rehearsal has the list and the closing paragraph" with 
     }
   })
 }
+
+test "lessons that are listed only for a rehearsal outdate no sheet, and get no credit"
+    with scenarios {
+  with_folder(() => {
+    write_file("maya/reading.txt", samples.maya)
+    expect run_on("03-08", "missed maya --on 2027-01-10..2027-03-07").exit_code == 0
+    expect run_on("03-08", "sheets maya").stdout.contains("Lesson 10  1:8a to 1:8b")
+    expect run_on("03-08", "done maya").stdout
+      .starts_with("Mon 8 Mar: rehearsal done; lesson 1 done\n")
+  })
+}

@@ -45,7 +45,7 @@ fn week_text(course: Course, week: [Day]) -> Text {
   var parts: List<Text> = ["== Week ending {long_date(min(shabbat, course.ceremony))} ==\n"]
   for day in week { parts.push(day_text(course, day)) }
 
-  var lessons = week.flat_map(day => day.tasks.map(task => task.lesson)).sorted()
+  var lessons = week.flat_map(lessons_named).sorted()
   lessons.dedup()
   if not lessons.is_empty() {
     parts.push(lesson_key(course, lessons))
@@ -53,6 +53,11 @@ fn week_text(course: Course, week: [Day]) -> Text {
   }
 
   parts.join("\n")
+}
+
+// The lessons that `day_text` names.
+fn lessons_named(day: Day) -> List<Size> {
+  day.tasks.map(task => task.lesson) + (day.rehearsal?.with_marks else [])
 }
 
 fn day_text(course: Course, day: Day) -> Text {
