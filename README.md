@@ -14,7 +14,7 @@ Build it with `stet release -o out/leyn`, and put out/ on your PATH. Each studen
     leyn shaky /tmp/maya 2 --on 2027-01-13 --today 2027-01-14    # lesson 2 needs another try
     leyn missed /tmp/maya --today 2027-01-14
 
-In real use, leave out `--today`. `done` and `missed` can also name lessons, or `rehearsal`. To correct a report, give it again. A day with no report counts as missed.
+In real use, leave out `--today`, and today is the date in your time zone. `done` and `missed` can also name lessons, or `rehearsal`. To correct a report, give it again. A day with no report counts as missed.
 
 A lesson that's reported with its whole sheet counts only as the step on that sheet. If you correct an earlier day so that another step comes first, she goes back to that step, and the reply says which reports don't count. A lesson that you name counts as whichever step was next that day.
 
@@ -94,7 +94,7 @@ The proofs hold for any reading, calendar and reports. They start from the comma
 - Proved: a report changes no other date's, and a range of two or more days changes no day that has one. `missed` with no lessons credits nothing.
 - Proved: naming lessons gives their phrases that outcome and credits nothing else, and the day's other reports stay. Lessons can be named for any one day from the start until today.
 - Proved: `done` with no lessons changes no outcome that she has already given for a lesson or a rehearsal. If the day has a remembered sheet, it credits only a rehearsal that's on it, and whole lessons that are on it at the step that her earlier reports make next. The report keeps that step, and never counts as a step with another title.
-- Only tested: that `done` with no lessons credits the whole of the day's sheet, and just that if it was never printed. That it's refused just when a sheet is outdated, and then records nothing. That none is outdated while she follows them. What the reply says was recorded.
+- Only tested: that `done` with no lessons credits the whole of the day's sheet, and just that if it was never printed. That it's refused just when a sheet is outdated, and then records nothing. That none is outdated while she follows them. What the reply says was recorded. That without `--today`, today is the date where the user is.
 
 **Her files and her paper**
 - Proved: remembering a printing gives each of its days just the lessons, steps and rehearsal that were planned, and changes no other date's sheet.

@@ -1,8 +1,9 @@
 // These tests run the real main on a simulated machine.
 import server/scenarios {
-  CommandResult, check_all_or_nothing, check_concurrent, main_host, read_file, run_command,
-  write_file,
+  CommandResult, check_all_or_nothing, check_concurrent, checkpoint, main_host, move_clock,
+  read_file, run_command, write_file,
 }
+import time
 import ./paper
 import ./progress { DayReport }
 import ./samples { heading }
@@ -1044,5 +1045,43 @@ test "lessons that are listed only for a rehearsal outdate no sheet, and get no 
     expect run_on("03-08", "sheets maya").stdout.contains("Lesson 10  1:8a to 1:8b")
     expect run_on("03-08", "done maya").stdout
       .starts_with("Mon 8 Mar: rehearsal done; lesson 1 done\n")
+  })
+}
+
+fn set_clock(utc: Str) {
+  moment = time.parse(utc) else panic("the test's time is valid")
+  move_clock(moment - Moment.from_ms(checkpoint().at))
+}
+
+test "without --today, a report is for the date where the user is" with scenarios {
+  with_folder(() => {
+    write_file("maya/reading.txt", samples.maya)
+    set_clock("2027-01-11T03:00:00Z")
+    expect run_command("TZ=PST8 done maya").stdout.starts_with("Sun 10 Jan: lesson 1 done\n")
+    expect run_command("TZ=PST8 done maya 1 --on 2027-01-11")
+      == refused("2027-01-11 hasn't come yet")
+  })
+}
+
+test "every command's today changes at the user's midnight, on either side of UTC" with scenarios {
+  with_folder(() => {
+    (time_zone, utc, today) = each(
+      ("PST8", "2027-03-08T07:59:00Z", "03-07"),
+      ("PST8", "2027-03-08T08:00:00Z", "03-08"),
+      ("JST-9", "2027-03-07T14:59:00Z", "03-07"),
+      ("JST-9", "2027-03-07T15:00:00Z", "03-08"),
+    )
+    set_clock(utc)
+    write_file("twin/reading.txt", reading)
+    for (command, lessons) in [
+      ("plan", ""),
+      ("sheets", ""),
+      ("done", "1"),
+      ("shaky", "1"),
+      ("missed", ""),
+    ] {
+      expect run_command("TZ={time_zone} {command} maya {lessons}")
+        == run_on(today, "{command} twin {lessons}")
+    }
   })
 }
