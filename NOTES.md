@@ -1,9 +1,7 @@
 # Notes
 
 ## Open questions about the spec
-- **Is `done` refused for a printed day that the tutor has since made a day off?** We take it that it's no longer a practice day, so there's nothing to report and nothing is credited. Its lessons can still be named.
-- **Should a named lesson go by the step on her sheet too?** Today it counts as whichever step her earlier reports make next. So if she misses a repeat with marks, goes on to "Learn without marks" from the old sheet, and that lesson is named as done, it counts as the repeat. The other choice is to refuse it or to ask for its step.
-- **What should `done` with no lessons do with a lesson that's partly reported?** That happens if the tutor joins two lessons after one was reported for the same day. We leave it alone, so the rest of it gets no credit, and the reply says "part of lesson 1 done". Naming the lesson records all of it.
+None.
 
 ## Rules that must always hold
 1. Every word of my reading is in exactly one lesson.
@@ -30,6 +28,9 @@
 - Lessons start in the reading's order, but she may report any lesson on any day. A lesson moves at most one step a day.
 - Once today has a report, the plan starts tomorrow, and whatever she didn't report for today counts as missed.
 - `done` with no lessons means the day's sheet as replanned from her earlier reports, apart from what she has already reported for that day. It's refused while a day with work since her last report has none. For any one day, that refusal and the others come before the one for an outdated sheet.
+- `done` with no lessons has nothing to report for a printed day that has since become a day off, and credits nothing. Its lessons can still be named.
+- `done` with no lessons leaves a partly reported lesson alone, as when the tutor has joined two lessons after one was reported for that day. The reply says "part of lesson 1 done", and naming the lesson records all of it.
+- A named lesson counts as whichever step is next, whatever her sheet had. The tutor who names it vouches for it.
 - Reports that were saved without their step, by an earlier version, count as named lessons do.
 - A printing counts once it's saved, even if its output is then lost.
 - `missed` with no lessons erases that day's other reports. A range of dates leaves alone each day that has a report, and can't name lessons. One from a date to itself is just that day, and not a range.
