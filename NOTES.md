@@ -1,7 +1,7 @@
 # Notes
 
 ## Open questions about the spec
-None.
+- **Does rule 8 cover sheets that were printed before there were final weeks?** We take the new rule to be like an edit. A day that such a sheet gives a rehearsal before the final weeks has lost it, so it's outdated, and its lessons have to be named. The other choice is to credit that day as printed, and keep its rehearsal on record without counting it.
 
 ## Rules that must always hold
 1. Every word of my reading is in exactly one lesson.

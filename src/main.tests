@@ -1085,3 +1085,24 @@ test "every command's today changes at the user's midnight, on either side of UT
     }
   })
 }
+
+test "a sheet that an earlier version printed with a rehearsal in February is outdated"
+    with scenarios {
+  with_folder(() => {
+    write_file("noa/reading.txt", samples.noa())
+    write_file(
+      "noa/printed.json",
+      """
+        \{"days":\{"2027-02-16":\{"lessons":[
+        \{"phrases":["p17"],"title":"Review without marks"},
+        \{"phrases":["p18"],"title":"Learn without marks"},
+        \{"phrases":["p19"],"title":"Learn without marks"},
+        \{"phrases":["p21"],"title":"Repeat with marks"}],"has_rehearsal":true}}}
+        """,
+    )
+    expect run_on("02-15", "done noa --on 2027-01-10..2027-02-15").exit_code == 0
+    expect run_on("02-16", "done noa") == outdated("02-16")
+    expect run_on("02-16", "done noa 17 18 19 21").stdout
+      .starts_with("Tue 16 Feb: lessons 17-19, 21 done\n")
+  })
+}
