@@ -27,6 +27,9 @@ words=$(awk '$1 ~ /^[0-9]+$/ { total += ($3 == "to" ? $5 : $3) } END { print tot
 expect_behind sheets all --today 2027-01-10 > sheets
 [ "$(grep -c 'FINAL REHEARSAL of the whole reading, with marks for lessons' sheets)" = 3 ]
 
+# She never starts the last lesson, so only the rehearsals' week lists it.
+[ "$(grep -c '^Lesson .* to p20000 ' sheets)" = 1 ]
+
 "$PROGRAM" done all --on 2027-01-10..2027-04-10 --today 2027-04-10 > report
 [ "$(grep '^Ready' report)" = "$(grep '^Ready' plan)" ]
 "$PROGRAM" shaky all 1 --today 2027-04-11 > /dev/null
