@@ -63,7 +63,9 @@ The program can't know which paper she holds, so **the latest printing of each d
 
 She's ready when every lesson has had both reviews, and on track if that's before the first final rehearsal. A lesson with a new melody waits until the earlier such lessons are learned with marks.
 
-The final rehearsals are of the whole reading, at 3 seconds a word. They belong in the **final weeks**, which are the 28 days before the ceremony, or 7 days for each rehearsal wanted if that's more. They take the last practice days there that are long enough, before anything else is planned. Any that don't fit are missing, and she's warned. Until the final weeks begin, that warning gives their first day. If she's behind, they stay, and she uses the marks where she still needs them. Every sheet then has a warning, and says whether longer days would be enough.
+The final rehearsals are of the whole reading, at 3 seconds a word. They belong in the **final weeks**, which are the 28 days before the ceremony, or 7 days for each rehearsal wanted if that's more. They take the last practice days there that are long enough, before anything else is planned. Any that don't fit are missing, and she's warned. Until the final weeks begin, that warning gives their first day.
+
+If she's behind, the rehearsals stay, and she uses the marks where she still needs them. Every sheet then has a warning, and says whether longer days would be enough.
 
 ## What's proved, and what's tested
 
@@ -88,7 +90,7 @@ The proofs hold for any reading, calendar and reports. They start from the comma
 - Proved: the number that's missing is the number wanted, less those planned and those that she reported as done for this ceremony, on a day in its final weeks.
 - Proved: she's called late just when the plan doesn't finish every lesson's second review before the next rehearsal, or before the ceremony if there's none. If she isn't, no rehearsal needs the marks. A ready date before the ceremony is the first day that leaves her ready.
 - Proved: the text for `plan` and `sheets` begins with a heading that has a warning if she's late and another if a rehearsal is missing, and their exit code is then 1.
-- Only tested: the warnings' wording, that they're also on each later sheet and in the reply to a report, a ready date after the ceremony, and the advice.
+- Only tested: the warnings' wording, that they're also on each later sheet and in the reply to a report, a ready date after the ceremony, the advice, and that `done rehearsal` is refused before the first final rehearsal.
 
 **Her reports**
 - Proved: a report changes no other date's, and a range of two or more days changes no day that has one. `missed` with no lessons credits nothing.
