@@ -1,39 +1,49 @@
 # Notes
 
 ## Open questions about the spec
-- **Does rule 8 cover sheets that were printed before there were final weeks?** We take the new rule to be like an edit. A day that such a sheet gives a rehearsal before the final weeks has lost it, so it's outdated, and its lessons have to be named. The other choice is to credit that day as printed, and keep its rehearsal on record without counting it.
+- **Should she be warned of an aliyah that's never run through?** One that's too long for her days is always skipped. We only show "none" in `plan`'s table, since being ready or late means what it did. The other choice is a note on her sheets.
+- **Does naming an aliyah replace a lesson that an earlier command named as done that day?** We take it to, since only a shaky lesson and one in the same command are excepted. That lesson then counts only as a refresh, which matters if an earlier day is corrected. The other choice is to leave it as a named lesson.
 
 ## Rules that must always hold
 1. Every word of my reading is in exactly one lesson.
-2. A lesson ends only where my tutor allows a break.
+2. A lesson ends only where my tutor allows a break. The beginning of an aliyah is one.
 3. I'm never asked to chant a phrase without marks before I've learned it with marks.
 4. No day asks for more minutes than I have that day.
 5. Falling behind never takes away my final rehearsals. If one can't be held, or I won't be ready for it, I'm told.
 6. What I've reported is never lost, and I'm never credited with a lesson that I didn't report.
 7. `done` with no lessons never credits work that wasn't on the day's last printed sheet, if it has one, even after an earlier day is corrected.
-8. If I follow the sheets, my reports are in before each reprinting, and nothing is edited, no sheet is outdated.
+8. If I follow the sheets, my reports are in before each reprinting, and nothing is edited, no sheet is outdated. A rehearsal that was printed before there were final weeks, and falls before them, is outdated as after an edit.
 9. Printing never loses or changes a report, even through a crash or beside another command.
 10. A rehearsal before the final weeks is never planned or counted as a final one. If that leaves me short, I'm told.
 11. My sheet says where to find every lesson that its days name.
+12. I'm never asked to run through an aliyah until all its lessons have had both reviews, and a run-through never counts as any step but a refresh.
+13. If there are aliyot, every lesson is in exactly one.
+14. Without `aliyah` lines, every plan, sheet and report is as it was before there were aliyot.
 
 ## Other rules
-- A lesson's number depends only on the phrases, the breaks, `knows` and the two lesson limits. Editing those can renumber lessons, but her progress stays with each phrase.
+- A lesson's number depends only on the phrases, the breaks, the aliyot, `knows` and the two lesson limits. Editing those can renumber lessons, but her progress stays with each phrase.
 - A lesson is learned with marks after two sessions with marks that went well, on different days. The plan assumes that the sessions it lists will go well, until she reports otherwise.
 - A lesson is only as far along as its weakest phrase.
 - Reports that name a phrase that has left the reading are kept, and a note names the phrase.
 - Where `on` and `off` lines overlap, the later line applies. The day of the ceremony has no practice.
 - Melody names are compared without regard to case.
+- An aliyah's name may begin with a letter of any alphabet, and is always shown as the tutor wrote it. A line with a `|` is a phrase, even if it begins with `aliyah:`.
 - Each step is rounded up to whole minutes, and is never split across days. Nor is a rehearsal. One that fits no day gives a warning.
-- A day's time goes first to its rehearsal, then to lessons under way with the longest overdue first, then to one new lesson, then to refreshing, and then to more new lessons. A rehearsal day has no refreshing.
+- A day's time goes first to its rehearsal, then to lessons under way with the longest overdue first, then to one new lesson, then to the run-throughs that are due, then to refreshing, and then to more new lessons. Her sheet has them in that order. A rehearsal day has no refreshing and no run-through.
+- A lesson that was shaky needs both reviews again before its aliyah is run through.
+- An aliyah's wait goes by its lessons' own sessions and run-throughs. A final rehearsal doesn't shorten it.
 - Lessons start in the reading's order, but she may report any lesson on any day. A lesson moves at most one step a day.
 - Once today has a report, the plan starts tomorrow, and whatever she didn't report for today counts as missed.
 - `done` with no lessons means the day's sheet as replanned from her earlier reports, apart from what she has already reported for that day. It's refused while a day with work since her last report has none. For any one day, that refusal and the others come before the one for an outdated sheet.
 - `done` with no lessons has nothing to report for a printed day that has since become a day off, and credits nothing. Its lessons can still be named.
 - `done` with no lessons leaves a partly reported lesson alone, as when the tutor has joined two lessons after one was reported for that day. The reply says "part of lesson 1 done", and naming the lesson records all of it.
 - A named lesson counts as whichever step is next, whatever her sheet had. The tutor who names it vouches for it.
+- An aliyah can be named for any day on whose morning its lessons had had both reviews, whatever that day's sheet or minutes. That holds for `missed` as for `done`.
+- Naming an aliyah replaces what earlier commands said of its lessons for that day, apart from a lesson that's shaky, even in part. The order of the names in a command doesn't matter.
+- A run-through on a printed sheet stays good if its aliyah is renamed or cut into other lessons. It isn't the same work as a refresh, even if the aliyah has only one lesson.
 - Reports that were saved without their step, by an earlier version, count as named lessons do.
 - A printing counts once it's saved, even if its output is then lost.
-- `missed` with no lessons erases that day's other reports. A range of dates leaves alone each day that has a report, and can't name lessons. One from a date to itself is just that day, and not a range.
+- `missed` with no lessons erases that day's other reports. A range of dates leaves alone each day that has a report, and can't name lessons or aliyot. One from a date to itself is just that day, and not a range.
 - Reports for the future, or for before the start, are refused. `--today` ignores the reports after that date.
 - A rehearsal can be reported as done on any day from the first final rehearsal on, so a missed one can be made up. That's refused if her calendar has none. It stops counting if the ceremony is moved.
 - A rehearsal that was reported for a day before the final weeks stays on record, but isn't a final one. That goes by the tutor's file as it now stands, so changing `rehearsals` can change which ones count.
@@ -41,7 +51,7 @@
 - If she won't be ready by the ceremony, the ready date assumes that she goes on with her usual week after it, and any `on` and `off` lines. There's no date if a step that's left fits none of her `practice` days, even if an `on` line would fit it.
 - The advice tries 5, 10, 15, 20, 30, 45 and 60 more minutes on each practice day.
 - Weeks run from Sunday to Shabbat, and sheets are separated by form feeds. A week with no practice days has no sheet.
-- A sheet lists each lesson that has a step that week, or that a rehearsal that week has with marks, once and in order. The "If you miss a step" paragraph follows the list, so a week whose days name no lesson has neither. The list has no bearing on whether a sheet is outdated.
+- A sheet lists each aliyah that's run through that week, and then each lesson that has a line of its own or that a rehearsal has with marks, once and in the reading's order. The "If you miss a step" paragraph follows the list, so a week whose days name no aliyah or lesson has neither. The list has no bearing on whether a sheet is outdated.
 - From the day of the ceremony on, every command is refused.
 - A file in her folder that's a link to somewhere outside it is refused. The folder itself may be a link.
 - A damaged progress.json or printed.json is refused and left as it is. Only `sheets`, and `done` with no lessons, read printed.json. Deleting it makes every date count as never printed.
