@@ -1,5 +1,6 @@
 // Everything that the tutor decides: the reading, its lessons and the time there is to learn it.
 import time { Date }
+import ./aliyot { Aliyah }
 import ./calendar { Calendar }
 import ./lessons { Lesson, Limits, Phrase }
 
@@ -23,6 +24,7 @@ pub data Course {
   phrases: List<Phrase>,
   limits: Limits,
   lessons: List<Lesson>,
+  aliyot: List<Aliyah>,
   rehearsals: RehearsalCount,
   pace: Pace,
 }

@@ -1,12 +1,16 @@
 // Reads the file that the tutor writes. README.md describes it.
 import time { Date }
 import unicode
+import ./aliyot
 import ./calendar { Calendar, Dates, Exception, Minutes }
 import ./course { Course, Pace, RehearsalCount }
 import ./lessons { Limits, Phrase, WordCount }
 
 // The line is none for something that's missing from the whole file.
 pub data Mistake { line: Int? = none, message: Text }
+
+// An `aliyah` line that no phrase has followed yet.
+data AliyahLine { name: Text, line: Int }
 
 // What the lines so far have said.
 type Draft {
@@ -18,6 +22,8 @@ type Draft {
   known_melodies: List<Text> = [],
   phrases: List<Phrase> = [],  // Here `new_melodies` still has all of a phrase's melodies.
   phrase_names: Set<Text> = Set(),
+  next_aliyah: AliyahLine? = none,
+  aliyah_keys: Set<Text> = Set(),
   limits: Limits = Limits {},
   rehearsals: RehearsalCount = 3,
   pace: Pace = 100,
@@ -34,17 +40,21 @@ spec fn has_distinct_names(phrases: [Phrase]) -> Bool {
 
 pub fn parse(text: Str) -> Course {
   claim if succeeds { result.lessons == lessons.cut(result.phrases, result.limits) }
+  claim if succeeds {
+    result.aliyot == aliyot.group(result.phrases, result.lessons)
+  }
 
   // Reports go by these names, so a report on one lesson is never a report on another.
   claim if succeeds { has_distinct_names(result.phrases) }
 
   var draft = Draft {}
   for index, line in text.trim_prefix("\u{feff}").lines() {
-    draft.add_line(unicode.trim(line.replace("\t", " "))) catch mistake {
-      fail Mistake { line: index + 1, message: mistake.message }
+    draft.add_line(unicode.trim(line.replace("\t", " ")), index + 1) catch mistake {
+      fail Mistake { line: mistake.line else (index + 1), message: mistake.message }
     }
   }
 
+  if draft.next_aliyah is some(empty) { fail without_phrases(empty) }
   student = draft.student else fail missing("student: NAME")
   reading = draft.reading else fail missing("reading: TITLE")
   start = draft.start else fail missing("start: DATE")
@@ -55,13 +65,15 @@ pub fn parse(text: Str) -> Course {
   }
 
   phrases = with_only_new_melodies(draft.phrases, draft.known_melodies)
+  all_lessons = lessons.cut(phrases, draft.limits)
   Course {
     student,
     reading,
     start,
     ceremony,
     calendar: draft.calendar,
-    lessons: lessons.cut(phrases, draft.limits),
+    aliyot: aliyot.group(phrases, all_lessons),
+    lessons: all_lessons,
     phrases,
     limits: draft.limits,
     rehearsals: draft.rehearsals,
@@ -70,6 +82,10 @@ pub fn parse(text: Str) -> Course {
 }
 
 fn missing(line: Str) -> Mistake { Mistake { message: "it needs a line \"{line}\"" } }
+
+fn without_phrases(aliyah: AliyahLine) -> Mistake {
+  Mistake { line: aliyah.line, message: "the aliyah {aliyah.name} has no phrase" }
+}
 
 fn with_only_new_melodies(take phrases: List<Phrase>, known: [Text]) -> List<Phrase> {
   // No word or break is lost on the way to the lessons.
@@ -90,7 +106,7 @@ fn with_only_new_melodies(take phrases: List<Phrase>, known: [Text]) -> List<Phr
   phrases
 }
 
-fn Draft.add_line(edit self, line: Str) {
+fn Draft.add_line(edit self, line: Str, line_number: Int) {
   if line.is_empty() or line.starts_with("#") { return }
   if line.chars.any(char => unicode.category(char) is :control) {
     fail Mistake { message: "the line has a control character" }
@@ -107,7 +123,29 @@ fn Draft.add_line(edit self, line: Str) {
     message: "expected \"SETTING: VALUE\", \"PHRASE | WORDS | MELODIES\" or \"break\"",
   }
 
-  @add_setting(name.trim().lower_ascii(), unicode.trim(value))
+  setting = name.trim().lower_ascii()
+  if setting == "aliyah" { return @add_aliyah(unicode.trim(value), line_number) }
+  @add_setting(setting, unicode.trim(value))
+}
+
+fn Draft.add_aliyah(edit self, name: Str, line: Int) {
+  if @next_aliyah is some(empty) { fail without_phrases(empty) }
+  if @phrases.first() is some(first) and first.begins_aliyah is none {
+    fail Mistake { message: "the first aliyah has to come before the first phrase" }
+  }
+
+  // A report can name an aliyah, so the name mustn't look like a lesson or the rehearsal.
+  begins_with_letter = name.chars.first() is some(char) and unicode.is_letter(char)
+  if not begins_with_letter or name.chars.any(char => char.is_space()) {
+    fail Mistake {
+      message: "an aliyah's name has to begin with a letter and have no spaces, not \"{name}\"",
+    }
+  }
+
+  key = unicode.name_key(name)
+  if key == "rehearsal" { fail Mistake { message: "an aliyah can't be named {name}" } }
+  if not @aliyah_keys.add(key) { fail Mistake { message: "another aliyah is named {name}" } }
+  @next_aliyah = AliyahLine { name, line }
 }
 
 fn Draft.add_phrase(edit self, line: Str) {
@@ -125,7 +163,10 @@ fn Draft.add_phrase(edit self, line: Str) {
     words: number(fields[1], "a word count", 1, lessons.max_words),
     new_melodies: melodies(fields[2]),
     opening: fields.get(3) else "",
+    begins_aliyah: @next_aliyah?.name,
   })
+
+  @next_aliyah = none
 }
 
 fn Draft.add_setting(edit self, name: Str, value: Str) {

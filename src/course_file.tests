@@ -65,6 +65,11 @@ table Bad         | line: Str                | message: Str {
   early_break     | "break"                  | "a break has to follow a phrase"
   no_words        | "a | 0 | katon"          | `a word count has to be a whole number from 1 to 80000, not "0"`
   no_melody       | "a | 1 |"                | "expected melody names, with commas between them"
+  no_aliyah_name  | "aliyah:"                | `an aliyah's name has to begin with a letter and have no spaces, not ""`
+  numbered_aliyah | "aliyah: 1st"            | `an aliyah's name has to begin with a letter and have no spaces, not "1st"`
+  spaced_aliyah   | "aliyah: A b"            | `an aliyah's name has to begin with a letter and have no spaces, not "A b"`
+  reserved_aliyah | "aliyah: Rehearsal"      | "an aliyah can't be named Rehearsal"
+  empty_aliyah    | "aliyah: Rishon"         | "the aliyah Rishon has no phrase"
   escape          | "a\u{1b}[2J | 1 | katon" | "the line has a control character"
 }
 
@@ -79,6 +84,35 @@ test "the file as a whole has to make sense" {
   expect mistake_in(heading + "a | 1 | x\na | 2 | x") == "6: another phrase is named a"
   expect mistake_in(heading.replace("2027-03-13", "2027-01-10") + "a | 1 | x")
     == "0: the start has to be before the ceremony"
+}
+
+test "an aliyah begins at the next phrase, and ends a lesson with or without a break" {
+  before = each("", "break\n")
+  after = each("", "break\n", "# A comment\n\npace: 90\n")
+  read = parse(
+    heading
+      + "aliyah: Rishon\na | 1 | x\nbreak\nb | 1 | x\n{before}Aliyah : שני\n{after}"
+      + "c | 9 | x\nbreak\nd | 9 | x\naliyah:Revi'i\ne | 1 | x"
+  )
+  expect read.lessons.map(lesson => Int(lesson.end)) == [2, 3, 4, 5]
+  expect read.aliyot.map(each => "{each.name} {each.first}..{each.end}")
+    == ["Rishon 0..1", "שני 1..3", "Revi'i 3..4"]
+}
+
+test "a mistake in the aliyot is reported with the line of the one at fault" {
+  first = heading + "aliyah: Échad\na | 1 | x\n"
+  expect mistake_in(first + "aliyah: éCHAD\nb | 1 | x") == "7: another aliyah is named éCHAD"
+  expect mistake_in(first + "aliyah: B\nbreak\naliyah: C\nb | 1 | x")
+    == "7: the aliyah B has no phrase"
+  expect mistake_in(first + "aliyah: B\n\n# The end\n") == "7: the aliyah B has no phrase"
+  expect mistake_in(first + "aliyah: B\u{a0}c\nb | 1 | x").starts_with("7: an aliyah's name has to")
+  expect mistake_in(heading + "a | 1 | x\naliyah: B\nb | 1 | x")
+    == "6: the first aliyah has to come before the first phrase"
+}
+
+test "a phrase whose name looks like an aliyah line is still a phrase" {
+  read = parse(heading + "aliyah: A | 1 | x")
+  expect read.phrases[0].name == "aliyah: A" and read.aliyot.is_empty()
 }
 
 test "no damage to a line makes it panic" (position: u8, inserted: Text) {

@@ -11,6 +11,7 @@ pub data Phrase {
   new_melodies: List<Text> = [],  // Those that she doesn't know, and that no earlier phrase has.
   opening: Text = "",
   may_break_after: Bool = false,
+  begins_aliyah: Text? = none,  // The name of the aliyah that this is the first phrase of.
 }
 
 // A lesson goes over these only if the tutor allows no break inside it.
@@ -44,16 +45,31 @@ fn lesson_of(phrases: [Phrase], first: Size, end: Size) -> Lesson {
   }
 }
 
+// A lesson may end before position `at`: at a break, a new aliyah or the end of the reading.
+spec fn is_break(phrases: [Phrase], at: Int) -> Bool {
+  0 < at <= phrases.size
+    and (at == phrases.size
+      or phrases[at - 1].may_break_after
+      or phrases[at].begins_aliyah is not none)
+}
+
+// No aliyah begins among the phrases at `first..end`, unless it's with the first of them.
+spec fn is_in_one_aliyah(phrases: [Phrase], first: Int, end: Int) -> Bool {
+  every at, phrase in phrases {
+    if first < at < end { phrase.begins_aliyah is none }
+  }
+}
+
 // Returns the longest lesson from `first` that's within the limits, or else the shortest one that
 // the tutor allows.
 fn next_lesson(phrases: [Phrase], first: Size, limits: Limits) -> Lesson {
   require first < phrases.size
   claim result.first == first and first < result.end <= phrases.size
-  claim result.end == phrases.size or phrases[result.end - 1].may_break_after
+  claim is_break(phrases, result.end) and is_in_one_aliyah(phrases, first, result.end)
   claim is_sized_by(result, phrases)
 
   var lesson = lesson_of(phrases, first, next_break(phrases, first))
-  while lesson.end < phrases.size {
+  while lesson.end < phrases.size and phrases[lesson.end].begins_aliyah is none {
     longer = lesson_of(phrases, first, next_break(phrases, lesson.end))
     if not longer.is_within(limits) { break }
     lesson = longer
@@ -66,10 +82,10 @@ fn next_lesson(phrases: [Phrase], first: Size, limits: Limits) -> Lesson {
 fn next_break(phrases: [Phrase], from: Size) -> Size {
   require from < phrases.size
   claim from < result <= phrases.size
-  claim result == phrases.size or phrases[result - 1].may_break_after
+  claim is_break(phrases, result) and is_in_one_aliyah(phrases, from, result)
 
-  for at in from..phrases.size {
-    if phrases[at].may_break_after { return at + 1 }
+  for at in from + 1..phrases.size {
+    if phrases[at - 1].may_break_after or phrases[at].begins_aliyah is not none { return at }
   }
 
   phrases.size
@@ -81,9 +97,11 @@ pub fn cut(phrases: [Phrase], limits: Limits) -> List<Lesson> {
 
   // No lesson is empty, and each ends where the tutor allows or where the reading does.
   claim every lesson in result {
-    lesson.first < lesson.end <= phrases.size
-      and (lesson.end == phrases.size or phrases[lesson.end - 1].may_break_after)
+    lesson.first < lesson.end <= phrases.size and is_break(phrases, lesson.end)
   }
+
+  // A lesson always ends where an aliyah does.
+  claim every lesson in result { is_in_one_aliyah(phrases, lesson.first, lesson.end) }
 
   // No word is left out of the time that's planned, or counted twice.
   claim result.sum(lesson => lesson.words) == phrases.sum(phrase => phrase.words)
