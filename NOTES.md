@@ -37,6 +37,7 @@
 - `done` with no lessons means the day's sheet as replanned from her earlier reports, apart from what she has already reported for that day. It's refused while a day with work since her last report has none. For any one day, that refusal and the others come before the one for an outdated sheet.
 - `done` with no lessons has nothing to report for a printed day that has since become a day off, and credits nothing. Its lessons can still be named.
 - `done` with no lessons leaves a partly reported lesson alone, as when the tutor has joined two lessons after one was reported for that day. The reply says "part of lesson 1 done", and naming the lesson records all of it.
+- Adding aliyot is an edit like any other. An empty day since her last report that it gives a run-through then needs a report, and `missed` will do.
 - A named lesson counts as whichever step is next, whatever her sheet had. The tutor who names it vouches for it.
 - An aliyah can be named for any day on whose morning its lessons had had both reviews, whatever that day's sheet or minutes. That holds for `missed` as for `done`.
 - Naming an aliyah replaces what earlier commands said of its lessons for that day, apart from a lesson that's shaky, even in part. The order of the names in a command doesn't matter.

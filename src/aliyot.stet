@@ -6,6 +6,18 @@ pub data Aliyah { name: Text, first: Size, end: Size }
 
 pub spec fn Aliyah.has(self, lesson: Int) -> Bool { @first <= lesson < @end }
 
+pub fn Aliyah.positions(self) -> List<Size> {
+  claim every lesson: Size { result.has(lesson) == @has(lesson) }
+
+  var positions = List<Size>()
+  for lesson in @first..@end { positions.push(lesson) }
+  positions
+}
+
+pub fn Aliyah.words(self, lessons: [Lesson]) -> Int {
+  lessons[@first..@end].sum(lesson => lesson.words)
+}
+
 // The name of the aliyah that begins with the lesson at this position, if one does.
 spec fn name_at(phrases: [Phrase], lessons: [Lesson], at: Int) -> Text? {
   lesson = try lessons.get(at)

@@ -104,20 +104,21 @@ test "a plan keeps the rules, as a tutor would check them" (drawn: Drawn) {
     }
 
     for task in day.tasks {
-      earlier = copy sessions[task.lesson]
-      expect task.step.title.contains("without") == (earlier.size >= 2)
+      :lesson(lesson, step) = task.work else panic("the reading has no aliyot")
+      earlier = copy sessions[lesson]
+      expect step.title.contains("without") == (earlier.size >= 2)
       if earlier.last() is some(last) {
         expect time.days_between(last, day.date) >= ([0, 1, 1, 2, 4, 7].get(earlier.size) else 14)
       } else {
-        for before in 0..task.lesson {
+        for before in 0..lesson {
           expect not sessions[before].is_empty()
-          if [before, task.lesson].all(at => not sample.lessons[at].new_melodies.is_empty()) {
+          if [before, lesson].all(at => not sample.lessons[at].new_melodies.is_empty()) {
             expect sessions[before].count(each => each < day.date) >= 2
           }
         }
       }
 
-      sessions[task.lesson].push(day.date)
+      sessions[lesson].push(day.date)
     }
 
     if ready_on is none and sessions.all(dates => dates.size >= 5) { ready_on = day.date }

@@ -3,10 +3,10 @@
 import json { Json }
 import time { Date }
 import ./course { Course }
-import ./schedule { Day }
+import ./schedule { Day, Task }
 import ./steps { Step }
 
-// `phrases` is sorted, and `title` is the step's.
+// A lesson's step, or an aliyah's run-through. `phrases` is sorted, and `title` is the printed one.
 pub data SheetLesson { phrases: List<Text>, title: Text }
 
 // A day's work without its order or its minutes, so two sheets agree if they're equal.
@@ -25,31 +25,47 @@ pub spec fn is_line_for(line: SheetLesson, phrases: [Text], step: Step) -> Bool 
   line.phrases == phrases.sorted() and line.title == step.title
 }
 
-pub fn sheet_for(course: Course, day: Day) -> DaySheet {
-  // It has a line for each task, and no others.
-  claim every task in day.tasks {
-    any line in result.lessons {
-      is_line_for(line, course.phrase_names(course.lessons[task.lesson]), task.step)
+// The line is a run-through that takes in all these phrases.
+pub spec fn runs_through(line: SheetLesson, phrases: [Text]) -> Bool {
+  line.title == steps.run_through_title and every phrase in phrases { line.phrases.has(phrase) }
+}
+
+// A run-through goes by its phrases alone, so its aliyah can be renamed or cut into other lessons.
+pub fn line_for(course: Course, task: Task) -> SheetLesson {
+  claim match task.work {
+    :lesson(index, step) => is_line_for(result, course.phrase_names(course.lessons[index]), step)
+    :run_through(aliyah) => result.title == steps.run_through_title and every phrase: Text {
+      result.phrases.has(phrase) == any index, lesson in course.lessons {
+        aliyah.has(index) and course.has_phrase(lesson, phrase)
+      }
     }
   }
 
-  claim every line in result.lessons {
-    any task in day.tasks {
-      is_line_for(line, course.phrase_names(course.lessons[task.lesson]), task.step)
+  match task.work {
+    :lesson(index, step) => SheetLesson {
+      phrases: course.phrase_names(course.lessons[index]).sorted(),
+      title: step.title,
     }
+    :run_through(aliyah) => SheetLesson {
+      phrases: course.lessons[aliyah.first..aliyah.end]
+        .flat_map(lesson => course.phrase_names(lesson))
+        .sorted(),
+      title: steps.run_through_title,
+    }
+  }
+}
+
+pub fn sheet_for(course: Course, day: Day) -> DaySheet {
+  // It has a line for each task, and no others.
+  claim every task in day.tasks { result.lessons.has(line_for(course, task)) }
+  claim every line in result.lessons {
+    any task in day.tasks { line == line_for(course, task) }
   }
 
   claim result.has_rehearsal == (day.rehearsal is not none)
-  claim every task in day.tasks {
-    every phrase in course.phrase_names(course.lessons[task.lesson]) { has_phrase(result, phrase) }
-  }
 
-  lessons = day.tasks.map(task => SheetLesson {
-    phrases: course.phrase_names(course.lessons[task.lesson]).sorted(),
-    title: task.step.title,
-  })
-
-  DaySheet { lessons: Set.of(lessons), has_rehearsal: day.rehearsal is not none }
+  lines = day.tasks.map(task => line_for(course, task))
+  DaySheet { lessons: Set.of(lines), has_rehearsal: day.rehearsal is not none }
 }
 
 pub fn Printed.remember(edit self, course: Course, days: [Day]) {

@@ -378,11 +378,11 @@ pub fn Progress.status(self, course: Course, today: Date) -> Status {
 
 // The number of these days on which the lesson is to be chanted with marks.
 spec fn days_with_marks(days: [Day], lesson: Int) -> Int {
-  days.count(day => day.tasks.any(task => task.lesson == lesson and task.step is :learn | :repeat))
+  days.count(day => day.tasks.any(task => task.has(lesson) and task.step() is :learn | :repeat))
 }
 
 spec fn is_unmarked_on(day: Day, lesson: Int) -> Bool {
-  day.tasks.any(task => task.lesson == lesson and task.step is not :learn | :repeat)
+  day.tasks.any(task => task.has(lesson) and task.step() is not :learn | :repeat)
     or (day.rehearsal is some(rehearsal) and rehearsal.with_marks.all(each => each != lesson))
 }
 

@@ -57,6 +57,29 @@ spec fn is_step_on(
     and any line in sheet.lessons { printed.is_line_for(line, phrases, step) }
 }
 
+// The sheet has a run-through that takes in these phrases, and the step is a refresh, which is next
+// for them.
+spec fn is_run_through_on(
+  sheet: DaySheet,
+  history: [(Date, Session)],
+  phrases: [Text],
+  step: Step,
+) -> Bool {
+  step is :refresh
+    and (is_step_after(history, phrases, :refresh)
+      or is_step_after(history, phrases, :later_refresh))
+    and any line in sheet.lessons { printed.runs_through(line, phrases) }
+}
+
+spec fn is_work_on(
+  sheet: DaySheet,
+  history: [(Date, Session)],
+  phrases: [Text],
+  step: Step,
+) -> Bool {
+  is_step_on(sheet, history, phrases, step) or is_run_through_on(sheet, history, phrases, step)
+}
+
 // Each session that `after` adds keeps a step on the sheet, for phrases with no other report that
 // day.
 spec fn adds_only_steps_from(
@@ -68,7 +91,7 @@ spec fn adds_only_steps_from(
   every session in after.sessions {
     (before is some(known) and known.sessions.has(session))
       or (session.step is some(step)
-        and is_step_on(sheet, history, session.phrases, step)
+        and is_work_on(sheet, history, session.phrases, step)
         and every phrase in session.phrases { not is_reported(before, phrase) })
   }
 }
@@ -339,14 +362,15 @@ fn as_planned(progress: Progress, course: Course, sheets: Printed, date: Date) -
   report
 }
 
-// The session is one of these tasks, whole and done, and `before` says nothing of its phrases.
+// The session is a lesson of one of these tasks, whole and done, and `before` says nothing of its
+// phrases.
 spec fn is_new_task(course: Course, tasks: [Task], before: DayReport, session: Session) -> Bool {
   session.outcome is :done
     and every phrase in session.phrases { not is_reported(before, phrase) }
     and any task in tasks {
-      course.lessons.get(task.lesson) is some(lesson)
-        and session.phrases == course.phrase_names(lesson)
-        and session.step == task.step
+      session.step == task.step() and any index, lesson in course.lessons {
+        task.has(index) and session.phrases == course.phrase_names(lesson)
+      }
     }
 }
 
@@ -364,9 +388,11 @@ fn with_rest_done(before: DayReport, course: Course, day: Day) -> DayReport {
   }
 
   for task in day.tasks {
-    phrases = course.phrase_names(course.lessons[task.lesson])
-    if not mentions_any(before, phrases) {
-      report.sessions.push(Session { phrases, outcome: :done, step: task.step })
+    for lesson in task.lessons() {
+      phrases = course.phrase_names(course.lessons[lesson])
+      if not mentions_any(before, phrases) {
+        report.sessions.push(Session { phrases, outcome: :done, step: task.step() })
+      }
     }
   }
 

@@ -114,7 +114,7 @@ test "replanning keeps the rules, and changes nothing while she follows the shee
     expect plan.missing_rehearsals == 3 - held - plan.days.count(each => each.rehearsal is not none)
     for lesson, count in good_days_with_marks {
       is_unmarked = day.tasks.any(
-        task => task.lesson == lesson and task.step.title.contains("without")
+        task => task.lessons().has(lesson) and task.step().title.contains("without")
       ) or (day.rehearsal is some(rehearsal) and not rehearsal.with_marks.has(lesson))
       if is_unmarked { expect count >= 2 }
     }
@@ -125,7 +125,7 @@ test "replanning keeps the rules, and changes nothing while she follows the shee
       habits.get(index) else Habit.follows_sheet
     }
 
-    first = day.tasks.first_items(1).map(task => Item.lesson(task.lesson))
+    first = day.tasks.first_items(1).map(task => Item.lesson(task.lessons()[0]))
     dates = Dates { first: day.date, last: day.date }
     if habit is :first_is_shaky {
       _ = record(edit saved, sample, Printed {}, day.date, dates, :shaky, first)
@@ -141,8 +141,8 @@ test "replanning keeps the rules, and changes nothing while she follows the shee
     did_rest = habit is :follows_sheet | :first_is_shaky
     for at, task in day.tasks {
       went_well = if at == 0 { habit is :follows_sheet | :does_only_first } else { did_rest }
-      if went_well and not task.step.title.contains("without") {
-        good_days_with_marks[task.lesson] += 1
+      if went_well and task.work is :lesson(lesson, step) and not step.title.contains("without") {
+        good_days_with_marks[lesson] += 1
       }
     }
 
@@ -244,4 +244,42 @@ test "whatever came before, no sheet is outdated while she follows them" (
   for on, sheet in sheets.days {
     expect (saved.days.get(on)?.sessions.size else 0) == sheet.lessons.size
   }
+}
+
+// Once its two lessons have had their reviews, it's run through on each practice day.
+const one_aliyah = "aliyah: A\np | 6 | a\nbreak\nq | 6 | a\nbreak\nr | 6 | a\n"
+
+// Prints every sheet for one reading and follows them, and reports February 2 by another.
+fn run_through_after_edit(before: Str, after: Str) -> Text {
+  first = course_with("practice: Sun Tue Thu 20\nknows: a\n" + before)
+  edited = course_with("practice: Sun Tue Thu 20\nknows: a\n" + after)
+  var saved = Progress {}, sheets = Printed {}
+  today = date("2027-02-02")
+  sheets.remember(first, planning.make(first, saved.status(first, first.start)).days)
+  earlier = Dates { first: first.start, last: date("2027-02-01") }
+  _ = record(edit saved, first, sheets, today, earlier, :done, [])
+
+  // A day that was empty needs a report if the edit gives it a run-through.
+  _ = record(edit saved, edited, sheets, today, earlier, :missed, [])
+  dates = Dates { first: today, last: today }
+  _ = record(edit saved, edited, sheets, today, dates, :done, []) catch refusal {
+    return refusal.message
+  }
+
+  describe(saved, edited, today)
+}
+
+test "a printed run-through stays good if its aliyah is renamed or cut into other lessons" {
+  expect run_through_after_edit(
+    one_aliyah,
+    one_aliyah.replace("aliyah: A", each("aliyah: A", "aliyah: Other")),
+  ) == "Tue 2 Feb: lessons 1-2 done"
+  expect run_through_after_edit(one_aliyah, one_aliyah + "lesson words: 6")
+    == "Tue 2 Feb: lessons 1-3 done"
+}
+
+test "a sheet is outdated by a run-through more or less, or one with other phrases" {
+  other = each(one_aliyah.replace("aliyah: A", ""), one_aliyah.replace("r |", "aliyah: B\nr |"))
+  expect run_through_after_edit(one_aliyah, other) == outdated("2027-02-02")
+  expect run_through_after_edit(other, one_aliyah) == outdated("2027-02-02")
 }

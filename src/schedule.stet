@@ -1,13 +1,42 @@
 // Fills her practice days. A day depends only on where she stands that morning, so if she follows
 // the sheets, replanning gives the same sheets again.
 import time { Date }
+import ./aliyot { Aliyah }
 import ./calendar { Minutes }
 import ./course { Course }
 import ./rehearsals { Slot }
 import ./steps { Standing, Step }
 
-// `lesson` is a position in the course's lessons.
-pub data Task { lesson: Size, step: Step, minutes: Int }
+// `lesson` holds a position in the course's lessons.
+pub type Work = lesson(Size, Step) | run_through(Aliyah)
+
+// One line of her sheet.
+pub data Task { work: Work, minutes: Int }
+
+// The positions of the lessons that she practices in it.
+pub fn Task.lessons(self) -> List<Size> {
+  claim every lesson: Size { result.has(lesson) == @has(lesson) }
+
+  match @work {
+    :lesson(lesson, _) => [lesson]
+    :run_through(aliyah) => aliyah.positions()
+  }
+}
+
+pub spec fn Task.has(self, lesson: Int) -> Bool {
+  match @work {
+    :lesson(only, _) => only == lesson
+    :run_through(aliyah) => aliyah.has(lesson)
+  }
+}
+
+// The step that it is for each of its lessons.
+pub fn Task.step(self) -> Step {
+  match @work {
+    :lesson(_, step) => step
+    :run_through(_) => :refresh
+  }
+}
 
 // She chants the whole reading, and uses the marks for the lessons in `with_marks`.
 pub data Rehearsal { minutes: Int, with_marks: List<Size> }
@@ -25,14 +54,34 @@ pub type Day {
 
 pub fn Day.has_work(self) -> Bool { @rehearsal is not none or not @tasks.is_empty() }
 
-spec fn is_next_step(task: Task, standings: [Standing]) -> Bool {
-  task.lesson < standings.size and task.step == standings[task.lesson].step
+// Each of the aliyah's lessons has had both reviews.
+pub spec fn is_reviewed(aliyah: Aliyah, standings: [Standing]) -> Bool {
+  aliyah.end <= standings.size and every lesson, standing in standings {
+    if aliyah.has(lesson) { standing.step is :refresh | :later_refresh }
+  }
 }
 
-// The task has the time that its step takes for its lesson.
+pub fn can_run_through(aliyah: Aliyah, standings: [Standing]) -> Bool {
+  claim result == is_reviewed(aliyah, standings)
+
+  standings[aliyah.first..aliyah.end].all(standing => standing.step.is_ready())
+}
+
+spec fn is_next_step(task: Task, standings: [Standing]) -> Bool {
+  match task.work {
+    :lesson(lesson, step) => lesson < standings.size and step == standings[lesson].step
+    :run_through(aliyah) => is_reviewed(aliyah, standings)
+  }
+}
+
+// The task has the time that its step takes for its lesson, or that one of her aliyot takes whole.
 pub spec fn is_fully_timed(task: Task, course: Course) -> Bool {
-  course.lessons.get(task.lesson) is some(lesson)
-    and steps.is_time_for_step(task.minutes, task.step, lesson, course.pace)
+  match task.work {
+    :lesson(index, step) => course.lessons.get(index) is some(lesson)
+      and steps.is_time_for_step(task.minutes, step, lesson, course.pace)
+    :run_through(aliyah) =>
+      course.aliyot.has(aliyah) and steps.is_time_for_run_through(task.minutes, aliyah, course)
+  }
 }
 
 // Adds the lesson's next step if it's due and there's time for it.
@@ -40,7 +89,16 @@ fn Day.try_add(edit self, course: Course, standings: [Standing], lesson: Size) -
   standing = standings[lesson]
   minutes = standing.step.minutes(course.lessons[lesson], course.pace)
   if standing.days_overdue(@date) is none or minutes > @allowed - @minutes { return false }
-  @tasks.push(Task { lesson, step: standing.step, minutes })
+  @tasks.push(Task { work: :lesson(lesson, standing.step), minutes })
+  @minutes += minutes
+  true
+}
+
+// Adds a run-through of the aliyah if there's time for all of it.
+fn Day.try_run_through(edit self, course: Course, aliyah: Aliyah) -> Bool {
+  minutes = steps.run_through_minutes(aliyah, course)
+  if minutes > @allowed - @minutes { return false }
+  @tasks.push(Task { work: :run_through(aliyah), minutes })
   @minutes += minutes
   true
 }
@@ -51,7 +109,7 @@ fn Day.start_lessons(edit self, course: Course, standings: [Standing], most: Int
   var is_learning_melody = false, started = 0
   for index, standing in standings {
     has_new_melody = not course.lessons[index].new_melodies.is_empty()
-    if standing.step is :learn and not @tasks.any(task => task.lesson == index) {
+    if standing.step is :learn and not @tasks.any(task => task.work == :lesson(index, :learn)) {
       if started == most or (has_new_melody and is_learning_melody) { return }
       if not @try_add(course, standings, index) { return }
       started += 1
@@ -72,6 +130,45 @@ fn due_lessons(standings: [Standing], date: Date, is_wanted: fn(Step) -> Bool) -
 
   due.sort_by_int(each => each.0)
   due.map(each => each.1)
+}
+
+const run_through_wait_days = 7
+
+// `aliyah` is a position in the course's aliyot.
+data Wait { aliyah: Size, days: Int }
+
+// Lists the aliyot that can be run through, with the longest wait first. That's the time since the
+// least recently practiced of its lessons was practiced.
+fn waiting_aliyot(course: Course, standings: [Standing], date: Date) -> List<Wait> {
+  claim every wait in result {
+    course.aliyot.get(wait.aliyah) is some(aliyah) and is_reviewed(aliyah, standings)
+  }
+
+  var waits = List<Wait>()
+  for index, aliyah in course.aliyot {
+    if not can_run_through(aliyah, standings) { continue }
+    since = standings[aliyah.first..aliyah.end].filter_map(each => each.last_practiced).min()
+      else panic("a lesson that has been reviewed has been practiced")
+    waits.push(Wait { aliyah: index, days: time.days_between(since, date) })
+  }
+
+  waits.sort_by_int(wait => -wait.days)
+  waits
+}
+
+// Adds the run-throughs that are due, and then the refreshes that they don't stand for.
+fn Day.refresh(edit self, course: Course, standings: [Standing], waits: [Wait]) {
+  var refreshed = Set<Size>()
+  for wait in waits {
+    aliyah = course.aliyot[wait.aliyah]
+    if wait.days >= run_through_wait_days and @try_run_through(course, aliyah) {
+      refreshed.extend(aliyah.positions())
+    }
+  }
+
+  for lesson in due_lessons(standings, @date, step => step.is_ready()) {
+    if not refreshed.has(lesson) { _ = @try_add(course, standings, lesson) }
+  }
 }
 
 pub fn lessons_needing_marks(standings: [Standing]) -> List<Size> {
@@ -115,6 +212,8 @@ pub fn plan_day(course: Course, standings: [Standing], slot: Slot) -> Day {
     is_next_step(task, standings) and is_fully_timed(task, course)
   }
 
+  claim result.rehearsal is none or every task in result.tasks { task.work is :lesson(_, _) }
+
   var day = Day {
     date: slot.date,
     allowed: slot.minutes,
@@ -136,18 +235,21 @@ pub fn plan_day(course: Course, standings: [Standing], slot: Slot) -> Day {
   // Refreshing never ends, so one new lesson goes ahead of it, or she might never finish. Further
   // ones go after it, or she'd forget the beginning while she learns the end.
   day.start_lessons(course, standings, 1)
-  if day.rehearsal is none {
-    for lesson in due_lessons(standings, day.date, step => step.is_ready()) {
-      _ = day.try_add(course, standings, lesson)
-    }
+  waits = waiting_aliyot(course, standings, day.date)
+  if day.rehearsal is none { day.refresh(course, standings, waits) }
+  day.start_lessons(course, standings, standings.size)
+
+  // A day that would be empty gets one run-through, due or not.
+  for wait in waits {
+    if day.has_work() { break }
+    _ = day.try_run_through(course, course.aliyot[wait.aliyah])
   }
 
-  day.start_lessons(course, standings, standings.size)
   day
 }
 
 pub spec fn has_lesson(day: Day, lesson: Int) -> Bool {
-  any task in day.tasks { task.lesson == lesson }
+  any task in day.tasks { task.has(lesson) }
 }
 
 // The position of the lesson's next step, if she takes one step on each of these days that has it.
@@ -164,12 +266,21 @@ pub spec fn lists_unlearned(lessons: [Size], start: [Standing], days: [Day]) -> 
   }
 }
 
+// After these days, the task is its lesson's next step, or a run-through of lessons that have all
+// had both reviews.
+spec fn comes_next(task: Task, start: [Standing], days: [Day]) -> Bool {
+  match task.work {
+    :lesson(lesson, step) => lesson < start.size and Int(step) == step_reached(lesson, start, days)
+    :run_through(aliyah) => aliyah.end <= start.size and every lesson in aliyah.first..aliyah.end {
+      step_reached(lesson, start, days) >= Int(Step.refresh)
+    }
+  }
+}
+
 // Day `at` has only its lessons' next steps, and its rehearsal has marks just where they're needed.
 pub spec fn skips_no_step(start: [Standing], days: [Day], at: Int) -> Bool {
   0 <= at < days.size
-    and every task in days[at].tasks {
-      task.lesson < start.size and Int(task.step) == step_reached(task.lesson, start, days[..at])
-    }
+    and every task in days[at].tasks { comes_next(task, start, days[..at]) }
     and if days[at].rehearsal is some(rehearsal) {
       lists_unlearned(rehearsal.with_marks, start, days[..at])
     } else {
@@ -187,7 +298,9 @@ pub fn advance(edit standings: List<Standing>, day: Day) {
   }
 
   for task in day.tasks {
-    standings[task.lesson] = Standing { step: task.step.next(), last_practiced: day.date }
+    for lesson in task.lessons() {
+      standings[lesson] = Standing { step: task.step().next(), last_practiced: day.date }
+    }
   }
 }
 
@@ -195,16 +308,18 @@ pub fn advance(edit standings: List<Standing>, day: Day) {
 spec fn is_learned_with_marks(lesson: Int, start: [Standing], days: [Day]) -> Bool {
   0 <= lesson < start.size
     and (start[lesson].step is not :learn | :repeat or any day in days {
-      any task in day.tasks { task.lesson == lesson and task.step is :repeat }
+      any task in day.tasks { task.has(lesson) and task.step() is :repeat }
     })
 }
 
-// Whatever she chants unmarked on day `at`, alone or in a rehearsal, she has learned with marks by
-// the day before.
+// Whatever she chants unmarked on day `at`, alone, in a run-through or in a rehearsal, she has
+// learned with marks by the day before.
 pub spec fn has_marks_first(start: [Standing], days: [Day], at: Int) -> Bool {
   0 <= at < days.size
     and every task in days[at].tasks {
-      task.step is :learn | :repeat or is_learned_with_marks(task.lesson, start, days[..at])
+      task.step() is :learn | :repeat or every lesson: Size {
+        if task.has(lesson) { is_learned_with_marks(lesson, start, days[..at]) }
+      }
     }
     and if days[at].rehearsal is some(rehearsal) {
       every lesson in 0..start.size {

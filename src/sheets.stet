@@ -5,7 +5,8 @@ import ./calendar { long_date, short_date }
 import ./course { Course }
 import ./pages { lesson_list, paragraph }
 import ./planning { Plan }
-import ./schedule { Day }
+import ./schedule { Day, Task }
+import ./steps
 
 const footer: Str = "If you miss a step, or it's still shaky, report it and print a new sheet. Don't go on to the lesson's next step from this one."
 
@@ -57,7 +58,8 @@ fn week_text(course: Course, week: [Day]) -> Text {
 
 // The lessons that `day_text` names.
 fn lessons_named(day: Day) -> List<Size> {
-  day.tasks.map(task => task.lesson) + (day.rehearsal?.with_marks else [])
+  day.tasks.filter_map(task => if task.work is :lesson(lesson, _) { lesson } else { none })
+    + (day.rehearsal?.with_marks else [])
 }
 
 fn day_text(course: Course, day: Day) -> Text {
@@ -74,16 +76,24 @@ fn day_text(course: Course, day: Day) -> Text {
     text.add(checkbox(rehearsal.minutes, "FINAL REHEARSAL of the whole reading, {marks}"))
   }
 
-  for task in day.tasks {
-    text.add(checkbox(task.minutes, "Lesson {task.lesson + 1}: {task.step.title}"))
-    if task.step is :learn {
-      for melody in course.lessons[task.lesson].new_melodies {
-        text.add("                New melody: {melody}\n")
+  for task in day.tasks { text.add(task_text(course, task)) }
+  text
+}
+
+fn task_text(course: Course, task: Task) -> Text {
+  match task.work {
+    :run_through(aliyah) => checkbox(task.minutes, "{aliyah.name}: {steps.run_through_title}")
+    :lesson(lesson, step) => {
+      var text = checkbox(task.minutes, "Lesson {lesson + 1}: {step.title}")
+      if step is :learn {
+        for melody in course.lessons[lesson].new_melodies {
+          text.add("                New melody: {melody}\n")
+        }
       }
+
+      text
     }
   }
-
-  text
 }
 
 fn checkbox(minutes: Int, what: Str) -> Text { "  [ ] {"{minutes}".pad_start(2)} min  {what}\n" }

@@ -1,5 +1,6 @@
 // The steps that each lesson goes through, and how long they take.
 import time { Date }
+import ./aliyot { Aliyah }
 import ./course { Course, Pace }
 import ./lessons { Lesson }
 
@@ -16,6 +17,9 @@ pub table Step  | seconds_per_word: Int | wait_days: Int | title: Str {
 
 const seconds_per_new_melody = 180
 const rehearsal_seconds_per_word = 3
+const run_through_seconds_per_word = 3
+
+pub const run_through_title: Str = "Run through without marks"
 
 pub fn Step.has_marks(self) -> Bool { self is :learn | :repeat }
 
@@ -58,6 +62,16 @@ pub spec fn is_time_for_rehearsal(minutes: Int, course: Course) -> Bool {
   is_time_for(minutes, words * rehearsal_seconds_per_word, course.pace)
 }
 
+pub spec fn is_time_for_run_through(minutes: Int, aliyah: Aliyah, course: Course) -> Bool {
+  aliyah.first <= aliyah.end <= course.lessons.size
+    and is_time_for(
+      minutes,
+      course.lessons[aliyah.first..aliyah.end].sum(lesson => lesson.words)
+        * run_through_seconds_per_word,
+      course.pace,
+    )
+}
+
 pub fn Step.minutes(self, lesson: Lesson, pace: Pace) -> Int {
   claim is_time_for_step(result, self, lesson, pace)
 
@@ -73,6 +87,12 @@ pub fn rehearsal_minutes(course: Course) -> Int {
   claim course.phrases.is_empty() or result >= 1
 
   minutes_at(course.pace, course.words() * rehearsal_seconds_per_word)
+}
+
+pub fn run_through_minutes(aliyah: Aliyah, course: Course) -> Int {
+  claim is_time_for_run_through(result, aliyah, course)
+
+  minutes_at(course.pace, aliyah.words(course.lessons) * run_through_seconds_per_word)
 }
 
 fn minutes_at(pace: Pace, usual_seconds: Int) -> Int {

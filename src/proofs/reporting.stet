@@ -7,8 +7,11 @@ spec fn is_task_on(
   course: Course,
   task: Task,
 ) -> Bool {
-  course.lessons.get(task.lesson) is some(lesson)
-    and is_step_on(sheet, history, course.phrase_names(lesson), task.step)
+  every index, lesson in course.lessons {
+    if task.has(index) {
+      is_work_on(sheet, history, course.phrase_names(lesson), task.step())
+    }
+  }
 }
 
 // If the day's work is all on the sheet, so is all that's added by marking it as done.
