@@ -1106,3 +1106,132 @@ test "a sheet that an earlier version printed with a rehearsal in February is ou
       .starts_with("Tue 16 Feb: lessons 17-19, 21 done\n")
   })
 }
+
+test "plan has a table of the aliyot, and a sheet says where to find those that it names"
+    with scenarios {
+  with_folder(() => {
+    write_file("dina/reading.txt", samples.dina)
+    expect run_on("01-10", "plan dina") == CommandResult {
+      stdout: """
+        Dina: Bereshit, Genesis 1:1-5
+        Ceremony: Sat 27 Feb 2027
+        Ready: Sun 31 Jan 2027
+        Final rehearsals: Mon 22 Feb, Wed 24 Feb, Thu 25 Feb
+
+        Aliyah  Lessons  Words  Minutes  Next run-through
+        Rishon  1-3         21        2  Mon 25 Jan
+        Sheni   4-7         31        2  Wed 3 Feb
+
+        Lesson  Phrases  Words  New melodies  Next step
+             1  1:1          7                Learn with marks
+             2  1:2a         8                Learn with marks
+             3  1:2b         6                Learn with marks
+             4  1:3          6                Learn with marks
+             5  1:4         12  tevir         Learn with marks
+             6  1:5a         7                Learn with marks
+             7  1:5b         6                Learn with marks
+
+        """,
+    }
+
+    expect run_on("01-28", "done dina --on 2027-01-10..2027-01-28") == CommandResult {
+      stdout: """
+        Sun 10 Jan: lessons 1-3 done
+        Mon 11 Jan: lessons 1-4 done
+        Wed 13 Jan: lessons 1-3 done
+        Thu 14 Jan: lessons 4-5 done
+        Sun 17 Jan: lessons 1-5 done
+        Mon 18 Jan: lessons 5-6 done
+        Wed 20 Jan: lessons 4-7 done
+        Thu 21 Jan: lessons 1-3, 6-7 done
+        Sun 24 Jan: lessons 4-7 done
+        Mon 25 Jan: lessons 1-3 done
+        Wed 27 Jan: lesson 7 done
+        Thu 28 Jan: lesson 6 done
+
+        Ceremony: Sat 27 Feb 2027
+        Ready: Sun 31 Jan 2027
+        Final rehearsals: Mon 22 Feb, Wed 24 Feb, Thu 25 Feb
+
+        """,
+    }
+
+    expect run_on("01-31", "sheets dina --weeks 2") == CommandResult {
+      stdout: """
+        Dina: Bereshit, Genesis 1:1-5
+        Ceremony: Sat 27 Feb 2027
+        Ready: Sun 31 Jan 2027
+        Final rehearsals: Mon 22 Feb, Wed 24 Feb, Thu 25 Feb
+
+        == Week ending Sat 6 Feb 2027 ==
+
+        Sun 31 Jan: 3 minutes
+          [ ]  1 min  Lesson 7: Review without marks
+          [ ]  1 min  Lesson 4: Refresh without marks
+          [ ]  1 min  Lesson 5: Refresh without marks
+
+        Mon 1 Feb: 2 minutes
+          [ ]  2 min  Rishon: Run through without marks
+
+        Wed 3 Feb: 2 minutes
+          [ ]  2 min  Sheni: Run through without marks
+
+        Thu 4 Feb: 2 minutes
+          [ ]  2 min  Rishon: Run through without marks
+
+        Rishon    1:1 to 1:2b  21 words  Bereshit bara
+        Sheni     1:3 to 1:5b  31 words  Vayomer Elohim
+        Lesson 4  1:3           6 words  Vayomer Elohim
+        Lesson 5  1:4          12 words  Vayar Elohim
+        Lesson 7  1:5b          6 words  vayhi erev
+
+        If you miss a step, or it's still shaky, report it and print a new sheet.
+        Don't go on to the lesson's next step from this one.
+        \u{c}
+        Dina: Bereshit, Genesis 1:1-5
+        Ceremony: Sat 27 Feb 2027
+        Ready: Sun 31 Jan 2027
+        Final rehearsals: Mon 22 Feb, Wed 24 Feb, Thu 25 Feb
+
+        == Week ending Sat 13 Feb 2027 ==
+
+        Sun 7 Feb: 2 minutes
+          [ ]  2 min  Sheni: Run through without marks
+
+        Mon 8 Feb: 2 minutes
+          [ ]  2 min  Rishon: Run through without marks
+
+        Wed 10 Feb: 2 minutes
+          [ ]  2 min  Sheni: Run through without marks
+
+        Thu 11 Feb: 2 minutes
+          [ ]  2 min  Rishon: Run through without marks
+
+        Rishon  1:1 to 1:2b  21 words  Bereshit bara
+        Sheni   1:3 to 1:5b  31 words  Vayomer Elohim
+
+        If you miss a step, or it's still shaky, report it and print a new sheet.
+        Don't go on to the lesson's next step from this one.
+
+        """,
+    }
+  })
+}
+
+test "an aliyah that fits no day has no next run-through" with scenarios {
+  with_folder(() => {
+    write_file("maya/reading.txt", heading + "practice: Sun 1\naliyah: Maftir\np | 21 | a")
+    expect run_on("01-10", "plan maya").stdout.contains("""
+      Aliyah  Lessons  Words  Minutes  Next run-through
+      Maftir  1           21        2  none
+      """)
+  })
+}
+
+test "an aliyah with no phrase is refused with its own line" with scenarios {
+  with_folder(() => {
+    write_file("dina/reading.txt", samples.dina.replace("Sheni", "Sheni\naliyah: Shlishi"))
+    expect run_on("01-10", "plan dina")
+      == refused("reading.txt, line 14: the aliyah Sheni has no phrase")
+  })
+}

@@ -1,10 +1,11 @@
 // The tutor's overview of a plan, and the pieces of text that other output shares with it.
+import time { Date }
 import unicode
 import unicode/wrapping
 import ./advice
 import ./calendar { long_date, short_date }
 import ./course { Course }
-import ./lessons { Lesson }
+import ./lessons { Phrase }
 import ./planning { Plan, Status }
 import ./steps
 
@@ -13,7 +14,7 @@ const page_width = 78.0
 pub fn overview(course: Course, plan: Plan) -> Text {
   claim result.starts_with(heading(course, plan))
 
-  "{heading(course, plan)}\n{lesson_table(course, plan)}"
+  "{heading(course, plan)}\n{aliyah_table(course, plan)}{lesson_table(course, plan)}"
 }
 
 pub fn heading(course: Course, plan: Plan) -> Text {
@@ -114,6 +115,29 @@ fn notes(status: Status) -> List<Text> {
   found
 }
 
+// It ends with a blank line, and is left out if there are no aliyot.
+fn aliyah_table(course: Course, plan: Plan) -> Text {
+  if course.aliyot.is_empty() { return "" }
+
+  var next_dates = Map<Text, Date>()
+  for day in reverse plan.days {
+    for aliyah in day.run_throughs() { next_dates[aliyah.name] = day.date }
+  }
+
+  var rows: List<List<Text>> = [["Aliyah", "Lessons", "Words", "Minutes", "Next run-through"]]
+  for aliyah in course.aliyot {
+    rows.push([
+      aliyah.name,
+      lesson_numbers(aliyah.positions()),
+      "{aliyah.words(course.lessons)}",
+      "{steps.run_through_minutes(aliyah, course)}",
+      next_dates.get(aliyah.name).map(date => short_date(date)) else "none",
+    ])
+  }
+
+  unicode.format_table(rows, [:left, :left, :right, :right]) + "\n"
+}
+
 fn lesson_table(course: Course, plan: Plan) -> Text {
   var rows: List<List<Text>> = [["Lesson", "Phrases", "Words", "New melodies", "Next step"]]
   var oversized = List<Size>()
@@ -121,7 +145,7 @@ fn lesson_table(course: Course, plan: Plan) -> Text {
     if not lesson.is_within(course.limits) { oversized.push(index) }
     rows.push([
       "{index + 1}",
-      span(course, lesson),
+      span(course.phrases[lesson.first..lesson.end]),
       "{lesson.words}",
       lesson.new_melodies.join(", "),
       plan.status.standings[index].step.title,
@@ -137,14 +161,18 @@ fn lesson_table(course: Course, plan: Plan) -> Text {
 }
 
 // As in "1:1a to 1:2b".
-pub fn span(course: Course, lesson: Lesson) -> Text {
-  first = course.phrases[lesson.first].name
-  last = course.phrases[lesson.end - 1].name
-  if lesson.end - lesson.first == 1 { first } else { "{first} to {last}" }
+pub fn span(phrases: [Phrase]) -> Text {
+  first = phrases[0].name
+  last = phrases[phrases.size - 1].name
+  if phrases.size == 1 { first } else { "{first} to {last}" }
 }
 
 // As in "lessons 1, 4-6", for positions that are in order.
 pub fn lesson_list(positions: [Size]) -> Text {
+  "{if positions.size == 1 { "lesson" } else { "lessons" }} {lesson_numbers(positions)}"
+}
+
+fn lesson_numbers(positions: [Size]) -> Text {
   var runs = List<(Int, Int)>()
   for position in positions {
     if edit runs.last() is some(run) and run.1 == position {
@@ -154,8 +182,7 @@ pub fn lesson_list(positions: [Size]) -> Text {
     }
   }
 
-  numbers = runs.map(((first, last)) => if first == last { "{first}" } else { "{first}-{last}" })
-  "{if positions.size == 1 { "lesson" } else { "lessons" }} {numbers.join(", ")}"
+  runs.map(((first, last)) => if first == last { "{first}" } else { "{first}-{last}" }).join(", ")
 }
 
 expect lesson_list([0, 3, 4, 5]) == "lessons 1, 4-6"

@@ -78,3 +78,29 @@ pub fn tali(more_lines: Str) -> Text {
     + "1:1a | 3 | etnachta | Bereshit bara\n1:1b | 4 | etnachta\nbreak\n"
     + "1:2a | 8 | etnachta | Veha'aretz\n"
 }
+
+// She has two aliyot, of lessons 1-3 and 4-7.
+pub const dina: Str = """
+  student: Dina
+  reading: Bereshit, Genesis 1:1-5
+  start: 2027-01-10
+  ceremony: 2027-02-27
+  practice: Sun Mon Wed Thu 15
+  knows: sof pasuk, etnachta, katon, revia
+
+  aliyah: Rishon
+  1:1 | 7 | etnachta, sof pasuk | Bereshit bara
+  break
+  1:2a | 8 | revia, katon, etnachta | Veha'aretz hayetah
+  break
+  1:2b | 6 | katon, sof pasuk | veruach Elohim
+  aliyah: Sheni
+  1:3 | 6 | etnachta, sof pasuk | Vayomer Elohim
+  break
+  1:4 | 12 | tevir, etnachta, katon, sof pasuk | Vayar Elohim
+  break
+  1:5a | 7 | katon, etnachta | Vayikra Elohim
+  break
+  1:5b | 6 | sof pasuk | vayhi erev
+
+  """

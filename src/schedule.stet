@@ -54,6 +54,10 @@ pub type Day {
 
 pub fn Day.has_work(self) -> Bool { @rehearsal is not none or not @tasks.is_empty() }
 
+pub fn Day.run_throughs(self) -> List<Aliyah> {
+  @tasks.filter_map(task => if task.work is :run_through(aliyah) { aliyah } else { none })
+}
+
 // Each of the aliyah's lessons has had both reviews.
 pub spec fn is_reviewed(aliyah: Aliyah, standings: [Standing]) -> Bool {
   aliyah.end <= standings.size and every lesson, standing in standings {

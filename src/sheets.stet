@@ -46,10 +46,9 @@ fn week_text(course: Course, week: [Day]) -> Text {
   var parts: List<Text> = ["== Week ending {long_date(min(shabbat, course.ceremony))} ==\n"]
   for day in week { parts.push(day_text(course, day)) }
 
-  var lessons = week.flat_map(lessons_named).sorted()
-  lessons.dedup()
-  if not lessons.is_empty() {
-    parts.push(lesson_key(course, lessons))
+  rows = key_rows(course, week)
+  if not rows.is_empty() {
+    parts.push(unicode.format_table(rows, [:left, :left, :right]))
     parts.push(paragraph(footer))
   }
 
@@ -98,18 +97,19 @@ fn task_text(course: Course, task: Task) -> Text {
 
 fn checkbox(minutes: Int, what: Str) -> Text { "  [ ] {"{minutes}".pad_start(2)} min  {what}\n" }
 
-// Says where to find each of these lessons.
-fn lesson_key(course: Course, lessons: [Size]) -> Text {
-  var rows = List<List<Text>>()
-  for index in lessons {
-    lesson = course.lessons[index]
-    rows.push([
-      "Lesson {index + 1}",
-      pages.span(course, lesson),
-      lesson.words.with_noun("word", "words"),
-      course.phrases[lesson.first].opening,
-    ])
-  }
+// Says where to find each aliyah that's run through this week, and then each lesson that's named.
+fn key_rows(course: Course, week: [Day]) -> List<List<Text>> {
+  var aliyot = week.flat_map(day => day.run_throughs()).sorted_by(aliyah => aliyah.first)
+  aliyot.dedup()
+  var lessons = week.flat_map(lessons_named).sorted()
+  lessons.dedup()
+  aliyot.map(aliyah => key_row(course, aliyah.name, aliyah.first, aliyah.end))
+    + lessons.map(index => key_row(course, "Lesson {index + 1}", index, index + 1))
+}
 
-  unicode.format_table(rows, [:left, :left, :right])
+// The row for the lessons at the positions `first..end`, taken together.
+fn key_row(course: Course, title: Str, first: Int, end: Int) -> List<Text> {
+  phrases = course.phrases[course.lessons[first].first..course.lessons[end - 1].end]
+  words = phrases.sum(phrase => phrase.words)
+  [title, pages.span(phrases), words.with_noun("word", "words"), phrases[0].opening]
 }
