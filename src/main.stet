@@ -24,11 +24,11 @@ data Options {
 type Command =
   | plan(folder: cli.File)                  // show the lessons and the date she should be ready
   | sheets(folder: cli.File, SheetOptions)  // print a practice sheet for each week
-  // report the day's sheet as done, or just these lessons
+  // report the day's sheet as done, or just these lessons and aliyot
   | done(folder: cli.File, lessons: List<Text>, ReportOptions)
   // report lessons that need another try
   | shaky(folder: cli.File, lessons: List<Text>, ReportOptions)
-  // report the day as missed, or just these lessons
+  // report the day as missed, or just these lessons and aliyot
   | missed(folder: cli.File, lessons: List<Text>, ReportOptions)
 
 type WeekCount = Int where it >= 1

@@ -12,8 +12,9 @@ import ./steps { Standing, Step }
 
 pub type Outcome = done | shaky | missed
 
-// `step` is the one on her sheet, if she reported the whole sheet. A lesson that she names has
-// none, and counts as whichever step the days before it make next.
+// `step` is the one on her sheet, if she reported the whole sheet, and a refresh for each lesson of
+// a run-through. A lesson that she names has none, and counts as whichever step the days before it
+// make next.
 pub data Session { phrases: List<Text>, outcome: Outcome, step: Step? = none }
 
 // Steps go by their titles, since her sheet doesn't tell the two reviews apart.
@@ -150,6 +151,14 @@ fn apply(edit by_phrase: Map<Text, Standing>, date: Date, session: Session) {
       } else {
         was
       }
+  }
+
+  // What's kept as a refresh, as a run-through is, never makes a phrase ready or moves one that
+  // isn't.
+  claim every name: Text {
+    if session.step == Step.refresh and not standing_of(old by_phrase, name).step.is_ready() {
+      standing_of(by_phrase, name).step == standing_of(old by_phrase, name).step
+    }
   }
 
   if session.outcome is :missed { return }

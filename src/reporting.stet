@@ -2,6 +2,8 @@
 part proofs/reporting
 
 import time { Date }
+import unicode
+import ./aliyot { Aliyah }
 import ./calendar { Dates, short_date }
 import ./course { Course }
 import ./pages
@@ -14,7 +16,7 @@ import ./schedule { Day, Task }
 import ./steps { Step }
 
 // `lesson` holds a position in the course's lessons.
-pub type Item = lesson(Size) | rehearsal
+pub type Item = lesson(Size) | aliyah(Aliyah) | rehearsal
 
 pub data Refusal { message: Text }
 
@@ -23,6 +25,8 @@ pub fn parse_item(course: Course, word: Str) -> Item {
     match result {
       :rehearsal => word == "rehearsal"
       :lesson(index) => index < course.lessons.size and word.to_int() == index + 1
+      :aliyah(aliyah) =>
+        course.aliyot.has(aliyah) and unicode.name_key(aliyah.name) == unicode.name_key(word)
     }
   }
 
@@ -31,9 +35,21 @@ pub fn parse_item(course: Course, word: Str) -> Item {
     return :lesson(number - 1)
   }
 
-  fail Refusal {
-    message: "expected a lesson from 1 to {course.lessons.size} or \"rehearsal\", not \"{word}\"",
+  key = unicode.name_key(word)
+  if course.aliyot.first_where(each => unicode.name_key(each.name) == key) is some(aliyah) {
+    return :aliyah(aliyah)
   }
+
+  or_aliyah = if course.aliyot.is_empty() { "" } else { ", an aliyah" }
+  fail Refusal {
+    message: "expected a lesson from 1 to {course.lessons.size}{or_aliyah} or \"rehearsal\", not \"{word}\"",
+  }
+}
+
+fn aliyot_in(items: [Item]) -> List<Aliyah> {
+  claim every aliyah: Aliyah { result.has(aliyah) == items.has(:aliyah(aliyah)) }
+
+  items.filter_map(item => if item is :aliyah(aliyah) { aliyah } else { none })
 }
 
 // Whatever `after` says of a phrase or a rehearsal, `before` said too, or else it's on the sheet.
@@ -104,6 +120,49 @@ spec fn is_named(course: Course, items: [Item], phrase: Text) -> Bool {
   }
 }
 
+// The lesson is in an aliyah that's named, and `before` has no part of it as shaky.
+spec fn is_run_through(course: Course, items: [Item], before: DayReport?, index: Int) -> Bool {
+  course.lessons.get(index) is some(lesson)
+    and any item in items { item is :aliyah(aliyah) and aliyah.has(index) }
+    and every phrase: Text {
+      if course.has_phrase(lesson, phrase) { not has_outcome(before, phrase, :shaky) }
+    }
+}
+
+// The phrase's lesson is named, itself or by its aliyah.
+spec fn is_meant(course: Course, items: [Item], before: DayReport?, phrase: Text) -> Bool {
+  is_named(course, items, phrase) or any index, lesson in course.lessons {
+    is_run_through(course, items, before, index) and course.has_phrase(lesson, phrase)
+  }
+}
+
+// Each session that has the phrase has this step, or each has none.
+spec fn has_step(report: DayReport, phrase: Text, step: Step?) -> Bool {
+  every session in report.sessions {
+    if session.phrases.has(phrase) { session.step == step }
+  }
+}
+
+// A lesson that's named itself can count as any step, and one that's done only as part of its
+// aliyah is kept as a refresh.
+spec fn has_named_steps(
+  course: Course,
+  items: [Item],
+  outcome: Outcome,
+  before: DayReport?,
+  after: DayReport,
+) -> Bool {
+  every phrase: Text {
+    if is_named(course, items, phrase) {
+      has_step(after, phrase, none)
+    } else if outcome is :done and is_meant(course, items, before, phrase) {
+      has_step(after, phrase, Step.refresh)
+    } else {
+      true
+    }
+  }
+}
+
 // The items have this outcome and no other, and everything else has what it had.
 spec fn changes_only(
   course: Course,
@@ -118,7 +177,7 @@ spec fn changes_only(
     and every phrase: Text {
       every said: Outcome {
         has_outcome(after, phrase, said)
-          == if is_named(course, items, phrase) {
+          == if is_meant(course, items, before, phrase) {
             said == outcome
           } else {
             has_outcome(before, phrase, said)
@@ -137,7 +196,7 @@ spec fn keeps_sessions(
   if before is some(known) {
     every session in known.sessions {
       session.phrases.is_empty()
-        or session.phrases.any(phrase => is_named(course, items, phrase))
+        or session.phrases.any(phrase => is_meant(course, items, before, phrase))
         or after.sessions.has(session)
     }
   } else {
@@ -176,20 +235,26 @@ pub fn record(
     dates.first <= date <= dates.last or progress.days.get(date) == (old progress).days.get(date)
   }
 
-  // Naming lessons records them and credits nothing else, and the day's other reports stay.
+  // Naming lessons or aliyot records them and credits nothing else, and the day's other reports
+  // stay.
   claim if succeeds and not items.is_empty() {
     dates.first == dates.last
       and progress.days.get(dates.first) is some(report)
       and changes_only(course, items, outcome, (old progress).days.get(dates.first), report)
+      and has_named_steps(course, items, outcome, (old progress).days.get(dates.first), report)
   }
 
   // Lessons can be named for any day from the start until today.
   claim if dates.first == dates.last
       and course.start <= dates.first <= today
       and not items.is_empty()
-      and not items.has(:rehearsal) {
+      and items.all(item => item is :lesson(_)) {
     succeeds
   }
+
+  // An aliyah is never shaky, and naming one that's refused records nothing.
+  claim if outcome is :shaky and items.any(item => item is :aliyah(_)) { fails }
+  claim if fails and not items.is_empty() { identical(progress, old progress) }
 
   // A range leaves alone each day that has a report.
   claim every date: Date {
@@ -238,6 +303,10 @@ pub fn record(
 
   if is_range and not items.is_empty() {
     fail Refusal { message: "lessons can be named for only one day at a time" }
+  }
+
+  if outcome is :shaky and aliyot_in(items).first() is some(aliyah) {
+    fail Refusal { message: "name the lessons of {aliyah.name} that were shaky" }
   }
 
   if outcome is :shaky and (items.is_empty() or items.has(:rehearsal)) {
@@ -292,26 +361,58 @@ fn with_items(
   outcome: Outcome,
   items: [Item],
 ) -> DayReport {
-  claim items.has(:rehearsal) or succeeds
+  // Apart from a rehearsal, it refuses just the aliyot that couldn't be run through that morning.
+  spec are_all_reviewed = every item in items {
+    if item is :aliyah(aliyah) {
+      schedule.is_reviewed(aliyah, progress.on_morning(course, date).standings)
+    }
+  }
+
+  claim if succeeds { are_all_reviewed } else { items.has(:rehearsal) or not are_all_reviewed }
   claim if succeeds {
     changes_only(course, items, outcome, progress.days.get(date), result)
+      and has_named_steps(course, items, outcome, progress.days.get(date), result)
   }
 
   if outcome is :done and items.has(:rehearsal) and not is_rehearsal_time(course, date) {
     fail Refusal { message: "the final rehearsals haven't begun by {date}" }
   }
 
-  var report = progress.days.get(date) else DayReport {}
-  for done, item in items {
-    invariant changes_only(course, items[..done], outcome, progress.days.get(date), report)
-
-    set_outcome(edit report, course, item, outcome)
+  named_aliyot = aliyot_in(items)
+  if not named_aliyot.is_empty() {
+    morning = progress.on_morning(course, date).standings
+    if named_aliyot.first_where(each => not schedule.can_run_through(each, morning))
+        is some(early) {
+      fail Refusal {
+        message: "{early.name} can't be run through on {date}, since not all its lessons have had both reviews",
+      }
+    }
   }
 
+  var report = progress.days.get(date) else DayReport {}
+  if items.has(:rehearsal) {
+    report.rehearsal = RehearsalReport { ceremony: course.ceremony, was_held: outcome is :done }
+  }
+
+  // The aliyot go first, so that a lesson that's also named itself ends up as a named one. What's
+  // missed counts as no step, so it keeps none.
+  step = if outcome is :done { Step.refresh } else { none }
+  run_through = lessons_run_through(course, named_aliyot, report)
+  set_outcomes(edit report, course, run_through, outcome, step)
+  named = items.filter_map(item => if item is :lesson(index) { index } else { none })
+  set_outcomes(edit report, course, named, outcome, none)
   report
 }
 
-// An early run-through doesn't count, or it would hide the loss of a final rehearsal.
+// Lists the aliyot's lessons, apart from those that the report has as shaky, even in part.
+fn lessons_run_through(course: Course, named: [Aliyah], report: DayReport) -> List<Size> {
+  shaky = DayReport { sessions: report.sessions.filter(session => session.outcome is :shaky) }
+  named
+    .flat_map(aliyah => aliyah.positions())
+    .filter(index => not mentions_any(shaky, course.phrase_names(course.lessons[index])))
+}
+
+// An early rehearsal doesn't count, or it would hide the loss of a final rehearsal.
 fn is_rehearsal_time(course: Course, date: Date) -> Bool {
   planning.slots_from(course, course.start)
     .any(slot => slot.rehearsal_minutes is not none and slot.date <= date)
@@ -399,39 +500,82 @@ fn with_rest_done(before: DayReport, course: Course, day: Day) -> DayReport {
   report
 }
 
-fn set_outcome(edit report: DayReport, course: Course, item: Item, outcome: Outcome) {
-  claim changes_only(course, [item], outcome, old report, report)
+spec fn is_in(course: Course, lessons: [Size], phrase: Text) -> Bool {
+  any index in lessons {
+    course.lessons.get(index) is some(lesson) and course.has_phrase(lesson, phrase)
+  }
+}
 
+// The lessons have this outcome and this step, and the other phrases and sessions are as they were.
+spec fn sets_only(
+  course: Course,
+  lessons: [Size],
+  outcome: Outcome,
+  step: Step?,
+  before: DayReport,
+  after: DayReport,
+) -> Bool {
+  every phrase: Text {
+    every said: Outcome {
+      has_outcome(after, phrase, said)
+        == if is_in(course, lessons, phrase) {
+          said == outcome
+        } else {
+          has_outcome(before, phrase, said)
+        }
+    }
+  }
+    and every phrase: Text {
+      if is_in(course, lessons, phrase) {
+        has_step(after, phrase, step)
+      } else {
+        not has_step(before, phrase, Step.refresh) or has_step(after, phrase, Step.refresh)
+      }
+    }
+    and every session in before.sessions {
+      session.phrases.is_empty()
+        or session.phrases.any(phrase => is_in(course, lessons, phrase))
+        or after.sessions.has(session)
+    }
+}
+
+// Gives each lesson a session, in place of whatever the day had for it.
+fn set_outcomes(
+  edit report: DayReport,
+  course: Course,
+  lessons: [Size],
+  outcome: Outcome,
+  step: Step?,
+) {
+  claim report.rehearsal == old report.rehearsal
+  claim sets_only(course, lessons, outcome, step, old report, report)
+
+  for done, index in lessons {
+    invariant sets_only(course, lessons[..done], outcome, step, old report, report)
+
+    phrases = course.phrase_names(course.lessons[index])
+    set_session(edit report, Session { phrases, outcome, step })
+  }
+}
+
+fn set_session(edit report: DayReport, take new: Session) {
   // A lesson that had no report gets one session, and splits no other.
   claim every session in report.sessions {
     (old report).sessions.has(session)
-      or (item is :lesson(index)
-        and session == Session { phrases: course.phrase_names(course.lessons[index]), outcome })
-      or any phrase: Text {
-        is_named(course, [item], phrase) and is_reported(old report, phrase)
-      }
+      or session == new
+      or any phrase in new.phrases { is_reported(old report, phrase) }
   }
 
-  // It says nothing new of anything but the item.
-  claim item is :rehearsal or report.rehearsal == old report.rehearsal
+  // It says nothing new of anything but the lesson.
+  claim report.rehearsal == old report.rehearsal
   claim every session in report.sessions {
     every phrase in session.phrases {
-      has_outcome(old report, phrase, session.outcome)
-        or (item is :lesson(index) and course.phrase_names(course.lessons[index]).has(phrase))
+      has_outcome(old report, phrase, session.outcome) or new.phrases.has(phrase)
     }
   }
 
-  match item {
-    :rehearsal => report.rehearsal = RehearsalReport {
-      ceremony: course.ceremony,
-      was_held: outcome is :done,
-    }
-    :lesson(index) => {
-      phrases = course.phrase_names(course.lessons[index])
-      forget(edit report, phrases)
-      report.sessions.push(Session { phrases, outcome })
-    }
-  }
+  forget(edit report, new.phrases)
+  report.sessions.push(new)
 }
 
 // Takes these phrases out of the day's sessions.
