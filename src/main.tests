@@ -662,7 +662,15 @@ test "done credits only what's on her paper, and is refused just when that's out
   })
 }
 
-type Remark = done(u8) | all_done | shaky(u8) | missed(u8) | day_missed | rehearsal(was_held: Bool)
+type Remark =
+  | done(u8)
+  | all_done
+  | shaky(u8)
+  | missed(u8)
+  | day_missed
+  | rehearsal(was_held: Bool)
+  | aliyah(u8, was_missed: Bool, with_lesson: u8?)
+
 type DaysAgo = Int where 0 <= it <= 7
 type Remarks = List<(DaysAgo, Remark)> where it.size <= 12
 
@@ -675,8 +683,15 @@ table Season | day: Int {
   start      | 0
 }
 
+// It's none if the reading has no aliyot.
+fn drawn_aliyah(number: u8, lessons: [tutor.Lesson]) -> tutor.Aliyah? {
+  aliyot = tutor.aliyot_of(lessons)
+  if aliyot.is_empty() { none } else { aliyot[Int(number) % aliyot.size] }
+}
+
 // Notes the remark in her diary, and returns the arguments that report it.
-fn note(edit diary: tutor.Diary, day: Int, remark: Remark, lesson_count: Int) -> Text {
+fn note(edit diary: tutor.Diary, day: Int, remark: Remark, lessons: [tutor.Lesson]) -> Text {
+  lesson_count = lessons.size
   diary.days.add(day)
   match remark {
     :done(number) | :shaky(number) | :missed(number) => {
@@ -704,6 +719,15 @@ fn note(edit diary: tutor.Diary, day: Int, remark: Remark, lesson_count: Int) ->
       diary.rehearsals[day] = word
       "{word} maya rehearsal"
     }
+    :aliyah(number, was_missed, with_lesson) => {
+      word = if was_missed { "missed" } else { "done" }
+      aliyah = drawn_aliyah(number, lessons) else return "{word} maya a0"
+      diary.name_aliyah(day, aliyah, word)
+      lesson =
+        with_lesson.map(each => Int(each) % lesson_count) else return "{word} maya {aliyah.name}"
+      diary.name_lesson(day, lesson, word)
+      "{word} maya {lesson + 1} {aliyah.name.lower_ascii()}"
+    }
   }
 }
 
@@ -716,7 +740,7 @@ fn write_rehearsals(folder: Str, ceremony: Str, dates: [Text]) {
 
 // Her folder has rehearsals on the days in `rehearsed`. She's given a new sheet on each of the
 // first days, and does all of it or none.
-fn diary_of(rehearsed: [Int], followed: [Bool]) -> tutor.Diary {
+fn diary_of(rehearsed: [Int], followed: [Bool], lessons: [tutor.Lesson]) -> tutor.Diary {
   var diary = tutor.Diary { days: Set.of(rehearsed) }
   for day in rehearsed { diary.rehearsals[day] = "done" }
   if not rehearsed.is_empty() {
@@ -730,7 +754,7 @@ fn diary_of(rehearsed: [Int], followed: [Bool]) -> tutor.Diary {
     diary.days.add(day)
     if follows {
       expect run_command("done maya {as_of}").exit_code == 0
-      diary.follow(day, sheet)
+      diary.follow(day, sheet, lessons)
     }
   }
 
@@ -748,13 +772,19 @@ fn check_as_tutor(
   write_file("maya/reading.txt", drawn.file())
   as_of = "--today {tutor.date_of(today)}"
   lessons = drawn.lessons_in(run_command("plan maya {as_of}").stdout)
-  var diary = diary_of(rehearsed, followed), last_reply: Text? = none
+  var diary = diary_of(rehearsed, followed, lessons), last_reply: Text? = none
   for (ago, remark) in remarks {
     day = max(today - ago, 0)
     var noted = copy diary
     result =
-      run_command("{note(edit noted, day, remark, lessons.size)} --on {tutor.date_of(day)} {as_of}")
-    is_too_early = remark is :rehearsal(true) and not drawn.have_rehearsals_begun(day)
+      run_command("{note(edit noted, day, remark, lessons)} --on {tutor.date_of(day)} {as_of}")
+    is_too_early = match remark {
+      :rehearsal(true) => not drawn.have_rehearsals_begun(day)
+      :aliyah(number, _, _) =>
+        not (drawn_aliyah(number, lessons) is some(aliyah) and diary.can_run_through(day, aliyah))
+      else => false
+    }
+
     expect result.exit_code == if is_too_early { 2 } else { 0 }
     if not is_too_early { (diary, last_reply) = (noted, result.stdout) }
   }
@@ -767,6 +797,7 @@ fn check_as_tutor(
     tutor.expect_lesson_list(sheet, lessons)
   }
 
+  drawn.expect_aliyah_table(overview.stdout, lessons, printing.stdout)
   tutor.expect_warnings(overview.stdout, warnings)
   if last_reply is some(reply) { tutor.expect_warnings(reply, warnings) }
   expect printing.exit_code == Int(not warnings.is_empty())
@@ -792,6 +823,23 @@ test "however days are corrected, work on a sheet counts as no other step than t
   set_time_limit(120s)
   followed = skipped[..7 + more_days].map(is_skipped => not is_skipped)
   with_folder(() => { _ = check_as_tutor(drawn, followed.size, remarks, followed) })
+}
+
+// She follows the sheets for long enough to be running through aliyot, and then names some.
+test "however days are corrected, aliyot are run through only after their reviews, and as refreshes" (
+  drawn: tutor.Reading,
+  more_days: DaysAgo,
+  named: [(DaysAgo, u8); 3],
+  remarks: Remarks,
+) with scenarios {
+  set_time_limit(120s)
+  var with_aliyot = copy drawn
+  with_aliyot.aliyot[0] = true
+  followed = List.filled(11 + more_days, true)
+  run_throughs = named[..].map(((ago, number)) => (ago, Remark.aliyah(number, false, none)))
+  with_folder(() => {
+    _ = check_as_tutor(with_aliyot, followed.size, run_throughs + remarks, followed)
+  })
 }
 
 test "whenever she has rehearsed, only the final weeks' rehearsals are planned or counted" (

@@ -12,7 +12,12 @@ table Stage     | seconds: Int | if_shaky: Int | title: Str {
   first_review  | 10           | 2             | "Review without marks"
   second_review | 10           | 2             | "Review without marks"
   refresh       | 5            | 2             | "Refresh without marks"
+  later_refresh | 5            | 2             | "Refresh without marks"
 }
+
+const run_through: Str = "Run through without marks"
+
+fn Stage.is_reviewed(self) -> Bool { self is :refresh | :later_refresh }
 
 fn Stage.next(self) -> Stage { Stage.all.get(Int(self) + 1) else self }
 
@@ -45,6 +50,12 @@ pub data Reading {
   exceptions: Exceptions,
   speed: Speed,
   extra_rehearsals: Several,
+  // The phrases that begin one. There are none unless the first does.
+  aliyot: [Bool; 8] = [false; 8],
+}
+
+fn Reading.aliyah_at(self, phrase: Int) -> Text? {
+  if @aliyot[0] and @aliyot[phrase] { "A{phrase}" } else { none }
 }
 
 fn month_and_day(day: Int) -> (Int, Int) {
@@ -79,6 +90,7 @@ pub fn Reading.file(self) -> Text {
   }
 
   for at, (words, melody, has_break) in @phrases {
+    if @aliyah_at(at) is some(name) { text.add("aliyah: {name}\n") }
     text.add("p{at} | {words} | m{melody}\n{if has_break { "break\n" } else { "" }}")
   }
 
@@ -114,7 +126,22 @@ pub fn Reading.have_rehearsals_begun(self, day: Int) -> Bool {
   @rehearsal_days().any(each => each <= day)
 }
 
-pub data Lesson { span: Text, words: Int, new_melodies: Int }
+pub data Lesson { span: Text, words: Int, new_melodies: Int, aliyah: Text? }
+
+// `lessons` has positions.
+pub data Aliyah { name: Text, lessons: List<Int>, span: Text, words: Int }
+
+pub fn aliyot_of(lessons: [Lesson]) -> List<Aliyah> {
+  var aliyot = List<Aliyah>()
+  for name in Set.of(lessons.filter_map(lesson => lesson.aliyah)) {
+    inside = List.filled_by(lessons.size, at => Int(at)).filter(at => lessons[at].aliyah == name)
+    ends = inside.flat_map(at => lessons[at].span.split_text(" to ").map(phrase => copy phrase))
+    span = if ends.size == 1 { ends[0] } else { "{ends[0]} to {ends[ends.size - 1]}" }
+    aliyot.push(Aliyah { name, lessons: inside, span, words: inside.sum(at => lessons[at].words) })
+  }
+
+  aliyot
+}
 
 fn number_in(text: Str) -> Int { text.trim().to_int() else panic("\"{text}\" is a number") }
 
@@ -131,11 +158,13 @@ pub fn Reading.lessons_in(self, overview: Str) -> List<Lesson> {
     end = number_in(last[1..]) + 1
     expect number_in(number) == lessons.size + 1 and first == "p{next}"
     expect number_in(words) == @phrases[next..end].sum(phrase => phrase.0)
-    expect end == @phrases.size or @phrases[end - 1].2
+    expect end == @phrases.size or @phrases[end - 1].2 or @aliyah_at(end) is not none
+    for inner in next + 1..end { expect @aliyah_at(inner) is none }
+    aliyah = @aliyah_at(next) else lessons.last()?.aliyah
     var new_melodies = 0
     for (_, melody, _) in @phrases[next..end] { new_melodies += Int(heard.add(melody)) }
     span = if first == last { "{first}" } else { "{first} to {last}" }
-    lessons.push(Lesson { span, words: number_in(words), new_melodies })
+    lessons.push(Lesson { span, words: number_in(words), new_melodies, aliyah })
     next = end
   }
 
@@ -148,13 +177,15 @@ pub data Diary {
   days: Set<Int> = Set(),
   lessons: Map<(Int, Int), Text> = Map(),
   rehearsals: Map<Int, Text> = Map(),
-  titles: Map<(Int, Int), Text> = Map(),  // The printed step, where her word was for a whole sheet.
+  titles: Map<(Int, Int), Text> = Map(),  // The step, where her word was for a sheet or an aliyah.
 }
 
 // Notes that she did all that these sheets have for the day.
-pub fn Diary.follow(edit self, day: Int, sheets: Str) {
+pub fn Diary.follow(edit self, day: Int, sheets: Str, lessons: [Lesson]) {
   for (_, what) in work_on(sheets).get(name_of(day)) else [] {
-    if what.cut_text(": ") is (name, some(title)) {
+    if aliyah_in_line(what, lessons) is some(aliyah) {
+      @name_aliyah(day, aliyah, "done")
+    } else if what.cut_text(": ") is (name, some(title)) {
       lesson = number_in(name.trim_prefix("Lesson")) - 1
       @lessons[(day, lesson)] = "done"
       @titles[(day, lesson)] = title
@@ -169,9 +200,32 @@ pub fn Diary.name_lesson(edit self, day: Int, lesson: Int, said: Str) {
   _ = @titles.swap_remove((day, lesson))
 }
 
-fn Diary.stage_of(self, lesson: Int) -> Stage {
+pub fn Diary.name_aliyah(edit self, day: Int, aliyah: Aliyah, said: Str) {
+  for lesson in aliyah.lessons {
+    if @lessons.get((day, lesson)) == "shaky" { continue }
+    @lessons[(day, lesson)] = said
+    @titles[(day, lesson)] = Stage.refresh.title
+  }
+}
+
+pub fn Diary.can_run_through(self, day: Int, aliyah: Aliyah) -> Bool {
+  aliyah.lessons.all(lesson => @stage_of(lesson, day).is_reviewed())
+}
+
+// It's -1 if she never has.
+fn Diary.last_practiced(self, lesson: Int) -> Int {
+  days = @lessons.filter_map((key, said) => if key.1 == lesson and said != "missed" {
+    key.0
+  } else {
+    none
+  })
+
+  days.max() else -1
+}
+
+fn Diary.stage_of(self, lesson: Int, morning: Int = ceremony) -> Stage {
   var stage = Stage.learn
-  for day in 0..ceremony {
+  for day in 0..morning {
     said = @lessons.get((day, lesson)) else continue
     if @titles.get((day, lesson)) is some(title) and title != stage.title { continue }
     if said == "done" { stage = stage.next() }
@@ -219,12 +273,22 @@ fn lessons_in_line(what: Str) -> List<Int> {
   what.cut_text("with marks for ").1.map(lessons_named) else []
 }
 
-// One sheet ends with where to find just the lessons that its days name, once each and in order,
-// and then the closing paragraph. It has neither if they name none.
+fn aliyah_in_line(what: Str, lessons: [Lesson]) -> Aliyah? {
+  name = try what.strip_suffix(": {run_through}")
+  aliyot_of(lessons).first_where(each => each.name == name) else panic("{name} is an aliyah")
+}
+
+// One sheet ends with where to find just the aliyot and lessons that its days name, once each and
+// in order, and then the closing paragraph. It has neither if they name none.
 pub fn expect_lesson_list(sheet: Str, lessons: [Lesson]) {
   lines = work_on(sheet).values().flat_map(day => day)
   named = Set.of(lines.flat_map(line => lessons_in_line(line.1)))
+  aliyot = aliyot_of(lessons).filter(each => sheet.contains("{each.name}: {run_through}"))
   var ending = ""
+  for aliyah in aliyot {
+    ending.add("{aliyah.name} {aliyah.span} {aliyah.words.with_noun("word", "words")} ")
+  }
+
   for at, lesson in lessons {
     if named.has(at) {
       ending.add("Lesson {at + 1} {lesson.span} {lesson.words.with_noun("word", "words")} ")
@@ -232,8 +296,10 @@ pub fn expect_lesson_list(sheet: Str, lessons: [Lesson]) {
   }
 
   expect sheet.count("\nLesson ") == named.size
-  expect sheet.count("If you miss a step") == Int(not named.is_empty())
-  if not named.is_empty() {
+  expect sheet.lines().count(line => line.starts_with("A") and line.contains(" word"))
+    == aliyot.size
+  expect sheet.count("If you miss a step") == Int(not ending.is_empty())
+  if not ending.is_empty() {
     expect sheet.words().list().join(" ").contains(ending + "If you miss a step")
   }
 }
@@ -243,6 +309,73 @@ fn expect_marks_where_needed(rehearsal: Str, stages: [Stage]) {
   for lesson, stage in stages {
     expect marked.has(lesson) == (Int(stage) <= Int(Stage.unmarked))
   }
+}
+
+// `plan` has a row for each aliyah, with the first day on which the sheets run through it.
+pub fn Reading.expect_aliyah_table(self, overview: Str, lessons: [Lesson], sheets: Str) {
+  var rows = ""
+  for aliyah in aliyot_of(lessons) {
+    (first, last) = (aliyah.lessons[0] + 1, aliyah.lessons[0] + aliyah.lessons.size)
+    numbers = if first == last { "{first}" } else { "{first}-{last}" }
+    days = work_on(sheets).filter_map((day, lines) => {
+      if lines.any(line => line.1 == "{aliyah.name}: {run_through}") { day } else { none }
+    })
+
+    rows.add(
+      "{aliyah.name} {numbers} {aliyah.words} {@minutes_for(3 * aliyah.words)} {days.first() else "none"} "
+    )
+  }
+
+  heading = "Aliyah Lessons Words Minutes Next run-through"
+  words = overview.words().list().join(" ")
+  expect if rows.is_empty() {
+    not words.contains("Aliyah")
+  } else {
+    words.contains("{heading} {rows}Lesson Phrases")
+  }
+}
+
+// What a day without a rehearsal should have, given its lines for learning and reviewing. `idle`
+// has the days since each lesson was practiced.
+fn Reading.with_upkeep(
+  self,
+  learning: [(Int, Text)],
+  minutes: Int,
+  lessons: [Lesson],
+  stages: [Stage],
+  idle: [Int],
+) -> List<(Int, Text)> {
+  first_new = learning.find_where(line => line.1.ends_with(Stage.learn.title))
+  split = first_new.map(at => at + 1) else learning.size
+  var lines = copy learning[..split], refreshed = Set<Int>()
+  aliyot = aliyot_of(lessons)
+    .filter(aliyah => aliyah.lessons.all(at => stages[at].is_reviewed()))
+    .sorted_by(aliyah => (aliyah.lessons.map(at => -idle[at]).min() else 0, aliyah.lessons[0]))
+  run_throughs = aliyot.map(each => (@minutes_for(3 * each.words), "{each.name}: {run_through}"))
+  for at, aliyah in aliyot {
+    is_due = aliyah.lessons.any(lesson => idle[lesson] >= 7)
+    if is_due and lines.sum(line => line.0) + run_throughs[at].0 <= minutes {
+      lines.push(run_throughs[at])
+      refreshed.extend(aliyah.lessons)
+    }
+  }
+
+  early_by =
+    List.filled_by(lessons.size, at => (if stages[at] is :refresh { 7 } else { 14 }) - idle[at])
+  for at in List.filled_by(lessons.size, each => Int(each)).sorted_by(each => early_by[each]) {
+    needed = @minutes_for(5 * lessons[at].words)
+    is_due = stages[at].is_reviewed() and early_by[at] <= 0 and not refreshed.has(at)
+    if is_due and lines.sum(line => line.0) + needed <= minutes {
+      lines.push((needed, "Lesson {at + 1}: {Stage.refresh.title}"))
+    }
+  }
+
+  lines.extend(learning[split..])
+  if lines.is_empty() and run_throughs.first_where(line => line.0 <= minutes) is some(line) {
+    lines.push(line)
+  }
+
+  lines
 }
 
 // Checks each day of these sheets, and returns the warnings that she's owed.
@@ -255,6 +388,7 @@ pub fn Reading.check_days(
 ) -> List<Text> {
   work = work_on(sheets)
   var stages = List.filled_by(lessons.size, lesson => diary.stage_of(lesson))
+  var practiced = List.filled_by(lessons.size, lesson => diary.last_practiced(lesson))
   var is_late: Bool? = none
   var rehearsals =
     diary.rehearsals.count((day, said) => said == "done" and day >= @first_final_day())
@@ -265,13 +399,28 @@ pub fn Reading.check_days(
     expect lines.sum(line => line.0) <= @minutes_on(day)
     expect lines.count(line => line.1.starts_with("FINAL REHEARSAL"))
       == Int(@rehearsal_days().has(day))
+    learning = lines.filter(
+      line => not line.1.ends_with(Stage.refresh.title) and not line.1.ends_with(run_through)
+    )
+    expect lines
+      == if @rehearsal_days().has(day) {
+        learning
+      } else {
+        @with_upkeep(learning, @minutes_on(day), lessons, stages, practiced.map(last => day - last))
+      }
+
     morning = copy stages
     for (minutes, what) in lines {
       if what.starts_with("FINAL REHEARSAL") {
         expect minutes == @rehearsal_minutes()
         expect_marks_where_needed(what, morning)
-        is_late = is_late else morning.any(stage => stage is not :refresh)
+        is_late = is_late else morning.any(stage => not stage.is_reviewed())
         rehearsals += 1
+        continue
+      }
+
+      if aliyah_in_line(what, lessons) is some(aliyah) {
+        for at in aliyah.lessons { (stages[at], practiced[at]) = (Stage.later_refresh, day) }
         continue
       }
 
@@ -280,12 +429,12 @@ pub fn Reading.check_days(
       for_melodies = if stage is :learn { 180 * lesson.new_melodies } else { 0 }
       expect what == "Lesson {at + 1}: {stage.title}" and stages[at] == stage
       expect minutes == @minutes_for(lesson.words * stage.seconds + for_melodies)
-      stages[at] = stage.next()
+      (stages[at], practiced[at]) = (stage.next(), day)
     }
   }
 
   var warnings = List<Text>()
-  if is_late else stages.any(stage => stage is not :refresh) {
+  if is_late else stages.any(stage => not stage.is_reviewed()) {
     warnings.push(
       "She won't be ready before the {if is_late is none { "ceremony" } else { "next final rehearsal" }}."
     )
