@@ -842,6 +842,38 @@ test "however days are corrected, aliyot are run through only after their review
   })
 }
 
+// Drawn readings seldom have aliyot that compete for a short day, or a correction that matters.
+test "three aliyot keep the rules on long and short days, whichever lesson slips" with scenarios {
+  set_time_limit(120s)
+  drawn = tutor.Reading {
+    phrases: [
+      (12, 0, true),
+      (11, 0, true),
+      (4, 0, false),
+      (9, 0, true),
+      (12, 0, true),
+      (14, 0, true),
+      (13, 0, true),
+      (8, 0, true),
+    ],
+    weekly: [:long, :tiny, :off, :usual, :tiny, :short, :off],
+    exceptions: [],
+    speed: :usual,
+    extra_rehearsals: 2,
+    aliyot: [true, false, false, true, true, false, false, false],
+  }
+
+  first_aliyah = Remark.aliyah(0, false, none)
+  remarks = each<List<(DaysAgo, Remark)>>(
+    [],
+    [(0, :shaky(1)), (0, first_aliyah), (0, :aliyah(2, true, 1))],
+    [(2, first_aliyah), (1, first_aliyah), (0, first_aliyah), (3, :shaky(0))],
+    [(2, :aliyah(0, false, 0)), (3, :shaky(0)), (1, first_aliyah)],
+  )
+  followed = List.filled(each(12, 26), true)
+  with_folder(() => { _ = check_as_tutor(drawn, followed.size, remarks, followed) })
+}
+
 test "whenever she has rehearsed, only the final weeks' rehearsals are planned or counted" (
   drawn: tutor.Reading,
   days_left: tutor.DayNumber,
