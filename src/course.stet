@@ -49,7 +49,17 @@ pub spec fn Course.has_phrase(self, lesson: Lesson, name: Text) -> Bool {
   any at, phrase in @phrases { lesson.first <= at < lesson.end and phrase.name == name }
 }
 
+// What `phrase_names` returns, for the claims that can't suppose that it does return.
+pub spec fn Course.names_in(self, lesson: Lesson) -> [Text] {
+  if lesson.first <= lesson.end <= @phrases.size {
+    @phrases[lesson.first..lesson.end].map(phrase => phrase.name)
+  } else {
+    []
+  }
+}
+
 pub fn Course.phrase_names(self, lesson: Lesson) -> List<Text> {
+  claim result == @names_in(lesson)
   claim every name: Text { result.has(name) == @has_phrase(lesson, name) }
   claim result.size == lesson.end - lesson.first
   claim every at, phrase in @phrases {

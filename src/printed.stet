@@ -30,16 +30,22 @@ pub spec fn runs_through(line: SheetLesson, phrases: [Text]) -> Bool {
   line.title == steps.run_through_title and every phrase in phrases { line.phrases.has(phrase) }
 }
 
-// A run-through goes by its phrases alone, so its aliyah can be renamed or cut into other lessons.
-pub fn line_for(course: Course, task: Task) -> SheetLesson {
-  claim match task.work {
-    :lesson(index, step) => is_line_for(result, course.phrase_names(course.lessons[index]), step)
-    :run_through(aliyah) => result.title == steps.run_through_title and every phrase: Text {
-      result.phrases.has(phrase) == any index, lesson in course.lessons {
-        aliyah.has(index) and course.has_phrase(lesson, phrase)
+// The line has the task's title, and just the phrases of its lesson or its aliyah.
+pub spec fn stands_for(line: SheetLesson, course: Course, task: Task) -> Bool {
+  match task.work {
+    :lesson(index, step) =>
+      course.lessons.get(index) is some(lesson) and is_line_for(line, course.names_in(lesson), step)
+    :run_through(aliyah) => line.title == steps.run_through_title and every phrase: Text {
+      line.phrases.has(phrase) == any index, lesson in course.lessons {
+        aliyah.has(index) and course.names_in(lesson).has(phrase)
       }
     }
   }
+}
+
+// A run-through goes by its phrases alone, so its aliyah can be renamed or cut into other lessons.
+fn line_for(course: Course, task: Task) -> SheetLesson {
+  claim stands_for(result, course, task)
 
   match task.work {
     :lesson(index, step) => SheetLesson {
@@ -57,9 +63,12 @@ pub fn line_for(course: Course, task: Task) -> SheetLesson {
 
 pub fn sheet_for(course: Course, day: Day) -> DaySheet {
   // It has a line for each task, and no others.
-  claim every task in day.tasks { result.lessons.has(line_for(course, task)) }
+  claim every task in day.tasks {
+    any line in result.lessons { stands_for(line, course, task) }
+  }
+
   claim every line in result.lessons {
-    any task in day.tasks { line == line_for(course, task) }
+    any task in day.tasks { stands_for(line, course, task) }
   }
 
   claim result.has_rehearsal == (day.rehearsal is not none)

@@ -278,7 +278,7 @@ pub fn Progress.on_morning(self, course: Course, date: Date) -> Status {
 
   // Nor is any session left out, so a shaky one sends her back.
   claim every at, lesson in course.lessons {
-    is_step_after(@history(date), course.phrase_names(lesson), result.standings[at].step)
+    is_step_after(@history(date), course.names_in(lesson), result.standings[at].step)
   }
 
   var by_phrase = Map<Text, Standing>(), rehearsals_held: Size = 0
@@ -395,6 +395,14 @@ spec fn is_unmarked_on(day: Day, lesson: Int) -> Bool {
     or (day.rehearsal is some(rehearsal) and rehearsal.with_marks.all(each => each != lesson))
 }
 
+spec fn days_with(days: [Day], lesson: Int) -> Int {
+  days.count(day => schedule.has_lesson(day, lesson))
+}
+
+spec fn is_run_through_on(day: Day, lesson: Int) -> Bool {
+  any task in day.tasks { task.work is :run_through(aliyah) and aliyah.has(lesson) }
+}
+
 // Plans the days that are left, from her reports.
 pub fn Progress.plan(self, course: Course, today: Date) -> Plan {
   require today < course.ceremony
@@ -410,6 +418,20 @@ pub fn Progress.plan(self, course: Course, today: Date) -> Plan {
           if lesson.first <= position < lesson.end {
             @good_days_with_marks(phrase.name, open) + days_with_marks(result.days[..at], index)
               >= 2
+          }
+        }
+      }
+    }
+  }
+
+  // Nor is she asked to run through a phrase until it has had the five days that take it through
+  // its second review.
+  claim every at, day in result.days {
+    every index, lesson in course.lessons {
+      if is_run_through_on(day, index) {
+        every position, phrase in course.phrases {
+          if lesson.first <= position < lesson.end {
+            @good_days(phrase.name, open) + days_with(result.days[..at], index) >= 5
           }
         }
       }
@@ -437,6 +459,16 @@ pub fn Progress.plan(self, course: Course, today: Date) -> Plan {
     }
   } by {
     marks_come_first(status.standings, plan.days, at)
+  }
+
+  prove every at, day in plan.days {
+    every lesson in 0..course.lessons.size {
+      if is_run_through_on(day, lesson) {
+        Int(status.standings[lesson].step) + days_with(plan.days[..at], lesson) >= 5
+      }
+    }
+  } by {
+    reviews_come_first(status.standings, plan.days, at)
   }
 
   plan

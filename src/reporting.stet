@@ -13,7 +13,7 @@ import ./progress {
   DayReport, Outcome, Progress, RehearsalReport, Session, has_outcome, is_step_after,
 }
 import ./schedule { Day, Task }
-import ./steps { Step }
+import ./steps { Standing, Step }
 
 // `lesson` holds a position in the course's lessons.
 pub type Item = lesson(Size) | aliyah(Aliyah) | rehearsal
@@ -120,13 +120,15 @@ spec fn is_named(course: Course, items: [Item], phrase: Text) -> Bool {
   }
 }
 
+spec fn is_partly_shaky(report: DayReport?, phrases: [Text]) -> Bool {
+  any phrase in phrases { has_outcome(report, phrase, :shaky) }
+}
+
 // The lesson is in an aliyah that's named, and `before` has no part of it as shaky.
 spec fn is_run_through(course: Course, items: [Item], before: DayReport?, index: Int) -> Bool {
   course.lessons.get(index) is some(lesson)
     and any item in items { item is :aliyah(aliyah) and aliyah.has(index) }
-    and every phrase: Text {
-      if course.has_phrase(lesson, phrase) { not has_outcome(before, phrase, :shaky) }
-    }
+    and not is_partly_shaky(before, course.names_in(lesson))
 }
 
 // The phrase's lesson is named, itself or by its aliyah.
@@ -254,7 +256,9 @@ pub fn record(
 
   // An aliyah is never shaky, and naming one that's refused records nothing.
   claim if outcome is :shaky and items.any(item => item is :aliyah(_)) { fails }
-  claim if fails and not items.is_empty() { identical(progress, old progress) }
+  claim every date: Date {
+    if fails and not items.is_empty() { progress.days.get(date) == (old progress).days.get(date) }
+  }
 
   // A range leaves alone each day that has a report.
   claim every date: Date {
@@ -398,15 +402,40 @@ fn with_items(
   // missed counts as no step, so it keeps none.
   step = if outcome is :done { Step.refresh } else { none }
   run_through = lessons_run_through(course, named_aliyot, report)
-  set_outcomes(edit report, course, run_through, outcome, step)
   named = items.filter_map(item => if item is :lesson(index) { index } else { none })
+  prove every index: Size { named.has(index) == items.has(:lesson(index)) }
+  prove every phrase: Text {
+    is_in(course, named, phrase) == is_named(course, items, phrase)
+  }
+
+  prove every index: Size {
+    run_through.has(index) == is_run_through(course, items, progress.days.get(date), index)
+  }
+
+  prove every phrase: Text {
+    is_meant(course, items, progress.days.get(date), phrase)
+      == (is_in(course, named, phrase) or is_in(course, run_through, phrase))
+  }
+
+  set_outcomes(edit report, course, run_through, outcome, step)
   set_outcomes(edit report, course, named, outcome, none)
   report
 }
 
 // Lists the aliyot's lessons, apart from those that the report has as shaky, even in part.
 fn lessons_run_through(course: Course, named: [Aliyah], report: DayReport) -> List<Size> {
+  claim every index: Size {
+    result.has(index)
+      == (course.lessons.get(index) is some(lesson)
+        and any aliyah in named { aliyah.has(index) }
+        and not is_partly_shaky(report, course.names_in(lesson)))
+  }
+
   shaky = DayReport { sessions: report.sessions.filter(session => session.outcome is :shaky) }
+  prove every phrase: Text {
+    is_reported(shaky, phrase) == has_outcome(report, phrase, :shaky)
+  }
+
   named
     .flat_map(aliyah => aliyah.positions())
     .filter(index => not mentions_any(shaky, course.phrase_names(course.lessons[index])))
@@ -438,7 +467,8 @@ fn as_planned(progress: Progress, course: Course, sheets: Printed, date: Date) -
   }
 
   slot = try planning.slots_from(course, date).first_where(each => each.date == date)
-  day = schedule.plan_day(course, progress.on_morning(course, date).standings, slot)
+  morning = progress.on_morning(course, date).standings
+  day = schedule.plan_day(course, morning, slot)
   if sheets.days.get(date) is some(sheet) and sheet != printed.sheet_for(course, day) {
     fail Refusal {
       message: "the printed sheet for {date} is outdated. Name the lessons that she did",
@@ -447,8 +477,14 @@ fn as_planned(progress: Progress, course: Course, sheets: Printed, date: Date) -
 
   if not day.has_work() { return none }
 
-  prove if sheets.days.get(date) is some(sheet) {
-    every task in day.tasks { is_task_on(sheet, progress.history(date), course, task) }
+  prove every task in day.tasks {
+    if sheets.days.get(date) is some(sheet) {
+      is_task_on(sheet, progress.history(date), course, task)
+    }
+  } by {
+    if sheets.days.get(date) is some(sheet) {
+      task_is_on(sheet, progress.history(date), course, morning, task)
+    }
   }
 
   report = with_rest_done(progress.days.get(date) else DayReport {}, course, day)
@@ -470,7 +506,7 @@ spec fn is_new_task(course: Course, tasks: [Task], before: DayReport, session: S
     and every phrase in session.phrases { not is_reported(before, phrase) }
     and any task in tasks {
       session.step == task.step() and any index, lesson in course.lessons {
-        task.has(index) and session.phrases == course.phrase_names(lesson)
+        task.has(index) and session.phrases == course.names_in(lesson)
       }
     }
 }
@@ -574,6 +610,14 @@ fn set_session(edit report: DayReport, take new: Session) {
     }
   }
 
+  claim every phrase: Text {
+    if new.phrases.has(phrase) {
+      has_step(report, phrase, new.step)
+    } else {
+      not has_step(old report, phrase, Step.refresh) or has_step(report, phrase, Step.refresh)
+    }
+  }
+
   forget(edit report, new.phrases)
   report.sessions.push(new)
 }
@@ -595,12 +639,21 @@ fn forget(edit report: DayReport, phrases: [Text]) {
       or report.sessions.has(session)
   }
 
+  // No phrase's step is changed.
+  claim every session in report.sessions {
+    any was in old report.sessions {
+      session.step == was.step
+        and every name in session.phrases { was.phrases.has(name) and not phrases.has(name) }
+    }
+  }
+
   claim any phrase in phrases { is_reported(old report, phrase) }
     or every session in report.sessions { (old report).sessions.has(session) }
 
   for done, edit session in report.sessions {
     invariant every at, was in old report.sessions {
       report.sessions[at].outcome == was.outcome
+        and report.sessions[at].step == was.step
         and report.sessions[at].phrases
           == if at < done { was.phrases.filter(name => not phrases.has(name)) } else { was.phrases }
     }

@@ -71,7 +71,7 @@ pub fn can_run_through(aliyah: Aliyah, standings: [Standing]) -> Bool {
   standings[aliyah.first..aliyah.end].all(standing => standing.step.is_ready())
 }
 
-spec fn is_next_step(task: Task, standings: [Standing]) -> Bool {
+pub spec fn is_next_step(task: Task, standings: [Standing]) -> Bool {
   match task.work {
     :lesson(lesson, step) => lesson < standings.size and step == standings[lesson].step
     :run_through(aliyah) => is_reviewed(aliyah, standings)
@@ -301,10 +301,35 @@ pub fn advance(edit standings: List<Standing>, day: Day) {
     }
   }
 
-  for task in day.tasks {
-    for lesson in task.lessons() {
-      standings[lesson] = Standing { step: task.step().next(), last_practiced: day.date }
+  for done, task in day.tasks {
+    invariant if every each in day.tasks { is_next_step(each, old standings) } {
+      every lesson, was in old standings {
+        standings[lesson].step
+          == if any each in day.tasks[..done] { each.has(lesson) } {
+            was.step.next()
+          } else {
+            was.step
+          }
+      }
     }
+
+    complete(edit standings, task, day.date)
+  }
+}
+
+fn complete(edit standings: List<Standing>, task: Task, date: Date) {
+  claim standings.size == old standings.size
+  claim every lesson, was in old standings {
+    standings[lesson].step == if task.has(lesson) { task.step().next() } else { was.step }
+  }
+
+  lessons = task.lessons()
+  for done, lesson in lessons {
+    invariant every at, was in old standings {
+      standings[at].step == if lessons[..done].has(at) { task.step().next() } else { was.step }
+    }
+
+    standings[lesson] = Standing { step: task.step().next(), last_practiced: date }
   }
 }
 

@@ -38,6 +38,15 @@ proof fn marks_come_first(start: [Standing], days: [Day], at: Int) {
   }
 }
 
+proof fn reviews_come_first(start: [Standing], days: [Day], at: Int) {
+  require schedule.skips_no_step(start, days, at)
+  claim every lesson in 0..start.size {
+    if is_run_through_on(days[at], lesson) {
+      Int(start[lesson].step) + days_with(days[..at], lesson) >= 5
+    }
+  }
+}
+
 proof fn same_history(a: Progress, b: Progress, date: Date) {
   claim if a.days.keys().filter(day => day < date) == b.days.keys().filter(day => day < date)
       and every day: Date { day >= date or a.days.get(day) == b.days.get(day) } {

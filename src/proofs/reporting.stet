@@ -9,7 +9,42 @@ spec fn is_task_on(
 ) -> Bool {
   every index, lesson in course.lessons {
     if task.has(index) {
-      is_work_on(sheet, history, course.phrase_names(lesson), task.step())
+      is_work_on(sheet, history, course.names_in(lesson), task.step())
+    }
+  }
+}
+
+proof fn task_is_on(
+  sheet: DaySheet,
+  history: [(Date, Session)],
+  course: Course,
+  morning: [Standing],
+  task: Task,
+) {
+  require morning.size == course.lessons.size, schedule.is_next_step(task, morning)
+  require every at, lesson in course.lessons {
+    is_step_after(history, course.names_in(lesson), morning[at].step)
+  }
+
+  require any line in sheet.lessons { printed.stands_for(line, course, task) }
+  claim is_task_on(sheet, history, course, task)
+
+  match task.work {
+    :lesson(index, step) => {
+      prove is_step_on(sheet, history, course.names_in(course.lessons[index]), step)
+    }
+    :run_through(aliyah) => {
+      prove every index, lesson in course.lessons {
+        if aliyah.has(index) {
+          any line in sheet.lessons { printed.runs_through(line, course.names_in(lesson)) }
+        }
+      }
+
+      prove every index, lesson in course.lessons {
+        if aliyah.has(index) {
+          is_run_through_on(sheet, history, course.names_in(lesson), :refresh)
+        }
+      }
     }
   }
 }
