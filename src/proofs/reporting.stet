@@ -28,25 +28,6 @@ proof fn task_is_on(
 
   require any line in sheet.lessons { printed.stands_for(line, course, task) }
   claim is_task_on(sheet, history, course, task)
-
-  match task.work {
-    :lesson(index, step) => {
-      prove is_step_on(sheet, history, course.names_in(course.lessons[index]), step)
-    }
-    :run_through(aliyah) => {
-      prove every index, lesson in course.lessons {
-        if aliyah.has(index) {
-          any line in sheet.lessons { printed.runs_through(line, course.names_in(lesson)) }
-        }
-      }
-
-      prove every index, lesson in course.lessons {
-        if aliyah.has(index) {
-          is_run_through_on(sheet, history, course.names_in(lesson), :refresh)
-        }
-      }
-    }
-  }
 }
 
 // If the day's work is all on the sheet, so is all that's added by marking it as done.
