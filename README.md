@@ -1,6 +1,6 @@
 # leyn
 
-Divides a bat mitzvah Torah reading into daily practice. It cuts the reading into lessons, brings in new melodies gradually, spaces out reviews and keeps the last days for rehearsals. It prints weekly sheets and the date she should be ready, and replans from what she reports.
+Divides a bat mitzvah Torah reading into daily practice. It cuts the reading into lessons, brings in new melodies gradually, spaces out reviews, has her run through each aliyah once she knows it, and keeps the last days for rehearsals. It prints weekly sheets and the date she should be ready, and replans from what she reports.
 
 ## Running it
 
@@ -14,11 +14,13 @@ Build it with `stet release -o out/leyn`, and put out/ on your PATH. Each studen
     leyn shaky /tmp/maya 2 --on 2027-01-13 --today 2027-01-14    # lesson 2 needs another try
     leyn missed /tmp/maya --today 2027-01-14
 
-In real use, leave out `--today`, and today is the date in your time zone. `done` and `missed` can also name lessons, or `rehearsal`. To correct a report, give it again. A day with no report counts as missed.
+In real use, leave out `--today`, and today is the date in your time zone. `done` and `missed` can also name lessons, aliyot or `rehearsal`. To correct a report, give it again. A day with no report counts as missed.
 
 A lesson that's reported with its whole sheet counts only as the step on that sheet. If you correct an earlier day so that another step comes first, she goes back to that step, and the reply says which reports don't count. A lesson that you name counts as whichever step was next that day.
 
-`done` with no lessons is refused if a practice day's printed sheet is outdated, and then it records nothing, even for the rest of a range. Name the lessons that she did instead, by the numbers that `plan` shows now. A sheet is outdated if the day as now replanned has other lessons (going by their phrases) or other step titles, or has gained or lost a rehearsal, as can happen after a missed day or an edit to `reading.txt`. Order and minutes don't count, and a date that was never printed isn't checked.
+A run-through is recorded as its lessons, and counts only as a refresh, whether it's from a sheet or named, as in `leyn done dina Rishon 7`. Naming an aliyah leaves alone a lesson that's shaky that day, unless you name that lesson too. An aliyah that couldn't be run through that morning is refused, and so is `shaky` with an aliyah: name the shaky lessons.
+
+`done` with no lessons is refused if a practice day's printed sheet is outdated, and then it records nothing, even for the rest of a range. Name the lessons that she did instead, by the numbers that `plan` shows now. A sheet is outdated if the day as now replanned has other lessons or run-throughs (going by their phrases) or other step titles, or has gained or lost a rehearsal, as can happen after a missed day or an edit to `reading.txt`. Order, minutes and an aliyah's name don't count, and a date that was never printed isn't checked.
 
 The program can't know which paper she holds, so **the latest printing of each date counts**, even if it was only shown on the screen. Report what she has done before you reprint, and give her the new sheets. `plan` saves nothing.
 
@@ -39,10 +41,11 @@ The program can't know which paper she holds, so **the latest printing of each d
     break
     1:2a | 8 | revia, katon, etnachta
 
-`practice` gives weekdays and her minutes on each. A lesson can end only at a `break`. Each phrase needs a name of its own, which her reports go by, so don't reuse a name for other words. These lines are optional:
+`practice` gives weekdays and her minutes on each. A lesson can end only at a `break` or an aliyah. Each phrase needs a name of its own, which her reports go by, so don't reuse a name for other words. These lines are optional:
 
 | Line | Meaning |
 |-|-|
+| `aliyah: Sheni` | Begins an aliyah at the next phrase. A lesson always ends there. |
 | `off: 2027-02-14..2027-02-20` | No practice on this date or range. |
 | `on: 2027-03-12 45` | These minutes on this date or range, whatever the weekday. |
 | `knows: sof pasuk, etnachta` | Melodies that aren't new to her. |
@@ -50,6 +53,8 @@ The program can't know which paper she holds, so **the latest printing of each d
 | `lesson melodies: 1` | The most new melodies in a lesson, where the breaks allow. The default is 1. |
 | `rehearsals: 3` | The number of final rehearsals. The default is 3. |
 | `pace: 150%` | Scales all the times below, by 10% to 1000%. |
+
+If there are aliyot, the first has to come before the first phrase, and each needs a phrase and a name of its own, whatever its case. A name begins with a letter, has no spaces and isn't `rehearsal`. You can add aliyot at any time, and she keeps her progress. Print new sheets afterward.
 
 ## How it plans
 
@@ -63,6 +68,8 @@ The program can't know which paper she holds, so **the latest printing of each d
 
 She's ready when every lesson has had both reviews, and on track if that's before the first final rehearsal. A lesson with a new melody waits until the earlier such lessons are learned with marks.
 
+Once all of an aliyah's lessons have had both reviews, she can **run through** it, at 3 seconds a word and never in parts. That's the day's refresh for each of its lessons. It's due 7 days after its least recently practiced lesson was practiced. Those that are due and fit come after the day's one new lesson and before refreshing, with the longest wait first. A day that would be empty gets the first that fits, due or not, and a rehearsal day gets none. `plan` shows each aliyah's next run-through.
+
 The final rehearsals are of the whole reading, at 3 seconds a word. They belong in the **final weeks**, which are the 28 days before the ceremony, or 7 days for each rehearsal wanted if that's more. They take the last practice days there that are long enough, before anything else is planned. Any that don't fit are missing, and she's warned. Until the final weeks begin, that warning gives their first day.
 
 If she's behind, the rehearsals stay, and she uses the marks where she still needs them. Every sheet then has a warning, and says whether longer days would be enough.
@@ -72,17 +79,23 @@ If she's behind, the rehearsals stay, and she uses the marks where she still nee
 The proofs hold for any reading, calendar and reports. They start from the command line, the tutor's file and the saved files once those have been read, and they cover the commands that run to the end. They don't rule out a crash: indexes and overflow are checked at run time, and stop the program.
 
 **Lessons**
-- Proved: every word is in exactly one lesson, and a lesson ends only at a break or at the end of the reading. No two phrases share a name.
-- Only tested: reading the phrases, breaks, dates and settings from the tutor's file, and keeping lessons to their limits.
+- Proved: every word is in exactly one lesson, and a lesson ends only at a break, at an aliyah or at the end of the reading. No two phrases share a name.
+- Proved: no lesson goes past the beginning of an aliyah, and if there are aliyot, every lesson is in exactly one.
+- Only tested: reading the phrases, breaks, aliyot, dates and settings from the tutor's file, and keeping lessons to their limits.
 
 **Marks first**
-- Proved: a phrase is planned without marks, alone or in a rehearsal, only after two days with marks, which she reported as done or the plan has. A lesson that was named as done is taken to have had the marks if it still needed them.
+- Proved: a phrase is planned without marks, alone, in a run-through or in a rehearsal, only after two days with marks, which she reported as done or the plan has. A lesson that was named as done is taken to have had the marks if it still needed them.
 - Proved: each lesson's next step follows from all the sessions that she has reported up to today, in order. It has never taken more steps than any of its phrases has days reported as done, and a plan skips no step.
 - Only tested: how far back a shaky lesson goes, the spacing of reviews, the pacing of new melodies, which work a day takes first, and that a day is given work at all.
 
+**Run-throughs**
+- Proved: a run-through is planned only when each of its lessons has had both reviews by that morning, going by her reports and the plan's earlier days. Each of its phrases has then had at least five days.
+- Proved: a lesson that's done as part of an aliyah, named or on a remembered sheet, is kept as a refresh, and what's kept as a refresh moves no phrase that hasn't had both reviews.
+- Only tested: which run-throughs a day gets and in what order, that their lessons get no line of their own, and the table of aliyot. Without `aliyah` lines, the earlier tests' pages are unchanged.
+
 **Her minutes**
 - Proved: a plan has each practice day that's left, once, with the minutes that the calendar gives it. Today isn't one once it has a report.
-- Proved: each step and rehearsal gets the time that its words and new melodies take at her pace, rounded up and at least a minute. A day's times never add up to more than its minutes.
+- Proved: each step, run-through and rehearsal gets the time that its words and new melodies take at her pace, rounded up. A step or a rehearsal gets at least a minute. A day's times never add up to more than its minutes.
 - Only tested: that the seconds for a word or a melody are those given above.
 
 **Rehearsals and warnings**
@@ -95,12 +108,13 @@ The proofs hold for any reading, calendar and reports. They start from the comma
 **Her reports**
 - Proved: a report changes no other date's, and a range of two or more days changes no day that has one. `missed` with no lessons credits nothing.
 - Proved: naming lessons gives their phrases that outcome and credits nothing else, and the day's other reports stay. Lessons can be named for any one day from the start until today.
-- Proved: `done` with no lessons changes no outcome that she has already given for a lesson or a rehearsal. If the day has a remembered sheet, it credits only a rehearsal that's on it, and whole lessons that are on it at the step that her earlier reports make next. The report keeps that step, and never counts as a step with another title.
+- Proved: naming an aliyah does the same for each of its lessons that isn't shaky that day, even in part. It's refused if it couldn't be run through that morning, or with `shaky`, and then no report changes.
+- Proved: `done` with no lessons changes no outcome that she has already given for a lesson or a rehearsal. If the day has a remembered sheet, it credits only a rehearsal that's on it, and whole lessons that are on it, alone or in a run-through, at the step that her earlier reports make next. The report keeps that step, and never counts as a step with another title.
 - Only tested: that `done` with no lessons credits the whole of the day's sheet, and just that if it was never printed. That it's refused just when a sheet is outdated, and then records nothing. That none is outdated while she follows them. What the reply says was recorded. That without `--today`, today is the date where the user is.
 
 **Her files and her paper**
-- Proved: remembering a printing gives each of its days just the lessons, steps and rehearsal that were planned, and changes no other date's sheet.
+- Proved: remembering a printing gives each of its days just the lessons, steps, run-throughs and rehearsal that were planned, and changes no other date's sheet.
 - Proved: `plan` writes nothing, and `sheets` writes only printed.json. A command locks the folder before it writes, and saves before it gives its sheets or confirms a report.
-- Only tested: that the printed text matches the plan and what's remembered, that each sheet says where to find every lesson that its days name, that the files hold what was recorded and read back the same, and that a report or a printing is saved whole or not at all, through a crash or beside another command.
+- Only tested: that the printed text matches the plan and what's remembered, that each sheet says where to find every aliyah and lesson that its days name, that the files hold what was recorded and read back the same, and that a report or a printing is saved whole or not at all, through a crash or beside another command.
 
 src/tutor.tests checks the printed pages for drawn readings, calendars and reports against the rules on this page, and shares no code with the program.
