@@ -91,7 +91,7 @@ The proofs hold for any reading, calendar and reports. They start from the comma
 **Run-throughs**
 - Proved: a run-through is planned only when each of its lessons has had both reviews by that morning, going by her reports and the plan's earlier days. Each of its phrases has then had at least five days.
 - Proved: a lesson that's done as part of an aliyah, named or on a remembered sheet, is kept as a refresh, and what's kept as a refresh moves no phrase that hasn't had both reviews.
-- Only tested: which run-throughs a day gets and in what order, that their lessons get no line of their own, and the table of aliyot. Without `aliyah` lines, the earlier tests' pages are unchanged.
+- Only tested: which run-throughs a day gets and in what order, that their lessons get no line of their own, the table of aliyot, and that nothing changes without `aliyah` lines.
 
 **Her minutes**
 - Proved: a plan has each practice day that's left, once, with the minutes that the calendar gives it. Today isn't one once it has a report.

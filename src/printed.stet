@@ -72,6 +72,13 @@ pub fn sheet_for(course: Course, day: Day) -> DaySheet {
   }
 
   claim result.has_rehearsal == (day.rehearsal is not none)
+  claim every task in day.tasks {
+    every index, lesson in course.lessons {
+      if task.has(index) {
+        every phrase in course.names_in(lesson) { has_phrase(result, phrase) }
+      }
+    }
+  }
 
   lines = day.tasks.map(task => line_for(course, task))
   DaySheet { lessons: Set.of(lines), has_rehearsal: day.rehearsal is not none }
