@@ -1,8 +1,7 @@
 # Notes
 
 ## Open questions about the spec
-- **Should she be warned of an aliyah that's never run through?** One that's too long for her days is always skipped. We only show "none" in `plan`'s table, since being ready or late means what it did. The other choice is a note on her sheets.
-- **Does naming an aliyah replace a lesson that an earlier command named as done that day?** We take it to, since only a shaky lesson and one in the same command are excepted. That lesson then counts only as a refresh, which matters if an earlier day is corrected. The other choice is to leave it as a named lesson.
+- **Should a booked rehearsal that she misses be planned again?** We take it not to be, since it's one of those wanted and is reported like any other. She's warned that one is missing until she makes it up, or the tutor moves or removes its line. That warning keeps its words, "There's no day left", even if ordinary days are left that would do. The other choice is to plan one more on the last free day, which would change sheets that she already holds.
 
 ## Rules that must always hold
 1. Every word of my reading is in exactly one lesson.
@@ -19,6 +18,8 @@
 12. I'm never asked to run through an aliyah until all its lessons have had both reviews, and a run-through never counts as any step but a refresh.
 13. If there are aliyot, every lesson is in exactly one.
 14. Without `aliyah` lines, every plan, sheet and report is as it was before there were aliyot.
+15. Every booked date that my plan covers has a final rehearsal.
+16. Without `booked` lines, every plan, sheet and report is as it was before dates could be booked.
 
 ## Other rules
 - A lesson's number depends only on the phrases, the breaks, the aliyot, `knows` and the two lesson limits. Editing those can renumber lessons, but her progress stays with each phrase.
@@ -31,6 +32,7 @@
 - Each step is rounded up to whole minutes, and is never split across days. Nor is a rehearsal. One that fits no day gives a warning.
 - A day's time goes first to its rehearsal, then to lessons under way with the longest overdue first, then to one new lesson, then to the run-throughs that are due, then to refreshing, and then to more new lessons. Her sheet has them in that order. A rehearsal day has no refreshing and no run-through.
 - A lesson that was shaky needs both reviews again before its aliyah is run through.
+- An aliyah that's too long for her days is never run through. It only shows "none" in `plan`, with no warning.
 - An aliyah's wait goes by its lessons' own sessions and run-throughs. A final rehearsal doesn't shorten it.
 - Lessons start in the reading's order, but she may report any lesson on any day. A lesson moves at most one step a day.
 - Once today has a report, the plan starts tomorrow, and whatever she didn't report for today counts as missed.
@@ -40,13 +42,16 @@
 - Adding aliyot is an edit like any other. An empty day since her last report that it gives a run-through then needs a report, and `missed` will do.
 - A named lesson counts as whichever step is next, whatever her sheet had. The tutor who names it vouches for it.
 - An aliyah can be named for any day on whose morning its lessons had had both reviews, whatever that day's sheet or minutes. That holds for `missed` as for `done`.
-- Naming an aliyah replaces what earlier commands said of its lessons for that day, apart from a lesson that's shaky, even in part. The order of the names in a command doesn't matter.
+- Naming an aliyah replaces what earlier commands said of its lessons for that day, apart from a lesson that's shaky, even in part. A lesson that had been named as done then counts only as a refresh. The order of the names in a command doesn't matter.
 - A run-through on a printed sheet stays good if its aliyah is renamed or cut into other lessons. It isn't the same work as a refresh, even if the aliyah has only one lesson.
 - Reports that were saved without their step, by an earlier version, count as named lessons do.
 - A printing counts once it's saved, even if its output is then lost.
 - `missed` with no lessons erases that day's other reports. A range of dates leaves alone each day that has a report, and can't name lessons or aliyot. One from a date to itself is just that day, and not a range.
 - Reports for the future, or for before the start, are refused. `--today` ignores the reports after that date.
-- A rehearsal can be reported as done on any day from the first final rehearsal on, so a missed one can be made up. That's refused if her calendar has none. It stops counting if the ceremony is moved.
+- A booked date is one of the rehearsals wanted, even once it has passed, so the others' dates don't depend on whether she held it.
+- A `booked` line is checked against the whole file, even once its date has passed. A line that isn't a date, or repeats one, is refused as it's read. Of the others, the first in the file that's at fault is named.
+- Removing a `booked` line leaves a rehearsal that she held that day as done, and the plan then has one more on the last days.
+- A rehearsal can be reported as done on any day from the first final rehearsal on, booked or not, so a missed one can be made up. That's refused if her calendar has none. It stops counting if the ceremony is moved.
 - A rehearsal that was reported for a day before the final weeks stays on record, but isn't a final one. That goes by the tutor's file as it now stands, so changing `rehearsals` can change which ones count.
 - Once the rehearsals have begun, she's on track if she'll be ready before the next one, or before the ceremony if none is left.
 - If she won't be ready by the ceremony, the ready date assumes that she goes on with her usual week after it, and any `on` and `off` lines. There's no date if a step that's left fits none of her `practice` days, even if an `on` line would fit it.
