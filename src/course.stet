@@ -26,6 +26,7 @@ pub data Course {
   lessons: List<Lesson>,
   aliyot: List<Aliyah>,
   rehearsals: RehearsalCount,
+  booked: Set<Date>,  // Each has one of those rehearsals.
   pace: Pace,
 }
 

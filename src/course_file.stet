@@ -5,6 +5,7 @@ import ./aliyot
 import ./calendar { Calendar, Dates, Exception, Minutes }
 import ./course { Course, Pace, RehearsalCount }
 import ./lessons { Limits, Phrase, WordCount }
+import ./steps
 
 // The line is none for something that's missing from the whole file.
 pub data Mistake { line: Int? = none, message: Text }
@@ -26,6 +27,7 @@ type Draft {
   aliyah_keys: Set<Text> = Set(),
   limits: Limits = Limits {},
   rehearsals: RehearsalCount = 3,
+  booked_lines: Map<Date, Int> = Map(),  // In the file's order.
   pace: Pace = 100,
   settings_given: Set<Text> = Set(),
 }
@@ -66,7 +68,7 @@ pub fn parse(text: Str) -> Course {
 
   phrases = with_only_new_melodies(draft.phrases, draft.known_melodies)
   all_lessons = lessons.cut(phrases, draft.limits)
-  Course {
+  parsed = Course {
     student,
     reading,
     start,
@@ -77,7 +79,35 @@ pub fn parse(text: Str) -> Course {
     phrases,
     limits: draft.limits,
     rehearsals: draft.rehearsals,
+    booked: Set.of(draft.booked_lines.keys()),
     pace: draft.pace,
+  }
+
+  check_bookings(parsed, draft.booked_lines)
+  parsed
+}
+
+// This waits for the whole file, since almost any line can bear on a booked date.
+fn check_bookings(parsed: Course, booked_lines: Map<Date, Int>) {
+  first = parsed.final_weeks_start()
+  needed = steps.rehearsal_minutes(parsed)
+  for earlier, booking in booked_lines.entry_list() {
+    day = booking.key
+    message = if day < parsed.start {
+      "{day} is before the start, which is {parsed.start}"
+    } else if day < first {
+      "{day} is before the final weeks, which begin on {first}"
+    } else if day >= parsed.ceremony {
+      "{day} isn't before the ceremony, which is {parsed.ceremony}"
+    } else if parsed.calendar.minutes_on(day) < needed {
+      "{day} has to be a practice day of at least {needed.with_noun("minute", "minutes")} for the rehearsal"
+    } else if earlier >= parsed.rehearsals {
+      "more dates are booked than the {parsed.rehearsals.with_noun("rehearsal", "rehearsals")} wanted"
+    } else {
+      continue
+    }
+
+    fail Mistake { line: booking.value, message }
   }
 }
 
@@ -125,7 +155,13 @@ fn Draft.add_line(edit self, line: Str, line_number: Int) {
 
   setting = name.trim().lower_ascii()
   if setting == "aliyah" { return @add_aliyah(unicode.trim(value), line_number) }
+  if setting == "booked" { return @add_booking(date(unicode.trim(value)), line_number) }
   @add_setting(setting, unicode.trim(value))
+}
+
+fn Draft.add_booking(edit self, day: Date, line: Int) {
+  if @booked_lines.has(day) { fail Mistake { message: "{day} is already booked" } }
+  @booked_lines[day] = line
 }
 
 fn Draft.add_aliyah(edit self, name: Str, line: Int) {

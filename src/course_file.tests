@@ -115,6 +115,63 @@ test "a phrase whose name looks like an aliyah line is still a phrase" {
   expect read.phrases[0].name == "aliyah: A" and read.aliyot.is_empty()
 }
 
+// Her rehearsal takes 2 minutes, and her final weeks begin on February 13.
+const bookable = heading + "practice: Sun Mon Wed Thu Sat 20\na | 40 | x\n"
+
+test "dates can be booked in any order, from the final weeks' first day to the ceremony's eve" {
+  read = parse("Booked : 2027-03-12\n" + bookable + "booked:2027-02-13\non: 2027-03-12 2")
+  expect read.booked == Set.of([date("2027-02-13"), date("2027-03-12")])
+}
+
+test "a booked line has to have a single date" {
+  value = each(
+    "",
+    "Thu",
+    "2027-02-29",
+    "2027-03-01..2027-03-01",
+    "2027-03-01, 2027-03-03",
+    "2027-03-01 45",
+  )
+  expect mistake_in(bookable + "booked: {value}")
+    == "7: \"{value}\" isn't a date such as 2027-03-13"
+}
+
+table BadBooking | day: Str     | other_line: Str         | message: Str {
+  too_early      | "2027-02-12" | "on: 2027-02-12 20"     | "is before the final weeks, which begin on 2027-02-13"
+  unstarted      | "2027-01-09" | "rehearsals: 10"        | "is before the start, which is 2027-01-10"
+  ceremony       | "2027-03-13" | ""                      | "isn't before the ceremony, which is 2027-03-13"
+  too_late       | "9999-12-31" | ""                      | "isn't before the ceremony, which is 2027-03-13"
+  weekday        | "2027-02-26" | ""                      | "has to be a practice day of at least 2 minutes for the rehearsal"
+  day_off        | "2027-02-25" | "off: 2027-02-25"       | "has to be a practice day of at least 2 minutes for the rehearsal"
+  shortened      | "2027-02-25" | "on: 2027-02-25 1"      | "has to be a practice day of at least 2 minutes for the rehearsal"
+  more_words     | "2027-02-25" | "b | 361 | x"           | "has to be a practice day of at least 21 minutes for the rehearsal"
+  slower         | "2027-02-25" | "pace: 1000\nb | 1 | x" | "has to be a practice day of at least 21 minutes for the rehearsal"
+}
+
+test "a date that can't have a rehearsal is refused with its line, wherever that is" {
+  bad = each(BadBooking.all)
+  (booking, rest) = ("booked: {bad.day}\n", "{bookable}{bad.other_line}\n")
+  expect mistake_in(booking + rest) == "1: {bad.day} {bad.message}"
+  expect mistake_in(rest + booking) == "{rest.count("\n") + 1}: {bad.day} {bad.message}"
+}
+
+test "a later line can make room for a booked date" {
+  expect mistake_in(bookable + "booked: 2027-01-10\nrehearsals: 9") == "no mistake"
+  expect mistake_in(bookable + "off: 2027-02-25\nbooked: 2027-02-25\non: 2027-02-25 2")
+    == "no mistake"
+}
+
+test "a date can't be booked twice, nor more dates than there are rehearsals" {
+  four =
+    bookable + "booked: 2027-03-04\nbooked: 2027-03-03\nbooked: 2027-03-01\nbooked: 2027-02-25\n"
+  expect mistake_in(four + "rehearsals: 4") == "no mistake"
+  expect mistake_in(four) == "10: more dates are booked than the 3 rehearsals wanted"
+  expect mistake_in(four + "rehearsals: 1")
+    == "8: more dates are booked than the 1 rehearsal wanted"
+  expect mistake_in(four + "rehearsals: 5\nbooked: 2027-03-03")
+    == "12: 2027-03-03 is already booked"
+}
+
 test "no damage to a line makes it panic" (position: u8, inserted: Text) {
   for bad in Bad.all {
     at = Int(position) % (bad.line.size + 1)
