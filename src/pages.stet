@@ -28,7 +28,7 @@ pub fn outlook(course: Course, plan: Plan) -> Text {
   claim every warning in warnings(course, plan) { result.contains(warning_text(warning)) }
 
   var text = "Ceremony: {long_date(course.ceremony)}\nReady: {ready_date(plan)}\n"
-  text.add(paragraph("Final rehearsals: {rehearsal_dates(plan)}"))
+  text.add(paragraph("Final rehearsals: {rehearsal_dates(course, plan)}"))
   for warning in warnings(course, plan) { text.add(warning_text(warning)) }
   if not plan.is_on_track() { text.add("\n" + paragraph(remedy(course, plan.status))) }
   for note in notes(plan.status) { text.add("\n" + paragraph("Note: {note}")) }
@@ -45,8 +45,10 @@ fn ready_date(plan: Plan) -> Text {
   }
 }
 
-fn rehearsal_dates(plan: Plan) -> Text {
-  var parts = plan.days.filter(day => day.rehearsal is not none).map(day => short_date(day.date))
+fn rehearsal_dates(course: Course, plan: Plan) -> Text {
+  var parts = plan.days
+    .filter(day => day.rehearsal is not none)
+    .map(day => short_date(day.date) + if course.booked.has(day.date) { " (booked)" } else { "" })
   if plan.status.rehearsals_held > 0 { parts.insert(0, "{plan.status.rehearsals_held} done") }
   if parts.is_empty() { "none" } else { parts.join(", ") }
 }

@@ -43,13 +43,17 @@ fn rehearsal_needs(course: Course) -> Needs {
 
 pub fn slots_from(course: Course, from: Date) -> List<Slot> {
   days = course.calendar.practice_days(from, course.ceremony)
-  rehearsals.reserve(days, rehearsal_needs(course), course.rehearsals)
+
+  // A booked date that has passed is still one of those wanted, so the others stay where they were.
+  others = course.rehearsals - course.booked.size
+  rehearsals.reserve(days, rehearsal_needs(course), course.booked, others)
 }
 
-// From the first rehearsal on, the days that have one are just those that are long enough.
-spec fn has_rehearsals_last(days: [Day]) -> Bool {
+// From the first rehearsal that isn't booked on, the days that have one are just those that are
+// long enough.
+spec fn has_rehearsals_last(days: [Day], booked: Set<Date>) -> Bool {
   every at, day in days {
-    if day.rehearsal is some(rehearsal) {
+    if day.rehearsal is some(rehearsal) and not booked.has(day.date) {
       every later in days[at..] {
         (later.rehearsal is not none) == (later.allowed >= rehearsal.minutes)
       }
@@ -111,21 +115,33 @@ pub fn make(course: Course, status: Status) -> Plan {
     day.rehearsal is none or not course.is_before_final_weeks(day.date)
   }
 
-  // However far behind she is, she has as many rehearsals as the final weeks have room for.
-  claim result.days.count(day => day.rehearsal is not none) == min(
-    course.rehearsals,
-    result.days.count(
-      day => day.allowed >= steps.rehearsal_minutes(course)
-        and not course.is_before_final_weeks(day.date)
-    ),
-  )
+  // However far behind she is, each booked date that's left has a rehearsal. The tutor's file is
+  // refused if one couldn't.
+  claim every date in course.booked {
+    if status.date <= date < course.ceremony
+        and not course.is_before_final_weeks(date)
+        and course.calendar.minutes_on(date) >= steps.rehearsal_minutes(course) > 0 {
+      any day in result.days { day.date == date and day.rehearsal is not none }
+    }
+  }
 
-  // Each is full length, and they take the last days that are long enough.
+  // She also has as many of the others as the final weeks have room for.
+  claim result.days.count(day => day.rehearsal is not none and not course.booked.has(day.date))
+    == min(
+      course.rehearsals - course.booked.size,
+      result.days.count(
+        day => day.allowed >= steps.rehearsal_minutes(course)
+          and not course.is_before_final_weeks(day.date)
+          and not course.booked.has(day.date)
+      ),
+    )
+
+  // Each is full length, and the others take the last days that are long enough.
   claim every day in result.days {
     if day.rehearsal is some(rehearsal) { steps.is_time_for_rehearsal(rehearsal.minutes, course) }
   }
 
-  claim has_rehearsals_last(result.days)
+  claim has_rehearsals_last(result.days, course.booked)
 
   // She's told just how many are missing, and a plan that's short of one is never called on track.
   claim result.missing_rehearsals == max(
@@ -170,17 +186,25 @@ pub fn make(course: Course, status: Status) -> Plan {
   proof count_in_step(
     days,
     slots,
-    day => day.rehearsal is not none,
-    slot => slot.rehearsal_minutes is not none,
+    day => day.rehearsal is not none and not course.booked.has(day.date),
+    slot => rehearsals.is_unbooked_rehearsal(slot, course.booked),
   )
   proof count_in_step(
     days,
     practice_days,
-    day => day.allowed >= needs.minutes and not course.is_before_final_weeks(day.date),
-    day => needs.are_met_by(day),
+    day => day.allowed >= needs.minutes
+      and not course.is_before_final_weeks(day.date)
+      and not course.booked.has(day.date),
+    day => rehearsals.is_free(day, needs, course.booked),
   )
 
-  proof rehearsals_come_last(days, practice_days, needs, course.rehearsals)
+  proof rehearsals_come_last(
+    days,
+    practice_days,
+    needs,
+    course.booked,
+    course.rehearsals - course.booked.size,
+  )
   outlook = forecast(course, status.standings, days)
   proof no_marks_once_ready(status.standings, days)
   deadline = days.first_where(day => day.rehearsal is not none)?.date else course.ceremony

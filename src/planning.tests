@@ -60,6 +60,21 @@ test "any number of rehearsals can be asked for" {
   expect plan.days.all(day => day.rehearsal is not none) and plan.missing_rehearsals == wanted - 9
 }
 
+test "the other rehearsals take the last days that aren't booked, however many have passed" {
+  (days, from, expected) = each<(Str, Str, Str)>(
+    ("02-14", "01-10", "02-14 02-28 03-07"),
+    ("02-14", "02-15", "02-28 03-07"),
+    ("02-28", "01-10", "02-21 02-28 03-07"),
+    ("03-07 02-14", "01-10", "02-14 02-28 03-07"),
+    ("02-28 02-14 02-21", "01-10", "02-14 02-21 02-28"),
+    ("02-28 02-14 02-21", "03-01", ""),
+  )
+  lines = days.words().map(day => "booked: 2027-{day}\n").join("")
+  plan = fresh_plan(lines + sundays, from: "2027-{from}")
+  expect rehearsal_dates(plan).replace("2027-", "") == expected
+  expect plan.missing_rehearsals == 3 - expected.words().count()
+}
+
 test "the forecast stops at the end of the calendar" {
   set_time_limit(120s)
   expect fresh_plan("off: 2027-01-10..9999-12-31\n" + sundays).ready == :after_year_9999

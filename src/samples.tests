@@ -104,3 +104,22 @@ pub const dina: Str = """
   1:5b | 6 | sof pasuk | vayhi erev
 
   """
+
+// Her rehearsal takes 2 minutes, and her final weeks begin on February 13. `more_lines` begins at
+// line 6.
+pub fn pekudei(more_lines: Str, start: Str = "2027-02-07") -> Text {
+  "student: Tali\nreading: Pekudei\nstart: {start}\nceremony: 2027-03-13\n"
+    + "practice: Sun Mon Wed Thu 20\n{more_lines}\n"
+    + """
+      knows: etnachta, sof pasuk
+      aliyah: Shevii
+      40:28 | 6 | etnachta, sof pasuk | Vayasem
+      break
+      40:29a | 8 | etnachta
+      break
+      40:29b | 11 | sof pasuk
+      aliyah: Maftir
+      40:34 | 10 | etnachta, sof pasuk | Vayechas
+
+      """
+}

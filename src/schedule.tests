@@ -20,7 +20,7 @@ fn january(lines: Str, rehearsal_count: Int = 0) -> List<Text> {
   sample = course_with(lines)
   days = sample.calendar.practice_days(sample.start, date("2027-02-01"))
   needs = rehearsals.Needs { minutes: steps.rehearsal_minutes(sample), from: sample.start }
-  slots = rehearsals.reserve(days, needs, rehearsal_count)
+  slots = rehearsals.reserve(days, needs, Set(), rehearsal_count)
   start = List.filled(sample.lessons.size, Standing {})
   fill(sample, start, slots).filter(day => day.has_work()).map(describe)
 }

@@ -5,7 +5,8 @@ proof fn rehearsals_come_last(
   days: [Day],
   practice_days: [PracticeDay],
   needs: Needs,
-  wanted: Int,
+  booked: Set<Date>,
+  others: Int,
 ) {
   require days.size == practice_days.size
   require every at in 1..days.size { days[at - 1].date.day_number() < days[at].date.day_number() }
@@ -13,14 +14,14 @@ proof fn rehearsals_come_last(
     day.date == practice_days[at].date
       and day.allowed == practice_days[at].minutes
       and day.rehearsal?.minutes
-        == if rehearsals.is_rehearsal_day(practice_days, at, needs, wanted) {
+        == if rehearsals.is_rehearsal_day(practice_days, at, needs, booked, others) {
           needs.minutes
         } else {
           none
         }
   }
 
-  claim has_rehearsals_last(days)
+  claim has_rehearsals_last(days, booked)
 
   dates_follow_positions(days)
 }
