@@ -551,6 +551,7 @@ table Edit        | lines: Str {
   days_off        | "off: 2027-01-13..2027-01-17"
   more_days       | "practice: Tue Fri 20"
   more_rehearsals | "rehearsals: 33"
+  booking         | "booked: 2027-01-13\nrehearsals: 9"
 }
 
 fn edited_reading(edit_made: Edit) -> Text {
@@ -795,9 +796,11 @@ fn check_as_tutor(
   for sheet in printing.stdout.split_text("\u{c}") {
     tutor.expect_warnings(sheet, warnings)
     tutor.expect_lesson_list(sheet, lessons)
+    drawn.expect_rehearsal_list(sheet, diary, today)
   }
 
   drawn.expect_aliyah_table(overview.stdout, lessons, printing.stdout)
+  drawn.expect_rehearsal_list(overview.stdout, diary, today)
   tutor.expect_warnings(overview.stdout, warnings)
   if last_reply is some(reply) { tutor.expect_warnings(reply, warnings) }
   expect printing.exit_code == Int(not warnings.is_empty())
@@ -1727,5 +1730,50 @@ test "a rehearsal that she held stays done when its booking is removed" with sce
     write_file("tali/reading.txt", samples.pekudei(""))
     expect run_on("02-26", "plan tali").stdout
       .contains("Final rehearsals: 1 done, Mon 8 Mar, Wed 10 Mar, Thu 11 Mar\n")
+  })
+}
+
+test "one more date can be booked just if it's free, long enough, in the final weeks and wanted" (
+  drawn: tutor.Reading,
+  days_left: tutor.DayNumber,
+  season: Season,
+) with scenarios {
+  (day, booked) = (Season.eve.day - days_left, drawn.booked_days())
+  is_allowed =
+    drawn.can_rehearse_on(day) and not booked.has(day) and booked.size <= drawn.extra_rehearsals
+  with_folder(() => {
+    write_file("maya/reading.txt", drawn.file() + "booked: {tutor.date_of(day)}")
+    result = run_command("plan maya --today {tutor.date_of(season.day)}")
+    expect if is_allowed {
+      result.stderr == ""
+    } else {
+      result.exit_code == 2 and result.stderr.contains("line {drawn.file().count("\n") + 1}: ")
+    }
+  })
+}
+
+// Drawn reports seldom take her past a booked date.
+test "the days between booked rehearsals keep the rules, whether she holds the first or not"
+    with scenarios {
+  set_time_limit(120s)
+  drawn = tutor.Reading {
+    phrases: [(12, 1, true), (5, 2, false), (7, 0, true)],
+    weekly: [:usual, :usual, :off, :usual, :tiny, :short, :off],
+    exceptions: [],
+    speed: :usual,
+    extra_rehearsals: 3,
+    aliyot: [true, false, true, false, false, false, false, false],
+    bookings: [9, 0],
+  }
+
+  expect drawn.booked_days().map(tutor.date_of) == ["2027-03-01", "2027-02-14"]
+  (remarks, warnings) = each<(List<(DaysAgo, Remark)>, Int)>(
+    ([], 0),
+    ([(3, :rehearsal(false))], 1),
+    ([(3, :day_missed), (4, :rehearsal(true)), (1, :rehearsal(true))], 0),
+  )
+  followed = List.filled(38, true)
+  with_folder(() => {
+    expect check_as_tutor(drawn, followed.size, remarks, followed) == warnings
   })
 }

@@ -220,9 +220,16 @@ test "whatever came before, no sheet is outdated while she follows them" (
   weekly: [DayLength; 7],
   earlier: List<(EarlyDay, u8, Outcome)>,
   visits: List<(Stretch, Bool)>,
+  bookings: List<u8>?,
 ) {
   var sample = course_with(phrases_pqr + phrase_s + lessons_with(["b", "a", "c", "a"]))
   for index, minutes in weekly { sample.calendar.weekly[index] = minutes }
+  bookable = sample.calendar.practice_days(sample.final_weeks_start(), sample.ceremony)
+    .filter(day => day.minutes >= steps.rehearsal_minutes(sample))
+  for pick in (bookings else []).first_items(min(sample.rehearsals, bookable.size)) {
+    sample.booked.add(bookable[Int(pick) % bookable.size].date)
+  }
+
   var saved = Progress {}, sheets = Printed {}, today = date("2027-01-16")
   saved.days[today] = DayReport {}
   for (offset, phrase, outcome) in earlier {

@@ -41,6 +41,7 @@ type Words = Int where 1 <= it <= 14
 type Few = Int where 0 <= it <= 3
 type Several = Int where 0 <= it <= 9
 type Phrases = List<(Words, Few, Bool)> where 1 <= it.size <= 8
+type Bookings = List<DayNumber> where it.size <= 4
 type Exceptions = List<(DayNumber, Few, Length)> where it.size <= 4
 
 pub data Reading {
@@ -52,6 +53,9 @@ pub data Reading {
   extra_rehearsals: Several,
   // The phrases that begin one. There are none unless the first does.
   aliyot: [Bool; 8] = [false; 8],
+  // Each picks one of the days that could have a rehearsal. It's optional so that drawn readings
+  // often have none.
+  bookings: Bookings? = none,
 }
 
 fn Reading.aliyah_at(self, phrase: Int) -> Text? {
@@ -79,6 +83,7 @@ fn days_covered(back: Int, more: Int) -> (Int, Int) {
 pub fn Reading.file(self) -> Text {
   var text = "student: Maya\nreading: Genesis\nstart: {date_of(0)}\nceremony: {date_of(ceremony)}\n"
   text.add("pace: {@speed.percent}%\nrehearsals: {@extra_rehearsals + 1}\nknows: m0\n")
+  for day in @booked_days() { text.add("booked: {date_of(day)}\n") }
   for at, length in @weekly {
     if length is not :off { text.add("practice: {weekdays[at]} {length.minutes}\n") }
   }
@@ -114,12 +119,46 @@ fn Reading.rehearsal_minutes(self) -> Int { @minutes_for(3 * @phrases.sum(phrase
 // This may be before the start.
 fn Reading.first_final_day(self) -> Int { ceremony - max(28, 7 * (@extra_rehearsals + 1)) }
 
+pub fn Reading.can_rehearse_on(self, day: Int) -> Bool {
+  day >= @first_final_day() and @minutes_on(day) >= @rehearsal_minutes()
+}
+
+fn Reading.possible_days(self) -> List<Int> {
+  List.filled_by(ceremony, day => Int(day)).filter(day => @can_rehearse_on(day))
+}
+
+// They're in the order that they were drawn.
+pub fn Reading.booked_days(self) -> List<Int> {
+  picks = @bookings else return []
+  days = @possible_days()
+  if days.is_empty() { return [] }
+  copy Set.of(picks.map(pick => days[pick % days.size])).keys().first_items(@extra_rehearsals + 1)
+}
+
 // These go by the whole calendar, and so can't depend on how far behind she is.
 fn Reading.rehearsal_days(self) -> List<Int> {
-  days = List.filled_by(ceremony, day => Int(day))
-  copy days
-    .filter(day => day >= @first_final_day() and @minutes_on(day) >= @rehearsal_minutes())
-    .last_items(@extra_rehearsals + 1)
+  var days = @booked_days()
+  for day in reverse @possible_days() {
+    if days.size <= @extra_rehearsals { days.push_unique(day) }
+  }
+
+  days.sorted()
+}
+
+fn Reading.rehearsals_held(self, diary: Diary) -> Int {
+  diary.rehearsals.count((day, said) => said == "done" and day >= @first_final_day())
+}
+
+pub fn Reading.expect_rehearsal_list(self, page: Str, diary: Diary, today: Int) {
+  held = @rehearsals_held(diary)
+  var parts: List<Text> = if held > 0 { ["{held} done"] } else { [] }
+  for day in @rehearsal_days().filter(each => diary.is_ahead(each, today)) {
+    parts.push(if @booked_days().has(day) { "{name_of(day)} (booked)" } else { name_of(day) })
+  }
+
+  list = page.cut_text("\nFinal rehearsals: ").1 else panic("it lists the rehearsals")
+  expect list.cut_text("\n\n").0.trim().replace("\n", " ")
+    == if parts.is_empty() { "none" } else { parts.join(", ") }
 }
 
 pub fn Reading.have_rehearsals_begun(self, day: Int) -> Bool {
@@ -178,6 +217,10 @@ pub data Diary {
   lessons: Map<(Int, Int), Text> = Map(),
   rehearsals: Map<Int, Text> = Map(),
   titles: Map<(Int, Int), Text> = Map(),  // The step, where her word was for a sheet or an aliyah.
+}
+
+fn Diary.is_ahead(self, day: Int, today: Int) -> Bool {
+  day > today or (day == today and not @days.has(day))
 }
 
 // Notes that she did all that these sheets have for the day.
@@ -390,11 +433,9 @@ pub fn Reading.check_days(
   var stages = List.filled_by(lessons.size, lesson => diary.stage_of(lesson))
   var practiced = List.filled_by(lessons.size, lesson => diary.last_practiced(lesson))
   var is_late: Bool? = none
-  var rehearsals =
-    diary.rehearsals.count((day, said) => said == "done" and day >= @first_final_day())
+  var rehearsals = @rehearsals_held(diary)
   for day in 0..ceremony {
-    is_ahead = day > today or (day == today and not diary.days.has(day))
-    expect work.has(name_of(day)) == (is_ahead and @minutes_on(day) > 0)
+    expect work.has(name_of(day)) == (diary.is_ahead(day, today) and @minutes_on(day) > 0)
     lines = work.get(name_of(day)) else continue
     expect lines.sum(line => line.0) <= @minutes_on(day)
     expect lines.count(line => line.1.starts_with("FINAL REHEARSAL"))
