@@ -49,6 +49,16 @@ pub fn parse(text: Str) -> Course {
   // Reports go by these names, so a report on one lesson is never a report on another.
   claim if succeeds { has_distinct_names(result.phrases) }
 
+  // Each booked date can have one of the rehearsals wanted.
+  claim if succeeds { result.booked.size <= result.rehearsals }
+  claim if succeeds {
+    every day in result.booked {
+      result.start <= day < result.ceremony
+        and not result.is_before_final_weeks(day)
+        and result.calendar.minutes_on(day) >= steps.rehearsal_minutes(result) > 0
+    }
+  }
+
   var draft = Draft {}
   for index, line in text.trim_prefix("\u{feff}").lines() {
     draft.add_line(unicode.trim(line.replace("\t", " ")), index + 1) catch mistake {

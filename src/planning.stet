@@ -136,6 +136,9 @@ pub fn make(course: Course, status: Status) -> Plan {
       ),
     )
 
+  // A booked rehearsal is never an extra one.
+  claim result.days.count(day => day.rehearsal is not none) <= course.rehearsals
+
   // Each is full length, and the others take the last days that are long enough.
   claim every day in result.days {
     if day.rehearsal is some(rehearsal) { steps.is_time_for_rehearsal(rehearsal.minutes, course) }
@@ -205,6 +208,7 @@ pub fn make(course: Course, status: Status) -> Plan {
     course.booked,
     course.rehearsals - course.booked.size,
   )
+  proof one_rehearsal_per_booking(days, course.booked)
   outlook = forecast(course, status.standings, days)
   proof no_marks_once_ready(status.standings, days)
   deadline = days.first_where(day => day.rehearsal is not none)?.date else course.ceremony

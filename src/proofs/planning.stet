@@ -26,6 +26,16 @@ proof fn rehearsals_come_last(
   dates_follow_positions(days)
 }
 
+// No two days share a date, so each booked date accounts for one rehearsal at most.
+proof fn one_rehearsal_per_booking(days: [Day], booked: Set<Date>) {
+  require every at in 1..days.size { days[at - 1].date.day_number() < days[at].date.day_number() }
+  claim days.count(day => day.rehearsal is not none)
+    <= days.count(day => day.rehearsal is not none and not booked.has(day.date)) + booked.size
+
+  dates_follow_positions(days)
+  pigeonhole(days.filter(day => booked.has(day.date)), day => day.date, booked.keys())
+}
+
 proof fn dates_follow_positions(days: [Day]) {
   require every at in 1..days.size { days[at - 1].date.day_number() < days[at].date.day_number() }
   claim every later, day in days {
