@@ -1,0 +1,36 @@
+#!/bin/sh
+# Runs each command on a reading as long as the whole Torah, with 3,360 rehearsals booked over ten
+# years.
+set -eu
+
+# Runs a command that should print a plan with a warning.
+expect_behind() {
+  code=0
+  "$PROGRAM" "$@" || code=$?
+  [ "$code" = 1 ]
+}
+
+mkdir all
+{
+  printf 'student: Maya\nreading: The whole Torah\nstart: 2027-01-01\nceremony: 2037-01-10\n'
+  printf 'practice: Sun Mon Tue Wed Thu Fri Sat 1260\npace: 30\nrehearsals: 3362\n'
+  awk 'BEGIN {
+    for (year = 2036; year >= 2027; year--)
+      for (month = 1; month <= 12; month++)
+        for (day = 1; day <= 28; day++) printf "booked: %d-%02d-%02d\n", year, month, day
+    for (i = 1; i <= 20000; i++) printf "p%d | 4 | m%d\nbreak\n", i, i % 27
+  }'
+} > all/reading.txt
+
+expect_behind plan all --today 2027-01-01 > plan
+[ "$(grep -o '(booked)' plan | wc -l)" -eq 3360 ]
+tr '\n' ' ' < plan | grep -q 'Sun 28 Dec (booked), Thu 8 Jan, Fri 9 Jan  WARNING'
+
+expect_behind sheets all --weeks 5 --today 2027-01-01 > sheets
+[ "$(grep -c 'FINAL REHEARSAL' sheets)" = 28 ]
+
+"$PROGRAM" done all --on 2027-01-01..2027-01-31 --today 2027-01-31 > report
+grep -q '^Final rehearsals: 28 done, Mon 1 Feb (booked)' report
+"$PROGRAM" shaky all 1 --today 2027-02-01 > /dev/null
+"$PROGRAM" missed all rehearsal --today 2027-02-01 > report
+grep -q 'no day left for 1 final rehearsal of the 3362 wanted' report
