@@ -52,9 +52,12 @@ The program can't know which paper she holds, so **the latest printing of each d
 | `lesson words: 12` | The most words in a lesson, where the breaks allow. The default is 12. |
 | `lesson melodies: 1` | The most new melodies in a lesson, where the breaks allow. The default is 1. |
 | `rehearsals: 3` | The number of final rehearsals. The default is 3. |
+| `booked: 2027-02-25` | One of the final rehearsals is on this date, as when the sanctuary is booked. Give a line for each date, in any order. |
 | `pace: 150%` | Scales all the times below, by 10% to 1000%. |
 
 If there are aliyot, the first has to come before the first phrase, and each needs a phrase and a name of its own, whatever its case. A name begins with a letter, has no spaces and isn't `rehearsal`. You can add aliyot at any time, and she keeps her progress. Print new sheets afterward.
+
+A booked date has to be in the final weeks, not before the start, and a practice day that's long enough for the rehearsal. An `on` line can make it one. No date can be booked twice, nor more dates than `rehearsals`. She keeps her progress if you add or remove one, but print new sheets.
 
 ## How it plans
 
@@ -70,7 +73,9 @@ She's ready when every lesson has had both reviews, and on track if that's befor
 
 Once all of an aliyah's lessons have had both reviews, she can **run through** it, at 3 seconds a word and never in parts. That's the day's refresh for each of its lessons. It's due 7 days after its least recently practiced lesson was practiced. Those that are due and fit come after the day's one new lesson and before refreshing, with the longest wait first. A day that would be empty gets the first that fits, due or not, and a rehearsal day gets none. `plan` shows each aliyah's next run-through.
 
-The final rehearsals are of the whole reading, at 3 seconds a word. They belong in the **final weeks**, which are the 28 days before the ceremony, or 7 days for each rehearsal wanted if that's more. They take the last practice days there that are long enough, before anything else is planned. Any that don't fit are missing, and she's warned. Until the final weeks begin, that warning gives their first day.
+The final rehearsals are of the whole reading, at 3 seconds a word. They belong in the **final weeks**, which are the 28 days before the ceremony, or 7 days for each rehearsal wanted if that's more. They're placed before anything else is planned. Each booked date gets one, and the others take the last practice days there that are long enough and not booked. Any that don't fit are missing, and she's warned. Until the final weeks begin, that warning gives their first day.
+
+A booked rehearsal is marked "(booked)" in the list of final rehearsals. It may be the first, and so the one that she should be ready for. The days between rehearsals are ordinary days. If she misses one, booked or not, no other is planned in its place, and she's warned until she makes it up and reports `done FOLDER rehearsal`.
 
 If she's behind, the rehearsals stay, and she uses the marks where she still needs them. Every sheet then has a warning, and says whether longer days would be enough.
 
@@ -99,11 +104,14 @@ The proofs hold for any reading, calendar and reports. They start from the comma
 - Only tested: that the seconds for a word or a melody are those given above.
 
 **Rehearsals and warnings**
-- Proved: however far behind she is, a plan has all the rehearsals wanted, or one on each day left in the final weeks that's long enough. They're full length, and take the last such days. None is before the final weeks.
+- Proved: a tutor's file is accepted only if each booked date is a practice day in the final weeks that's long enough, and not before the start. However far behind she is, each such date that's left has a rehearsal.
+- Proved: a plan also has all the rehearsals wanted that aren't booked, or one on each unbooked day left in the final weeks that's long enough. Those take the last such days.
+- Proved: a plan never has more rehearsals than are wanted. Each is full length, and none is before the final weeks.
 - Proved: the number that's missing is the number wanted, less those planned and those that she reported as done for this ceremony, on a day in its final weeks.
 - Proved: she's called late just when the plan doesn't finish every lesson's second review before the next rehearsal, or before the ceremony if there's none. If she isn't, no rehearsal needs the marks. A ready date before the ceremony is the first day that leaves her ready.
 - Proved: the text for `plan` and `sheets` begins with a heading that has a warning if she's late and another if a rehearsal is missing, and their exit code is then 1.
 - Only tested: the warnings' wording, that they're also on each later sheet and in the reply to a report, a ready date after the ceremony, the advice, and that `done rehearsal` is refused before the first final rehearsal.
+- Only tested: reading the `booked` lines, that a good one is accepted, the line that a refusal names, the list of final rehearsals, and that nothing changes without `booked` lines.
 
 **Her reports**
 - Proved: a report changes no other date's, and a range of two or more days changes no day that has one. `missed` with no lessons credits nothing.
