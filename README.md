@@ -81,7 +81,9 @@ If she's behind, the rehearsals stay, and she uses the marks where she still nee
 
 ## What's proved, and what's tested
 
-The proofs hold for any reading, calendar and reports. They start from the command line, the tutor's file and the saved files once those have been read, and they cover the commands that run to the end. They don't rule out a crash: indexes and overflow are checked at run time, and stop the program.
+The proofs hold for any reading, calendar and reports. They don't cover reading the command line, the tutor's file or the saved files. Nor do they rule out a crash: indexes and overflow are checked at run time, and stop the program.
+
+**The proofs leave a gap when the tutor joins or splits lessons.** Of the phrases that were reported as one lesson, only those furthest behind change step. So a phrase that was reported shaky can still count as ready and be run through, and correcting one half of a split lesson can set the other half back. The rules below don't prevent either, and REVIEWS.md has an example of each.
 
 **Lessons**
 - Proved: every word is in exactly one lesson, and a lesson ends only at a break, at an aliyah or at the end of the reading. No two phrases share a name.
@@ -90,12 +92,12 @@ The proofs hold for any reading, calendar and reports. They start from the comma
 
 **Marks first**
 - Proved: a phrase is planned without marks, alone, in a run-through or in a rehearsal, only after two days with marks, which she reported as done or the plan has. A lesson that was named as done is taken to have had the marks if it still needed them.
-- Proved: each lesson's next step follows from all the sessions that she has reported up to today, in order. It has never taken more steps than any of its phrases has days reported as done, and a plan skips no step.
+- Proved: each lesson's next step is worked out from all her reports up to today, in order. For each step that it has taken, each of its phrases has a day reported as done. A plan skips no step.
 - Only tested: how far back a shaky lesson goes, the spacing of reviews, the pacing of new melodies, which work a day takes first, and that a day is given work at all.
 
 **Run-throughs**
 - Proved: a run-through is planned only when each of its lessons has had both reviews by that morning, going by her reports and the plan's earlier days. Each of its phrases has then had at least five days.
-- Proved: a lesson that's done as part of an aliyah, named or on a remembered sheet, is kept as a refresh, and what's kept as a refresh moves no phrase that hasn't had both reviews.
+- Proved: a run-through, whether named or from a remembered sheet, is recorded as a refresh of its lessons. It never stands in for learning or for a review.
 - Only tested: which run-throughs a day gets and in what order, that their lessons get no line of their own, the table of aliyot, and that nothing changes without `aliyah` lines.
 
 **Her minutes**
@@ -105,19 +107,20 @@ The proofs hold for any reading, calendar and reports. They start from the comma
 
 **Rehearsals and warnings**
 - Proved: a tutor's file is accepted only if each booked date is a practice day in the final weeks that's long enough, and not before the start. However far behind she is, each such date that's left has a rehearsal.
-- Proved: a plan also has all the rehearsals wanted that aren't booked, or one on each unbooked day left in the final weeks that's long enough. Those take the last such days.
-- Proved: a plan never has more rehearsals than are wanted. Each is full length, and none is before the final weeks.
-- Proved: the number that's missing is the number wanted, less those planned and those that she reported as done for this ceremony, on a day in its final weeks.
+- Proved: the other rehearsals take the last practice days in the final weeks that are long enough and not booked. If too few such days are left, each gets one.
+- Proved: no more rehearsals are planned than are wanted, though any that she has already held may be on top of those. Each is full length, and none is before the final weeks.
+- Proved: the number that's missing is the number wanted, less those planned and those held. Any that she reported as done for this ceremony in its final weeks counts as held, so an extra one can hide a planned one that she misses.
 - Proved: she's called late just when the plan doesn't finish every lesson's second review before the next rehearsal, or before the ceremony if there's none. If she isn't, no rehearsal needs the marks. A ready date before the ceremony is the first day that leaves her ready.
 - Proved: the text for `plan` and `sheets` begins with a heading that has a warning if she's late and another if a rehearsal is missing, and their exit code is then 1.
 - Only tested: the warnings' wording, that they're also on each later sheet and in the reply to a report, a ready date after the ceremony, the advice, and that `done rehearsal` is refused before the first final rehearsal.
 - Only tested: reading the `booked` lines, that a good one is accepted, the line that a refusal names, the list of final rehearsals, and that nothing changes without `booked` lines.
 
 **Her reports**
-- Proved: a report changes no other date's, and a range of two or more days changes no day that has one. `missed` with no lessons credits nothing.
-- Proved: naming lessons gives their phrases that outcome and credits nothing else, and the day's other reports stay. Lessons can be named for any one day from the start until today.
+- Proved: a report changes nothing that's recorded for another date, though a correction can change what later reports count for. A range of two or more days changes no day that already has a report. `missed` with no lessons credits nothing.
+- Proved: naming lessons records that outcome for their phrases and no others, and the day's other reports stay. Lessons can be named for any one day from the start until today.
 - Proved: naming an aliyah does the same for each of its lessons that isn't shaky that day, even in part. It's refused if it couldn't be run through that morning, or with `shaky`, and then no report changes.
-- Proved: `done` with no lessons changes no outcome that she has already given for a lesson or a rehearsal. If the day has a remembered sheet, it credits only a rehearsal that's on it, and whole lessons that are on it, alone or in a run-through, at the step that her earlier reports make next. The report keeps that step, and never counts as a step with another title.
+- Proved: `done` with no lessons changes no outcome that she has already given for a lesson or a rehearsal.
+- Proved: if the day has a remembered sheet, `done` with no lessons credits only the rehearsal, lessons and run-throughs on it. Each lesson's printed step has to be her next one, and it never counts later as a step with another title.
 - Only tested: that `done` with no lessons credits the whole of the day's sheet, and just that if it was never printed. That it's refused just when a sheet is outdated, and then records nothing. That none is outdated while she follows them. What the reply says was recorded. That without `--today`, today is the date where the user is.
 
 **Her files and her paper**
