@@ -1777,3 +1777,81 @@ test "the days between booked rehearsals keep the rules, whether she holds the f
     expect check_as_tutor(drawn, followed.size, remarks, followed) == warnings
   })
 }
+
+// Tali has these lines between her two phrases, and has followed the plan through `last`.
+fn with_two_phrases(between: Str, last: Str, scene: fn()) {
+  with_folder(() => {
+    write_file("tali/reading.txt", samples.two_phrases(between))
+    expect run_on(last, "done tali --on 2027-01-10..2027-{last}").exit_code == 0
+    scene()
+  })
+}
+
+const break_and_booking: Str = "break\nbooked: 2027-02-25"
+
+test "a booked rehearsal that she misses is planned again, until she makes it up" with scenarios {
+  with_two_phrases(break_and_booking, "02-24", () => {
+    expect run_on("02-25", "missed tali") == CommandResult {
+      stdout: """
+        Thu 25 Feb: missed
+        Unless all went as the sheet said, print new sheets.
+
+        Ceremony: Sat 13 Mar 2027
+        Ready: now
+        Final rehearsals: Tue 9 Mar, Wed 10 Mar, Thu 11 Mar
+
+        """,
+    }
+
+    expect run_on("02-28", "done tali rehearsal") == CommandResult {
+      stdout: """
+        Sun 28 Feb: rehearsal done
+        Unless all went as the sheet said, print new sheets.
+
+        Ceremony: Sat 13 Mar 2027
+        Ready: now
+        Final rehearsals: 1 done, Wed 10 Mar, Thu 11 Mar
+
+        """,
+    }
+  })
+}
+
+test "a booked rehearsal is planned again if it's unreported, or the ceremony has moved"
+    with scenarios {
+  with_two_phrases(break_and_booking, "02-24", () => {
+    expect run_on("02-25", "plan tali").stdout
+      .contains("Final rehearsals: Thu 25 Feb (booked), Wed 10 Mar, Thu 11 Mar\n")
+    expect run_on("02-26", "plan tali").stdout
+      .contains("Final rehearsals: Tue 9 Mar, Wed 10 Mar, Thu 11 Mar\n")
+
+    expect run_on("02-25", "done tali").exit_code == 0
+    write_file("tali/reading.txt", samples.two_phrases(break_and_booking).replace("03-13", "03-20"))
+    moved = run_on("02-26", "plan tali")
+    expect moved.stdout.contains("Final rehearsals: Tue 16 Mar, Wed 17 Mar, Thu 18 Mar\n")
+    expect moved.exit_code == 0
+  })
+}
+
+test "a printed day is outdated if it gains or loses a rehearsal that's planned again"
+    with scenarios {
+  with_two_phrases(break_and_booking, "02-24", () => {
+    (before, after) = each(("done", "missed"), ("missed", "done"))
+    expect run_on("02-25", "{before} tali rehearsal").exit_code == 0
+    expect run_on("02-25", "sheets tali").stderr == ""
+    expect run_on("02-25", "{after} tali rehearsal").exit_code == 0
+    expect run_on("03-11", "done tali --on 2027-02-26..2027-03-11") == outdated("03-09")
+
+    expect run_on("02-25", "sheets tali").exit_code == 0
+    expect run_on("03-11", "done tali --on 2027-02-26..2027-03-11").stdout
+      .ends_with("Final rehearsals: 3 done\n")
+  })
+}
+
+test "a day that has only a rehearsal that's planned again needs a report" with scenarios {
+  with_two_phrases(break_and_booking, "02-24", () => {
+    expect run_on("02-25", "missed tali").exit_code == 0
+    expect run_on("03-08", "done tali --on 2027-02-26..2027-03-08").exit_code == 0
+    expect run_on("03-10", "done tali").stderr.contains("2027-03-09 has no report")
+  })
+}

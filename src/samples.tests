@@ -123,3 +123,9 @@ pub fn pekudei(more_lines: Str, start: Str = "2027-02-07") -> Text {
 
       """
 }
+
+// Tali's phrases a and b, which are one lesson unless `between` has a break.
+pub fn two_phrases(between: Str) -> Text {
+  "student: Tali\nreading: Test\nstart: 2027-01-10\nceremony: 2027-03-13\n"
+    + "practice: Sun Mon Tue Wed Thu 30\na | 8 | etnachta\n{between}\nb | 8 | katon\n"
+}
