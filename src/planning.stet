@@ -77,6 +77,13 @@ spec fn before_rehearsals(days: [Day]) -> [Day] {
   days[..days.find_where(day => day.rehearsal is not none) else days.size]
 }
 
+// It's a practice day in the final weeks, and long enough for a rehearsal.
+spec fn could_have_rehearsal(course: Course, date: Date) -> Bool {
+  date < course.ceremony
+    and not course.is_before_final_weeks(date)
+    and course.calendar.minutes_on(date) >= steps.rehearsal_minutes(course) > 0
+}
+
 pub fn make(course: Course, status: Status) -> Plan {
   claim result.status == status
 
@@ -157,6 +164,17 @@ pub fn make(course: Course, status: Status) -> Plan {
   claim if result.is_on_track() {
     status.rehearsals_held + result.days.count(day => day.rehearsal is not none)
       >= course.rehearsals
+  }
+
+  // She's short of one only if every day left that could have one does. The tutor's file is refused
+  // unless each booked date could.
+  claim if result.missing_rehearsals > 0
+      and every date in course.booked { could_have_rehearsal(course, date) } {
+    every date: Date {
+      if status.date <= date and could_have_rehearsal(course, date) {
+        any day in result.days { day.date == date and day.rehearsal is not none }
+      }
+    }
   }
 
   // She's called late just when she won't be ready for the next rehearsal, or else the ceremony.

@@ -433,13 +433,17 @@ pub fn Reading.check_days(
   var stages = List.filled_by(lessons.size, lesson => diary.stage_of(lesson))
   var practiced = List.filled_by(lessons.size, lesson => diary.last_practiced(lesson))
   var is_late: Bool? = none
-  var rehearsals = @rehearsals_held(diary)
+  var rehearsals = @rehearsals_held(diary), spare_days = List<Text>()
   for day in 0..ceremony {
     expect work.has(name_of(day)) == (diary.is_ahead(day, today) and @minutes_on(day) > 0)
     lines = work.get(name_of(day)) else continue
     expect lines.sum(line => line.0) <= @minutes_on(day)
     expect lines.count(line => line.1.starts_with("FINAL REHEARSAL"))
       == Int(@rehearsal_days().has(day))
+    if @can_rehearse_on(day) and not lines.any(line => line.1.starts_with("FINAL REHEARSAL")) {
+      spare_days.push(name_of(day))
+    }
+
     learning = lines.filter(
       line => not line.1.ends_with(Stage.refresh.title) and not line.1.ends_with(run_through)
     )
@@ -483,6 +487,7 @@ pub fn Reading.check_days(
 
   missing = @extra_rehearsals + 1 - rehearsals
   if missing > 0 {
+    expect spare_days == []
     first = @first_final_day()
     warnings.push(
       "There's no day left for {missing} final rehearsal{if missing == 1 { "" } else { "s" }} "
