@@ -1,7 +1,7 @@
 # Notes
 
 ## Open questions about the spec
-- **Should a booked rehearsal that she misses be planned again?** We take it not to be, since it's one of those wanted and is reported like any other. She's warned that one is missing until she makes it up, or the tutor moves or removes its line. That warning keeps its words, "There's no day left", even if ordinary days are left that would do. The other choice is to plan one more on the last free day, which would change sheets that she already holds.
+None.
 
 ## Rules that must always hold
 1. Every word of my reading is in exactly one lesson.
@@ -20,6 +20,7 @@
 14. Without `aliyah` lines, every plan, sheet and report is as it was before there were aliyot.
 15. Every booked date that my plan covers has a final rehearsal.
 16. Without `booked` lines, every plan, sheet and report is as it was before dates could be booked.
+17. I'm short of a final rehearsal only if every day left that could have one does.
 
 ## Other rules
 - A lesson's number depends only on the phrases, the breaks, the aliyot, `knows` and the two lesson limits. Editing those can renumber lessons, but her progress stays with each phrase.
@@ -48,7 +49,7 @@
 - A printing counts once it's saved, even if its output is then lost.
 - `missed` with no lessons erases that day's other reports. A range of dates leaves alone each day that has a report, and can't name lessons or aliyot. One from a date to itself is just that day, and not a range.
 - Reports for the future, or for before the start, are refused. `--today` ignores the reports after that date.
-- A booked date is one of the rehearsals wanted, even once it has passed, so the others' dates don't depend on whether she held it.
+- A booked date has passed as soon as it has any report. If that names only a lesson, another rehearsal is planned until the booked one is reported too.
 - A `booked` line is checked against the whole file, even once its date has passed. A line that isn't a date, or repeats one, is refused as it's read. Of the others, the first in the file that's at fault is named.
 - Removing a `booked` line leaves a rehearsal that she held that day as done, and the plan then has one more on the last days.
 - A rehearsal can be reported as done on any day from the first final rehearsal on, booked or not, so a missed one can be made up. That's refused if her calendar has none. It stops counting if the ceremony is moved.

@@ -75,7 +75,9 @@ Once all of an aliyah's lessons have had both reviews, she can **run through** i
 
 The final rehearsals are of the whole reading, at 3 seconds a word. They belong in the **final weeks**, which are the 28 days before the ceremony, or 7 days for each rehearsal wanted if that's more. They're placed before anything else is planned. Each booked date gets one, and the others take the last practice days there that are long enough and not booked. Any that don't fit are missing, and she's warned. Until the final weeks begin, that warning gives their first day.
 
-A booked rehearsal is marked "(booked)" in the list of final rehearsals. It may be the first, and so the one that she should be ready for. The days between rehearsals are ordinary days. If she misses one, booked or not, no other is planned in its place, and she's warned until she makes it up and reports `done FOLDER rehearsal`.
+A booked rehearsal is marked "(booked)" in the list of final rehearsals. It may be the first, and so the one that she should be ready for. The days between rehearsals are ordinary days.
+
+Once a booked date has passed without a rehearsal that counts, one more goes on the last free day, without "(booked)". That covers a day that's missed or unreported, and a ceremony that has moved. Any final rehearsal that she holds makes one up, so the extra ones are the booked dates that have passed, less the final rehearsals held, and never fewer than none. Print new sheets, since a printed day that gains or loses one is outdated. If no day is left for a rehearsal that she missed, booked or not, she's warned until she makes it up and reports `done FOLDER rehearsal`.
 
 If she's behind, the rehearsals stay, and she uses the marks where she still needs them. Every sheet then has a warning, and says whether longer days would be enough.
 
@@ -107,7 +109,8 @@ The proofs hold for any reading, calendar and reports. They don't cover reading 
 
 **Rehearsals and warnings**
 - Proved: a tutor's file is accepted only if each booked date is a practice day in the final weeks that's long enough, and not before the start. However far behind she is, each such date that's left has a rehearsal.
-- Proved: the other rehearsals take the last practice days in the final weeks that are long enough and not booked. If too few such days are left, each gets one.
+- Proved: the other rehearsals take the last practice days in the final weeks that are long enough and not booked. They include one for each booked date that has passed, less the final rehearsals held. If too few such days are left, each gets one.
+- Proved: she's short of a final rehearsal only if every day left that could have one does.
 - Proved: no more rehearsals are planned than are wanted, though any that she has already held may be on top of those. Each is full length, and none is before the final weeks.
 - Proved: the number that's missing is the number wanted, less those planned and those held. Any that she reported as done for this ceremony in its final weeks counts as held, so an extra one can hide a planned one that she misses.
 - Proved: she's called late just when the plan doesn't finish every lesson's second review before the next rehearsal, or before the ceremony if there's none. If she isn't, no rehearsal needs the marks. A ready date before the ceremony is the first day that leaves her ready.

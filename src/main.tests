@@ -1687,20 +1687,25 @@ fn with_booking(scene: fn()) {
   })
 }
 
-test "rehearsals can be reported from a booked one on, and a missed one is a warning until it's made up"
+test "rehearsals can be reported from a booked one on, and a missed one is planned until it's made up"
     with scenarios {
   with_booking(() => {
     expect run_on("02-24", "done tali rehearsal")
       == refused("the final rehearsals haven't begun by 2027-02-24")
     expect run_on("02-25", "done tali rehearsal").stdout
       .ends_with("Final rehearsals: 1 done, Wed 10 Mar, Thu 11 Mar\n")
-    expect run_on("02-25", "missed tali rehearsal").stdout.contains("""
+    expect run_on("02-25", "missed tali rehearsal").stdout
+      .ends_with("Final rehearsals: Mon 8 Mar, Wed 10 Mar, Thu 11 Mar\n")
+    expect run_on("02-26", "plan tali").exit_code == 0
+
+    // Once that day has gone by too, she's warned.
+    expect run_on("03-09", "plan tali").stdout.contains("""
       Final rehearsals: Wed 10 Mar, Thu 11 Mar
 
       WARNING: There's no day left for 1 final rehearsal of the 3 wanted.
       """)
 
-    expect run_on("02-26", "plan tali").exit_code == 1
+    expect run_on("03-09", "plan tali").exit_code == 1
     expect run_on("02-26", "done tali rehearsal").stdout
       .ends_with("Final rehearsals: 1 done, Wed 10 Mar, Thu 11 Mar\n")
     expect run_on("02-26", "plan tali").exit_code == 0
@@ -1767,14 +1772,14 @@ test "the days between booked rehearsals keep the rules, whether she holds the f
   }
 
   expect drawn.booked_days().map(tutor.date_of) == ["2027-03-01", "2027-02-14"]
-  (remarks, warnings) = each<(List<(DaysAgo, Remark)>, Int)>(
-    ([], 0),
-    ([(3, :rehearsal(false))], 1),
-    ([(3, :day_missed), (4, :rehearsal(true)), (1, :rehearsal(true))], 0),
+  remarks = each<List<(DaysAgo, Remark)>>(
+    [],
+    [(3, :rehearsal(false))],
+    [(3, :day_missed), (4, :rehearsal(true)), (1, :rehearsal(true))],
   )
   followed = List.filled(38, true)
   with_folder(() => {
-    expect check_as_tutor(drawn, followed.size, remarks, followed) == warnings
+    expect check_as_tutor(drawn, followed.size, remarks, followed) == 0
   })
 }
 

@@ -41,11 +41,17 @@ fn rehearsal_needs(course: Course) -> Needs {
   Needs { minutes: steps.rehearsal_minutes(course), from: course.final_weeks_start() }
 }
 
-pub fn slots_from(course: Course, from: Date) -> List<Slot> {
-  days = course.calendar.practice_days(from, course.ceremony)
+// The number of rehearsals for days that aren't booked. Each booked date before `from` adds one,
+// unless a final rehearsal that she held, on any day, makes it up.
+fn unbooked_rehearsals(course: Course, from: Date, held: Size) -> Int {
+  passed = course.booked.count(date => date < from)
+  course.rehearsals - course.booked.size + max(passed - held, 0)
+}
 
-  // A booked date that has passed is still one of those wanted, so the others stay where they were.
-  others = course.rehearsals - course.booked.size
+// `held` is the number of final rehearsals that she held before `from`.
+pub fn slots_from(course: Course, from: Date, held: Size) -> List<Slot> {
+  days = course.calendar.practice_days(from, course.ceremony)
+  others = unbooked_rehearsals(course, from, held)
   rehearsals.reserve(days, rehearsal_needs(course), course.booked, others)
 }
 
@@ -132,10 +138,12 @@ pub fn make(course: Course, status: Status) -> Plan {
     }
   }
 
-  // She also has as many of the others as the final weeks have room for.
+  // She also has as many of the others as the final weeks have room for. They include one for each
+  // booked date that has passed, less the rehearsals that she held.
+  spec lost = max(course.booked.count(date => date < status.date) - status.rehearsals_held, 0)
   claim result.days.count(day => day.rehearsal is not none and not course.booked.has(day.date))
     == min(
-      course.rehearsals - course.booked.size,
+      course.rehearsals - course.booked.size + lost,
       result.days.count(
         day => day.allowed >= steps.rehearsal_minutes(course)
           and not course.is_before_final_weeks(day.date)
@@ -200,7 +208,7 @@ pub fn make(course: Course, status: Status) -> Plan {
   // The lessons that it says will still need marks are just those that will.
   claim schedule.lists_unlearned(result.unlearned, status.standings, result.days)
 
-  slots = slots_from(course, status.date)
+  slots = slots_from(course, status.date, status.rehearsals_held)
   days = schedule.fill(course, status.standings, slots)
   spec needs = rehearsal_needs(course)
   spec practice_days = course.calendar.practice_days(status.date, course.ceremony)
@@ -224,9 +232,14 @@ pub fn make(course: Course, status: Status) -> Plan {
     practice_days,
     needs,
     course.booked,
-    course.rehearsals - course.booked.size,
+    course.rehearsals - course.booked.size + lost,
   )
-  proof one_rehearsal_per_booking(days, course.booked)
+  proof one_rehearsal_per_booking(days, course.booked, status.date)
+  proof short_only_of_days(course, status, days, needs.minutes)
+  prove every date in course.booked {
+    if status.date <= date and could_have_rehearsal(course, date) { has_rehearsal_on(days, date) }
+  }
+
   outlook = forecast(course, status.standings, days)
   proof no_marks_once_ready(status.standings, days)
   deadline = days.first_where(day => day.rehearsal is not none)?.date else course.ceremony

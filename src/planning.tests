@@ -60,14 +60,16 @@ test "any number of rehearsals can be asked for" {
   expect plan.days.all(day => day.rehearsal is not none) and plan.missing_rehearsals == wanted - 9
 }
 
-test "the other rehearsals take the last days that aren't booked, however many have passed" {
+test "the last days that aren't booked take the others, and one for each booking that's lost" {
   (days, from, expected) = each<(Str, Str, Str)>(
     ("02-14", "01-10", "02-14 02-28 03-07"),
-    ("02-14", "02-15", "02-28 03-07"),
+    ("02-14", "02-15", "02-21 02-28 03-07"),
+    ("02-14", "02-22", "02-28 03-07"),
     ("02-28", "01-10", "02-21 02-28 03-07"),
     ("03-07 02-14", "01-10", "02-14 02-28 03-07"),
     ("02-28 02-14 02-21", "01-10", "02-14 02-21 02-28"),
-    ("02-28 02-14 02-21", "03-01", ""),
+    ("02-28 02-14 02-21", "03-01", "03-07"),
+    ("02-28 02-14 02-21", "03-08", ""),
   )
   lines = days.words().map(day => "booked: 2027-{day}\n").join("")
   plan = fresh_plan(lines + sundays, from: "2027-{from}")

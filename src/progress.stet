@@ -353,8 +353,9 @@ pub fn Progress.uncounted(self, dates: Dates) -> List<(Date, Session)> {
 pub fn Progress.unreported_before(self, course: Course, date: Date) -> List<Date> {
   last = @days.keys().filter(each => each < date).max()
   from = if last is some(reported) { max(day_after(reported), course.start) } else { course.start }
-  slots = planning.slots_from(course, from).filter(slot => slot.date < date)
-  days = schedule.fill(course, @on_morning(course, from).standings, slots)
+  morning = @on_morning(course, from)
+  slots = planning.slots_from(course, from, morning.rehearsals_held)
+  days = schedule.fill(course, morning.standings, slots.filter(slot => slot.date < date))
   days.filter(day => day.has_work()).map(day => day.date)
 }
 

@@ -1,5 +1,5 @@
-// Sets time aside for the final rehearsals before anything else is planned. Nothing here knows her
-// progress, so falling behind can't move or remove one.
+// Sets time aside for the final rehearsals before anything else is planned. Nothing here knows how
+// her lessons are going, so falling behind can't move or remove one.
 import time { Date }
 import ./calendar { Minutes, PracticeDay }
 

@@ -443,7 +443,7 @@ fn lessons_run_through(course: Course, named: [Aliyah], report: DayReport) -> Li
 
 // An early rehearsal doesn't count, or it would hide the loss of a final rehearsal.
 fn is_rehearsal_time(course: Course, date: Date) -> Bool {
-  planning.slots_from(course, course.start)
+  planning.slots_from(course, course.start, held: 0)
     .any(slot => slot.rehearsal_minutes is not none and slot.date <= date)
 }
 
@@ -466,9 +466,10 @@ fn as_planned(progress: Progress, course: Course, sheets: Printed, date: Date) -
     }
   }
 
-  slot = try planning.slots_from(course, date).first_where(each => each.date == date)
-  morning = progress.on_morning(course, date).standings
-  day = schedule.plan_day(course, morning, slot)
+  morning = progress.on_morning(course, date)
+  slots = planning.slots_from(course, date, morning.rehearsals_held)
+  slot = try slots.first_where(each => each.date == date)
+  day = schedule.plan_day(course, morning.standings, slot)
   if sheets.days.get(date) is some(sheet) and sheet != printed.sheet_for(course, day) {
     fail Refusal {
       message: "the printed sheet for {date} is outdated. Name the lessons that she did",
@@ -483,7 +484,7 @@ fn as_planned(progress: Progress, course: Course, sheets: Printed, date: Date) -
     }
   } by {
     if sheets.days.get(date) is some(sheet) {
-      task_is_on(sheet, progress.history(date), course, morning, task)
+      task_is_on(sheet, progress.history(date), course, morning.standings, task)
     }
   }
 

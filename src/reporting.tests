@@ -253,6 +253,32 @@ test "whatever came before, no sheet is outdated while she follows them" (
   }
 }
 
+type FinalDay = Int where 0 <= it < 28
+
+// Any of the final days may be booked, and she has rehearsed on any of those that have passed.
+test "whichever booked rehearsals she has lost, following the sheets outdates none" (
+  booked: [FinalDay?; 4],
+  held: [FinalDay?; 2],
+  days_passed: FinalDay,
+) {
+  var sample = course_with("practice: Sun Mon Tue Wed Thu Fri Sat 20\nrehearsals: 4\n" + phrase_s)
+  days = sample.final_weeks_start().through(date("2027-03-12"))
+  sample.booked = Set.of(booked[..].filter_map(each => each).map(at => days[at]))
+  var saved = Progress {}, sheets = Printed {}
+  for day in sample.start.through(days[days_passed]) { saved.days[day] = DayReport {} }
+  for at in held[..].filter_map(each => each) {
+    saved.days[days[min(at, days_passed)]] = DayReport {
+      rehearsal: RehearsalReport { ceremony: sample.ceremony, was_held: true },
+    }
+  }
+
+  whole = Dates { first: sample.start, last: date("2027-03-12") }
+  plan = saved.plan(sample, days[days_passed])
+  sheets.remember(sample, plan.days)
+  _ = record(edit saved, sample, sheets, whole.last, whole, :done, [])
+  expect saved.plan(sample, whole.last).missing_rehearsals == plan.missing_rehearsals
+}
+
 // Once its two lessons have had their reviews, it's run through on each practice day.
 const one_aliyah = "aliyah: A\np | 6 | a\nbreak\nq | 6 | a\nbreak\nr | 6 | a\n"
 

@@ -135,14 +135,20 @@ pub fn Reading.booked_days(self) -> List<Int> {
   copy Set.of(picks.map(pick => days[pick % days.size])).keys().first_items(@extra_rehearsals + 1)
 }
 
-// These go by the whole calendar, and so can't depend on how far behind she is.
-fn Reading.rehearsal_days(self) -> List<Int> {
+// These go by the whole calendar, and so can't depend on how far behind she is. `lost` more are
+// planned than are wanted.
+fn Reading.rehearsal_days(self, lost: Int) -> List<Int> {
   var days = @booked_days()
   for day in reverse @possible_days() {
-    if days.size <= @extra_rehearsals { days.push_unique(day) }
+    if days.size <= @extra_rehearsals + lost { days.push_unique(day) }
   }
 
   days.sorted()
+}
+
+// The booked dates that have passed, less the final rehearsals held, and never fewer than none.
+fn Reading.rehearsals_lost(self, diary: Diary, today: Int) -> Int {
+  max(@booked_days().count(day => not diary.is_ahead(day, today)) - @rehearsals_held(diary), 0)
 }
 
 fn Reading.rehearsals_held(self, diary: Diary) -> Int {
@@ -152,7 +158,8 @@ fn Reading.rehearsals_held(self, diary: Diary) -> Int {
 pub fn Reading.expect_rehearsal_list(self, page: Str, diary: Diary, today: Int) {
   held = @rehearsals_held(diary)
   var parts: List<Text> = if held > 0 { ["{held} done"] } else { [] }
-  for day in @rehearsal_days().filter(each => diary.is_ahead(each, today)) {
+  days = @rehearsal_days(@rehearsals_lost(diary, today))
+  for day in days.filter(each => diary.is_ahead(each, today)) {
     parts.push(if @booked_days().has(day) { "{name_of(day)} (booked)" } else { name_of(day) })
   }
 
@@ -162,7 +169,7 @@ pub fn Reading.expect_rehearsal_list(self, page: Str, diary: Diary, today: Int) 
 }
 
 pub fn Reading.have_rehearsals_begun(self, day: Int) -> Bool {
-  @rehearsal_days().any(each => each <= day)
+  @rehearsal_days(lost: 0).any(each => each <= day)
 }
 
 pub data Lesson { span: Text, words: Int, new_melodies: Int, aliyah: Text? }
@@ -432,6 +439,7 @@ pub fn Reading.check_days(
   work = work_on(sheets)
   var stages = List.filled_by(lessons.size, lesson => diary.stage_of(lesson))
   var practiced = List.filled_by(lessons.size, lesson => diary.last_practiced(lesson))
+  rehearsal_days = @rehearsal_days(@rehearsals_lost(diary, today))
   var is_late: Bool? = none
   var rehearsals = @rehearsals_held(diary), spare_days = List<Text>()
   for day in 0..ceremony {
@@ -439,7 +447,7 @@ pub fn Reading.check_days(
     lines = work.get(name_of(day)) else continue
     expect lines.sum(line => line.0) <= @minutes_on(day)
     expect lines.count(line => line.1.starts_with("FINAL REHEARSAL"))
-      == Int(@rehearsal_days().has(day))
+      == Int(rehearsal_days.has(day))
     if @can_rehearse_on(day) and not lines.any(line => line.1.starts_with("FINAL REHEARSAL")) {
       spare_days.push(name_of(day))
     }
@@ -448,7 +456,7 @@ pub fn Reading.check_days(
       line => not line.1.ends_with(Stage.refresh.title) and not line.1.ends_with(run_through)
     )
     expect lines
-      == if @rehearsal_days().has(day) {
+      == if rehearsal_days.has(day) {
         learning
       } else {
         @with_upkeep(learning, @minutes_on(day), lessons, stages, practiced.map(last => day - last))

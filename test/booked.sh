@@ -33,4 +33,9 @@ expect_behind sheets all --weeks 5 --today 2027-01-01 > sheets
 grep -q '^Final rehearsals: 28 done, Mon 1 Feb (booked)' report
 "$PROGRAM" shaky all 1 --today 2027-02-01 > /dev/null
 "$PROGRAM" missed all rehearsal --today 2027-02-01 > report
-grep -q 'no day left for 1 final rehearsal of the 3362 wanted' report
+tr '\n' ' ' < report | grep -q 'Sun 28 Dec (booked), Wed 7 Jan, Thu 8 Jan, Fri 9 Jan  WARNING'
+[ "$(grep -c 'no day left' report)" = 0 ]
+
+# She loses all the other booked ones, and each of the last nine days makes one up.
+"$PROGRAM" missed all --on 2027-02-02..2036-12-31 --today 2036-12-31 > report
+grep -q 'no day left for 3,325 final rehearsals of the 3362 wanted' report

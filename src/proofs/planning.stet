@@ -26,14 +26,79 @@ proof fn rehearsals_come_last(
   dates_follow_positions(days)
 }
 
-// No two days share a date, so each booked date accounts for one rehearsal at most.
-proof fn one_rehearsal_per_booking(days: [Day], booked: Set<Date>) {
+// No two days share a date, so each booked date from `from` on accounts for one rehearsal at most.
+proof fn one_rehearsal_per_booking(days: [Day], booked: Set<Date>, from: Date) {
   require every at in 1..days.size { days[at - 1].date.day_number() < days[at].date.day_number() }
-  claim days.count(day => day.rehearsal is not none)
+  require every day in days { from <= day.date }
+  claim days.count(day => day.rehearsal is not none) + booked.count(date => date < from)
     <= days.count(day => day.rehearsal is not none and not booked.has(day.date)) + booked.size
 
   dates_follow_positions(days)
-  pigeonhole(days.filter(day => booked.has(day.date)), day => day.date, booked.keys())
+  prove days.all_distinct(day => day.date)
+  left = booked.keys().filter(date => not (date < from))
+  pigeonhole(days.filter(day => booked.has(day.date)), day => day.date, left)
+}
+
+spec fn has_rehearsal_on(days: [Day], date: Date) -> Bool {
+  any day in days { day.date == date and day.rehearsal is not none }
+}
+
+proof fn bookings_are_counted(days: [Day], booked: Set<Date>, from: Date) {
+  require every date in booked { date < from or has_rehearsal_on(days, date) }
+  claim days.count(day => day.rehearsal is not none) + booked.count(date => date < from)
+    >= days.count(day => day.rehearsal is not none and not booked.has(day.date)) + booked.size
+
+  kept = days.filter(day => day.rehearsal is not none and booked.has(day.date))
+  left = booked.keys().filter(date => not (date < from))
+  dates = kept.map(day => day.date)
+  prove every day in kept { dates.has(day.date) }
+  prove every date in left { has_rehearsal_on(days, date) }
+  prove every date in left {
+    any day in kept { day.date == date }
+  }
+
+  prove every date in left { dates.has(date) }
+  prove booked.keys().all_distinct(date => date)
+  prove left.all_distinct(date => date)
+  prove left.size + booked.count(date => date < from) == booked.size
+  pigeonhole(left, date => date, dates)
+}
+
+// If the booked dates that are left have theirs and she's still short, the free days have run out.
+proof fn short_only_of_days(course: Course, status: Status, days: [Day], minutes: Int) {
+  spec passed = course.booked.count(date => date < status.date)
+
+  require every day in days {
+    day.rehearsal is none or (day.allowed >= minutes and not course.is_before_final_weeks(day.date))
+  }
+
+  require days.count(day => day.rehearsal is not none and not course.booked.has(day.date)) == min(
+    course.rehearsals - course.booked.size + max(passed - status.rehearsals_held, 0),
+    days.count(
+      day => day.allowed >= minutes
+        and not course.is_before_final_weeks(day.date)
+        and not course.booked.has(day.date)
+    ),
+  )
+
+  claim if status.rehearsals_held + days.count(day => day.rehearsal is not none) < course.rehearsals
+      and every date in course.booked { date < status.date or has_rehearsal_on(days, date) } {
+    every day in days {
+      if day.allowed >= minutes
+          and not course.is_before_final_weeks(day.date)
+          and not course.booked.has(day.date) {
+        day.rehearsal is not none
+      }
+    }
+  } by {
+    bookings_are_counted(days, course.booked, status.date)
+    prove days.count(
+      day => day.allowed >= minutes
+        and not course.is_before_final_weeks(day.date)
+        and not course.booked.has(day.date)
+        and day.rehearsal is none
+    ) == 0
+  }
 }
 
 proof fn dates_follow_positions(days: [Day]) {
