@@ -1860,3 +1860,39 @@ test "a day that has only a rehearsal that's planned again needs a report" with 
     expect run_on("03-10", "done tali").stderr.contains("2027-03-09 has no report")
   })
 }
+
+test "a range says that it left out the days that had a report" with scenarios {
+  with_two_phrases("break", "01-14", () => {
+    before = saved_progress("tali")
+    expect run_on("01-14", "missed tali --on 2027-01-13..2027-01-14") == CommandResult {
+      stdout: """
+        There was nothing to report for 2027-01-13..2027-01-14.
+
+        Note: The range left out 2 days that already had a report, starting Wed 13
+        Jan. To correct a day, give its date alone.
+
+        Ceremony: Sat 13 Mar 2027
+        Ready: Thu 21 Jan 2027
+        Final rehearsals: Tue 9 Mar, Wed 10 Mar, Thu 11 Mar
+
+        """,
+    }
+
+    expect saved_progress("tali") == before
+  })
+}
+
+test "the note on a range comes before the one on reports that don't count" with scenarios {
+  with_two_phrases("break", "01-12", () => {
+    expect run_on("01-12", "missed tali --on 2027-01-11").exit_code == 0
+    expect run_on("01-13", "missed tali --on 2027-01-12..2027-01-13").stdout.starts_with("""
+      Wed 13 Jan: missed
+      Unless all went as the sheet said, print new sheets.
+
+      Note: The range left out 1 day that already had a report, starting Tue 12 Jan.
+      To correct a day, give its date alone.
+
+      Note: Some reports for lesson 1 don't count, starting Tue 12 Jan, since their
+      """)
+  })
+}
