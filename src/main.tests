@@ -1896,3 +1896,39 @@ test "the note on a range comes before the one on reports that don't count" with
       """)
   })
 }
+
+type EarlyDay = Int where 0 <= it <= 13
+
+// The reported days may be days off, and are given latest first.
+test "a reply counts every reported day that its dates left as it was, and no other" (
+  has_report: [Bool; 14],
+  ends: (EarlyDay, EarlyDay),
+  is_done: Bool,
+) with scenarios {
+  (first, last) = (min(ends.0, ends.1), max(ends.0, ends.1))
+  with_folder(() => {
+    write_file("tali/reading.txt", samples.two_phrases("break"))
+    var left_out = List<Int>()
+    for day in reverse 0..14 {
+      // The days before the first all have one, or `done` would be refused.
+      if day >= first and not has_report[day] { continue }
+      expect run_on("01-23", "shaky tali 1 --on {tutor.date_of(day)}").exit_code == 0
+      if first != last and first <= day <= last { left_out.push(day) }
+    }
+
+    dates = "{tutor.date_of(first)}..{tutor.date_of(last)}"
+    reply = run_on("01-23", "{if is_done { "done" } else { "missed" }} tali --on {dates}")
+    expect reply.exit_code == 0
+    expect paragraph_with("left out", reply.stdout) == left_out.min().map(day => {
+      "Note: The range left out {left_out.size} day{if left_out.size == 1 { "" } else { "s" }} that "
+        + "already had a report, starting {tutor.name_of(day)}. To correct a day, give its date alone."
+    })
+  })
+}
+
+// The first paragraph that has these words, as one line.
+fn paragraph_with(words: Str, page: Str) -> Text? {
+  page.split_text("\n\n")
+    .map(each => each.replace("\n", " "))
+    .first_where(each => each.contains(words))
+}

@@ -71,7 +71,7 @@ pub fn date_of(day: Int) -> Text {
   "2027-0{month}-{number.zero_pad(2)}"
 }
 
-fn name_of(day: Int) -> Text {
+pub fn name_of(day: Int) -> Text {
   (month, number) = month_and_day(day)
   "{weekdays[day % 7]} {number} {["Jan", "Feb", "Mar"][month - 1]}"
 }
