@@ -47,7 +47,7 @@ None.
 - A run-through on a printed sheet stays good if its aliyah is renamed or cut into other lessons. It isn't the same work as a refresh, even if the aliyah has only one lesson.
 - Reports that were saved without their step, by an earlier version, count as named lessons do.
 - A printing counts once it's saved, even if its output is then lost.
-- `missed` with no lessons erases that day's other reports. A range of dates leaves alone each day that has a report, and can't name lessons or aliyot. One from a date to itself is just that day, and not a range.
+- `missed` with no lessons erases that day's other reports. A range of dates can't name lessons or aliyot. One from a date to itself is just that day, and not a range.
 - Reports for the future, or for before the start, are refused. `--today` ignores the reports after that date.
 - A booked date has passed as soon as it has any report. If that names only a lesson, another rehearsal is planned until the booked one is reported too.
 - A `booked` line is checked against the whole file, even once its date has passed. A line that isn't a date, or repeats one, is refused as it's read. Of the others, the first in the file that's at fault is named.

@@ -14,7 +14,7 @@ Build it with `stet release -o out/leyn`, and put out/ on your PATH. Each studen
     leyn shaky /tmp/maya 2 --on 2027-01-13 --today 2027-01-14    # lesson 2 needs another try
     leyn missed /tmp/maya --today 2027-01-14
 
-In real use, leave out `--today`, and today is the date in your time zone. `done` and `missed` can also name lessons, aliyot or `rehearsal`. To correct a report, give it again. A day with no report counts as missed.
+In real use, leave out `--today`, and today is the date in your time zone. `done` and `missed` can also name lessons, aliyot or `rehearsal`. To correct a report, give it again with its date alone. A range leaves out each day that already has a report, and the reply says how many. A day with no report counts as missed.
 
 A lesson that's reported with its whole sheet counts only as the step on that sheet. If you correct an earlier day so that another step comes first, she goes back to that step, and the reply says which reports don't count. A lesson that you name counts as whichever step was next that day.
 

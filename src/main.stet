@@ -197,9 +197,10 @@ fn report(
   is_whole_sheet = outcome is :done and items.is_empty()
   lock = lock_folder(folder)
   last_printed = if is_whole_sheet { read_printed(folder) } else { Printed {} }
-  var now = Progress {}, recorded = List<Date>()
+  var now = Progress {}, recorded = List<Date>(), left_out: Text? = none
   io.update("{folder}/progress.json", contents => {
     now = if contents is some(saved) { decode_progress(saved) } else { Progress {} }
+    left_out = reporting.left_out_note(now, dates)
     recorded = reporting.record(edit now, course, last_printed, today, dates, outcome, items)
     (json.pretty(json.encode(now)) + "\n").into_bytes()
   })
@@ -214,6 +215,7 @@ fn report(
     text.add("Unless all went as the sheet said, print new sheets.\n")
   }
 
+  if left_out is some(note) { text.add("\n" + note) }
   if reporting.uncounted_note(now, course, Dates { first: dates.first, last: today })
       is some(note) {
     text.add("\n" + note)

@@ -719,3 +719,14 @@ pub fn uncounted_note(progress: Progress, course: Course, dates: Dates) -> Text?
       + "since their sheets had steps that no longer come next."
   )
 }
+
+// Says which days a range leaves alone, if any. `before` has her reports until then.
+pub fn left_out_note(before: Progress, dates: Dates) -> Text? {
+  if dates.first == dates.last { return none }
+  left_out = before.days.keys().filter(date => dates.first <= date <= dates.last)
+  first = try left_out.min()
+  pages.paragraph(
+    "Note: The range left out {left_out.size.with_noun("day", "days")} that already had a report, "
+      + "starting {short_date(first)}. To correct a day, give its date alone."
+  )
+}
