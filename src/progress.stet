@@ -224,6 +224,11 @@ spec fn standing_after(history: [(Date, Session)], name: Text) -> Standing {
   }
 }
 
+// The phrase's next step on the morning of `date`.
+pub spec fn Progress.step_of(self, phrase: Text, date: Date) -> Step {
+  standing_after(@history(date), phrase).step
+}
+
 // After these sessions, `step` is next for the weakest of the phrases.
 pub spec fn is_step_after(history: [(Date, Session)], names: [Text], step: Step) -> Bool {
   every name in names { Int(step) <= Int(standing_after(history, name).step) }

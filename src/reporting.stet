@@ -246,6 +246,25 @@ pub fn record(
       and has_named_steps(course, items, outcome, (old progress).days.get(dates.first), report)
   }
 
+  // A report on some lessons never changes the step of a phrase outside them, on any morning.
+  claim every phrase: Text {
+    if not items.is_empty()
+        and not is_meant(course, items, (old progress).days.get(dates.first), phrase) {
+      every date: Date {
+        progress.step_of(phrase, date) == (old progress).step_of(phrase, date)
+      }
+    }
+  }
+
+  // Nor does naming a lesson as done ever set back one of its own.
+  claim every phrase: Text {
+    if outcome is :done and is_named(course, items, phrase) {
+      every date: Date {
+        Int(progress.step_of(phrase, date)) >= Int((old progress).step_of(phrase, date))
+      }
+    }
+  }
+
   // Lessons can be named for any day from the start until today.
   claim if dates.first == dates.last
       and course.start <= dates.first <= today

@@ -224,6 +224,7 @@ pub data Diary {
   lessons: Map<(Int, Int), Text> = Map(),
   rehearsals: Map<Int, Text> = Map(),
   titles: Map<(Int, Int), Text> = Map(),  // The step, where her word was for a sheet or an aliyah.
+  lines: Map<(Int, Int), Int> = Map(),    // If it's kept by the phrase, its lesson on that sheet.
 }
 
 fn Diary.is_ahead(self, day: Int, today: Int) -> Bool {
@@ -513,4 +514,52 @@ pub fn expect_warnings(page: Str, warnings: [Text]) {
   for warning in warnings {
     expect page.replace("\n", " ").contains("WARNING: {warning}")
   }
+}
+
+// When the lessons are cut again, a diary is kept by the phrase. These are a lesson's, by position.
+pub fn phrases_of(lesson: Lesson) -> List<Int> {
+  (first, last) = lesson.span.replace("p", "").cut_text(" to ")
+  from = number_in(first)
+  List.filled_by(number_in(last else first) - from + 1, at => from + at)
+}
+
+// Notes that she did all that these sheets have for the day, phrase by phrase.
+pub fn Diary.follow_by_phrase(edit self, day: Int, sheets: Str, lessons: [Lesson]) {
+  var by_lesson = Diary {}
+  by_lesson.follow(day, sheets, lessons)
+  for (_, lesson), title in by_lesson.titles {
+    for phrase in phrases_of(lessons[lesson]) {
+      @lessons[(day, phrase)] = "done"
+      @titles[(day, phrase)] = title
+      @lines[(day, phrase)] = lesson
+    }
+  }
+}
+
+// The title of the next step for the weakest of these phrases.
+pub fn Diary.weakest_title(self, phrases: [Int], morning: Int = ceremony) -> Text {
+  weakest =
+    phrases.map(phrase => Int(@stage_of(phrase, morning))).min() else panic("there are some")
+  Stage.all[weakest].title
+}
+
+// The note names just the lessons with a report from `first` on that doesn't count for the weakest
+// of the phrases that they share, and gives the first such day.
+pub fn Diary.expect_uncounted(self, note: Text?, lessons: [Lesson], first: Int) {
+  var named = Set<Int>(), days = List<Int>()
+  for (day, phrase), title in @titles {
+    at = lessons.find_where(lesson => phrases_of(lesson).has(phrase)) else panic("it has a lesson")
+    shared = phrases_of(lessons[at]).filter(
+      other => @titles.has((day, other)) and @lines.get((day, other)) == @lines.get((day, phrase))
+    )
+    if day >= first and @weakest_title(shared, day) != title {
+      named.add(at)
+      days.push(day)
+    }
+  }
+
+  expect (note is none) == days.is_empty()
+  (some(text), some(day)) = (note, days.min()) else return
+  list = text.trim_prefix("Note: Some reports for ").cut_text(" don't").0
+  expect Set.of(lessons_named(list)) == named and text.contains("starting {name_of(day)},")
 }
