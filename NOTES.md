@@ -17,16 +17,17 @@ None.
 11. My sheet says where to find every lesson that its days name.
 12. I'm never asked to run through an aliyah until all its lessons have had both reviews, and a run-through never counts as any step but a refresh.
 13. If there are aliyot, every lesson is in exactly one.
-14. Without `aliyah` lines, every plan, sheet and report is as it was before there were aliyot.
+14. Without `aliyah` lines, every plan, sheet and report is as it would be if there were no such thing as aliyot.
 15. Every booked date that my plan covers has a final rehearsal.
-16. Without `booked` lines, every plan, sheet and report is as it was before dates could be booked.
+16. Without `booked` lines, every plan, sheet and report is as it would be if dates couldn't be booked.
 17. I'm short of a final rehearsal only if every day left that could have one does.
+18. A report on one lesson never changes the step of a phrase outside it.
+19. Naming a lesson as done never sets a phrase back.
 
 ## Other rules
 - A lesson's number depends only on the phrases, the breaks, the aliyot, `knows` and the two lesson limits. Editing those can renumber lessons, but her progress stays with each phrase.
 - A lesson is learned with marks after two sessions with marks that went well, on different days. The plan assumes that the sessions it lists will go well, until she reports otherwise.
-- A lesson is only as far along as its weakest phrase.
-- Reports that name a phrase that has left the reading are kept, and a note names the phrase.
+- Reports that name a phrase that has left the reading are kept, and a note names the phrase. It has no bearing on the note on reports that don't count.
 - Where `on` and `off` lines overlap, the later line applies. The day of the ceremony has no practice.
 - Melody names are compared without regard to case.
 - An aliyah's name may begin with a letter of any alphabet, and is always shown as the tutor wrote it. A line with a `|` is a phrase, even if it begins with `aliyah:`.
@@ -35,13 +36,13 @@ None.
 - A lesson that was shaky needs both reviews again before its aliyah is run through.
 - An aliyah that's too long for her days is never run through. It only shows "none" in `plan`, with no warning.
 - An aliyah's wait goes by its lessons' own sessions and run-throughs. A final rehearsal doesn't shorten it.
-- Lessons start in the reading's order, but she may report any lesson on any day. A lesson moves at most one step a day.
+- Lessons start in the reading's order, but she may report any lesson on any day. A phrase moves ahead by at most one step a day.
 - Once today has a report, the plan starts tomorrow, and whatever she didn't report for today counts as missed.
 - `done` with no lessons means the day's sheet as replanned from her earlier reports, apart from what she has already reported for that day. It's refused while a day with work since her last report has none. For any one day, that refusal and the others come before the one for an outdated sheet.
 - `done` with no lessons has nothing to report for a printed day that has since become a day off, and credits nothing. Its lessons can still be named.
 - `done` with no lessons leaves a partly reported lesson alone, as when the tutor has joined two lessons after one was reported for that day. The reply says "part of lesson 1 done", and naming the lesson records all of it.
 - Adding aliyot is an edit like any other. An empty day since her last report that it gives a run-through then needs a report, and `missed` will do.
-- A named lesson counts as whichever step is next, whatever her sheet had. The tutor who names it vouches for it.
+- A named lesson counts as whichever step is next for each phrase, whatever her sheet had. The tutor who names it vouches for it.
 - An aliyah can be named for any day on whose morning its lessons had had both reviews, whatever that day's sheet or minutes. That holds for `missed` as for `done`.
 - Naming an aliyah replaces what earlier commands said of its lessons for that day, apart from a lesson that's shaky, even in part. A lesson that had been named as done then counts only as a refresh. The order of the names in a command doesn't matter.
 - A run-through on a printed sheet stays good if its aliyah is renamed or cut into other lessons. It isn't the same work as a refresh, even if the aliyah has only one lesson.

@@ -18,6 +18,10 @@ In real use, leave out `--today`, and today is the date in your time zone. `done
 
 A lesson that's reported with its whole sheet counts only as the step on that sheet. If you correct an earlier day so that another step comes first, she goes back to that step, and the reply says which reports don't count. A lesson that you name counts as whichever step was next that day.
 
+If you join or split lessons, each phrase goes by its own reports alone, and a lesson is only as far along as its weakest phrase. Shaky sends each phrase back from its own step. A report from a sheet or a run-through moves each phrase whose own next step has that title. The reply names a lesson just when a report doesn't count for the weakest of the phrases that they share.
+
+**A lesson that you name as done counts as each phrase's own next step, even for one that's ahead of the rest.** So after a join, a phrase can be credited with a step without marks, or a review, for a day when the lesson had the marks. If you split the lesson again and that phrase isn't as far along as `plan` says, report it as shaky.
+
 A run-through is recorded as its lessons, and counts only as a refresh, whether it's from a sheet or named, as in `leyn done dina Rishon 7`. Naming an aliyah leaves alone a lesson that's shaky that day, unless you name that lesson too. An aliyah that couldn't be run through that morning is refused, and so is `shaky` with an aliyah: name the shaky lessons.
 
 `done` with no lessons is refused if a practice day's printed sheet is outdated, and then it records nothing, even for the rest of a range. Name the lessons that she did instead, by the numbers that `plan` shows now. A sheet is outdated if the day as now replanned has other lessons or run-throughs (going by their phrases) or other step titles, or has gained or lost a rehearsal, as can happen after a missed day or an edit to `reading.txt`. Order, minutes and an aliyah's name don't count, and a date that was never printed isn't checked.
@@ -85,8 +89,6 @@ If she's behind, the rehearsals stay, and she uses the marks where she still nee
 
 The proofs hold for any reading, calendar and reports. They don't cover reading the command line, the tutor's file or the saved files. Nor do they rule out a crash: indexes and overflow are checked at run time, and stop the program.
 
-**The proofs leave a gap when the tutor joins or splits lessons.** Of the phrases that were reported as one lesson, only those furthest behind change step. So a phrase that was reported shaky can still count as ready and be run through, and correcting one half of a split lesson can set the other half back. The rules below don't prevent either, and REVIEWS.md has an example of each.
-
 **Lessons**
 - Proved: every word is in exactly one lesson, and a lesson ends only at a break, at an aliyah or at the end of the reading. No two phrases share a name.
 - Proved: no lesson goes past the beginning of an aliyah, and if there are aliyot, every lesson is in exactly one.
@@ -94,7 +96,7 @@ The proofs hold for any reading, calendar and reports. They don't cover reading 
 
 **Marks first**
 - Proved: a phrase is planned without marks, alone, in a run-through or in a rehearsal, only after two days with marks, which she reported as done or the plan has. A lesson that was named as done is taken to have had the marks if it still needed them.
-- Proved: each lesson's next step is worked out from all her reports up to today, in order. For each step that it has taken, each of its phrases has a day reported as done. A plan skips no step.
+- Proved: each phrase's next step is worked out from all its own reports up to today, in order, and a lesson's is its weakest phrase's. For each step that a lesson has taken, each of its phrases has a day reported as done. A plan skips no step.
 - Only tested: how far back a shaky lesson goes, the spacing of reviews, the pacing of new melodies, which work a day takes first, and that a day is given work at all.
 
 **Run-throughs**
@@ -122,9 +124,10 @@ The proofs hold for any reading, calendar and reports. They don't cover reading 
 - Proved: a report changes nothing that's recorded for another date, though a correction can change what later reports count for. A range of two or more days changes no day that already has a report. `missed` with no lessons credits nothing.
 - Proved: naming lessons records that outcome for their phrases and no others, and the day's other reports stay. Lessons can be named for any one day from the start until today.
 - Proved: naming an aliyah does the same for each of its lessons that isn't shaky that day, even in part. It's refused if it couldn't be run through that morning, or with `shaky`, and then no report changes.
+- Proved: naming lessons or aliyot never changes the step of a phrase outside them, on any day. Naming a lesson as done never sets a phrase back. Both hold however the lessons were cut when her other reports were saved.
 - Proved: `done` with no lessons changes no outcome that she has already given for a lesson or a rehearsal.
 - Proved: if the day has a remembered sheet, `done` with no lessons credits only the rehearsal, lessons and run-throughs on it. Each lesson's printed step has to be her next one, and it never counts later as a step with another title.
-- Only tested: that `done` with no lessons credits the whole of the day's sheet, and just that if it was never printed. That it's refused just when a sheet is outdated, and then records nothing. That none is outdated while she follows them. What the reply says was recorded. That without `--today`, today is the date where the user is.
+- Only tested: that `done` with no lessons credits the whole of the day's sheet, and just that if it was never printed. That it's refused just when a sheet is outdated, and then records nothing. That none is outdated while she follows them. What the reply says was recorded, left out of a range or not counted. That without `--today`, today is the date where the user is.
 
 **Her files and her paper**
 - Proved: remembering a printing gives each of its days just the lessons, steps, run-throughs and rehearsal that were planned, and changes no other date's sheet.

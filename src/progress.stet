@@ -1,6 +1,6 @@
 // What she has reported, and where that leaves her. Reports name phrases and not lessons, so they
 // stay true if the tutor moves a break.
-part proofs/progress
+part proofs/progress, proofs/own_reports
 
 import json { Json }
 import time { Date }
@@ -14,11 +14,14 @@ pub type Outcome = done | shaky | missed
 
 // `step` is the one on her sheet, if she reported the whole sheet, and a refresh for each lesson of
 // a run-through. A lesson that she names has none, and counts as whichever step the days before it
-// make next.
+// make next for each of its phrases.
 pub data Session { phrases: List<Text>, outcome: Outcome, step: Step? = none }
 
-// Steps go by their titles, since her sheet doesn't tell the two reviews apart.
-fn Session.can_count_as(self, next: Step) -> Bool { (@step else next).title == next.title }
+// Only credit depends on the step. Steps go by their titles, since her sheet doesn't tell the two
+// reviews apart.
+fn Session.can_count_as(self, next: Step) -> Bool {
+  @outcome is not :done or (@step else next).title == next.title
+}
 
 // A rehearsal counts as a final one only for this ceremony, and only if it's in the final weeks.
 pub data RehearsalReport { ceremony: Date, was_held: Bool }
@@ -127,15 +130,15 @@ fn weakest(by_phrase: Map<Text, Standing>, names: [Text]) -> Standing {
   together
 }
 
-// The session's sheet had some other work than this step.
+// What she did was some other work on her sheet than this step.
 spec fn is_other_work(session: Session, step: Step) -> Bool {
-  session.step is some(printed) and printed.title != step.title
+  session.outcome is :done and session.step is some(printed) and printed.title != step.title
 }
 
-// A session moves a phrase that's at the step `next`, unless it was other work or the phrase has
-// already been practiced that day.
-spec fn after_session(was: Standing, next: Step, date: Date, session: Session) -> Standing {
-  moves = was.step == next and was.last_practiced != date and not is_other_work(session, next)
+// A session moves a phrase from its own step, unless it was other work or the phrase has already
+// been practiced that day.
+spec fn after_session(was: Standing, date: Date, session: Session) -> Standing {
+  moves = was.last_practiced != date and not is_other_work(session, was.step)
   Standing {
     step: if moves { step_after(was.step, session.outcome) } else { was.step },
     last_practiced: date,
@@ -147,36 +150,33 @@ fn apply(edit by_phrase: Map<Text, Standing>, date: Date, session: Session) {
     was = standing_of(old by_phrase, name)
     standing_of(by_phrase, name)
       == if session.outcome is not :missed and session.phrases.has(name) {
-        after_session(was, weakest(old by_phrase, session.phrases).step, date, session)
+        after_session(was, date, session)
       } else {
         was
       }
   }
 
   // What's kept as a refresh, as a run-through is, never makes a phrase ready or moves one that
-  // isn't.
+  // isn't. A run-through is never shaky.
   claim every name: Text {
-    if session.step == Step.refresh and not standing_of(old by_phrase, name).step.is_ready() {
+    if session.step == Step.refresh
+        and session.outcome is not :shaky
+        and not standing_of(old by_phrase, name).step.is_ready() {
       standing_of(by_phrase, name).step == standing_of(old by_phrase, name).step
     }
   }
 
   if session.outcome is :missed { return }
-  next = weakest(by_phrase, session.phrases).step
   for done, name in session.phrases {
     invariant every other: Text {
       was = standing_of(old by_phrase, other)
       standing_of(by_phrase, other)
-        == if session.phrases[..done].has(other) {
-          after_session(was, next, date, session)
-        } else {
-          was
-        }
+        == if session.phrases[..done].has(other) { after_session(was, date, session) } else { was }
     }
 
     edit standing = by_phrase.get_or_insert(name, Standing {})
-    if standing.step == next and standing.last_practiced != date and session.can_count_as(next) {
-      standing.step = step_after(next, session.outcome)
+    if standing.last_practiced != date and session.can_count_as(standing.step) {
+      standing.step = step_after(standing.step, session.outcome)
     }
 
     standing.last_practiced = date
@@ -213,15 +213,30 @@ spec fn standing_after(history: [(Date, Session)], name: Text) -> Standing {
   earlier = history[..history.size - 1]
   was = standing_after(earlier, name)
   if session.outcome is :missed or not session.phrases.has(name) { return was }
-  is_furthest_back = every other in session.phrases {
-    Int(was.step) <= Int(standing_after(earlier, other).step)
+  after_session(was, date, session)
+}
+
+// What a day's sessions say of this phrase alone. It's none if she didn't practice it, and it lists
+// no phrases, so that it's the same however the lessons were cut.
+pub spec fn own_session(sessions: [Session], phrase: Text) -> Session? {
+  claim (result is none) == every session in sessions {
+    session.outcome is :missed or not session.phrases.has(phrase)
   }
 
-  moves = is_furthest_back and was.last_practiced != date and not is_other_work(session, was.step)
-  Standing {
-    step: if moves { step_after(was.step, session.outcome) } else { was.step },
-    last_practiced: date,
+  claim if result is some(own) {
+    own.outcome is not :missed and any session in sessions {
+      session.phrases.has(phrase) and session.outcome == own.outcome and session.step == own.step
+    }
   }
+
+  last = try sessions.last()
+  if own_session(sessions[..sessions.size - 1], phrase) is some(earlier) { return earlier }
+  if last.outcome is :missed or not last.phrases.has(phrase) { return none }
+  Session { phrases: [], outcome: last.outcome, step: last.step }
+}
+
+pub spec fn own_report(report: DayReport?, phrase: Text) -> Session? {
+  own_session((try report).sessions, phrase)
 }
 
 // The phrase's next step on the morning of `date`.
@@ -339,14 +354,26 @@ pub fn Progress.on_morning(self, course: Course, date: Date) -> Status {
   }
 }
 
-// Lists the sessions on these dates that count as no step, since an earlier day has been corrected.
-pub fn Progress.uncounted(self, dates: Dates) -> List<(Date, Session)> {
-  var by_phrase = Map<Text, Standing>(), found = List<(Date, Session)>()
+// Lists the date and the lesson's position wherever a session on these dates counts as no step for
+// the weakest of the phrases that it shares with a lesson.
+pub fn Progress.uncounted(self, course: Course, dates: Dates) -> List<(Date, Size)> {
+  var lesson_of = Map<Text, Size>()
+  for index, lesson in course.lessons {
+    for name in course.phrase_names(lesson) { lesson_of[name] = index }
+  }
+
+  var by_phrase = Map<Text, Standing>(), found = List<(Date, Size)>()
   for date in @days.keys().filter(each => each <= dates.last).sorted() {
     report = @days.get(date) else panic("it's one of the map's keys")
     for session in report.sessions {
-      next = weakest(by_phrase, session.phrases).step
-      if date >= dates.first and not session.can_count_as(next) { found.push((date, session)) }
+      if date >= dates.first {
+        for lesson, names in session.phrases.group_by(name => lesson_of.get(name)) {
+          if lesson is some(index) and not session.can_count_as(weakest(by_phrase, names).step) {
+            found.push((date, index))
+          }
+        }
+      }
+
       apply(edit by_phrase, date, session)
     }
   }

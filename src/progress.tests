@@ -5,9 +5,9 @@ fn two_lessons() -> Course {
   course_with("practice: Sun Tue 20\nknows: a\n" + lessons_with(["a", "a"]))
 }
 
-fn Progress.add(edit self, day: Int, phrases: List<Text>, outcome: Outcome) {
+fn Progress.add(edit self, day: Int, phrases: List<Text>, outcome: Outcome, step: Step? = none) {
   reported = Date.of(2027, 1, day) else panic("it's a day in January")
-  @days.get_or_insert(reported, DayReport {}).sessions.push(Session { phrases, outcome })
+  @days.get_or_insert(reported, DayReport {}).sessions.push(Session { phrases, outcome, step })
 }
 
 fn Progress.next_steps(self, sample: Course = two_lessons()) -> List<Step> {
@@ -52,9 +52,23 @@ test "joining a learned phrase to a new one goes back to the marks, and loses no
   for day in 1..=3 { progress.add(day, ["p1"], :done) }
   expect progress.next_steps(joined) == [:learn]
 
-  for day in 4..=5 { progress.add(day, ["p1", "p2"], :done) }
+  // Her sheets move only the new phrase, but naming the lesson moves the one that's ahead too.
+  is_named = each(false, true)
+  progress.add(4, ["p1", "p2"], :done, if is_named { none } else { Step.learn })
+  progress.add(5, ["p1", "p2"], :done, if is_named { none } else { Step.repeat })
   expect progress.next_steps(joined) == [:drop_marks]
-  expect progress.next_steps(two_lessons()) == [:first_review, :drop_marks]
+  expect progress.next_steps(two_lessons())
+    == [if is_named { Step.refresh } else { Step.first_review }, :drop_marks]
+}
+
+test "a phrase that has left the reading holds no other back, and isn't listed as uncounted" {
+  var progress = Progress {}
+  progress.add(10, ["p1"], :done, Step.learn)
+  progress.add(11, ["old", "p1"], :done, Step.repeat)
+  progress.add(12, ["p1", "p2"], :done, Step.drop_marks)
+  expect progress.next_steps() == [:first_review, :learn]
+  dates = Dates { first: date("2027-01-10"), last: date("2027-01-12") }
+  expect progress.uncounted(two_lessons(), dates) == [(dates.last, 1)]
 }
 
 test "a phrase that's no longer in the reading is named" {

@@ -10,7 +10,8 @@ import ./pages
 import ./planning
 import ./printed { DaySheet, Printed }
 import ./progress {
-  DayReport, Outcome, Progress, RehearsalReport, Session, has_outcome, is_step_after,
+  DayReport, Outcome, Progress, RehearsalReport, Session, goes_by_own_reports, has_outcome,
+  is_named_done, is_step_after, own_report, own_session,
 }
 import ./schedule { Day, Task }
 import ./steps { Standing, Step }
@@ -188,6 +189,25 @@ spec fn changes_only(
     }
 }
 
+// The day says just what it did of each other phrase, and a lesson that's done is kept as named.
+spec fn changes_own_reports(
+  course: Course,
+  items: [Item],
+  outcome: Outcome,
+  before: DayReport?,
+  after: DayReport,
+) -> Bool {
+  every phrase: Text {
+    is_meant(course, items, before, phrase)
+      or own_report(after, phrase) == own_report(before, phrase)
+  }
+    and every phrase: Text {
+      if outcome is :done and is_named(course, items, phrase) {
+        is_named_done(own_report(after, phrase))
+      }
+    }
+}
+
 // Each session that has none of the items' phrases is still there, whole.
 spec fn keeps_sessions(
   course: Course,
@@ -361,6 +381,21 @@ pub fn record(
       }
     }
 
+    invariant if not items.is_empty() {
+      if offset == 0 {
+        identical(progress, old progress)
+      } else {
+        progress.days.get(dates.first) is some(report)
+          and changes_own_reports(
+            course,
+            items,
+            outcome,
+            (old progress).days.get(dates.first),
+            report,
+          )
+      }
+    }
+
     if is_range and (progress.days.has(date) or course.calendar.minutes_on(date) == 0) { continue }
     report = if not items.is_empty() {
       with_items(progress, course, date, outcome, items)
@@ -374,6 +409,7 @@ pub fn record(
     recorded.push(date)
   }
 
+  proof moves_only_items(old progress, progress, course, dates.first, outcome, items)
   recorded
 }
 
@@ -395,6 +431,10 @@ fn with_items(
   claim if succeeds {
     changes_only(course, items, outcome, progress.days.get(date), result)
       and has_named_steps(course, items, outcome, progress.days.get(date), result)
+  }
+
+  claim if succeeds {
+    changes_own_reports(course, items, outcome, progress.days.get(date), result)
   }
 
   if outcome is :done and items.has(:rehearsal) and not is_rehearsal_time(course, date) {
@@ -605,6 +645,9 @@ fn set_outcomes(
 ) {
   claim report.rehearsal == old report.rehearsal
   claim sets_only(course, lessons, outcome, step, old report, report)
+  claim every phrase: Text {
+    is_in(course, lessons, phrase) or own_report(report, phrase) == own_report(old report, phrase)
+  }
 
   for done, index in lessons {
     invariant sets_only(course, lessons[..done], outcome, step, old report, report)
@@ -638,6 +681,10 @@ fn set_session(edit report: DayReport, take new: Session) {
     }
   }
 
+  claim every phrase: Text {
+    new.phrases.has(phrase) or own_report(report, phrase) == own_report(old report, phrase)
+  }
+
   forget(edit report, new.phrases)
   report.sessions.push(new)
 }
@@ -652,7 +699,7 @@ fn forget(edit report: DayReport, phrases: [Text]) {
     }
   }
 
-  // A session with none of them stays whole, since its phrases take their steps together.
+  // A session with none of them stays whole.
   claim every session in old report.sessions {
     session.phrases.is_empty()
       or session.phrases.any(name => phrases.has(name))
@@ -670,6 +717,11 @@ fn forget(edit report: DayReport, phrases: [Text]) {
   claim any phrase in phrases { is_reported(old report, phrase) }
     or every session in report.sessions { (old report).sessions.has(session) }
 
+  claim every phrase: Text {
+    phrases.has(phrase) or own_report(report, phrase) == own_report(old report, phrase)
+  }
+
+  spec whole = report.sessions
   for done, edit session in report.sessions {
     invariant every at, was in old report.sessions {
       report.sessions[at].outcome == was.outcome
@@ -681,7 +733,15 @@ fn forget(edit report: DayReport, phrases: [Text]) {
     session.phrases.retain(name => not phrases.has(name))
   }
 
+  spec trimmed = report.sessions
   report.sessions.retain(session => not session.phrases.is_empty())
+  prove every phrase: Text {
+    if not phrases.has(phrase) {
+      own_session(report.sessions, phrase) == own_session(whole, phrase)
+    }
+  } by {
+    keeps_own_session(whole, trimmed, phrase)
+  }
 }
 
 // Whether she has reported on any of these phrases.
@@ -724,15 +784,10 @@ pub fn describe(progress: Progress, course: Course, date: Date) -> Text {
 
 // Says which reports on these dates don't count, if any.
 pub fn uncounted_note(progress: Progress, course: Course, dates: Dates) -> Text? {
-  uncounted = progress.uncounted(dates)
+  uncounted = progress.uncounted(course, dates)
   (first, _) = try uncounted.first()
-  names = Set.of(uncounted.flat_map(((_, session)) => session.phrases))
-  var lessons = List<Size>()
-  for index, lesson in course.lessons {
-    if course.phrase_names(lesson).any(name => names.has(name)) { lessons.push(index) }
-  }
-
-  if lessons.is_empty() { return none }
+  var lessons = uncounted.map(((_, lesson)) => lesson).sorted()
+  lessons.dedup()
   pages.paragraph(
     "Note: Some reports for {pages.lesson_list(lessons)} don't count, starting {short_date(first)}, "
       + "since their sheets had steps that no longer come next."

@@ -52,3 +52,52 @@ proof fn adds_only_tasks(
   claim if paper is some(sheet) { adds_only_steps_from(sheet, history, before, after) }
   claim if paper is some(sheet) { adds_only_from(sheet, before, after) }
 }
+
+// Taking other phrases out of the sessions, and dropping those left empty, is nothing to this one.
+proof fn keeps_own_session(whole: [Session], trimmed: [Session], phrase: Text) {
+  require trimmed.size == whole.size
+  require every at, session in whole {
+    trimmed[at].outcome == session.outcome
+      and trimmed[at].step == session.step
+      and trimmed[at].phrases.has(phrase) == session.phrases.has(phrase)
+  }
+
+  claim own_session(trimmed.filter(session => not session.phrases.is_empty()), phrase)
+    == own_session(whole, phrase)
+
+  if whole.size > 0 {
+    keeps_own_session(whole[..whole.size - 1], trimmed[..trimmed.size - 1], phrase)
+  }
+}
+
+proof fn moves_only_items(
+  before: Progress,
+  after: Progress,
+  course: Course,
+  on: Date,
+  outcome: Outcome,
+  items: [Item],
+) {
+  require items.is_empty()
+    or every day: Date { day == on or after.days.get(day) == before.days.get(day) }
+  require items.is_empty()
+    or (after.days.get(on) is some(report)
+      and changes_own_reports(course, items, outcome, before.days.get(on), report))
+  claim every phrase: Text {
+    if not items.is_empty() and not is_meant(course, items, before.days.get(on), phrase) {
+      every date: Date { after.step_of(phrase, date) == before.step_of(phrase, date) }
+    }
+  } by {
+    goes_by_own_reports(before, after, phrase)
+  }
+
+  claim every phrase: Text {
+    if outcome is :done and is_named(course, items, phrase) {
+      every date: Date {
+        Int(after.step_of(phrase, date)) >= Int(before.step_of(phrase, date))
+      }
+    }
+  } by {
+    goes_by_own_reports(before, after, phrase)
+  }
+}
