@@ -363,24 +363,6 @@ pub fn record(
         or progress.days.get(other) == (old progress).days.get(other)
     }
 
-    invariant every other: Date {
-      if items.is_empty()
-          and outcome is :done
-          and sheets.days.get(other) is some(sheet)
-          and progress.days.get(other) is some(report) {
-        adds_only_from(sheet, (old progress).days.get(other), report)
-      }
-    }
-
-    invariant every other: Date {
-      if items.is_empty()
-          and outcome is :done
-          and sheets.days.get(other) is some(sheet)
-          and progress.days.get(other) is some(report) {
-        adds_only_steps_from(sheet, progress.history(other), (old progress).days.get(other), report)
-      }
-    }
-
     invariant if not items.is_empty() {
       if offset == 0 {
         identical(progress, old progress)

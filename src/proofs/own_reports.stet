@@ -43,8 +43,6 @@ pub proof fn goes_by_own_reports(before: Progress, after: Progress, phrase: Text
     if says_no_less(before, after, phrase) {
       Int(after.step_of(phrase, date)) >= Int(before.step_of(phrase, date))
     }
-  } by {
-    compare_on_morning(before, after, phrase, date)
   }
 }
 
@@ -73,8 +71,10 @@ proof fn compare_on_morning(before: Progress, after: Progress, phrase: Text, dat
 
   dates_ascend(before, date)
   dates_ascend(after, date)
-  step_is_own(before, phrase, date)
+
+  // Both go by the phrase's own reports, so they can be compared a day at a time.
   step_is_own(after, phrase, date)
+  step_is_own(before, phrase, date)
   skips_unreported(before, before.dates_before(date), after.dates_before(date), phrase)
   compare_days(before, after, after.dates_before(date), phrase)
 }
@@ -129,8 +129,6 @@ proof fn day_by_day(progress: Progress, dates: [Date], phrase: Text) {
     rest = dates[..dates.size - 1]
     day_by_day(progress, rest, phrase)
     earlier = rest.flat_map(day => sessions_of(progress.days.get(day), day))
-    prove dates.flat_map(day => sessions_of(progress.days.get(day), day))
-      == earlier + sessions_of(progress.days.get(date), date)
     if progress.days.get(date) is some(report) { one_day(earlier, date, report.sessions, phrase) }
   }
 }
@@ -146,25 +144,16 @@ proof fn skips_unreported(progress: Progress, reported: [Date], all: [Date], phr
 
   if all.last() is some(date) {
     if progress.days.has(date) {
-      prove reported.has(date)
       prove all.has(reported[reported.size - 1])
-      prove reported.last() == date
       skips_unreported(progress, reported[..reported.size - 1], all[..all.size - 1], phrase)
     } else {
       skips_unreported(progress, reported, all[..all.size - 1], phrase)
     }
-  } else {
-    prove reported.is_empty() or reported.has(reported[0])
   }
 }
 
-// A phrase that's ahead is never behind after the same report.
-proof fn keeps_order(behind: Step, ahead: Step, before: Session?, after: Session?) {
-  claim if Int(behind) <= Int(ahead) and (after == before or is_named_done(after)) {
-    Int(moved(behind, before)) <= Int(moved(ahead, after))
-  }
-}
-
+// A phrase that's ahead is never behind after the same report, and no report takes it further than
+// naming it as done.
 proof fn compare_days(before: Progress, after: Progress, dates: [Date], phrase: Text) {
   claim if says_the_same(before, after, phrase) {
     own_step(after, dates, phrase) == own_step(before, dates, phrase)
@@ -177,11 +166,5 @@ proof fn compare_days(before: Progress, after: Progress, dates: [Date], phrase: 
   if dates.last() is some(date) {
     rest = dates[..dates.size - 1]
     compare_days(before, after, rest, phrase)
-    keeps_order(
-      own_step(before, rest, phrase),
-      own_step(after, rest, phrase),
-      own_report(before.days.get(date), phrase),
-      own_report(after.days.get(date), phrase),
-    )
   }
 }

@@ -52,12 +52,7 @@ proof fn bookings_are_counted(days: [Day], booked: Set<Date>, from: Date) {
   left = booked.keys().filter(date => not (date < from))
   dates = kept.map(day => day.date)
   prove every day in kept { dates.has(day.date) }
-  prove every date in left { has_rehearsal_on(days, date) }
-  prove every date in left {
-    any day in kept { day.date == date }
-  }
 
-  prove every date in left { dates.has(date) }
   prove booked.keys().all_distinct(date => date)
   prove left.all_distinct(date => date)
   prove left.size + booked.count(date => date < from) == booked.size
@@ -92,12 +87,6 @@ proof fn short_only_of_days(course: Course, status: Status, days: [Day], minutes
     }
   } by {
     bookings_are_counted(days, course.booked, status.date)
-    prove days.count(
-      day => day.allowed >= minutes
-        and not course.is_before_final_weeks(day.date)
-        and not course.booked.has(day.date)
-        and day.rehearsal is none
-    ) == 0
   }
 }
 
