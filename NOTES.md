@@ -51,6 +51,7 @@ None.
 - `missed` with no lessons erases that day's other reports. A range of dates can't name lessons or aliyot. One from a date to itself is just that day, and not a range.
 - Reports for the future, or for before the start, are refused. `--today` ignores the reports after that date.
 - A booked date has passed as soon as it has any report. If that names only a lesson, another rehearsal is planned until the booked one is reported too.
+- The days that need a report go by the plan as it stood after her last one. So a day that gains a rehearsal only because a booked date since then is unreported isn't counted among them.
 - A `booked` line is checked against the whole file, even once its date has passed. A line that isn't a date, or repeats one, is refused as it's read. Of the others, the first in the file that's at fault is named.
 - Removing a `booked` line leaves a rehearsal that she held that day as done, and the plan then has one more on the last days.
 - A rehearsal can be reported as done on any day from the first final rehearsal on, booked or not, so a missed one can be made up. That's refused if her calendar has none. It stops counting if the ceremony is moved.
