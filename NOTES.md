@@ -4,25 +4,17 @@
 None.
 
 ## Rules that must always hold
-1. Every word of my reading is in exactly one lesson.
+1. Every word of my reading is in exactly one lesson. If there are aliyot, every lesson is in exactly one of those.
 2. A lesson ends only where my tutor allows a break. The beginning of an aliyah is one.
 3. I'm never asked to chant a phrase without marks before I've learned it with marks.
-4. No day asks for more minutes than I have that day.
-5. Falling behind never takes away my final rehearsals. If one can't be held, or I won't be ready for it, I'm told.
-6. What I've reported is never lost, and I'm never credited with a lesson that I didn't report.
-7. `done` with no lessons never credits work that wasn't on the day's last printed sheet, if it has one, even after an earlier day is corrected.
-8. If I follow the sheets, my reports are in before each reprinting, and nothing is edited, no sheet is outdated. A rehearsal that was printed before there were final weeks, and falls before them, is outdated as after an edit.
-9. Printing never loses or changes a report, even through a crash or beside another command.
-10. A rehearsal before the final weeks is never planned or counted as a final one. If that leaves me short, I'm told.
+4. I'm never asked to run through an aliyah until all its lessons have had both reviews, and a run-through never counts as any step but a refresh.
+5. No day asks for more minutes than I have that day.
+6. Falling behind never takes away my final rehearsals. Every booked date that my plan covers has one, and none is planned or counted before the final weeks. I'm short of one only if every day left that could have one does. If I'm short, or won't be ready for one, I'm told.
+7. What I've reported is never lost. Printing never changes a report, even through a crash or beside another command.
+8. I'm never credited with a lesson that I didn't report. `done` with no lessons never credits work that wasn't on the day's last printed sheet, if it has one, even after an earlier day is corrected.
+9. A report on one lesson never changes the step of a phrase outside it, and naming a lesson as done never sets a phrase back.
+10. If I follow the sheets, my reports are in before each reprinting, and nothing is edited, no sheet is outdated. A rehearsal that was printed before there were final weeks, and falls before them, is outdated as after an edit.
 11. My sheet says where to find every lesson that its days name.
-12. I'm never asked to run through an aliyah until all its lessons have had both reviews, and a run-through never counts as any step but a refresh.
-13. If there are aliyot, every lesson is in exactly one.
-14. Without `aliyah` lines, every plan, sheet and report is as it would be if there were no such thing as aliyot.
-15. Every booked date that my plan covers has a final rehearsal.
-16. Without `booked` lines, every plan, sheet and report is as it would be if dates couldn't be booked.
-17. I'm short of a final rehearsal only if every day left that could have one does.
-18. A report on one lesson never changes the step of a phrase outside it.
-19. Naming a lesson as done never sets a phrase back.
 
 ## Other rules
 - A lesson's number depends only on the phrases, the breaks, the aliyot, `knows` and the two lesson limits. Editing those can renumber lessons, but her progress stays with each phrase.
