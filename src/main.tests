@@ -9,19 +9,23 @@ import ./progress { DayReport }
 import ./samples { heading }
 import ./tutor
 
-const reading = heading + """
-  practice: Sun Tue Thu 20
-  knows: sof pasuk
-  1:1a | 3 | etnachta | Bereshit
-  1:1b | 4 | sof pasuk
-  break
-  1:2a | 7 | katon, etnachta | Veha'aretz
-  break
-  1:2b | 7 | katon, sof pasuk
-  """
+// Runs the scene with one folder, which has this reading and the student's name in lower case. With
+// `followed_until`, she has first done all that was planned from her start through that day.
+fn with_student(reading: Str, followed_until: Str? = none, scene: fn()) {
+  folder = setting(reading, "student").lower_ascii()
+  scenarios.run(main, autostart: false, files: [("{folder}/reading.txt", reading)], () => {
+    if followed_until is some(last) {
+      days = "{setting(reading, "start")}..2027-{last}"
+      expect run_on(last, "done {folder} --on {days}").exit_code == 0
+    }
 
-fn with_folder(scene: fn()) {
-  scenarios.run(main, autostart: false, files: [("maya/reading.txt", reading)], scene)
+    scene()
+  })
+}
+
+fn setting(reading: Str, name: Str) -> Text {
+  rest = reading.cut_text("{name}: ").1 else panic("every reading has it")
+  copy rest.cut('\n').0
 }
 
 fn refused(message: Str) -> CommandResult {
@@ -33,10 +37,10 @@ fn run_on(today: Str, arguments: Str) -> CommandResult {
 }
 
 test "plan shows the ready date and the lessons" with scenarios {
-  with_folder(() => {
-    expect run_on("01-07", "plan maya") == CommandResult {
+  with_student(samples.ruth, () => {
+    expect run_on("01-07", "plan ruth") == CommandResult {
       stdout: """
-        Maya: Genesis 1
+        Ruth: Genesis 1
         Ceremony: Sat 13 Mar 2027
         Ready: Tue 26 Jan 2027
         Final rehearsals: Sun 7 Mar, Tue 9 Mar, Thu 11 Mar
@@ -52,8 +56,8 @@ test "plan shows the ready date and the lessons" with scenarios {
 }
 
 test "a plan that falls short says so, and exits with 1" with scenarios {
-  with_folder(() => {
-    late = run_on("03-08", "plan maya")
+  with_student(samples.ruth, () => {
+    late = run_on("03-08", "plan ruth")
     expect late.exit_code == 1
     expect late.stdout.contains("""
       Ready: Thu 25 Mar 2027
@@ -68,15 +72,14 @@ test "a plan that falls short says so, and exits with 1" with scenarios {
       Adding 60 minutes to each practice day wouldn't be enough.
       """)
 
-    expect run_on("03-13", "plan maya")
+    expect run_on("03-13", "plan ruth")
       == refused("the ceremony's date is 2027-03-13, so there's nothing left to plan")
   })
 }
 
 test "a lesson that's too long is explained" with scenarios {
-  with_folder(() => {
-    write_file("maya/reading.txt", reading + "\n1:3 | 30 | katon")
-    words = run_on("01-07", "plan maya").stdout.replace("\n", " ")
+  with_student(samples.ruth + "\n1:3 | 30 | katon", () => {
+    words = run_on("01-07", "plan ruth").stdout.replace("\n", " ")
     expect words.contains("Ready: no date")
     expect words.contains("Lesson 3 needs a session of 25 minutes")
     expect words.contains("Adding 5 minutes to each practice day would put her on track.")
@@ -87,29 +90,29 @@ test "a lesson that's too long is explained" with scenarios {
 }
 
 test "a missing file or a mistake in it is reported" with scenarios {
-  with_folder(() => {
+  with_student(samples.ruth, () => {
     expect run_command("plan dina") == refused(`"dina/reading.txt": no such file or folder`)
-    write_file("maya/reading.txt", heading + "pace:")
-    expect run_command("plan maya") == refused(`reading.txt, line 5: "pace" needs a value`)
+    write_file("ruth/reading.txt", heading + "pace:")
+    expect run_command("plan ruth") == refused(`reading.txt, line 5: "pace" needs a value`)
   })
 }
 
 test "sheets prints every week, or the first few" with scenarios {
-  with_folder(() => {
-    expect run_on("01-07", "sheets maya").stdout.count("== Week ending") == 9
-    expect run_on("01-07", "sheets maya --weeks 2").stdout.count("== Week ending") == 2
-    expect run_on("01-07", "sheets maya --weeks 0").exit_code == 2
-    expect run_on("03-08", "sheets maya").exit_code == 1
+  with_student(samples.ruth, () => {
+    expect run_on("01-07", "sheets ruth").stdout.count("== Week ending") == 9
+    expect run_on("01-07", "sheets ruth --weeks 2").stdout.count("== Week ending") == 2
+    expect run_on("01-07", "sheets ruth --weeks 0").exit_code == 2
+    expect run_on("03-08", "sheets ruth").exit_code == 1
   })
 }
 
 test "the plan starts from her saved progress" with scenarios {
-  with_folder(() => {
+  with_student(samples.ruth, () => {
     write_file(
-      "maya/progress.json",
+      "ruth/progress.json",
       `{"days":{"2027-01-10":{"sessions":[{"phrases":["1:1a","1:1b","gone"],"outcome":"done"}]}}}`,
     )
-    words = run_on("01-15", "sheets maya --weeks 1").stdout.replace("\n", " ")
+    words = run_on("01-15", "sheets ruth --weeks 1").stdout.replace("\n", " ")
     expect words.contains("Sun 17 Jan: 3 minutes   [ ]  3 min  Lesson 1: Repeat with marks")
     expect words.contains("Note: There's no report for 2 practice days, starting Tue 12 Jan.")
     expect words.contains("Note: Her reports name phrases that aren't in the reading: gone.")
@@ -117,8 +120,8 @@ test "the plan starts from her saved progress" with scenarios {
 }
 
 test "a report is saved, and moves the ready date" with scenarios {
-  with_folder(() => {
-    expect run_on("01-10", "done maya") == CommandResult {
+  with_student(samples.ruth, () => {
+    expect run_on("01-10", "done ruth") == CommandResult {
       stdout: """
         Sun 10 Jan: lesson 1 done
 
@@ -129,53 +132,55 @@ test "a report is saved, and moves the ready date" with scenarios {
         """,
     }
 
-    expect run_on("01-11", "done maya").stdout
+    expect run_on("01-11", "done ruth").stdout
       .starts_with("There was nothing to report for 2027-01-11.")
-    expect run_on("01-13", "shaky maya 1 --on 2027-01-12").stdout.contains("Ready: Thu 28 Jan 2027")
-    expect run_on("01-13", "plan maya").stdout.contains("etnachta      Repeat with marks")
-    expect run_on("01-13", "done maya 4")
+    expect run_on("01-13", "shaky ruth 1 --on 2027-01-12").stdout.contains("Ready: Thu 28 Jan 2027")
+    expect run_on("01-13", "plan ruth").stdout.contains("etnachta      Repeat with marks")
+    expect run_on("01-13", "done ruth 4")
       == refused(`expected a lesson from 1 to 3 or "rehearsal", not "4"`)
   })
 }
 
 test "damaged progress is refused, and left as it is" with scenarios {
-  with_folder(() => {
+  with_student(samples.ruth, () => {
     damaged = each("", `{"days":{"2027-01-10":{"sess`, `{"dais":{}}`)
-    write_file("maya/progress.json", damaged)
-    result = run_on("01-10", each("done maya", "plan maya"))
+    write_file("ruth/progress.json", damaged)
+    result = run_on("01-10", each("done ruth", "plan ruth"))
     expect result.exit_code == 2 and result.stderr.starts_with("leyn: progress.json: ")
-    expect read_file("maya/progress.json") == damaged
+    expect read_file("ruth/progress.json") == damaged
   })
 }
 
-const show_plan: Text = "plan maya --today 2027-01-12"
+const show_plan: Text = "plan ruth --today 2027-01-12"
 
 table Concurrent | arguments: Str {
-  whole_day      | "done maya --today 2027-01-10"
-  one_lesson     | "shaky maya 1 --today 2027-01-10"
-  another_day    | "done maya 2 --today 2027-01-12"
-  plan           | "plan maya --today 2027-01-12"
+  whole_day      | "done ruth --today 2027-01-10"
+  one_lesson     | "shaky ruth 1 --today 2027-01-10"
+  another_day    | "done ruth 2 --today 2027-01-12"
+  plan           | "plan ruth --today 2027-01-12"
 }
 
 test "two commands at once act as if one ran after the other" (
   first: Concurrent,
   second: Concurrent,
 ) with scenarios {
-  with_folder(() => check_concurrent(first.arguments, second.arguments, reads: [show_plan]))
+  with_student(samples.ruth, () => {
+    check_concurrent(first.arguments, second.arguments, reads: [show_plan])
+  })
 }
 
 table Rival      | arguments: Str {
-  catch_up       | "done maya --on 2027-01-10..2027-01-12 --today 2027-01-12"
-  correction     | "shaky maya 1 --on 2027-01-10 --today 2027-01-12"
-  other_printing | "sheets maya --weeks 2 --today 2027-01-10"
+  catch_up       | "done ruth --on 2027-01-10..2027-01-12 --today 2027-01-12"
+  correction     | "shaky ruth 1 --on 2027-01-10 --today 2027-01-12"
+  other_printing | "sheets ruth --weeks 2 --today 2027-01-10"
 }
 
 // The order matters. A printing that comes before the catch-up takes Sunday to be missed.
 test "a printing beside another command acts as if one ran after the other" with scenarios {
   set_time_limit(120s)
-  with_folder(() => {
-    expect run_on("01-10", "sheets maya --weeks 1").exit_code == 0
-    printing = "sheets maya --weeks 1 --today 2027-01-12"
+  with_student(samples.ruth, () => {
+    expect run_on("01-10", "sheets ruth --weeks 1").exit_code == 0
+    printing = "sheets ruth --weeks 1 --today 2027-01-12"
     rival = each(Rival.all).arguments
     if each(true, false) {
       check_concurrent(printing, rival)
@@ -186,75 +191,75 @@ test "a printing beside another command acts as if one ran after the other" with
 }
 
 test "whatever fails, a report is saved whole or not at all" with scenarios {
-  with_folder(() => {
-    expect run_on("01-10", "done maya").exit_code == 0
-    check_all_or_nothing("done maya --today 2027-01-12", reads: [show_plan])
+  with_student(samples.ruth, () => {
+    expect run_on("01-10", "done ruth").exit_code == 0
+    check_all_or_nothing("done ruth --today 2027-01-12", reads: [show_plan])
   })
 }
 
 fn saved_sheets() -> Printed {
-  saved = read_file("maya/printed.json") else return Printed {}
+  saved = read_file("ruth/printed.json") else return Printed {}
   json.decode<Printed>(saved) catch e { panic("{e}") }
 }
 
 fn sheet_of(date: Str) -> printed.DaySheet? { saved_sheets().days.get(samples.date("2027-{date}")) }
 
 test "sheets remembers just the dates that it prints, and plan saves nothing" with scenarios {
-  with_folder(() => {
-    _ = run_on("01-07", "plan maya")
-    expect read_file("maya/printed.json") is none
+  with_student(samples.ruth, () => {
+    _ = run_on("01-07", "plan ruth")
+    expect read_file("ruth/printed.json") is none
 
-    _ = run_on("01-07", "sheets maya --weeks 1")
+    _ = run_on("01-07", "sheets ruth --weeks 1")
     expect saved_sheets().days.size == 3
     expect sheet_of("01-10")?.lessons
       == Set.of([printed.SheetLesson { phrases: ["1:1a", "1:1b"], title: "Learn with marks" }])
 
-    _ = run_on("01-07", "sheets maya")
+    _ = run_on("01-07", "sheets ruth")
     first = saved_sheets()
     expect sheet_of("03-04") == printed.DaySheet { lessons: Set(), has_rehearsal: false }
     expect sheet_of("03-07") == printed.DaySheet { lessons: Set(), has_rehearsal: true }
 
-    expect run_on("03-01", "sheets maya --weeks 1").exit_code == 1
+    expect run_on("03-01", "sheets ruth --weeks 1").exit_code == 1
     changed = saved_sheets().days
       .keys()
       .filter(date => saved_sheets().days.get(date) != first.days.get(date))
     expect changed == [samples.date("2027-03-02"), samples.date("2027-03-04")]
-    expect saved_sheets().days.size == 27 and read_file("maya/progress.json") is none
+    expect saved_sheets().days.size == 27 and read_file("ruth/progress.json") is none
   })
 }
 
 test "sheets that can't be remembered aren't printed" with scenarios {
-  with_folder(() => {
+  with_student(samples.ruth, () => {
     main_host().edit_disk(disk => { disk.free_bytes = 0 })
-    result = run_on("01-07", "sheets maya")
+    result = run_on("01-07", "sheets ruth")
     expect result.exit_code == 2 and result.stdout == "" and result.stderr.contains("printed.json")
   })
 }
 
 test "a damaged record of the sheets is refused, and left as it is" with scenarios {
-  with_folder(() => {
+  with_student(samples.ruth, () => {
     damaged = each("", `{"days":{"2027-01-10":{"less`, `{"dais":{}}`)
-    write_file("maya/printed.json", damaged)
-    result = run_on("01-10", each("sheets maya", "done maya"))
+    write_file("ruth/printed.json", damaged)
+    result = run_on("01-10", each("sheets ruth", "done ruth"))
     expect result.exit_code == 2 and result.stdout == ""
     expect result.stderr.starts_with("leyn: printed.json: ")
-    expect read_file("maya/progress.json") is none
-    for unaffected in ["plan maya", "done maya 1", "shaky maya 1", "missed maya"] {
+    expect read_file("ruth/progress.json") is none
+    for unaffected in ["plan ruth", "done ruth 1", "shaky ruth 1", "missed ruth"] {
       expect run_on("01-10", unaffected).exit_code == 0
     }
 
-    expect read_file("maya/printed.json") == damaged
+    expect read_file("ruth/printed.json") == damaged
   })
 }
 
 test "whatever fails, a printing is saved whole or not at all, and her reports stay"
     with scenarios {
-  with_folder(() => {
-    expect run_on("01-10", "sheets maya --weeks 2").exit_code == 0
-    expect run_on("01-10", "shaky maya 1").exit_code == 0
-    reports = read_file("maya/progress.json")
-    check_all_or_nothing("sheets maya --weeks 1 --today 2027-01-12")
-    expect read_file("maya/progress.json") == reports
+  with_student(samples.ruth, () => {
+    expect run_on("01-10", "sheets ruth --weeks 2").exit_code == 0
+    expect run_on("01-10", "shaky ruth 1").exit_code == 0
+    reports = read_file("ruth/progress.json")
+    check_all_or_nothing("sheets ruth --weeks 1 --today 2027-01-12")
+    expect read_file("ruth/progress.json") == reports
   })
 }
 
@@ -263,8 +268,7 @@ fn outdated(date: Str) -> CommandResult {
 }
 
 test "after a missed day, she's credited only with the lessons that are named" with scenarios {
-  with_folder(() => {
-    write_file("maya/reading.txt", samples.maya)
+  with_student(samples.maya, () => {
     expect run_on("01-10", "sheets maya --weeks 2") == CommandResult {
       stdout: """
         Maya: Bereshit, Genesis 1:1-8
@@ -460,8 +464,7 @@ test "after a missed day, she's credited only with the lessons that are named" w
 }
 
 test "an edit can outdate a sheet, and then none of a range is recorded" with scenarios {
-  with_folder(() => {
-    write_file("maya/reading.txt", edited_reading(:shorter_lessons))
+  with_student(edited_reading(:shorter_lessons), () => {
     _ = run_on("01-10", "sheets maya --weeks 1")
     write_file("maya/reading.txt", edited_reading(:faster))
     expect run_on("01-11", "done maya --on 2027-01-10..2027-01-11") == outdated("01-10")
@@ -476,8 +479,8 @@ test "an edit can outdate a sheet, and then none of a range is recorded" with sc
 }
 
 // The step that `plan` shows next for a lesson.
-fn next_step(today: Str, lesson: Int) -> Text {
-  row = run_on(today, "plan maya").stdout
+fn next_step(today: Str, folder: Str, lesson: Int) -> Text {
+  row = run_on(today, "plan {folder}").stdout
       .lines()
       .first_where(line => line.trim().starts_with("{lesson}  "))
     else panic("it's in the table")
@@ -485,35 +488,32 @@ fn next_step(today: Str, lesson: Int) -> Text {
 }
 
 test "days without marks don't stand in for a repeat with marks that's taken back" with scenarios {
-  with_folder(() => {
-    write_file("maya/reading.txt", samples.maya)
+  with_student(samples.maya, () => {
     expect run_on("01-10", "sheets maya --weeks 2").exit_code == 0
     expect run_on("01-17", "done maya --on 2027-01-10..2027-01-17").exit_code == 0
     expect run_on("01-17", "{each("missed maya", "shaky maya 1")} --on 2027-01-11").exit_code == 0
-    expect next_step("01-17", 1) == "Repeat with marks"
+    expect next_step("01-17", "maya", 1) == "Repeat with marks"
 
     expect run_on("01-17", "done maya 1 --on 2027-01-11").exit_code == 0
-    expect next_step("01-17", 1) == "Review without marks"
+    expect next_step("01-17", "maya", 1) == "Review without marks"
   })
 }
 
 test "a day with marks doesn't become one without them when an earlier day is made good"
     with scenarios {
-  with_folder(() => {
-    write_file("maya/reading.txt", samples.maya)
+  with_student(samples.maya, () => {
     expect run_on("01-10", "done maya").exit_code == 0
     expect run_on("01-11", "missed maya").exit_code == 0
     expect run_on("01-13", "sheets maya --weeks 1").stdout
       .contains("Wed 13 Jan: 3 minutes\n  [ ]  3 min  Lesson 1: Repeat with marks")
     expect run_on("01-13", "done maya").exit_code == 0
     expect run_on("01-13", "done maya --on 2027-01-11").exit_code == 0
-    expect next_step("01-13", 1) == "Learn without marks"
+    expect next_step("01-13", "maya", 1) == "Learn without marks"
   })
 }
 
 test "the reply to a correction says which later reports it leaves uncounted" with scenarios {
-  with_folder(() => {
-    write_file("maya/reading.txt", samples.maya)
+  with_student(samples.maya, () => {
     expect not run_on("01-17", "done maya --on 2027-01-10..2027-01-17").stdout.contains("Note")
     expect not run_on("01-11", "missed maya").stdout.contains("Note")
     expect run_on("01-17", "missed maya --on 2027-01-14").stdout.contains("""
@@ -528,15 +528,18 @@ test "the reply to a correction says which later reports it leaves uncounted" wi
 }
 
 test "a lesson that has been joined to a reported one isn't confirmed as done" with scenarios {
-  with_folder(() => {
-    expect run_on("01-10", "done maya 1").exit_code == 0
-    write_file("maya/reading.txt", reading + "\nlesson words: 14\nlesson melodies: 2\npace: 50")
-    expect run_on("01-10", "done maya").stdout.lines()[0]
+  with_student(samples.ruth, () => {
+    expect run_on("01-10", "done ruth 1").exit_code == 0
+    write_file(
+      "ruth/reading.txt",
+      samples.ruth + "\nlesson words: 14\nlesson melodies: 2\npace: 50",
+    )
+    expect run_on("01-10", "done ruth").stdout.lines()[0]
       == "Sun 10 Jan: lesson 2 done; part of lesson 1 done"
-    expect next_step("01-10", 1) == "Learn with marks"
+    expect next_step("01-10", "ruth", 1) == "Learn with marks"
 
-    expect run_on("01-10", "done maya 1").stdout.lines()[0] == "Sun 10 Jan: lessons 1-2 done"
-    expect next_step("01-10", 1) == "Repeat with marks"
+    expect run_on("01-10", "done ruth 1").stdout.lines()[0] == "Sun 10 Jan: lessons 1-2 done"
+    expect next_step("01-10", "ruth", 1) == "Repeat with marks"
   })
 }
 
@@ -637,8 +640,7 @@ test "done credits only what's on her paper, and is refused just when that's out
   visits: List<Visit>,
 ) with scenarios {
   set_time_limit(120s)
-  with_folder(() => {
-    write_file("maya/reading.txt", edited_reading(:as_at_first))
+  with_student(edited_reading(:as_at_first), () => {
     var held = Map<Text, Set<Text>>(), today = samples.date("2027-01-10")
     var first_unsaid = today
     for visit in visits.first_items(12) {
@@ -762,7 +764,8 @@ fn diary_of(rehearsed: [Int], followed: [Bool], lessons: [tutor.Lesson]) -> tuto
   diary
 }
 
-// Her reports come in any order, and some correct others. Returns the number of warnings.
+// Her folder has the drawn reading. Her reports come in any order, and some correct others. Returns
+// the number of warnings.
 fn check_as_tutor(
   drawn: tutor.Reading,
   today: Int,
@@ -770,7 +773,6 @@ fn check_as_tutor(
   followed: [Bool] = [],
   rehearsed: [Int] = [],
 ) -> Int {
-  write_file("maya/reading.txt", drawn.file())
   as_of = "--today {tutor.date_of(today)}"
   lessons = drawn.lessons_in(run_command("plan maya {as_of}").stdout)
   var diary = diary_of(rehearsed, followed, lessons), last_reply: Text? = none
@@ -814,7 +816,7 @@ test "what's printed keeps the rules, going by the tutor's file and what she has
   remarks: Remarks,
 ) with scenarios {
   set_time_limit(120s)
-  with_folder(() => { _ = check_as_tutor(drawn, season.day, remarks) })
+  with_student(drawn.file(), () => { _ = check_as_tutor(drawn, season.day, remarks) })
 }
 
 test "however days are corrected, work on a sheet counts as no other step than the printed one" (
@@ -825,7 +827,7 @@ test "however days are corrected, work on a sheet counts as no other step than t
 ) with scenarios {
   set_time_limit(120s)
   followed = skipped[..7 + more_days].map(is_skipped => not is_skipped)
-  with_folder(() => { _ = check_as_tutor(drawn, followed.size, remarks, followed) })
+  with_student(drawn.file(), () => { _ = check_as_tutor(drawn, followed.size, remarks, followed) })
 }
 
 // She follows the sheets for long enough to be running through aliyot, and then names some.
@@ -840,7 +842,7 @@ test "however days are corrected, aliyot are run through only after their review
   with_aliyot.aliyot[0] = true
   followed = List.filled(11 + more_days, true)
   run_throughs = named[..].map(((ago, number)) => (ago, Remark.aliyah(number, false, none)))
-  with_folder(() => {
+  with_student(with_aliyot.file(), () => {
     _ = check_as_tutor(with_aliyot, followed.size, run_throughs + remarks, followed)
   })
 }
@@ -874,7 +876,7 @@ test "three aliyot keep the rules on long and short days, whichever lesson slips
     [(2, :aliyah(0, false, 0)), (3, :shaky(0)), (1, first_aliyah)],
   )
   followed = List.filled(each(12, 26), true)
-  with_folder(() => { _ = check_as_tutor(drawn, followed.size, remarks, followed) })
+  with_student(drawn.file(), () => { _ = check_as_tutor(drawn, followed.size, remarks, followed) })
 }
 
 test "whenever she has rehearsed, only the final weeks' rehearsals are planned or counted" (
@@ -885,33 +887,29 @@ test "whenever she has rehearsed, only the final weeks' rehearsals are planned o
   set_time_limit(120s)
   today = Season.eve.day - days_left
   rehearsed = days_ago.map(ago => max(today - ago, 0))
-  with_folder(() => { _ = check_as_tutor(drawn, today, [], rehearsed: rehearsed) })
+  with_student(drawn.file(), () => { _ = check_as_tutor(drawn, today, [], rehearsed: rehearsed) })
 }
 
 // Drawn reports seldom take her this far.
 test "what's printed keeps the rules when she's ready, until a lesson or a rehearsal slips"
     with scenarios {
-  with_folder(() => {
-    drawn = tutor.Reading {
-      phrases: [(12, 1, true), (5, 2, false), (7, 0, true)],
-      weekly: [:usual; 7],
-      exceptions: [],
-      speed: :usual,
-      extra_rehearsals: 2,
-    }
+  drawn = tutor.Reading {
+    phrases: [(12, 1, true), (5, 2, false), (7, 0, true)],
+    weekly: [:usual; 7],
+    exceptions: [],
+    speed: :usual,
+    extra_rehearsals: 2,
+  }
 
-    var remarks = List.filled_by<(DaysAgo, Remark)>(5, ago => (ago + 1, :all_done))
-    remarks.push((1, :rehearsal(true)))
-    (slip, warnings) =
-      each((Remark.missed(0), 0), (Remark.shaky(1), 1), (Remark.rehearsal(false), 1))
-    remarks.extend([(0, Remark.rehearsal(true)), (0, slip)])
-    expect check_as_tutor(drawn, 60, remarks) == warnings
-  })
+  var remarks = List.filled_by<(DaysAgo, Remark)>(5, ago => (ago + 1, :all_done))
+  remarks.push((1, :rehearsal(true)))
+  (slip, warnings) = each((Remark.missed(0), 0), (Remark.shaky(1), 1), (Remark.rehearsal(false), 1))
+  remarks.extend([(0, Remark.rehearsal(true)), (0, slip)])
+  with_student(drawn.file(), () => { expect check_as_tutor(drawn, 60, remarks) == warnings })
 }
 
 test "long days in February aren't final rehearsals for October" with scenarios {
-  with_folder(() => {
-    write_file("noa/reading.txt", samples.noa())
+  with_student(samples.noa(), () => {
     overview = run_on("01-10", "plan noa")
     expect overview.exit_code == 1
     expect overview.stdout.starts_with("""
@@ -932,8 +930,7 @@ test "long days in February aren't final rehearsals for October" with scenarios 
 }
 
 test "rehearsals that were reported in February stay on record, and don't count" with scenarios {
-  with_folder(() => {
-    write_file("noa/reading.txt", samples.noa())
+  with_student(samples.noa(), () => {
     write_rehearsals("noa", "2027-10-30", ["2027-02-16", "2027-02-17", "2027-02-18"])
     before = saved_progress("noa")
     expect run_on("02-21", "missed noa") == CommandResult {
@@ -959,8 +956,7 @@ test "rehearsals that were reported in February stay on record, and don't count"
 
 test "the first day of the final weeks can have a rehearsal, and the day before can't"
     with scenarios {
-  with_folder(() => {
-    write_file("noa/reading.txt", samples.noa("on: 2027-10-01..2027-10-02 21\non: 2027-10-29 21"))
+  with_student(samples.noa("on: 2027-10-01..2027-10-02 21\non: 2027-10-29 21"), () => {
     printing = run_on("01-10", "sheets noa --weeks 1")
     expect printing.exit_code == 1
     expect printing.stdout.starts_with("""
@@ -983,12 +979,11 @@ test "the first day of the final weeks can have a rehearsal, and the day before 
 }
 
 test "five rehearsals have five weeks, whose first day is named until it comes" with scenarios {
-  with_folder(() => {
-    write_file("tali/reading.txt", samples.tali("rehearsals: 5\noff: 2027-10-10"))
-    early = run_on("01-10", "plan tali")
+  with_student(samples.shira("rehearsals: 5\noff: 2027-10-10"), () => {
+    early = run_on("01-10", "plan shira")
     expect early.exit_code == 1
     expect early.stdout.starts_with("""
-      Tali: Bereshit, Genesis 1:1-2
+      Shira: Bereshit, Genesis 1:1-2
       Ceremony: Sat 30 Oct 2027
       Ready: Sun 7 Feb 2027
       Final rehearsals: Sun 26 Sep, Sun 3 Oct, Sun 17 Oct, Sun 24 Oct
@@ -999,10 +994,10 @@ test "five rehearsals have five weeks, whose first day is named until it comes" 
       Adding 60 minutes to each practice day wouldn't be enough.
       """)
 
-    begun = run_on("09-25", "plan tali")
+    begun = run_on("09-25", "plan shira")
     expect begun.exit_code == 1
     expect begun.stdout.starts_with("""
-      Tali: Bereshit, Genesis 1:1-2
+      Shira: Bereshit, Genesis 1:1-2
       Ceremony: Sat 30 Oct 2027
       Ready: Sun 31 Oct 2027
       Final rehearsals: Sun 26 Sep, Sun 3 Oct, Sun 17 Oct, Sun 24 Oct
@@ -1021,20 +1016,18 @@ test "five rehearsals have five weeks, whose first day is named until it comes" 
 }
 
 test "the warning goes by today, even if the plan starts in the final weeks" with scenarios {
-  with_folder(() => {
-    ending = "at least 1 minute, on or after Sat 25 Sep 2027.\n"
-    tali = samples.tali("rehearsals: 5\noff: 2027-10-10")
-    write_file("tali/reading.txt", tali)
-    expect run_on("09-24", "missed tali").stdout.contains(ending)
+  ending = "at least 1 minute, on or after Sat 25 Sep 2027.\n"
+  reading = samples.shira("rehearsals: 5\noff: 2027-10-10")
+  with_student(reading, () => {
+    expect run_on("09-24", "missed shira").stdout.contains(ending)
 
-    write_file("tali/reading.txt", tali.replace("start: 2027-01-10", "start: 2027-10-01"))
-    expect run_on("09-23", "plan tali").stdout.contains(ending)
+    write_file("shira/reading.txt", reading.replace("start: 2027-01-10", "start: 2027-10-01"))
+    expect run_on("09-23", "plan shira").stdout.contains(ending)
   })
 }
 
 test "a sheet says where to find the lessons that a rehearsal has with marks" with scenarios {
-  with_folder(() => {
-    write_file("maya/reading.txt", samples.maya)
+  with_student(samples.maya, () => {
     expect run_on("03-08", "sheets maya") == CommandResult {
       exit_code: 1,
       stdout: """
@@ -1086,12 +1079,11 @@ test "a sheet says where to find the lessons that a rehearsal has with marks" wi
 }
 
 test "a week with only a rehearsal has the list and the closing paragraph" with scenarios {
-  with_folder(() => {
-    write_file("tali/reading.txt", samples.tali("rehearsals: 1\non: 2027-10-24 1"))
-    expect run_on("10-24", "sheets tali") == CommandResult {
+  with_student(samples.shira("rehearsals: 1\non: 2027-10-24 1"), () => {
+    expect run_on("10-24", "sheets shira") == CommandResult {
       exit_code: 1,
       stdout: """
-        Tali: Bereshit, Genesis 1:1-2
+        Shira: Bereshit, Genesis 1:1-2
         Ceremony: Sat 30 Oct 2027
         Ready: Sun 28 Nov 2027
         Final rehearsals: Sun 24 Oct
@@ -1122,8 +1114,7 @@ test "a week with only a rehearsal has the list and the closing paragraph" with 
 
 test "lessons that are listed only for a rehearsal outdate no sheet, and get no credit"
     with scenarios {
-  with_folder(() => {
-    write_file("maya/reading.txt", samples.maya)
+  with_student(samples.maya, () => {
     expect run_on("03-08", "missed maya --on 2027-01-10..2027-03-07").exit_code == 0
     expect run_on("03-08", "sheets maya").stdout.contains("Lesson 10  1:8a to 1:8b")
     expect run_on("03-08", "done maya").stdout
@@ -1137,8 +1128,7 @@ fn set_clock(utc: Str) {
 }
 
 test "without --today, a report is for the date where the user is" with scenarios {
-  with_folder(() => {
-    write_file("maya/reading.txt", samples.maya)
+  with_student(samples.maya, () => {
     set_clock("2027-01-11T03:00:00Z")
     expect run_command("TZ=PST8 done maya").stdout.starts_with("Sun 10 Jan: lesson 1 done\n")
     expect run_command("TZ=PST8 done maya 1 --on 2027-01-11")
@@ -1147,7 +1137,7 @@ test "without --today, a report is for the date where the user is" with scenario
 }
 
 test "every command's today changes at the user's midnight, on either side of UTC" with scenarios {
-  with_folder(() => {
+  with_student(samples.ruth, () => {
     (time_zone, utc, today) = each(
       ("PST8", "2027-03-08T07:59:00Z", "03-07"),
       ("PST8", "2027-03-08T08:00:00Z", "03-08"),
@@ -1155,7 +1145,7 @@ test "every command's today changes at the user's midnight, on either side of UT
       ("JST-9", "2027-03-07T15:00:00Z", "03-08"),
     )
     set_clock(utc)
-    write_file("twin/reading.txt", reading)
+    write_file("twin/reading.txt", samples.ruth)
     for (command, lessons) in [
       ("plan", ""),
       ("sheets", ""),
@@ -1163,7 +1153,7 @@ test "every command's today changes at the user's midnight, on either side of UT
       ("shaky", "1"),
       ("missed", ""),
     ] {
-      expect run_command("TZ={time_zone} {command} maya {lessons}")
+      expect run_command("TZ={time_zone} {command} ruth {lessons}")
         == run_on(today, "{command} twin {lessons}")
     }
   })
@@ -1171,8 +1161,7 @@ test "every command's today changes at the user's midnight, on either side of UT
 
 test "a sheet that an earlier version printed with a rehearsal in February is outdated"
     with scenarios {
-  with_folder(() => {
-    write_file("noa/reading.txt", samples.noa())
+  with_student(samples.noa(), () => {
     write_file(
       "noa/printed.json",
       """
@@ -1192,8 +1181,7 @@ test "a sheet that an earlier version printed with a rehearsal in February is ou
 
 test "plan has a table of the aliyot, and a sheet says where to find those that it names"
     with scenarios {
-  with_folder(() => {
-    write_file("dina/reading.txt", samples.dina)
+  with_student(samples.dina, () => {
     expect run_on("01-10", "plan dina") == CommandResult {
       stdout: """
         Dina: Bereshit, Genesis 1:1-5
@@ -1302,8 +1290,7 @@ test "plan has a table of the aliyot, and a sheet says where to find those that 
 }
 
 test "an aliyah that fits no day has no next run-through" with scenarios {
-  with_folder(() => {
-    write_file("maya/reading.txt", heading + "practice: Sun 1\naliyah: Maftir\np | 21 | a")
+  with_student(heading + "practice: Sun 1\naliyah: Maftir\np | 21 | a", () => {
     expect run_on("01-10", "plan maya").stdout.contains("""
       Aliyah  Lessons  Words  Minutes  Next run-through
       Maftir  1           21        2  none
@@ -1312,19 +1299,9 @@ test "an aliyah that fits no day has no next run-through" with scenarios {
 }
 
 test "an aliyah with no phrase is refused with its own line" with scenarios {
-  with_folder(() => {
-    write_file("dina/reading.txt", samples.dina.replace("Sheni", "Sheni\naliyah: Shlishi"))
+  with_student(samples.dina.replace("Sheni", "Sheni\naliyah: Shlishi"), () => {
     expect run_on("01-10", "plan dina")
       == refused("reading.txt, line 14: the aliyah Sheni has no phrase")
-  })
-}
-
-// Dina has followed the plan until January 28. Only Rishon has had all its reviews.
-fn with_dina(scene: fn()) {
-  with_folder(() => {
-    write_file("dina/reading.txt", samples.dina)
-    expect run_on("01-28", "done dina --on 2027-01-10..2027-01-28").exit_code == 0
-    scene()
   })
 }
 
@@ -1334,7 +1311,7 @@ fn first_line(today: Str, arguments: Str) -> Text {
 
 test "a shaky lesson gets no credit from its aliyah, and holds it back until it's reviewed again"
     with scenarios {
-  with_dina(() => {
+  with_student(samples.dina, followed_until: "01-28", () => {
     expect run_on("01-31", "shaky dina 2") == CommandResult {
       stdout: """
         Sun 31 Jan: lesson 2 shaky
@@ -1417,7 +1394,7 @@ test "a shaky lesson gets no credit from its aliyah, and holds it back until it'
 
 test "an aliyah that's shaky or can't be run through yet is refused, and nothing is recorded"
     with scenarios {
-  with_dina(() => {
+  with_student(samples.dina, followed_until: "01-28", () => {
     before = read_file("dina/progress.json")
     too_early =
       "Sheni can't be run through on 2027-01-31, since not all its lessons have had both reviews"
@@ -1442,7 +1419,7 @@ test "an aliyah that's shaky or can't be run through yet is refused, and nothing
 
 test "an aliyah replaces the day's other reports, and a lesson that's named replaces a shaky one"
     with scenarios {
-  with_dina(() => {
+  with_student(samples.dina, followed_until: "01-28", () => {
     _ = run_on("01-29", "done dina 1")
     _ = run_on("01-29", "shaky dina 2")
     expect first_line("01-29", "missed dina Rishon")
@@ -1453,7 +1430,7 @@ test "an aliyah replaces the day's other reports, and a lesson that's named repl
 }
 
 test "an aliyah leaves alone a lesson that's shaky in part" with scenarios {
-  with_dina(() => {
+  with_student(samples.dina, followed_until: "01-28", () => {
     _ = run_on("01-29", "shaky dina 2")
     write_file("dina/reading.txt", samples.dina + "lesson words: 15")
     expect first_line("01-29", "done dina Rishon")
@@ -1462,7 +1439,7 @@ test "an aliyah leaves alone a lesson that's shaky in part" with scenarios {
 }
 
 test "done leaves alone the lessons of a run-through that already have a report" with scenarios {
-  with_dina(() => {
+  with_student(samples.dina, followed_until: "01-28", () => {
     _ = run_on("01-31", "sheets dina")
     _ = run_on("01-31", "done dina")
     _ = run_on("02-01", "missed dina 3")
@@ -1471,7 +1448,7 @@ test "done leaves alone the lessons of a run-through that already have a report"
 }
 
 test "after a correction, a run-through doesn't stand in for a review" with scenarios {
-  with_dina(() => {
+  with_student(samples.dina, followed_until: "01-28", () => {
     (said, does_count, has_note) = each(
       ("done dina", false, true),
       ("done dina Sheni", false, true),
@@ -1491,8 +1468,7 @@ test "after a correction, a run-through doesn't stand in for a review" with scen
 }
 
 test "a folder that gains aliyot keeps its progress" with scenarios {
-  with_folder(() => {
-    write_file("dina/reading.txt", samples.dina.replace("aliyah:", "#"))
+  with_student(samples.dina.replace("aliyah:", "#"), () => {
     expect run_on("02-04", "done dina --on 2027-01-10..2027-02-04").exit_code == 0
     expect run_on("02-05", "done dina Rishon")
       == refused(`expected a lesson from 1 to 6 or "rehearsal", not "Rishon"`)
@@ -1505,21 +1481,20 @@ test "a folder that gains aliyot keeps its progress" with scenarios {
 }
 
 test "an aliyah and a shaky lesson at once act as if one ran after the other" with scenarios {
-  with_dina(
-    () => check_concurrent(
+  with_student(samples.dina, followed_until: "01-28", () => {
+    check_concurrent(
       "done dina Rishon --today 2027-01-31",
       "shaky dina 2 --on {each("2027-01-30", "2027-01-31")} --today 2027-01-31",
     )
-  )
+  })
 }
 
 test "a booked date has one of the rehearsals, and the days until the next are ordinary ones"
     with scenarios {
-  with_folder(() => {
-    write_file("tali/reading.txt", samples.pekudei("booked: 2027-02-25"))
-    expect run_on("02-07", "plan tali") == CommandResult {
+  with_student(samples.leah("booked: 2027-02-25"), () => {
+    expect run_on("02-07", "plan leah") == CommandResult {
       stdout: """
-        Tali: Pekudei
+        Leah: Pekudei
         Ceremony: Sat 13 Mar 2027
         Ready: Sun 21 Feb 2027
         Final rehearsals: Thu 25 Feb (booked), Wed 10 Mar, Thu 11 Mar
@@ -1537,7 +1512,7 @@ test "a booked date has one of the rehearsals, and the days until the next are o
         """,
     }
 
-    expect run_on("02-21", "done tali --on 2027-02-07..2027-02-20") == CommandResult {
+    expect run_on("02-21", "done leah --on 2027-02-07..2027-02-20") == CommandResult {
       stdout: """
         Sun 7 Feb: lessons 1-3 done
         Mon 8 Feb: lessons 1-4 done
@@ -1554,9 +1529,9 @@ test "a booked date has one of the rehearsals, and the days until the next are o
         """,
     }
 
-    expect run_on("02-21", "sheets tali --weeks 1") == CommandResult {
+    expect run_on("02-21", "sheets leah --weeks 1") == CommandResult {
       stdout: """
-        Tali: Pekudei
+        Leah: Pekudei
         Ceremony: Sat 13 Mar 2027
         Ready: Sun 21 Feb 2027
         Final rehearsals: Thu 25 Feb (booked), Wed 10 Mar, Thu 11 Mar
@@ -1585,7 +1560,7 @@ test "a booked date has one of the rehearsals, and the days until the next are o
         """,
     }
 
-    expect run_on("03-01", "done tali --on 2027-02-21..2027-03-01") == CommandResult {
+    expect run_on("03-01", "done leah --on 2027-02-21..2027-03-01") == CommandResult {
       stdout: """
         Sun 21 Feb: lesson 4 done
         Mon 22 Feb: lessons 1-3 done
@@ -1604,13 +1579,12 @@ test "a booked date has one of the rehearsals, and the days until the next are o
 }
 
 test "a booked rehearsal stays if she won't be ready for it, and she's warned" with scenarios {
-  with_folder(() => {
-    lines = "booked: 2027-03-11\nbooked: 2027-02-16\non: 2027-02-16 2"
-    write_file("tali/reading.txt", samples.pekudei(lines, start: "2027-02-14"))
-    expect run_on("02-14", "sheets tali --weeks 1") == CommandResult {
+  lines = "booked: 2027-03-11\nbooked: 2027-02-16\non: 2027-02-16 2"
+  with_student(samples.leah(lines, start: "2027-02-14"), () => {
+    expect run_on("02-14", "sheets leah --weeks 1") == CommandResult {
       exit_code: 1,
       stdout: """
-        Tali: Pekudei
+        Leah: Pekudei
         Ceremony: Sat 13 Mar 2027
         Ready: Sun 28 Feb 2027
         Final rehearsals: Tue 16 Feb (booked), Wed 10 Mar, Thu 11 Mar (booked)
@@ -1658,82 +1632,72 @@ test "a booked rehearsal stays if she won't be ready for it, and she's warned" w
 
 test "a booking that can't be kept is refused with its line, even once it has passed"
     with scenarios {
-  with_folder(() => {
-    (lines, message) = each<(Str, Str)>(
-      (
-        "booked: 2027-02-26",
-        "line 6: 2027-02-26 has to be a practice day of at least 2 minutes for the rehearsal",
-      ),
-      (
-        "booked: 2027-02-25\nbooked: 2027-02-11",
-        "line 7: 2027-02-11 is before the final weeks, which begin on 2027-02-13",
-      ),
-      (
-        "booked: 2027-03-04\nbooked: 2027-02-25\nrehearsals: 1",
-        "line 7: more dates are booked than the 1 rehearsal wanted",
-      ),
-    )
-    write_file("tali/reading.txt", samples.pekudei(lines))
-    expect run_on(each("02-07", "03-12"), "plan tali") == refused("reading.txt, {message}")
-  })
-}
-
-// Tali has followed the plan until February 24, the eve of her booked rehearsal.
-fn with_booking(scene: fn()) {
-  with_folder(() => {
-    write_file("tali/reading.txt", samples.pekudei("booked: 2027-02-25"))
-    expect run_on("02-24", "done tali --on 2027-02-07..2027-02-24").exit_code == 0
-    scene()
+  (lines, message) = each<(Str, Str)>(
+    (
+      "booked: 2027-02-26",
+      "line 6: 2027-02-26 has to be a practice day of at least 2 minutes for the rehearsal",
+    ),
+    (
+      "booked: 2027-02-25\nbooked: 2027-02-11",
+      "line 7: 2027-02-11 is before the final weeks, which begin on 2027-02-13",
+    ),
+    (
+      "booked: 2027-03-04\nbooked: 2027-02-25\nrehearsals: 1",
+      "line 7: more dates are booked than the 1 rehearsal wanted",
+    ),
+  )
+  with_student(samples.leah(lines), () => {
+    expect run_on(each("02-07", "03-12"), "plan leah") == refused("reading.txt, {message}")
   })
 }
 
 test "rehearsals can be reported from a booked one on, and a missed one is planned until it's made up"
     with scenarios {
-  with_booking(() => {
-    expect run_on("02-24", "done tali rehearsal")
+  with_student(samples.leah("booked: 2027-02-25"), followed_until: "02-24", () => {
+    expect run_on("02-24", "done leah rehearsal")
       == refused("the final rehearsals haven't begun by 2027-02-24")
-    expect run_on("02-25", "done tali rehearsal").stdout
+    expect run_on("02-25", "done leah rehearsal").stdout
       .ends_with("Final rehearsals: 1 done, Wed 10 Mar, Thu 11 Mar\n")
-    expect run_on("02-25", "missed tali rehearsal").stdout
+    expect run_on("02-25", "missed leah rehearsal").stdout
       .ends_with("Final rehearsals: Mon 8 Mar, Wed 10 Mar, Thu 11 Mar\n")
-    expect run_on("02-26", "plan tali").exit_code == 0
+    expect run_on("02-26", "plan leah").exit_code == 0
 
     // Once that day has gone by too, she's warned.
-    expect run_on("03-09", "plan tali").stdout.contains("""
+    expect run_on("03-09", "plan leah").stdout.contains("""
       Final rehearsals: Wed 10 Mar, Thu 11 Mar
 
       WARNING: There's no day left for 1 final rehearsal of the 3 wanted.
       """)
 
-    expect run_on("03-09", "plan tali").exit_code == 1
-    expect run_on("02-26", "done tali rehearsal").stdout
+    expect run_on("03-09", "plan leah").exit_code == 1
+    expect run_on("02-26", "done leah rehearsal").stdout
       .ends_with("Final rehearsals: 1 done, Wed 10 Mar, Thu 11 Mar\n")
-    expect run_on("02-26", "plan tali").exit_code == 0
+    expect run_on("02-26", "plan leah").exit_code == 0
   })
 }
 
 test "adding or removing a booking outdates the days that it changes, and she keeps her progress"
     with scenarios {
-  with_booking(() => {
+  with_student(samples.leah("booked: 2027-02-25"), followed_until: "02-24", () => {
     (before, after, dates) = each<(Str, Str, Str)>(
       ("booked: 2027-02-25", "", "Mon 8 Mar"),
       ("", "booked: 2027-02-25", "Thu 25 Feb (booked)"),
     )
-    write_file("tali/reading.txt", samples.pekudei(before))
-    expect run_on("02-25", "sheets tali").exit_code == 0
-    write_file("tali/reading.txt", samples.pekudei(after))
-    expect run_on("02-25", "done tali") == outdated("02-25")
-    expect run_on("02-25", "sheets tali").stdout
+    write_file("leah/reading.txt", samples.leah(before))
+    expect run_on("02-25", "sheets leah").exit_code == 0
+    write_file("leah/reading.txt", samples.leah(after))
+    expect run_on("02-25", "done leah") == outdated("02-25")
+    expect run_on("02-25", "sheets leah").stdout
       .contains("Ready: now\nFinal rehearsals: {dates}, Wed 10 Mar, Thu 11 Mar\n")
-    expect run_on("02-25", "done tali").exit_code == 0
+    expect run_on("02-25", "done leah").exit_code == 0
   })
 }
 
 test "a rehearsal that she held stays done when its booking is removed" with scenarios {
-  with_booking(() => {
-    expect first_line("02-25", "done tali") == "Thu 25 Feb: rehearsal done"
-    write_file("tali/reading.txt", samples.pekudei(""))
-    expect run_on("02-26", "plan tali").stdout
+  with_student(samples.leah("booked: 2027-02-25"), followed_until: "02-24", () => {
+    expect first_line("02-25", "done leah") == "Thu 25 Feb: rehearsal done"
+    write_file("leah/reading.txt", samples.leah(""))
+    expect run_on("02-26", "plan leah").stdout
       .contains("Final rehearsals: 1 done, Mon 8 Mar, Wed 10 Mar, Thu 11 Mar\n")
   })
 }
@@ -1746,8 +1710,7 @@ test "one more date can be booked just if it's free, long enough, in the final w
   (day, booked) = (Season.eve.day - days_left, drawn.booked_days())
   is_allowed =
     drawn.can_rehearse_on(day) and not booked.has(day) and booked.size <= drawn.extra_rehearsals
-  with_folder(() => {
-    write_file("maya/reading.txt", drawn.file() + "booked: {tutor.date_of(day)}")
+  with_student(drawn.file() + "booked: {tutor.date_of(day)}", () => {
     result = run_command("plan maya --today {tutor.date_of(season.day)}")
     expect if is_allowed {
       result.stderr == ""
@@ -1778,24 +1741,15 @@ test "the days between booked rehearsals keep the rules, whether she holds the f
     [(3, :day_missed), (4, :rehearsal(true)), (1, :rehearsal(true))],
   )
   followed = List.filled(38, true)
-  with_folder(() => {
+  with_student(drawn.file(), () => {
     expect check_as_tutor(drawn, followed.size, remarks, followed) == 0
-  })
-}
-
-// Tali has these lines between her two phrases, and has followed the plan through `last`.
-fn with_two_phrases(between: Str, last: Str, scene: fn()) {
-  with_folder(() => {
-    write_file("tali/reading.txt", samples.two_phrases(between))
-    expect run_on(last, "done tali --on 2027-01-10..2027-{last}").exit_code == 0
-    scene()
   })
 }
 
 const break_and_booking: Str = "break\nbooked: 2027-02-25"
 
 test "a booked rehearsal that she misses is planned again, until she makes it up" with scenarios {
-  with_two_phrases(break_and_booking, "02-24", () => {
+  with_student(samples.tali(break_and_booking), followed_until: "02-24", () => {
     expect run_on("02-25", "missed tali") == CommandResult {
       stdout: """
         Thu 25 Feb: missed
@@ -1824,14 +1778,14 @@ test "a booked rehearsal that she misses is planned again, until she makes it up
 
 test "a booked rehearsal is planned again if it's unreported, or the ceremony has moved"
     with scenarios {
-  with_two_phrases(break_and_booking, "02-24", () => {
+  with_student(samples.tali(break_and_booking), followed_until: "02-24", () => {
     expect run_on("02-25", "plan tali").stdout
       .contains("Final rehearsals: Thu 25 Feb (booked), Wed 10 Mar, Thu 11 Mar\n")
     expect run_on("02-26", "plan tali").stdout
       .contains("Final rehearsals: Tue 9 Mar, Wed 10 Mar, Thu 11 Mar\n")
 
     expect run_on("02-25", "done tali").exit_code == 0
-    write_file("tali/reading.txt", samples.two_phrases(break_and_booking).replace("03-13", "03-20"))
+    write_file("tali/reading.txt", samples.tali(break_and_booking).replace("03-13", "03-20"))
     moved = run_on("02-26", "plan tali")
     expect moved.stdout.contains("Final rehearsals: Tue 16 Mar, Wed 17 Mar, Thu 18 Mar\n")
     expect moved.exit_code == 0
@@ -1840,7 +1794,7 @@ test "a booked rehearsal is planned again if it's unreported, or the ceremony ha
 
 test "a printed day is outdated if it gains or loses a rehearsal that's planned again"
     with scenarios {
-  with_two_phrases(break_and_booking, "02-24", () => {
+  with_student(samples.tali(break_and_booking), followed_until: "02-24", () => {
     (before, after) = each(("done", "missed"), ("missed", "done"))
     expect run_on("02-25", "{before} tali rehearsal").exit_code == 0
     expect run_on("02-25", "sheets tali").stderr == ""
@@ -1854,7 +1808,7 @@ test "a printed day is outdated if it gains or loses a rehearsal that's planned 
 }
 
 test "a day that has only a rehearsal that's planned again needs a report" with scenarios {
-  with_two_phrases(break_and_booking, "02-24", () => {
+  with_student(samples.tali(break_and_booking), followed_until: "02-24", () => {
     expect run_on("02-25", "missed tali").exit_code == 0
     expect run_on("03-08", "done tali --on 2027-02-26..2027-03-08").exit_code == 0
     expect run_on("03-10", "done tali").stderr.contains("2027-03-09 has no report")
@@ -1862,7 +1816,7 @@ test "a day that has only a rehearsal that's planned again needs a report" with 
 }
 
 test "a range says that it left out the days that had a report" with scenarios {
-  with_two_phrases("break", "01-14", () => {
+  with_student(samples.tali("break"), followed_until: "01-14", () => {
     before = saved_progress("tali")
     expect run_on("01-14", "missed tali --on 2027-01-13..2027-01-14") == CommandResult {
       stdout: """
@@ -1883,7 +1837,7 @@ test "a range says that it left out the days that had a report" with scenarios {
 }
 
 test "the note on a range comes before the one on reports that don't count" with scenarios {
-  with_two_phrases("break", "01-12", () => {
+  with_student(samples.tali("break"), followed_until: "01-12", () => {
     expect run_on("01-12", "missed tali --on 2027-01-11").exit_code == 0
     expect run_on("01-13", "missed tali --on 2027-01-12..2027-01-13").stdout.starts_with("""
       Wed 13 Jan: missed
@@ -1906,8 +1860,7 @@ test "a reply counts every reported day that its dates left as it was, and no ot
   is_done: Bool,
 ) with scenarios {
   (first, last) = (min(ends.0, ends.1), max(ends.0, ends.1))
-  with_folder(() => {
-    write_file("tali/reading.txt", samples.two_phrases("break"))
+  with_student(samples.tali("break"), () => {
     var left_out = List<Int>()
     for day in reverse 0..14 {
       // The days before the first all have one, or `done` would be refused.
@@ -1934,10 +1887,10 @@ fn paragraph_with(words: Str, page: Str) -> Text? {
 }
 
 test "a shaky report on a joined lesson sends each of its phrases back" with scenarios {
-  with_two_phrases("break", "01-25", () => {
-    write_file("tali/reading.txt", samples.two_phrases(""))
+  with_student(samples.tali("break"), followed_until: "01-25", () => {
+    write_file("tali/reading.txt", samples.tali(""))
     expect run_on("01-26", "shaky tali 1").exit_code == 0
-    write_file("tali/reading.txt", samples.two_phrases("break"))
+    write_file("tali/reading.txt", samples.tali("break"))
     expect run_on("01-27", "plan tali") == CommandResult {
       stdout: """
         Tali: Test
@@ -1955,8 +1908,8 @@ test "a shaky report on a joined lesson sends each of its phrases back" with sce
 }
 
 test "naming a joined lesson as done for an earlier day leaves her ready" with scenarios {
-  with_two_phrases("break", "01-25", () => {
-    write_file("tali/reading.txt", samples.two_phrases(""))
+  with_student(samples.tali("break"), followed_until: "01-25", () => {
+    write_file("tali/reading.txt", samples.tali(""))
     expect run_on("01-25", "done tali 1 --on 2027-01-12") == CommandResult {
       stdout: """
         Tue 12 Jan: lesson 1 done
@@ -1972,8 +1925,8 @@ test "naming a joined lesson as done for an earlier day leaves her ready" with s
 }
 
 test "correcting one half of a split lesson leaves the other half ready" with scenarios {
-  with_two_phrases("", "01-20", () => {
-    write_file("tali/reading.txt", samples.two_phrases("break"))
+  with_student(samples.tali(""), followed_until: "01-20", () => {
+    write_file("tali/reading.txt", samples.tali("break"))
     expect run_on("01-20", "shaky tali 2 --on 2027-01-11") == CommandResult {
       stdout: """
         Mon 11 Jan: lesson 1 done; lesson 2 shaky
@@ -2003,10 +1956,9 @@ test "correcting one half of a split lesson leaves the other half ready" with sc
 
 test "the other half of a split lesson also stays ready if the reports named the lesson"
     with scenarios {
-  with_folder(() => {
-    write_file("tali/reading.txt", samples.two_phrases(""))
+  with_student(samples.tali(""), () => {
     for day in [10, 11, 12, 14, 18] { expect run_on("01-{day}", "done tali 1").exit_code == 0 }
-    write_file("tali/reading.txt", samples.two_phrases("break"))
+    write_file("tali/reading.txt", samples.tali("break"))
     expect run_on("01-20", "missed tali 2 --on 2027-01-11").exit_code == 0
     expect run_on("01-20", "plan tali") == CommandResult {
       stdout: """
@@ -2027,8 +1979,8 @@ test "the other half of a split lesson also stays ready if the reports named the
 type Breaks = [Bool; 4]
 type Corrections = List<(Breaks, EarlyDay, u8, Outcome)> where it.size <= 5
 
-// Gives Maya four phrases, each too long to share a lesson across a break.
-fn cut_again(breaks: Breaks, is_aliyah: Bool) -> List<tutor.Lesson> {
+// Each of the four phrases is too long to share a lesson across a break.
+fn four_phrases(breaks: Breaks, is_aliyah: Bool) -> tutor.Reading {
   var drawn = tutor.Reading {
     phrases: breaks[..].map(has_break => (8, 0, has_break)),
     weekly: [:usual; 7],
@@ -2040,6 +1992,11 @@ fn cut_again(breaks: Breaks, is_aliyah: Bool) -> List<tutor.Lesson> {
   // The new melodies keep the lessons from starting together.
   (drawn.phrases[0].1, drawn.phrases[1].1, drawn.phrases[3].1) = (1, 2, 3)
   drawn.aliyot[0] = is_aliyah
+  drawn
+}
+
+fn cut_again(breaks: Breaks, is_aliyah: Bool) -> List<tutor.Lesson> {
+  drawn = four_phrases(breaks, is_aliyah)
   write_file("maya/reading.txt", drawn.file())
   drawn.lessons_in(run_on("01-10", "plan maya").stdout)
 }
@@ -2059,7 +2016,7 @@ test "however the lessons are joined and split, each phrase goes by its own repo
   is_aliyah: Bool,
 ) with scenarios {
   set_time_limit(120s)
-  with_folder(() => {
+  with_student(four_phrases(rounds[0].0, is_aliyah).file(), () => {
     var diary = tutor.Diary {}, today = -1
     for (breaks, more_days, corrections) in rounds {
       var lessons = cut_again(breaks, is_aliyah)

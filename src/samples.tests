@@ -21,6 +21,22 @@ pub fn lessons_with(melodies: [Str]) -> Text {
   lines
 }
 
+// She has three short lessons, and practices on three days a week.
+pub const ruth: Str = """
+  student: Ruth
+  reading: Genesis 1
+  start: 2027-01-10
+  ceremony: 2027-03-13
+  practice: Sun Tue Thu 20
+  knows: sof pasuk
+  1:1a | 3 | etnachta | Bereshit
+  1:1b | 4 | sof pasuk
+  break
+  1:2a | 7 | katon, etnachta | Veha'aretz
+  break
+  1:2b | 7 | katon, sof pasuk
+  """
+
 // The tutor's file in examples/maya.
 pub const maya: Str = """
   student: Maya
@@ -72,14 +88,15 @@ pub fn noa(more_lines: Str = "") -> Text {
 }
 
 // She has two short lessons, and practices on Sundays.
-pub fn tali(more_lines: Str) -> Text {
-  "student: Tali\nreading: Bereshit, Genesis 1:1-2\nstart: 2027-01-10\nceremony: 2027-10-30\n"
+pub fn shira(more_lines: Str) -> Text {
+  "student: Shira\nreading: Bereshit, Genesis 1:1-2\nstart: 2027-01-10\nceremony: 2027-10-30\n"
     + "practice: Sun 20\n{more_lines}\n"
     + "1:1a | 3 | etnachta | Bereshit bara\n1:1b | 4 | etnachta\nbreak\n"
     + "1:2a | 8 | etnachta | Veha'aretz\n"
 }
 
-// She has two aliyot, of lessons 1-3 and 4-7.
+// She has two aliyot, of lessons 1-3 and 4-7. If she follows the plan, only Rishon has had all its
+// reviews by January 28.
 pub const dina: Str = """
   student: Dina
   reading: Bereshit, Genesis 1:1-5
@@ -107,8 +124,8 @@ pub const dina: Str = """
 
 // Her rehearsal takes 2 minutes, and her final weeks begin on February 13. `more_lines` begins at
 // line 6.
-pub fn pekudei(more_lines: Str, start: Str = "2027-02-07") -> Text {
-  "student: Tali\nreading: Pekudei\nstart: {start}\nceremony: 2027-03-13\n"
+pub fn leah(more_lines: Str, start: Str = "2027-02-07") -> Text {
+  "student: Leah\nreading: Pekudei\nstart: {start}\nceremony: 2027-03-13\n"
     + "practice: Sun Mon Wed Thu 20\n{more_lines}\n"
     + """
       knows: etnachta, sof pasuk
@@ -124,8 +141,8 @@ pub fn pekudei(more_lines: Str, start: Str = "2027-02-07") -> Text {
       """
 }
 
-// Tali's phrases a and b, which are one lesson unless `between` has a break.
-pub fn two_phrases(between: Str) -> Text {
+// Her phrases a and b are one lesson unless `between` has a break.
+pub fn tali(between: Str) -> Text {
   "student: Tali\nreading: Test\nstart: 2027-01-10\nceremony: 2027-03-13\n"
     + "practice: Sun Mon Tue Wed Thu 30\na | 8 | etnachta\n{between}\nb | 8 | katon\n"
 }
