@@ -1,39 +1,16 @@
 // These tests run the real main on a simulated machine.
+import time
 import server/scenarios {
   CommandResult, check_all_or_nothing, check_concurrent, checkpoint, main_host, move_clock,
   read_file, run_command, write_file,
 }
-import time
 import ./paper
 import ./progress { DayReport }
 import ./samples { heading }
 import ./tutor
-
-// Runs the scene with one folder, which has this reading and the student's name in lower case. With
-// `followed_until`, she has first done all that was planned from her start through that day.
-fn with_student(reading: Str, followed_until: Str? = none, scene: fn()) {
-  folder = setting(reading, "student").lower_ascii()
-  scenarios.run(main, autostart: false, files: [("{folder}/reading.txt", reading)], () => {
-    if followed_until is some(last) {
-      days = "{setting(reading, "start")}..2027-{last}"
-      expect run_on(last, "done {folder} --on {days}").exit_code == 0
-    }
-
-    scene()
-  })
-}
-
-fn setting(reading: Str, name: Str) -> Text {
-  rest = reading.cut_text("{name}: ").1 else panic("every reading has it")
-  copy rest.cut('\n').0
-}
-
-fn refused(message: Str) -> CommandResult {
-  CommandResult { exit_code: 2, stderr: "leyn: {message}\n" }
-}
-
-fn run_on(today: Str, arguments: Str) -> CommandResult {
-  run_command("{arguments} --today 2027-{today}")
+import ./scenes/commands {
+  first_line, next_step, outdated, paragraph_with, refused, run_on, saved_progress, with_student,
+  write_rehearsals,
 }
 
 test "plan shows the ready date and the lessons" with scenarios {
@@ -263,10 +240,6 @@ test "whatever fails, a printing is saved whole or not at all, and her reports s
   })
 }
 
-fn outdated(date: Str) -> CommandResult {
-  refused("the printed sheet for 2027-{date} is outdated. Name the lessons that she did")
-}
-
 test "after a missed day, she's credited only with the lessons that are named" with scenarios {
   with_student(samples.maya, () => {
     expect run_on("01-10", "sheets maya --weeks 2") == CommandResult {
@@ -478,15 +451,6 @@ test "an edit can outdate a sheet, and then none of a range is recorded" with sc
   })
 }
 
-// The step that `plan` shows next for a lesson.
-fn next_step(today: Str, folder: Str, lesson: Int) -> Text {
-  row = run_on(today, "plan {folder}").stdout
-      .lines()
-      .first_where(line => line.trim().starts_with("{lesson}  "))
-    else panic("it's in the table")
-  copy row.split_text("  ").last() else panic("it has columns")
-}
-
 test "days without marks don't stand in for a repeat with marks that's taken back" with scenarios {
   with_student(samples.maya, () => {
     expect run_on("01-10", "sheets maya --weeks 2").exit_code == 0
@@ -569,11 +533,6 @@ type FewWeeks = Int where 0 <= it <= 2
 
 // The tutor may edit and print. Then some days go by, and she reports on them.
 data Visit { edited: Edit?, weeks_printed: FewWeeks, days_passed: FewDays, said: Said }
-
-fn saved_progress(folder: Str) -> Progress {
-  saved = read_file("{folder}/progress.json") else return Progress {}
-  json.decode<Progress>(saved) catch e { panic("{e}") }
-}
 
 // Gives another folder Maya's reading and these reports.
 fn copy_maya(folder: Str, reports: Progress) {
@@ -732,13 +691,6 @@ fn note(edit diary: tutor.Diary, day: Int, remark: Remark, lessons: [tutor.Lesso
       "{word} maya {lesson + 1} {aliyah.name.lower_ascii()}"
     }
   }
-}
-
-// Saves reports of rehearsals on these dates, as an earlier version or tutor's file allowed.
-fn write_rehearsals(folder: Str, ceremony: Str, dates: [Text]) {
-  report = `{"sessions":[],"rehearsal":{"ceremony":"` + ceremony + `","was_held":true}}`
-  days = dates.map(date => "\"{date}\":{report}").join(",")
-  write_file("{folder}/progress.json", `{"days":{` + days + "}}")
 }
 
 // Her folder has rehearsals on the days in `rehearsed`. She's given a new sheet on each of the
@@ -1303,10 +1255,6 @@ test "an aliyah with no phrase is refused with its own line" with scenarios {
     expect run_on("01-10", "plan dina")
       == refused("reading.txt, line 14: the aliyah Sheni has no phrase")
   })
-}
-
-fn first_line(today: Str, arguments: Str) -> Text {
-  copy run_on(today, arguments).stdout.cut('\n').0
 }
 
 test "a shaky lesson gets no credit from its aliyah, and holds it back until it's reviewed again"
@@ -1877,13 +1825,6 @@ test "a reply counts every reported day that its dates left as it was, and no ot
         + "already had a report, starting {tutor.name_of(day)}. To correct a day, give its date alone."
     })
   })
-}
-
-// The first paragraph that has these words, as one line.
-fn paragraph_with(words: Str, page: Str) -> Text? {
-  page.split_text("\n\n")
-    .map(each => each.replace("\n", " "))
-    .first_where(each => each.contains(words))
 }
 
 test "a shaky report on a joined lesson sends each of its phrases back" with scenarios {
