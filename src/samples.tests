@@ -146,3 +146,24 @@ pub fn tali(between: Str) -> Text {
   "student: Tali\nreading: Test\nstart: 2027-01-10\nceremony: 2027-03-13\n"
     + "practice: Sun Mon Tue Wed Thu 30\na | 8 | etnachta\n{between}\nb | 8 | katon\n"
 }
+
+// Edits that the tutor might make. Most change some days' work, and some change only its minutes or
+// its lessons' numbers.
+pub table Edit    | lines: Str {
+  as_at_first     | ""
+  faster          | "pace: 90%"
+  slower          | "pace: 150%"
+  longer_lessons  | "lesson words: 24"
+  shorter_lessons | "lesson words: 3"
+  new_first       | "p0 | 12 | a\nbreak"
+  days_off        | "off: 2027-01-13..2027-01-17"
+  more_days       | "practice: Tue Fri 20"
+  more_rehearsals | "rehearsals: 33"
+  booking         | "booked: 2027-01-13\nrehearsals: 9"
+}
+
+pub fn edited_reading(edit_made: Edit) -> Text {
+  heading
+    + "{edit_made.lines}\npractice: Sun Mon Wed Thu 20\nknows: a\n"
+    + "p1 | 3 | a\nbreak\np2 | 6 | a\nbreak\np3 | 12 | b\nbreak\np4 | 12 | a\n"
+}
