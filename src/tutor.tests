@@ -37,6 +37,8 @@ pub table Speed | percent: Int {
 }
 
 pub type DayNumber = Int where 0 <= it < ceremony
+pub type EarlyDay = Int where 0 <= it <= 13
+pub type DaysAgo = Int where 0 <= it <= 7
 type Words = Int where 1 <= it <= 14
 type Few = Int where 0 <= it <= 3
 type Several = Int where 0 <= it <= 9
