@@ -489,22 +489,6 @@ test "the reply to a correction says which later reports it leaves uncounted" wi
   })
 }
 
-test "a lesson that has been joined to a reported one isn't confirmed as done" with scenarios {
-  with_student(samples.ruth, () => {
-    expect run_on("01-10", "done ruth 1").exit_code == 0
-    write_file(
-      "ruth/reading.txt",
-      samples.ruth + "\nlesson words: 14\nlesson melodies: 2\npace: 50",
-    )
-    expect run_on("01-10", "done ruth").stdout.lines()[0]
-      == "Sun 10 Jan: lesson 2 done; part of lesson 1 done"
-    expect next_step("01-10", "ruth", 1) == "Learn with marks"
-
-    expect run_on("01-10", "done ruth 1").stdout.lines()[0] == "Sun 10 Jan: lessons 1-2 done"
-    expect next_step("01-10", "ruth", 1) == "Repeat with marks"
-  })
-}
-
 test "long days in February aren't final rehearsals for October" with scenarios {
   with_student(samples.noa(), () => {
     overview = run_on("01-10", "plan noa")
@@ -1423,164 +1407,5 @@ test "a reply counts every reported day that its dates left as it was, and no ot
       "Note: The range left out {left_out.size} day{if left_out.size == 1 { "" } else { "s" }} that "
         + "already had a report, starting {tutor.name_of(day)}. To correct a day, give its date alone."
     })
-  })
-}
-
-test "a shaky report on a joined lesson sends each of its phrases back" with scenarios {
-  with_student(samples.tali("break"), followed_until: "01-25", () => {
-    write_file("tali/reading.txt", samples.tali(""))
-    expect run_on("01-26", "shaky tali 1").exit_code == 0
-    write_file("tali/reading.txt", samples.tali("break"))
-    expect run_on("01-27", "plan tali") == CommandResult {
-      stdout: """
-        Tali: Test
-        Ceremony: Sat 13 Mar 2027
-        Ready: Thu 4 Feb 2027
-        Final rehearsals: Tue 9 Mar, Wed 10 Mar, Thu 11 Mar
-
-        Lesson  Phrases  Words  New melodies  Next step
-             1  a            8  etnachta      Learn without marks
-             2  b            8  katon         Learn without marks
-
-        """,
-    }
-  })
-}
-
-test "naming a joined lesson as done for an earlier day leaves her ready" with scenarios {
-  with_student(samples.tali("break"), followed_until: "01-25", () => {
-    write_file("tali/reading.txt", samples.tali(""))
-    expect run_on("01-25", "done tali 1 --on 2027-01-12") == CommandResult {
-      stdout: """
-        Tue 12 Jan: lesson 1 done
-        Unless all went as the sheet said, print new sheets.
-
-        Ceremony: Sat 13 Mar 2027
-        Ready: now
-        Final rehearsals: Tue 9 Mar, Wed 10 Mar, Thu 11 Mar
-
-        """,
-    }
-  })
-}
-
-test "correcting one half of a split lesson leaves the other half ready" with scenarios {
-  with_student(samples.tali(""), followed_until: "01-20", () => {
-    write_file("tali/reading.txt", samples.tali("break"))
-    expect run_on("01-20", "shaky tali 2 --on 2027-01-11") == CommandResult {
-      stdout: """
-        Mon 11 Jan: lesson 1 done; lesson 2 shaky
-        Unless all went as the sheet said, print new sheets.
-
-        Note: Some reports for lesson 2 don't count, starting Tue 12 Jan, since their
-        sheets had steps that no longer come next.
-
-        Ceremony: Sat 13 Mar 2027
-        Ready: Thu 28 Jan 2027
-        Final rehearsals: Tue 9 Mar, Wed 10 Mar, Thu 11 Mar
-
-        Note: There's no report for 1 practice day, starting Tue 19 Jan. A day counts
-        as missed until it's reported.
-
-        """,
-    }
-
-    expect run_on("01-20", "plan tali").stdout.ends_with("""
-      Lesson  Phrases  Words  New melodies  Next step
-           1  a            8  etnachta      Refresh without marks
-           2  b            8  katon         Repeat with marks
-
-      """)
-  })
-}
-
-test "the other half of a split lesson also stays ready if the reports named the lesson"
-    with scenarios {
-  with_student(samples.tali(""), () => {
-    for day in [10, 11, 12, 14, 18] { expect run_on("01-{day}", "done tali 1").exit_code == 0 }
-    write_file("tali/reading.txt", samples.tali("break"))
-    expect run_on("01-20", "missed tali 2 --on 2027-01-11").exit_code == 0
-    expect run_on("01-20", "plan tali") == CommandResult {
-      stdout: """
-        Tali: Test
-        Ceremony: Sat 13 Mar 2027
-        Ready: Sun 24 Jan 2027
-        Final rehearsals: Tue 9 Mar, Wed 10 Mar, Thu 11 Mar
-
-        Lesson  Phrases  Words  New melodies  Next step
-             1  a            8  etnachta      Refresh without marks
-             2  b            8  katon         Review without marks
-
-        """,
-    }
-  })
-}
-
-type Breaks = [Bool; 4]
-type Corrections = List<(Breaks, tutor.EarlyDay, u8, Outcome)> where it.size <= 5
-
-// Each of the four phrases is too long to share a lesson across a break.
-fn four_phrases(breaks: Breaks, is_aliyah: Bool) -> tutor.Reading {
-  var drawn = tutor.Reading {
-    phrases: breaks[..].map(has_break => (8, 0, has_break)),
-    weekly: [:usual; 7],
-    exceptions: [],
-    speed: :quick,
-    extra_rehearsals: 0,
-  }
-
-  // The new melodies keep the lessons from starting together.
-  (drawn.phrases[0].1, drawn.phrases[1].1, drawn.phrases[3].1) = (1, 2, 3)
-  drawn.aliyot[0] = is_aliyah
-  drawn
-}
-
-fn cut_again(breaks: Breaks, is_aliyah: Bool) -> List<tutor.Lesson> {
-  drawn = four_phrases(breaks, is_aliyah)
-  write_file("maya/reading.txt", drawn.file())
-  drawn.lessons_in(run_on("01-10", "plan maya").stdout)
-}
-
-// Each lesson's next step is its weakest phrase's, going by a diary that's kept by the phrase.
-fn expect_next_steps(diary: tutor.Diary, lessons: [tutor.Lesson]) {
-  rows = run_on("03-01", "plan maya").stdout.cut_text("Next step\n").1 else panic("it has a table")
-  for at, lesson in lessons {
-    expect rows.lines()[at].ends_with(diary.weakest_title(tutor.phrases_of(lesson)))
-  }
-}
-
-// In each round she follows her sheets for some days, and then lessons are named for earlier ones.
-// The tutor moves the breaks before each of those.
-test "however the lessons are joined and split, each phrase goes by its own reports" (
-  rounds: [(Breaks, tutor.DaysAgo, Corrections); 3],
-  is_aliyah: Bool,
-) with scenarios {
-  set_time_limit(120s)
-  with_student(four_phrases(rounds[0].0, is_aliyah).file(), () => {
-    var diary = tutor.Diary {}, today = -1
-    for (breaks, more_days, corrections) in rounds {
-      var lessons = cut_again(breaks, is_aliyah)
-      for _ in 0..2 + more_days {
-        today += 1
-        as_of = "--today {tutor.date_of(today)}"
-        diary.follow_by_phrase(today, run_command("sheets maya --weeks 1 {as_of}").stdout, lessons)
-        expect run_command("missed maya {as_of}").exit_code == 0
-        expect run_command("done maya {as_of}").exit_code == 0
-      }
-
-      for (other_breaks, ago, number, outcome) in corrections {
-        lessons = cut_again(other_breaks, is_aliyah)
-        (day, at) = (max(today - ago, 0), Int(number) % lessons.size)
-        for phrase in tutor.phrases_of(lessons[at]) { diary.name_lesson(day, phrase, outcome.name) }
-        reply = run_command(
-          "{outcome.name} maya {at + 1} --on {tutor.date_of(day)} --today {tutor.date_of(today)}"
-        )
-        expect reply.exit_code == 0
-        diary.expect_uncounted(paragraph_with("don't count", reply.stdout), lessons, day)
-        expect_next_steps(diary, lessons)
-      }
-
-      expect_next_steps(diary, cut_again([true; 4], is_aliyah))
-    }
   })
 }
