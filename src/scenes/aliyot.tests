@@ -271,6 +271,39 @@ test "an aliyah leaves alone a lesson that's shaky in part" with scenarios {
   })
 }
 
+test "an aliyah that's missed also leaves alone a lesson that's shaky in part" with scenarios {
+  reading = """
+    student: Adi
+    reading: Test
+    start: 2027-01-10
+    ceremony: 2027-03-13
+    practice: Sun Mon Tue Wed Thu 30
+    knows: etnachta
+    aliyah: Rishon
+    a | 8 | etnachta
+    break
+    b | 6 | etnachta
+    break
+    c | 8 | etnachta
+
+    """
+  with_student(reading, followed_until: "01-18", () => {
+    expect run_on("01-19", "shaky adi 2").exit_code == 0
+    write_file("adi/reading.txt", reading + "lesson words: 14")
+    expect run_on("01-19", "missed adi rishon") == CommandResult {
+      stdout: """
+        Tue 19 Jan: part of lesson 1 shaky; lesson 2 missed
+        Unless all went as the sheet said, print new sheets.
+
+        Ceremony: Sat 13 Mar 2027
+        Ready: Thu 28 Jan 2027
+        Final rehearsals: Tue 9 Mar, Wed 10 Mar, Thu 11 Mar
+
+        """,
+    }
+  })
+}
+
 test "done leaves alone the lessons of a run-through that already have a report" with scenarios {
   with_student(samples.dina, followed_until: "01-28", () => {
     _ = run_on("01-31", "sheets dina")

@@ -284,3 +284,62 @@ test "a day that has only a rehearsal that's planned again needs a report" with 
     expect run_on("03-10", "done tali").stderr.contains("2027-03-09 has no report")
   })
 }
+
+test "naming only a lesson on a booked date plans another rehearsal, until that's reported too"
+    with scenarios {
+  reading = samples.tali(break_and_booking).replace("01-10", "02-07")
+  with_student(reading, followed_until: "02-24", () => {
+    expect run_on("02-25", "done tali 1") == CommandResult {
+      stdout: """
+        Thu 25 Feb: lesson 1 done
+        Unless all went as the sheet said, print new sheets.
+
+        Ceremony: Sat 13 Mar 2027
+        Ready: now
+        Final rehearsals: Tue 9 Mar, Wed 10 Mar, Thu 11 Mar
+
+        """,
+    }
+
+    expect run_on("02-25", "done tali") == CommandResult {
+      stdout: """
+        Thu 25 Feb: rehearsal done; lesson 1 done
+
+        Ceremony: Sat 13 Mar 2027
+        Ready: now
+        Final rehearsals: 1 done, Wed 10 Mar, Thu 11 Mar
+
+        """,
+    }
+  })
+}
+
+test "after the ceremony moves, a rehearsal that's said to be done counts once it's named again"
+    with scenarios {
+  reading = samples.tali(break_and_booking).replace("01-10", "02-07")
+  with_student(reading, followed_until: "02-25", () => {
+    write_file("tali/reading.txt", reading.replace("03-13", "03-20"))
+    expect run_on("02-26", "done tali --on 2027-02-25") == CommandResult {
+      stdout: """
+        Thu 25 Feb: rehearsal done
+
+        Ceremony: Sat 20 Mar 2027
+        Ready: now
+        Final rehearsals: Tue 16 Mar, Wed 17 Mar, Thu 18 Mar
+
+        """,
+    }
+
+    expect run_on("02-26", "done tali rehearsal --on 2027-02-25") == CommandResult {
+      stdout: """
+        Thu 25 Feb: rehearsal done
+        Unless all went as the sheet said, print new sheets.
+
+        Ceremony: Sat 20 Mar 2027
+        Ready: now
+        Final rehearsals: 1 done, Wed 17 Mar, Thu 18 Mar
+
+        """,
+    }
+  })
+}

@@ -56,6 +56,60 @@ test "a lesson that's too long is explained" with scenarios {
   })
 }
 
+test "a phrase that fits no day is explained, even when no days are left" with scenarios {
+  reading = samples.tali("break").replace("Mon Tue Wed Thu 30", "Wed 15").replace("b | 8", "b | 20")
+  with_student(reading, () => {
+    expect run_on("01-10", "plan tali") == CommandResult {
+      exit_code: 1,
+      stdout: """
+        Tali: Test
+        Ceremony: Sat 13 Mar 2027
+        Ready: no date
+        Final rehearsals: Wed 3 Mar, Sun 7 Mar, Wed 10 Mar
+
+        WARNING: She won't be ready before the next final rehearsal. At the ceremony
+        she would still need the marks for lesson 2. Lesson 2 needs a session of 17
+        minutes, and no weekly practice day is that long. Lengthen a day, or split its
+        phrase.
+
+        Adding 5 minutes to each practice day would put her on track.
+
+        Lesson  Phrases  Words  New melodies  Next step
+             1  a            8  etnachta      Learn with marks
+             2  b           20  katon         Learn with marks
+
+        The breaks don't allow lesson 2 to be kept to 12 words and 1 new melody.
+
+        """,
+    }
+
+    expect run_on("03-11", "sheets tali") == CommandResult {
+      exit_code: 1,
+      stdout: """
+        Tali: Test
+        Ceremony: Sat 13 Mar 2027
+        Ready: no date
+        Final rehearsals: none
+
+        WARNING: She won't be ready before the ceremony. At the ceremony she would
+        still need the marks for lessons 1-2. Lesson 2 needs a session of 17 minutes,
+        and no weekly practice day is that long. Lengthen a day, or split its phrase.
+
+        WARNING: There's no day left for 3 final rehearsals of the 3 wanted. Each
+        needs a practice day of at least 2 minutes.
+
+        Adding 60 minutes to each practice day wouldn't be enough.
+
+        Note: There's no report for 11 practice days, starting Sun 10 Jan. A day
+        counts as missed until it's reported.
+
+        No practice days are left.
+
+        """,
+    }
+  })
+}
+
 test "sheets prints every week, or the first few" with scenarios {
   with_student(samples.ruth, () => {
     expect run_on("01-07", "sheets ruth").stdout.count("== Week ending") == 9

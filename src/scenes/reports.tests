@@ -1,5 +1,5 @@
 // What a report records and replies, for a day, a correction or a range.
-import server/scenarios { CommandResult }
+import server/scenarios { CommandResult, write_file }
 import ../samples
 import ../tutor
 import ./commands { next_step, paragraph_with, refused, run_on, saved_progress, with_student }
@@ -99,6 +99,36 @@ test "the note on a range comes before the one on reports that don't count" with
 
       Note: Some reports for lesson 1 don't count, starting Tue 12 Jan, since their
       """)
+  })
+}
+
+test "a reply has the notes on the report before the outlook, and those on the plan after it"
+    with scenarios {
+  with_student(samples.tali("break"), followed_until: "01-12", () => {
+    expect run_on("01-12", "missed tali --on 2027-01-11").exit_code == 0
+    write_file("tali/reading.txt", samples.tali("break").replace("b |", "c |"))
+    expect run_on("01-18", "missed tali --on 2027-01-12..2027-01-13") == CommandResult {
+      stdout: """
+        Wed 13 Jan: missed
+        Unless all went as the sheet said, print new sheets.
+
+        Note: The range left out 1 day that already had a report, starting Tue 12 Jan.
+        To correct a day, give its date alone.
+
+        Note: Some reports for lesson 1 don't count, starting Tue 12 Jan, since their
+        sheets had steps that no longer come next.
+
+        Ceremony: Sat 13 Mar 2027
+        Ready: Thu 28 Jan 2027
+        Final rehearsals: Tue 9 Mar, Wed 10 Mar, Thu 11 Mar
+
+        Note: There's no report for 2 practice days, starting Thu 14 Jan. A day counts
+        as missed until it's reported.
+
+        Note: Her reports name phrases that aren't in the reading: b.
+
+        """,
+    }
   })
 }
 
