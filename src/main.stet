@@ -8,6 +8,7 @@ import zone
 import ./calendar { Dates }
 import ./course { Course }
 import ./course_file
+import ./naming
 import ./pages
 import ./planning { Plan }
 import ./printed { Printed }
@@ -192,7 +193,7 @@ fn report(
   }
 
   course = read_course(folder, today)
-  items = words.map(word => reporting.parse_item(course, word))
+  items = words.map(word => naming.parse_item(course, word))
   dates = options.on else Dates { first: today, last: today }
   is_whole_sheet = outcome is :done and items.is_empty()
   lock = lock_folder(folder)

@@ -2,10 +2,10 @@
 part proofs/reporting
 
 import time { Date }
-import unicode
 import ./aliyot { Aliyah }
 import ./calendar { Dates, short_date }
 import ./course { Course }
+import ./naming { Item }
 import ./pages
 import ./planning
 import ./printed { DaySheet, Printed }
@@ -16,42 +16,7 @@ import ./progress {
 import ./schedule { Day, Task }
 import ./steps { Standing, Step }
 
-// `lesson` holds a position in the course's lessons.
-pub type Item = lesson(Size) | aliyah(Aliyah) | rehearsal
-
 pub data Refusal { message: Text }
-
-pub fn parse_item(course: Course, word: Str) -> Item {
-  claim if succeeds {
-    match result {
-      :rehearsal => word == "rehearsal"
-      :lesson(index) => index < course.lessons.size and word.to_int() == index + 1
-      :aliyah(aliyah) =>
-        course.aliyot.has(aliyah) and unicode.name_key(aliyah.name) == unicode.name_key(word)
-    }
-  }
-
-  if word == "rehearsal" { return :rehearsal }
-  if word.to_int() is some(number) and 1 <= number <= course.lessons.size {
-    return :lesson(number - 1)
-  }
-
-  key = unicode.name_key(word)
-  if course.aliyot.first_where(each => unicode.name_key(each.name) == key) is some(aliyah) {
-    return :aliyah(aliyah)
-  }
-
-  or_aliyah = if course.aliyot.is_empty() { "" } else { ", an aliyah" }
-  fail Refusal {
-    message: "expected a lesson from 1 to {course.lessons.size}{or_aliyah} or \"rehearsal\", not \"{word}\"",
-  }
-}
-
-fn aliyot_in(items: [Item]) -> List<Aliyah> {
-  claim every aliyah: Aliyah { result.has(aliyah) == items.has(:aliyah(aliyah)) }
-
-  items.filter_map(item => if item is :aliyah(aliyah) { aliyah } else { none })
-}
 
 // Whatever `after` says of a phrase or a rehearsal, `before` said too, or else it's on the sheet.
 spec fn adds_only_from(sheet: DaySheet, before: DayReport?, after: DayReport) -> Bool {
@@ -348,7 +313,7 @@ pub fn record(
     fail Refusal { message: "lessons can be named for only one day at a time" }
   }
 
-  if outcome is :shaky and aliyot_in(items).first() is some(aliyah) {
+  if outcome is :shaky and naming.aliyot_in(items).first() is some(aliyah) {
     fail Refusal { message: "name the lessons of {aliyah.name} that were shaky" }
   }
 
@@ -423,7 +388,7 @@ fn with_items(
     fail Refusal { message: "the final rehearsals haven't begun by {date}" }
   }
 
-  named_aliyot = aliyot_in(items)
+  named_aliyot = naming.aliyot_in(items)
   if not named_aliyot.is_empty() {
     morning = progress.on_morning(course, date).standings
     if named_aliyot.first_where(each => not schedule.can_run_through(each, morning))
