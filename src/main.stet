@@ -13,6 +13,7 @@ import ./pages
 import ./planning { Plan }
 import ./printed { Printed }
 import ./progress { Outcome, Progress }
+import ./replies { Receipt }
 import ./reporting
 import ./sheets
 
@@ -173,7 +174,7 @@ fn print_sheets(folder: Path, today: Date, options: SheetOptions) -> Output {
   Output { text: printing.text, exit_code: exit_code_for(plan) }
 }
 
-// Saves a report, and prints what's now on record and the new outlook.
+// Saves a report, and returns the reply to it.
 fn report(
   folder: Path,
   today: Date,
@@ -198,32 +199,18 @@ fn report(
   is_whole_sheet = outcome is :done and items.is_empty()
   lock = lock_folder(folder)
   last_printed = if is_whole_sheet { read_printed(folder) } else { Printed {} }
-  var now = Progress {}, recorded = List<Date>(), left_out: Text? = none
+  var now = Progress {}, recorded = List<Date>(), left_out = List<Date>()
   io.update("{folder}/progress.json", contents => {
     now = if contents is some(saved) { decode_progress(saved) } else { Progress {} }
-    left_out = reporting.left_out_note(now, dates)
+    left_out = reporting.days_left_out(now, dates)
     recorded = reporting.record(edit now, course, last_printed, today, dates, outcome, items)
     (json.pretty(json.encode(now)) + "\n").into_bytes()
   })
 
   _ = take lock
 
-  var text = ""
-  for date in recorded { text.add(reporting.describe(now, course, date) + "\n") }
-  if recorded.is_empty() {
-    text.add("There was nothing to report for {dates}.\n")
-  } else if not is_whole_sheet {
-    text.add("Unless all went as the sheet said, print new sheets.\n")
-  }
-
-  if left_out is some(note) { text.add("\n" + note) }
-  if reporting.uncounted_note(now, course, Dates { first: dates.first, last: today })
-      is some(note) {
-    text.add("\n" + note)
-  }
-
-  text.add("\n" + pages.outlook(course, now.plan(course, today)))
-  Output { text, exit_code: 0 }
+  receipt = Receipt { dates, is_whole_sheet, recorded, left_out }
+  Output { text: replies.reply(now, course, today, receipt), exit_code: 0 }
 }
 
 fn run(options: Options) -> Output {

@@ -3,10 +3,9 @@ part proofs/reporting
 
 import time { Date }
 import ./aliyot { Aliyah }
-import ./calendar { Dates, short_date }
+import ./calendar { Dates }
 import ./course { Course }
 import ./naming { Item }
-import ./pages
 import ./planning
 import ./printed { DaySheet, Printed }
 import ./progress {
@@ -360,6 +359,12 @@ pub fn record(
   recorded
 }
 
+// Lists the days that `record` will leave out of these dates, since they already have a report.
+pub fn days_left_out(progress: Progress, dates: Dates) -> List<Date> {
+  if dates.first == dates.last { return [] }
+  progress.days.keys().filter(date => dates.first <= date <= dates.last)
+}
+
 fn with_items(
   progress: Progress,
   course: Course,
@@ -696,58 +701,4 @@ fn mentions_any(report: DayReport, phrases: [Text]) -> Bool {
   claim result == any phrase in phrases { is_reported(report, phrase) }
 
   report.sessions.any(session => phrases.any(phrase => session.phrases.has(phrase)))
-}
-
-// Says all that's on record for a day, as in "Sun 10 Jan: lessons 1-2 done; lesson 3 shaky". If the
-// tutor has moved a break since, an outcome may be for only part of a lesson.
-pub fn describe(progress: Progress, course: Course, date: Date) -> Text {
-  report = progress.days.get(date) else return "{short_date(date)}: no report"
-  var parts = List<Text>()
-  if report.rehearsal is some(rehearsal) {
-    parts.push(if rehearsal.was_held { "rehearsal done" } else { "rehearsal missed" })
-  }
-
-  for outcome in Outcome.all {
-    sessions = report.sessions.filter(session => session.outcome == outcome)
-    names = Set.of(sessions.flat_map(session => session.phrases))
-    var whole = List<Size>(), partial = List<Size>()
-    for index, lesson in course.lessons {
-      count = course.phrases[lesson.first..lesson.end].count(phrase => names.has(phrase.name))
-      if count == lesson.end - lesson.first {
-        whole.push(index)
-      } else if count > 0 {
-        partial.push(index)
-      }
-    }
-
-    if not whole.is_empty() { parts.push("{pages.lesson_list(whole)} {outcome.name}") }
-    if not partial.is_empty() {
-      parts.push("part of {pages.lesson_list(partial)} {outcome.name}")
-    }
-  }
-
-  "{short_date(date)}: {if parts.is_empty() { "missed" } else { parts.join("; ") }}"
-}
-
-// Says which reports on these dates don't count, if any.
-pub fn uncounted_note(progress: Progress, course: Course, dates: Dates) -> Text? {
-  uncounted = progress.uncounted(course, dates)
-  (first, _) = try uncounted.first()
-  var lessons = uncounted.map(((_, lesson)) => lesson).sorted()
-  lessons.dedup()
-  pages.paragraph(
-    "Note: Some reports for {pages.lesson_list(lessons)} don't count, starting {short_date(first)}, "
-      + "since their sheets had steps that no longer come next."
-  )
-}
-
-// Says which days a range leaves alone, if any. `before` has her reports until then.
-pub fn left_out_note(before: Progress, dates: Dates) -> Text? {
-  if dates.first == dates.last { return none }
-  left_out = before.days.keys().filter(date => dates.first <= date <= dates.last)
-  first = try left_out.min()
-  pages.paragraph(
-    "Note: The range left out {left_out.size.with_noun("day", "days")} that already had a report, "
-      + "starting {short_date(first)}. To correct a day, give its date alone."
-  )
 }

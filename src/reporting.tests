@@ -1,3 +1,4 @@
+import ./replies { describe }
 import ./samples { course_with, date, lessons_with }
 
 // The first day's sheet has lessons 1 and 2, and the rehearsals are on March 7, 9 and 11.
@@ -66,33 +67,6 @@ test "a missed rehearsal is a warning until it's made up" {
   expect planning.make(sample, saved.status(sample, date("2027-03-10"))).missing_rehearsals == 1
   expect saved.say("2027-03-10", :done, [:rehearsal]) == "Wed 10 Mar: rehearsal done"
   expect planning.make(sample, saved.status(sample, date("2027-03-10"))).is_on_track()
-}
-
-// Any phrase may have any outcome or none, as if the tutor had moved the breaks since.
-test "a reply gives a lesson an outcome just when all its phrases have it, and hides none" (
-  said: [[Outcome?; 2]; 2],
-) {
-  sample = course_with("p00 | 6 | a\np01 | 6 | a\nbreak\np10 | 6 | a\np11 | 6 | a")
-  var saved = Progress {}
-  edit report = saved.days.get_or_insert(sample.start, DayReport {})
-  for lesson, phrases in said {
-    for at, word in phrases {
-      if word is some(outcome) {
-        report.sessions.push(Session { phrases: ["p{lesson}{at}"], outcome })
-      }
-    }
-  }
-
-  reply = describe(saved, sample, sample.start)
-  parts = reply.trim_prefix("Sun 10 Jan: ").split_text("; ")
-  for lesson, phrases in said {
-    for outcome in Outcome.all {
-      mention =
-        parts.first_where(part => part.contains("{lesson + 1}") and part.ends_with(outcome.name))
-      count = phrases.count(word => word == outcome)
-      expect mention?.starts_with("part of") == if count == 0 { none } else { count < 2 }
-    }
-  }
 }
 
 type Habit = follows_sheet | skips | first_is_shaky | does_only_first
