@@ -1,5 +1,6 @@
-// Turns what she says about her practice into reports.
-part proofs/reporting
+// Turns what she says about her practice into reports. The terms that the claims use are in
+// specs/reporting.stet.
+part specs/reporting, proofs/reporting
 
 import time { Date }
 import ./aliyot { Aliyah }
@@ -16,194 +17,6 @@ import ./schedule { Day, Task }
 import ./steps { Standing, Step }
 
 pub data Refusal { message: Text }
-
-// Whatever `after` says of a phrase or a rehearsal, `before` said too, or else it's on the sheet.
-spec fn adds_only_from(sheet: DaySheet, before: DayReport?, after: DayReport) -> Bool {
-  (sheet.has_rehearsal or after.rehearsal == before?.rehearsal)
-    and every session in after.sessions {
-      every phrase in session.phrases {
-        has_outcome(before, phrase, session.outcome) or printed.has_phrase(sheet, phrase)
-      }
-    }
-}
-
-// The sheet has a line with just these phrases and this step, which is the next one for them.
-spec fn is_step_on(
-  sheet: DaySheet,
-  history: [(Date, Session)],
-  phrases: [Text],
-  step: Step,
-) -> Bool {
-  is_step_after(history, phrases, step)
-    and any line in sheet.lessons { printed.is_line_for(line, phrases, step) }
-}
-
-// The sheet has a run-through that takes in these phrases, and the step is a refresh, which is next
-// for them.
-spec fn is_run_through_on(
-  sheet: DaySheet,
-  history: [(Date, Session)],
-  phrases: [Text],
-  step: Step,
-) -> Bool {
-  step is :refresh
-    and (is_step_after(history, phrases, :refresh)
-      or is_step_after(history, phrases, :later_refresh))
-    and any line in sheet.lessons { printed.runs_through(line, phrases) }
-}
-
-spec fn is_work_on(
-  sheet: DaySheet,
-  history: [(Date, Session)],
-  phrases: [Text],
-  step: Step,
-) -> Bool {
-  is_step_on(sheet, history, phrases, step) or is_run_through_on(sheet, history, phrases, step)
-}
-
-// Each session that `after` adds keeps a step on the sheet, for phrases with no other report that
-// day.
-spec fn adds_only_steps_from(
-  sheet: DaySheet,
-  history: [(Date, Session)],
-  before: DayReport?,
-  after: DayReport,
-) -> Bool {
-  every session in after.sessions {
-    (before is some(known) and known.sessions.has(session))
-      or (session.step is some(step)
-        and is_work_on(sheet, history, session.phrases, step)
-        and every phrase in session.phrases { not is_reported(before, phrase) })
-  }
-}
-
-spec fn is_named(course: Course, items: [Item], phrase: Text) -> Bool {
-  any item in items {
-    item is :lesson(index)
-      and course.lessons.get(index) is some(lesson)
-      and course.has_phrase(lesson, phrase)
-  }
-}
-
-spec fn is_partly_shaky(report: DayReport?, phrases: [Text]) -> Bool {
-  any phrase in phrases { has_outcome(report, phrase, :shaky) }
-}
-
-// The lesson is in an aliyah that's named, and `before` has no part of it as shaky.
-spec fn is_run_through(course: Course, items: [Item], before: DayReport?, index: Int) -> Bool {
-  course.lessons.get(index) is some(lesson)
-    and any item in items { item is :aliyah(aliyah) and aliyah.has(index) }
-    and not is_partly_shaky(before, course.names_in(lesson))
-}
-
-// The phrase's lesson is named, itself or by its aliyah.
-spec fn is_meant(course: Course, items: [Item], before: DayReport?, phrase: Text) -> Bool {
-  is_named(course, items, phrase) or any index, lesson in course.lessons {
-    is_run_through(course, items, before, index) and course.has_phrase(lesson, phrase)
-  }
-}
-
-// Each session that has the phrase has this step, or each has none.
-spec fn has_step(report: DayReport, phrase: Text, step: Step?) -> Bool {
-  every session in report.sessions {
-    if session.phrases.has(phrase) { session.step == step }
-  }
-}
-
-// A lesson that's named itself can count as any step, and one that's done only as part of its
-// aliyah is kept as a refresh.
-spec fn has_named_steps(
-  course: Course,
-  items: [Item],
-  outcome: Outcome,
-  before: DayReport?,
-  after: DayReport,
-) -> Bool {
-  every phrase: Text {
-    if is_named(course, items, phrase) {
-      has_step(after, phrase, none)
-    } else if outcome is :done and is_meant(course, items, before, phrase) {
-      has_step(after, phrase, Step.refresh)
-    } else {
-      true
-    }
-  }
-}
-
-// The items have this outcome and no other, and everything else has what it had.
-spec fn changes_only(
-  course: Course,
-  items: [Item],
-  outcome: Outcome,
-  before: DayReport?,
-  after: DayReport,
-) -> Bool {
-  rehearsal = RehearsalReport { ceremony: course.ceremony, was_held: outcome is :done }
-  after.rehearsal == (if items.has(:rehearsal) { rehearsal } else { before?.rehearsal })
-    and keeps_sessions(course, items, before, after)
-    and every phrase: Text {
-      every said: Outcome {
-        has_outcome(after, phrase, said)
-          == if is_meant(course, items, before, phrase) {
-            said == outcome
-          } else {
-            has_outcome(before, phrase, said)
-          }
-      }
-    }
-}
-
-// The day says just what it did of each other phrase, and a lesson that's done is kept as named.
-spec fn changes_own_reports(
-  course: Course,
-  items: [Item],
-  outcome: Outcome,
-  before: DayReport?,
-  after: DayReport,
-) -> Bool {
-  every phrase: Text {
-    is_meant(course, items, before, phrase)
-      or own_report(after, phrase) == own_report(before, phrase)
-  }
-    and every phrase: Text {
-      if outcome is :done and is_named(course, items, phrase) {
-        is_named_done(own_report(after, phrase))
-      }
-    }
-}
-
-// Each session that has none of the items' phrases is still there, whole.
-spec fn keeps_sessions(
-  course: Course,
-  items: [Item],
-  before: DayReport?,
-  after: DayReport,
-) -> Bool {
-  if before is some(known) {
-    every session in known.sessions {
-      session.phrases.is_empty()
-        or session.phrases.any(phrase => is_meant(course, items, before, phrase))
-        or after.sessions.has(session)
-    }
-  } else {
-    true
-  }
-}
-
-// Each phrase or rehearsal that `before` reports on has the same outcome `after`.
-spec fn keeps_outcomes(before: DayReport?, after: DayReport) -> Bool {
-  (before?.rehearsal is none or after.rehearsal == before?.rehearsal) and every phrase: Text {
-    if is_reported(before, phrase) {
-      every said: Outcome {
-        has_outcome(after, phrase, said) == has_outcome(before, phrase, said)
-      }
-    }
-  }
-}
-
-spec fn is_reported(report: DayReport?, phrase: Text) -> Bool {
-  report is some(known) and any session in known.sessions { session.phrases.has(phrase) }
-}
 
 // Records an outcome for these items, or for the whole of each day if there are none. Returns the
 // days that it recorded.
@@ -233,7 +46,12 @@ pub fn record(
   // A report on some lessons never changes the step of a phrase outside them, on any morning.
   claim every phrase: Text {
     if not items.is_empty()
-        and not is_meant(course, items, (old progress).days.get(dates.first), phrase) {
+        and not is_named_by_number_or_aliyah(
+          course,
+          items,
+          (old progress).days.get(dates.first),
+          phrase,
+        ) {
       every date: Date {
         progress.step_of(phrase, date) == (old progress).step_of(phrase, date)
       }
@@ -242,7 +60,7 @@ pub fn record(
 
   // Nor does naming a lesson as done ever set back one of its own.
   claim every phrase: Text {
-    if outcome is :done and is_named(course, items, phrase) {
+    if outcome is :done and is_named_by_number(course, items, phrase) {
       every date: Date {
         Int(progress.step_of(phrase, date)) >= Int((old progress).step_of(phrase, date))
       }
@@ -365,6 +183,7 @@ pub fn days_left_out(progress: Progress, dates: Dates) -> List<Date> {
   progress.days.keys().filter(date => dates.first <= date <= dates.last)
 }
 
+// Returns the day's report with this outcome for the items.
 fn with_items(
   progress: Progress,
   course: Course,
@@ -416,16 +235,16 @@ fn with_items(
   named = items.filter_map(item => if item is :lesson(index) { index } else { none })
   prove every index: Size { named.has(index) == items.has(:lesson(index)) }
   prove every phrase: Text {
-    is_in(course, named, phrase) == is_named(course, items, phrase)
+    is_in_lessons_at(course, named, phrase) == is_named_by_number(course, items, phrase)
   }
 
   prove every index: Size {
-    run_through.has(index) == is_run_through(course, items, progress.days.get(date), index)
+    run_through.has(index) == is_covered_by_aliyah(course, items, progress.days.get(date), index)
   }
 
   prove every phrase: Text {
-    is_meant(course, items, progress.days.get(date), phrase)
-      == (is_in(course, named, phrase) or is_in(course, run_through, phrase))
+    is_named_by_number_or_aliyah(course, items, progress.days.get(date), phrase)
+      == (is_in_lessons_at(course, named, phrase) or is_in_lessons_at(course, run_through, phrase))
   }
 
   set_outcomes(edit report, course, run_through, outcome, step)
@@ -491,11 +310,11 @@ fn as_planned(progress: Progress, course: Course, sheets: Printed, date: Date) -
 
   prove every task in day.tasks {
     if sheets.days.get(date) is some(sheet) {
-      is_task_on(sheet, progress.history(date), course, task)
+      sheet_has_task(sheet, progress.history(date), course, task)
     }
   } by {
     if sheets.days.get(date) is some(sheet) {
-      task_is_on(sheet, progress.history(date), course, morning.standings, task)
+      next_task_is_on_sheet(sheet, progress.history(date), course, morning.standings, task)
     }
   }
 
@@ -509,18 +328,6 @@ fn as_planned(progress: Progress, course: Course, sheets: Printed, date: Date) -
     report,
   )
   report
-}
-
-// The session is a lesson of one of these tasks, whole and done, and `before` says nothing of its
-// phrases.
-spec fn is_new_task(course: Course, tasks: [Task], before: DayReport, session: Session) -> Bool {
-  session.outcome is :done
-    and every phrase in session.phrases { not is_reported(before, phrase) }
-    and any task in tasks {
-      session.step == task.step() and any index, lesson in course.lessons {
-        task.has(index) and session.phrases == course.names_in(lesson)
-      }
-    }
 }
 
 // Marks as done the day's work that has no report yet.
@@ -548,45 +355,6 @@ fn with_rest_done(before: DayReport, course: Course, day: Day) -> DayReport {
   report
 }
 
-spec fn is_in(course: Course, lessons: [Size], phrase: Text) -> Bool {
-  any index in lessons {
-    course.lessons.get(index) is some(lesson) and course.has_phrase(lesson, phrase)
-  }
-}
-
-// The lessons have this outcome and this step, and the other phrases and sessions are as they were.
-spec fn sets_only(
-  course: Course,
-  lessons: [Size],
-  outcome: Outcome,
-  step: Step?,
-  before: DayReport,
-  after: DayReport,
-) -> Bool {
-  every phrase: Text {
-    every said: Outcome {
-      has_outcome(after, phrase, said)
-        == if is_in(course, lessons, phrase) {
-          said == outcome
-        } else {
-          has_outcome(before, phrase, said)
-        }
-    }
-  }
-    and every phrase: Text {
-      if is_in(course, lessons, phrase) {
-        has_step(after, phrase, step)
-      } else {
-        not has_step(before, phrase, Step.refresh) or has_step(after, phrase, Step.refresh)
-      }
-    }
-    and every session in before.sessions {
-      session.phrases.is_empty()
-        or session.phrases.any(phrase => is_in(course, lessons, phrase))
-        or after.sessions.has(session)
-    }
-}
-
 // Gives each lesson a session, in place of whatever the day had for it.
 fn set_outcomes(
   edit report: DayReport,
@@ -598,7 +366,8 @@ fn set_outcomes(
   claim report.rehearsal == old report.rehearsal
   claim sets_only(course, lessons, outcome, step, old report, report)
   claim every phrase: Text {
-    is_in(course, lessons, phrase) or own_report(report, phrase) == own_report(old report, phrase)
+    is_in_lessons_at(course, lessons, phrase)
+      or own_report(report, phrase) == own_report(old report, phrase)
   }
 
   for done, index in lessons {

@@ -1,7 +1,7 @@
 // Lemmas for the claims in reporting.stet.
 part of reporting
 
-spec fn is_task_on(
+spec fn sheet_has_task(
   sheet: DaySheet,
   history: [(Date, Session)],
   course: Course,
@@ -9,12 +9,12 @@ spec fn is_task_on(
 ) -> Bool {
   every index, lesson in course.lessons {
     if task.has(index) {
-      is_work_on(sheet, history, course.names_in(lesson), task.step())
+      sheet_has_work(sheet, history, course.names_in(lesson), task.step())
     }
   }
 }
 
-proof fn task_is_on(
+proof fn next_task_is_on_sheet(
   sheet: DaySheet,
   history: [(Date, Session)],
   course: Course,
@@ -27,7 +27,7 @@ proof fn task_is_on(
   }
 
   require any line in sheet.lessons { printed.stands_for(line, course, task) }
-  claim is_task_on(sheet, history, course, task)
+  claim sheet_has_task(sheet, history, course, task)
 }
 
 // If the day's work is all on the sheet, so is all that's added by marking it as done.
@@ -41,7 +41,7 @@ proof fn adds_only_tasks(
 ) {
   require if paper is some(sheet) {
     (sheet.has_rehearsal or after.rehearsal == before?.rehearsal)
-      and every task in day.tasks { is_task_on(sheet, history, course, task) }
+      and every task in day.tasks { sheet_has_task(sheet, history, course, task) }
   }
 
   require every session in after.sessions {
@@ -84,7 +84,8 @@ proof fn moves_only_items(
     or (after.days.get(on) is some(report)
       and changes_own_reports(course, items, outcome, before.days.get(on), report))
   claim every phrase: Text {
-    if not items.is_empty() and not is_meant(course, items, before.days.get(on), phrase) {
+    if not items.is_empty()
+        and not is_named_by_number_or_aliyah(course, items, before.days.get(on), phrase) {
       every date: Date { after.step_of(phrase, date) == before.step_of(phrase, date) }
     }
   } by {
@@ -92,7 +93,7 @@ proof fn moves_only_items(
   }
 
   claim every phrase: Text {
-    if outcome is :done and is_named(course, items, phrase) {
+    if outcome is :done and is_named_by_number(course, items, phrase) {
       every date: Date {
         Int(after.step_of(phrase, date)) >= Int(before.step_of(phrase, date))
       }
