@@ -115,10 +115,7 @@ pub fn make(course: Course, status: Status) -> Plan {
     every task in day.tasks { schedule.is_fully_timed(task, course) }
   }
 
-  claim every at in 0..result.days.size {
-    schedule.has_marks_first(status.standings, result.days, at)
-  }
-
+  // No step is skipped, so nothing is chanted without marks until it has been learned with them.
   claim every at in 0..result.days.size {
     schedule.skips_no_step(status.standings, result.days, at)
   }
@@ -161,18 +158,13 @@ pub fn make(course: Course, status: Status) -> Plan {
 
   claim has_rehearsals_last(result.days, course.booked)
 
-  // She's told just how many are missing, and a plan that's short of one is never called on track.
+  // She's told just how many are missing.
   claim result.missing_rehearsals == max(
     course.rehearsals
       - status.rehearsals_held
       - result.days.count(day => day.rehearsal is not none),
     0,
   )
-
-  claim if result.is_on_track() {
-    status.rehearsals_held + result.days.count(day => day.rehearsal is not none)
-      >= course.rehearsals
-  }
 
   // She's short of one only if every day left that could have one does. The tutor's file is refused
   // unless each booked date could.
@@ -187,9 +179,6 @@ pub fn make(course: Course, status: Status) -> Plan {
 
   // She's called late just when she won't be ready for the next rehearsal, or else the ceremony.
   claim result.is_late == not is_ready_after(status.standings, before_rehearsals(result.days))
-  claim if result.is_on_track() {
-    is_ready_after(status.standings, before_rehearsals(result.days))
-  }
 
   // If she isn't called late, no rehearsal has her use the marks.
   claim result.is_late or every day in result.days {

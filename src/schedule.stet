@@ -343,7 +343,7 @@ spec fn is_learned_with_marks(lesson: Int, start: [Standing], days: [Day]) -> Bo
 
 // Whatever she chants unmarked on day `at`, alone, in a run-through or in a rehearsal, she has
 // learned with marks by the day before.
-pub spec fn has_marks_first(start: [Standing], days: [Day], at: Int) -> Bool {
+spec fn has_marks_first(start: [Standing], days: [Day], at: Int) -> Bool {
   0 <= at < days.size
     and every task in days[at].tasks {
       task.step() is :learn | :repeat or every lesson: Size {
