@@ -90,6 +90,38 @@ spec fn could_have_rehearsal(course: Course, date: Date) -> Bool {
     and course.calendar.minutes_on(date) >= steps.rehearsal_minutes(course) > 0
 }
 
+spec fn has_rehearsal_on(days: [Day], date: Date) -> Bool {
+  any day in days { day.date == date and day.rehearsal is not none }
+}
+
+spec fn rehearsal_count(days: [Day]) -> Int { days.count(day => day.rehearsal is not none) }
+
+spec fn unbooked_count(days: [Day], booked: Set<Date>) -> Int {
+  days.count(day => day.rehearsal is not none and not booked.has(day.date))
+}
+
+// The rehearsals that are wanted on days that aren't booked. They include one for each booked date
+// that has passed, less the rehearsals that she held.
+spec fn unbooked_wanted(course: Course, status: Status) -> Int {
+  lost = max(course.booked.count(date => date < status.date) - status.rehearsals_held, 0)
+  course.rehearsals - course.booked.size + lost
+}
+
+// The day is in the final weeks, and long enough for a rehearsal of these minutes.
+spec fn has_room(course: Course, day: Day, minutes: Int) -> Bool {
+  day.allowed >= minutes and not course.is_before_final_weeks(day.date)
+}
+
+spec fn is_free_day(course: Course, day: Day, minutes: Int) -> Bool {
+  has_room(course, day, minutes) and not course.booked.has(day.date)
+}
+
+// The days have as many of the unbooked rehearsals as there are free days for.
+spec fn has_unbooked_rehearsals(course: Course, status: Status, days: [Day], minutes: Int) -> Bool {
+  unbooked_count(days, course.booked)
+    == min(unbooked_wanted(course, status), days.count(day => is_free_day(course, day, minutes)))
+}
+
 pub fn make(course: Course, status: Status) -> Plan {
   claim result.status == status
 
@@ -128,28 +160,16 @@ pub fn make(course: Course, status: Status) -> Plan {
   // However far behind she is, each booked date that's left has a rehearsal. The tutor's file is
   // refused if one couldn't.
   claim every date in course.booked {
-    if status.date <= date < course.ceremony
-        and not course.is_before_final_weeks(date)
-        and course.calendar.minutes_on(date) >= steps.rehearsal_minutes(course) > 0 {
-      any day in result.days { day.date == date and day.rehearsal is not none }
+    if status.date <= date and could_have_rehearsal(course, date) {
+      has_rehearsal_on(result.days, date)
     }
   }
 
-  // She also has as many of the others as the final weeks have room for. They include one for each
-  // booked date that has passed, less the rehearsals that she held.
-  spec lost = max(course.booked.count(date => date < status.date) - status.rehearsals_held, 0)
-  claim result.days.count(day => day.rehearsal is not none and not course.booked.has(day.date))
-    == min(
-      course.rehearsals - course.booked.size + lost,
-      result.days.count(
-        day => day.allowed >= steps.rehearsal_minutes(course)
-          and not course.is_before_final_weeks(day.date)
-          and not course.booked.has(day.date)
-      ),
-    )
+  // She also has as many of the others as the final weeks have room for.
+  claim has_unbooked_rehearsals(course, status, result.days, steps.rehearsal_minutes(course))
 
   // A booked rehearsal is never an extra one.
-  claim result.days.count(day => day.rehearsal is not none) <= course.rehearsals
+  claim rehearsal_count(result.days) <= course.rehearsals
 
   // Each is full length, and the others take the last days that are long enough.
   claim every day in result.days {
@@ -159,12 +179,8 @@ pub fn make(course: Course, status: Status) -> Plan {
   claim has_rehearsals_last(result.days, course.booked)
 
   // She's told just how many are missing.
-  claim result.missing_rehearsals == max(
-    course.rehearsals
-      - status.rehearsals_held
-      - result.days.count(day => day.rehearsal is not none),
-    0,
-  )
+  claim result.missing_rehearsals
+    == max(course.rehearsals - status.rehearsals_held - rehearsal_count(result.days), 0)
 
   // She's short of one only if every day left that could have one does. The tutor's file is refused
   // unless each booked date could.
@@ -172,7 +188,7 @@ pub fn make(course: Course, status: Status) -> Plan {
       and every date in course.booked { could_have_rehearsal(course, date) } {
     every date: Date {
       if status.date <= date and could_have_rehearsal(course, date) {
-        any day in result.days { day.date == date and day.rehearsal is not none }
+        has_rehearsal_on(result.days, date)
       }
     }
   }
@@ -210,9 +226,7 @@ pub fn make(course: Course, status: Status) -> Plan {
   proof count_in_step(
     days,
     practice_days,
-    day => day.allowed >= needs.minutes
-      and not course.is_before_final_weeks(day.date)
-      and not course.booked.has(day.date),
+    day => is_free_day(course, day, needs.minutes),
     day => rehearsals.is_free(day, needs, course.booked),
   )
 
@@ -221,7 +235,7 @@ pub fn make(course: Course, status: Status) -> Plan {
     practice_days,
     needs,
     course.booked,
-    course.rehearsals - course.booked.size + lost,
+    unbooked_wanted(course, status),
   )
   proof one_rehearsal_per_booking(days, course.booked, status.date)
   proof short_only_of_days(course, status, days, needs.minutes)

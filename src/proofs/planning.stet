@@ -30,8 +30,8 @@ proof fn rehearsals_come_last(
 proof fn one_rehearsal_per_booking(days: [Day], booked: Set<Date>, from: Date) {
   require every at in 1..days.size { days[at - 1].date.day_number() < days[at].date.day_number() }
   require every day in days { from <= day.date }
-  claim days.count(day => day.rehearsal is not none) + booked.count(date => date < from)
-    <= days.count(day => day.rehearsal is not none and not booked.has(day.date)) + booked.size
+  claim rehearsal_count(days) + booked.count(date => date < from)
+    <= unbooked_count(days, booked) + booked.size
 
   dates_follow_positions(days)
   prove days.all_distinct(day => day.date)
@@ -39,14 +39,10 @@ proof fn one_rehearsal_per_booking(days: [Day], booked: Set<Date>, from: Date) {
   pigeonhole(days.filter(day => booked.has(day.date)), day => day.date, left)
 }
 
-spec fn has_rehearsal_on(days: [Day], date: Date) -> Bool {
-  any day in days { day.date == date and day.rehearsal is not none }
-}
-
 proof fn bookings_are_counted(days: [Day], booked: Set<Date>, from: Date) {
   require every date in booked { date < from or has_rehearsal_on(days, date) }
-  claim days.count(day => day.rehearsal is not none) + booked.count(date => date < from)
-    >= days.count(day => day.rehearsal is not none and not booked.has(day.date)) + booked.size
+  claim rehearsal_count(days) + booked.count(date => date < from)
+    >= unbooked_count(days, booked) + booked.size
 
   kept = days.filter(day => day.rehearsal is not none and booked.has(day.date))
   left = booked.keys().filter(date => not (date < from))
@@ -61,29 +57,13 @@ proof fn bookings_are_counted(days: [Day], booked: Set<Date>, from: Date) {
 
 // If the booked dates that are left have theirs and she's still short, the free days have run out.
 proof fn short_only_of_days(course: Course, status: Status, days: [Day], minutes: Int) {
-  spec passed = course.booked.count(date => date < status.date)
+  require every day in days { day.rehearsal is none or has_room(course, day, minutes) }
+  require has_unbooked_rehearsals(course, status, days, minutes)
 
-  require every day in days {
-    day.rehearsal is none or (day.allowed >= minutes and not course.is_before_final_weeks(day.date))
-  }
-
-  require days.count(day => day.rehearsal is not none and not course.booked.has(day.date)) == min(
-    course.rehearsals - course.booked.size + max(passed - status.rehearsals_held, 0),
-    days.count(
-      day => day.allowed >= minutes
-        and not course.is_before_final_weeks(day.date)
-        and not course.booked.has(day.date)
-    ),
-  )
-
-  claim if status.rehearsals_held + days.count(day => day.rehearsal is not none) < course.rehearsals
+  claim if status.rehearsals_held + rehearsal_count(days) < course.rehearsals
       and every date in course.booked { date < status.date or has_rehearsal_on(days, date) } {
     every day in days {
-      if day.allowed >= minutes
-          and not course.is_before_final_weeks(day.date)
-          and not course.booked.has(day.date) {
-        day.rehearsal is not none
-      }
+      if is_free_day(course, day, minutes) { day.rehearsal is not none }
     }
   } by {
     bookings_are_counted(days, course.booked, status.date)
