@@ -154,7 +154,7 @@ fn Reading.rehearsals_lost(self, diary: Diary, today: Int) -> Int {
 }
 
 fn Reading.rehearsals_held(self, diary: Diary) -> Int {
-  diary.rehearsals.count((day, said) => said == "done" and day >= @first_final_day())
+  diary.rehearsals.count((day, said) => said is :done and day >= @first_final_day())
 }
 
 pub fn Reading.expect_rehearsal_list(self, page: Str, diary: Diary, today: Int) {
@@ -174,7 +174,8 @@ pub fn Reading.have_rehearsals_begun(self, day: Int) -> Bool {
   @rehearsal_days(lost: 0).any(each => each <= day)
 }
 
-pub data Lesson { span: Text, words: Int, new_melodies: Int, aliyah: Text? }
+// `phrases` has positions.
+pub data Lesson { phrases: List<Int>, span: Text, words: Int, new_melodies: Int, aliyah: Text? }
 
 // `lessons` has positions.
 pub data Aliyah { name: Text, lessons: List<Int>, span: Text, words: Int }
@@ -212,7 +213,8 @@ pub fn Reading.lessons_in(self, overview: Str) -> List<Lesson> {
     var new_melodies = 0
     for (_, melody, _) in @phrases[next..end] { new_melodies += Int(heard.add(melody)) }
     span = if first == last { "{first}" } else { "{first} to {last}" }
-    lessons.push(Lesson { span, words: number_in(words), new_melodies, aliyah })
+    phrases = List.filled_by(end - next, at => next + at)
+    lessons.push(Lesson { phrases, span, words: number_in(words), new_melodies, aliyah })
     next = end
   }
 
@@ -220,72 +222,120 @@ pub fn Reading.lessons_in(self, overview: Str) -> List<Lesson> {
   lessons
 }
 
-// Her last word on each lesson and rehearsal, by the day: "done", "shaky" or "missed".
-pub data Diary {
-  days: Set<Int> = Set(),
-  lessons: Map<(Int, Int), Text> = Map(),
-  rehearsals: Map<Int, Text> = Map(),
-  titles: Map<(Int, Int), Text> = Map(),  // The step, where her word was for a sheet or an aliyah.
-  lines: Map<(Int, Int), Int> = Map(),    // If it's kept by the phrase, its lesson on that sheet.
+pub type Said = done | shaky | missed
+
+// Her last word on a phrase for a day.
+data Entry {
+  said: Said,
+  title: Text?,           // The step, if her word was for a sheet or an aliyah.
+  lesson_begins_at: Int,  // The first phrase of its lesson, as the lessons were then cut.
 }
+
+// What she has said. It's kept by the phrase, so it stays true when the lessons are cut again.
+pub type Diary {
+  pub days: Set<Int> = Set(),
+  pub rehearsals: Map<Int, Said> = Map(),
+  entries: Map<(Int, Int), Entry> = Map(),  // By the day, and then the phrase.
+}
+
+pub fn Diary.new() -> Diary { Diary {} }
 
 fn Diary.is_ahead(self, day: Int, today: Int) -> Bool {
   day > today or (day == today and not @days.has(day))
+}
+
+// Notes her word on each phrase of the lesson.
+pub fn Diary.note(edit self, day: Int, lesson: Lesson, said: Said, title: Text? = none) {
+  for phrase in lesson.phrases {
+    @entries[(day, phrase)] = Entry { said, title, lesson_begins_at: lesson.phrases[0] }
+  }
+}
+
+pub fn Diary.note_aliyah(edit self, day: Int, aliyah: Aliyah, lessons: [Lesson], said: Said) {
+  for at in aliyah.lessons {
+    if lessons[at].phrases.any(phrase => @entries.get((day, phrase))?.said == Said.shaky) {
+      continue
+    }
+
+    @note(day, lessons[at], said, Stage.refresh.title)
+  }
+}
+
+pub fn Diary.note_day_missed(edit self, day: Int) {
+  @entries.retain((key, _) => key.0 != day)
+  @rehearsals.retain((held, _) => held != day)
 }
 
 // Notes that she did all that these sheets have for the day.
 pub fn Diary.follow(edit self, day: Int, sheets: Str, lessons: [Lesson]) {
   for (_, what) in work_on(sheets).get(name_of(day)) else [] {
     if aliyah_in_line(what, lessons) is some(aliyah) {
-      @name_aliyah(day, aliyah, "done")
+      @note_aliyah(day, aliyah, lessons, :done)
     } else if what.cut_text(": ") is (name, some(title)) {
-      lesson = number_in(name.trim_prefix("Lesson")) - 1
-      @lessons[(day, lesson)] = "done"
-      @titles[(day, lesson)] = title
+      @note(day, lessons[number_in(name.trim_prefix("Lesson")) - 1], :done, title)
     } else {
-      @rehearsals[day] = "done"
+      @rehearsals[day] = :done
     }
   }
 }
 
-pub fn Diary.name_lesson(edit self, day: Int, lesson: Int, said: Str) {
-  @lessons[(day, lesson)] = said
-  _ = @titles.swap_remove((day, lesson))
-}
-
-pub fn Diary.name_aliyah(edit self, day: Int, aliyah: Aliyah, said: Str) {
-  for lesson in aliyah.lessons {
-    if @lessons.get((day, lesson)) == "shaky" { continue }
-    @lessons[(day, lesson)] = said
-    @titles[(day, lesson)] = Stage.refresh.title
-  }
-}
-
-pub fn Diary.can_run_through(self, day: Int, aliyah: Aliyah) -> Bool {
-  aliyah.lessons.all(lesson => @stage_of(lesson, day).is_reviewed())
+pub fn Diary.can_run_through(self, day: Int, aliyah: Aliyah, lessons: [Lesson]) -> Bool {
+  aliyah.lessons.all(at => @weakest_stage(lessons[at].phrases, day).is_reviewed())
 }
 
 // It's -1 if she never has.
-fn Diary.last_practiced(self, lesson: Int) -> Int {
-  days = @lessons.filter_map((key, said) => if key.1 == lesson and said != "missed" {
-    key.0
-  } else {
-    none
+fn Diary.last_practiced(self, lesson: Lesson) -> Int {
+  days = @entries.filter_map((key, entry) => {
+    if lesson.phrases.has(key.1) and entry.said is not :missed { key.0 } else { none }
   })
 
   days.max() else -1
 }
 
-fn Diary.stage_of(self, lesson: Int, morning: Int = ceremony) -> Stage {
+fn Diary.stage_of(self, phrase: Int, morning: Int) -> Stage {
   var stage = Stage.learn
   for day in 0..morning {
-    said = @lessons.get((day, lesson)) else continue
-    if @titles.get((day, lesson)) is some(title) and title != stage.title { continue }
-    if said == "done" { stage = stage.next() }
-    if said == "shaky" { stage = Stage.all[stage.if_shaky] }
+    entry = @entries.get((day, phrase)) else continue
+    if entry.title is some(title) and title != stage.title { continue }
+    if entry.said is :done { stage = stage.next() }
+    if entry.said is :shaky { stage = Stage.all[stage.if_shaky] }
   }
 
   stage
+}
+
+fn Diary.weakest_stage(self, phrases: [Int], morning: Int = ceremony) -> Stage {
+  weakest =
+    phrases.map(phrase => Int(@stage_of(phrase, morning))).min() else panic("there are some")
+  Stage.all[weakest]
+}
+
+// In what `plan` prints, each lesson's next step is its weakest phrase's.
+pub fn Diary.expect_next_steps(self, overview: Str, lessons: [Lesson]) {
+  rows = overview.cut_text("Next step\n").1 else panic("it has a table")
+  for at, lesson in lessons {
+    expect rows.lines()[at].ends_with(@weakest_stage(lesson.phrases).title)
+  }
+}
+
+// The note names just the lessons with a report from `first` on that doesn't count for the weakest
+// of the phrases that they share, and gives the first such day.
+pub fn Diary.expect_uncounted(self, note: Text?, lessons: [Lesson], first: Int) {
+  var named = Set<Int>(), days = List<Int>()
+  for (day, phrase), entry in @entries {
+    title = entry.title else continue
+    at = lessons.find_where(lesson => lesson.phrases.has(phrase)) else panic("it has a lesson")
+    shared = lessons[at].phrases.filter(other => @entries.get((day, other)) == entry)
+    if day >= first and @weakest_stage(shared, day).title != title {
+      named.add(at)
+      days.push(day)
+    }
+  }
+
+  expect (note is none) == days.is_empty()
+  (some(text), some(day)) = (note, days.min()) else return
+  list = text.trim_prefix("Note: Some reports for ").cut_text(" don't").0
+  expect Set.of(lessons_named(list)) == named and text.contains("starting {name_of(day)},")
 }
 
 // The lines under each day's heading, as their minutes and their words.
@@ -440,8 +490,8 @@ pub fn Reading.check_days(
   sheets: Str,
 ) -> List<Text> {
   work = work_on(sheets)
-  var stages = List.filled_by(lessons.size, lesson => diary.stage_of(lesson))
-  var practiced = List.filled_by(lessons.size, lesson => diary.last_practiced(lesson))
+  var stages = lessons.map(lesson => diary.weakest_stage(lesson.phrases))
+  var practiced = lessons.map(lesson => diary.last_practiced(lesson))
   rehearsal_days = @rehearsal_days(@rehearsals_lost(diary, today))
   var is_late: Bool? = none
   var rehearsals = @rehearsals_held(diary), spare_days = List<Text>()
@@ -516,52 +566,4 @@ pub fn expect_warnings(page: Str, warnings: [Text]) {
   for warning in warnings {
     expect page.replace("\n", " ").contains("WARNING: {warning}")
   }
-}
-
-// When the lessons are cut again, a diary is kept by the phrase. These are a lesson's, by position.
-pub fn phrases_of(lesson: Lesson) -> List<Int> {
-  (first, last) = lesson.span.replace("p", "").cut_text(" to ")
-  from = number_in(first)
-  List.filled_by(number_in(last else first) - from + 1, at => from + at)
-}
-
-// Notes that she did all that these sheets have for the day, phrase by phrase.
-pub fn Diary.follow_by_phrase(edit self, day: Int, sheets: Str, lessons: [Lesson]) {
-  var by_lesson = Diary {}
-  by_lesson.follow(day, sheets, lessons)
-  for (_, lesson), title in by_lesson.titles {
-    for phrase in phrases_of(lessons[lesson]) {
-      @lessons[(day, phrase)] = "done"
-      @titles[(day, phrase)] = title
-      @lines[(day, phrase)] = lesson
-    }
-  }
-}
-
-// The title of the next step for the weakest of these phrases.
-pub fn Diary.weakest_title(self, phrases: [Int], morning: Int = ceremony) -> Text {
-  weakest =
-    phrases.map(phrase => Int(@stage_of(phrase, morning))).min() else panic("there are some")
-  Stage.all[weakest].title
-}
-
-// The note names just the lessons with a report from `first` on that doesn't count for the weakest
-// of the phrases that they share, and gives the first such day.
-pub fn Diary.expect_uncounted(self, note: Text?, lessons: [Lesson], first: Int) {
-  var named = Set<Int>(), days = List<Int>()
-  for (day, phrase), title in @titles {
-    at = lessons.find_where(lesson => phrases_of(lesson).has(phrase)) else panic("it has a lesson")
-    shared = phrases_of(lessons[at]).filter(
-      other => @titles.has((day, other)) and @lines.get((day, other)) == @lines.get((day, phrase))
-    )
-    if day >= first and @weakest_title(shared, day) != title {
-      named.add(at)
-      days.push(day)
-    }
-  }
-
-  expect (note is none) == days.is_empty()
-  (some(text), some(day)) = (note, days.min()) else return
-  list = text.trim_prefix("Note: Some reports for ").cut_text(" don't").0
-  expect Set.of(lessons_named(list)) == named and text.contains("starting {name_of(day)},")
 }

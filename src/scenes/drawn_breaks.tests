@@ -1,11 +1,10 @@
 // Draws the tutor's breaks again between reports, and checks each phrase against the tutor's model.
 import server/scenarios { run_command, write_file }
-import ../progress { Outcome }
 import ../tutor
 import ./commands { paragraph_with, run_on, with_student }
 
 type Breaks = [Bool; 4]
-type Corrections = List<(Breaks, tutor.EarlyDay, u8, Outcome)> where it.size <= 5
+type Corrections = List<(Breaks, tutor.EarlyDay, u8, tutor.Said)> where it.size <= 5
 
 // In each round she follows her sheets for some days, and then lessons are named for earlier ones.
 // The tutor moves the breaks before each of those.
@@ -15,23 +14,23 @@ test "however the lessons are joined and split, each phrase goes by its own repo
 ) with scenarios {
   set_time_limit(120s)
   with_student(four_phrases(rounds[0].0, is_aliyah).file(), () => {
-    var diary = tutor.Diary {}, today = -1
+    var diary = tutor.Diary(), today = -1
     for (breaks, more_days, corrections) in rounds {
       var lessons = cut_again(breaks, is_aliyah)
       for _ in 0..2 + more_days {
         today += 1
         as_of = "--today {tutor.date_of(today)}"
-        diary.follow_by_phrase(today, run_command("sheets maya --weeks 1 {as_of}").stdout, lessons)
+        diary.follow(today, run_command("sheets maya --weeks 1 {as_of}").stdout, lessons)
         expect run_command("missed maya {as_of}").exit_code == 0
         expect run_command("done maya {as_of}").exit_code == 0
       }
 
-      for (other_breaks, ago, number, outcome) in corrections {
+      for (other_breaks, ago, number, said) in corrections {
         lessons = cut_again(other_breaks, is_aliyah)
         (day, at) = (max(today - ago, 0), Int(number) % lessons.size)
-        for phrase in tutor.phrases_of(lessons[at]) { diary.name_lesson(day, phrase, outcome.name) }
+        diary.note(day, lessons[at], said)
         reply = run_command(
-          "{outcome.name} maya {at + 1} --on {tutor.date_of(day)} --today {tutor.date_of(today)}"
+          "{said.name} maya {at + 1} --on {tutor.date_of(day)} --today {tutor.date_of(today)}"
         )
         expect reply.exit_code == 0
         diary.expect_uncounted(paragraph_with("don't count", reply.stdout), lessons, day)
@@ -65,10 +64,6 @@ fn cut_again(breaks: Breaks, is_aliyah: Bool) -> List<tutor.Lesson> {
   drawn.lessons_in(run_on("01-10", "plan maya").stdout)
 }
 
-// Each lesson's next step is its weakest phrase's, going by a diary that's kept by the phrase.
 fn expect_next_steps(diary: tutor.Diary, lessons: [tutor.Lesson]) {
-  rows = run_on("03-01", "plan maya").stdout.cut_text("Next step\n").1 else panic("it has a table")
-  for at, lesson in lessons {
-    expect rows.lines()[at].ends_with(diary.weakest_title(tutor.phrases_of(lesson)))
-  }
+  diary.expect_next_steps(run_on("03-01", "plan maya").stdout, lessons)
 }

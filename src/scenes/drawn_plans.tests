@@ -1,6 +1,6 @@
 // Draws readings, calendars and reports, and checks what's printed against the tutor's model.
 import server/scenarios { run_command }
-import ../tutor { DaysAgo }
+import ../tutor { DaysAgo, Said }
 import ./commands { with_student, write_rehearsals }
 
 type Remark =
@@ -184,8 +184,8 @@ fn check_as_tutor(
       run_command("{note(edit noted, day, remark, lessons)} --on {tutor.date_of(day)} {as_of}")
     is_too_early = match remark {
       :rehearsal(true) => not drawn.have_rehearsals_begun(day)
-      :aliyah(number, _, _) =>
-        not (drawn_aliyah(number, lessons) is some(aliyah) and diary.can_run_through(day, aliyah))
+      :aliyah(number, _, _) => not (drawn_aliyah(number, lessons) is some(aliyah)
+        and diary.can_run_through(day, aliyah, lessons))
       else => false
     }
 
@@ -214,8 +214,9 @@ fn check_as_tutor(
 // Her folder has rehearsals on the days in `rehearsed`. She's given a new sheet on each of the
 // first days, and does all of it or none.
 fn diary_of(rehearsed: [Int], followed: [Bool], lessons: [tutor.Lesson]) -> tutor.Diary {
-  var diary = tutor.Diary { days: Set.of(rehearsed) }
-  for day in rehearsed { diary.rehearsals[day] = "done" }
+  var diary = tutor.Diary()
+  diary.days.extend(rehearsed)
+  for day in rehearsed { diary.rehearsals[day] = :done }
   if not rehearsed.is_empty() {
     write_rehearsals("maya", "2027-03-13", diary.days.keys().map(tutor.date_of))
   }
@@ -236,42 +237,40 @@ fn diary_of(rehearsed: [Int], followed: [Bool], lessons: [tutor.Lesson]) -> tuto
 
 // Notes the remark in her diary, and returns the arguments that report it.
 fn note(edit diary: tutor.Diary, day: Int, remark: Remark, lessons: [tutor.Lesson]) -> Text {
-  lesson_count = lessons.size
   diary.days.add(day)
   match remark {
     :done(number) | :shaky(number) | :missed(number) => {
-      word = match remark {
-        :done(_) => "done"
-        :shaky(_) => "shaky"
-        else => "missed"
+      said: Said = match remark {
+        :done(_) => :done
+        :shaky(_) => :shaky
+        else => :missed
       }
 
-      lesson = Int(number) % lesson_count
-      diary.name_lesson(day, lesson, word)
-      "{word} maya {lesson + 1}"
+      at = Int(number) % lessons.size
+      diary.note(day, lessons[at], said)
+      "{said.name} maya {at + 1}"
     }
     :all_done => {
-      for lesson in 0..lesson_count { diary.name_lesson(day, lesson, "done") }
-      "done maya " + List.filled_by(lesson_count, lesson => "{lesson + 1}").join(" ")
+      for lesson in lessons { diary.note(day, lesson, :done) }
+      "done maya " + List.filled_by(lessons.size, at => "{at + 1}").join(" ")
     }
     :day_missed => {
-      diary.lessons.retain((key, _) => key.0 != day)
-      diary.rehearsals.retain((held, _) => held != day)
+      diary.note_day_missed(day)
       "missed maya"
     }
     :rehearsal(was_held) => {
-      word = if was_held { "done" } else { "missed" }
-      diary.rehearsals[day] = word
-      "{word} maya rehearsal"
+      said: Said = if was_held { :done } else { :missed }
+      diary.rehearsals[day] = said
+      "{said.name} maya rehearsal"
     }
     :aliyah(number, was_missed, with_lesson) => {
-      word = if was_missed { "missed" } else { "done" }
-      aliyah = drawn_aliyah(number, lessons) else return "{word} maya a0"
-      diary.name_aliyah(day, aliyah, word)
-      lesson =
-        with_lesson.map(each => Int(each) % lesson_count) else return "{word} maya {aliyah.name}"
-      diary.name_lesson(day, lesson, word)
-      "{word} maya {lesson + 1} {aliyah.name.lower_ascii()}"
+      said: Said = if was_missed { :missed } else { :done }
+      aliyah = drawn_aliyah(number, lessons) else return "{said.name} maya a0"
+      diary.note_aliyah(day, aliyah, lessons, said)
+      other = with_lesson else return "{said.name} maya {aliyah.name}"
+      at = Int(other) % lessons.size
+      diary.note(day, lessons[at], said)
+      "{said.name} maya {at + 1} {aliyah.name.lower_ascii()}"
     }
   }
 }
