@@ -1,8 +1,37 @@
 // Reads printed sheets as a tutor would, from their text alone.
 
-// Has an entry for each day, under a name such as "Sun 10 Jan". The entry holds the day's lines,
-// each as a lesson's first and last phrase with its step, or as "rehearsal".
-pub fn days_on(sheets: Str) -> Map<Text, Set<Text>> {
+pub const weekdays = ["Sun", "Mon", "Tue", "Wed", "Thu", "Fri", "Sat"]
+
+pub fn number_in(text: Str) -> Int { text.trim().to_int() else panic("\"{text}\" is a number") }
+
+// A line with a checkbox. `what` is all that follows its minutes.
+pub data Line { minutes: Int, what: Text }
+
+// Has each day's lines, under a name such as "Sun 10 Jan". It checks that no day is given twice,
+// and that each one's heading has the total of its minutes.
+pub fn work_on(sheets: Str) -> Map<Text, List<Line>> {
+  var work = Map<Text, List<Line>>(), totals = Map<Text, Int>(), day = ""
+  for line in sheets.lines() {
+    if line.strip_prefix("  [ ] ") is some(task)
+        and task.cut_text(" min  ") is (minutes, some(what)) {
+      work.get_or_insert(day, []).push(Line { minutes: number_in(minutes), what })
+    } else if line.cut_text(": ") is (name, some(total)) and weekdays.has(name.cut(' ').0) {
+      day = copy name
+      expect work.put(day, []) is none
+      totals[day] = if total == "nothing to practice" { 0 } else { number_in(total.cut(' ').0) }
+    }
+  }
+
+  for name, total in totals {
+    expect work.get(name).map(lines => lines.sum(line => line.minutes)) == total
+  }
+
+  work
+}
+
+// The same days, without their order, minutes or lesson numbers. Each line is a lesson's first and
+// last phrase with its step, or "rehearsal".
+pub fn work_by_phrases(sheets: Str) -> Map<Text, Set<Text>> {
   var phrases = Map<Text, Text>()
   for line in sheets.lines() {
     match line.words().list() {
@@ -12,16 +41,9 @@ pub fn days_on(sheets: Str) -> Map<Text, Set<Text>> {
     }
   }
 
-  var days = Map<Text, Set<Text>>(), day = ""
-  for line in sheets.lines() {
-    if line.cut_text(" min  ").1 is some(task) {
-      days.get_or_insert(day, Set()).add(entry(phrases, task))
-    } else if line.cut(':') is (name, some(_))
-        and name.words().list() is [_, number, _]
-        and number.to_int() is not none {
-      day = copy name
-      days[day] = Set()
-    }
+  var days = Map<Text, Set<Text>>()
+  for day, lines in work_on(sheets) {
+    days[day] = Set.of(lines.map(line => entry(phrases, line.what)))
   }
 
   days

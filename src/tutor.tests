@@ -1,8 +1,8 @@
 // Checks what's printed against the tutor's file and what she has said, going by README.md alone.
 // It shares no code with the program. A day is a number of days since the start, 10 January.
+import ./paper { Line, number_in, weekdays, work_on }
 
 const ceremony = 62
-const weekdays = ["Sun", "Mon", "Tue", "Wed", "Thu", "Fri", "Sat"]
 
 // A lesson's sessions, in order. The last one is repeated. `if_shaky` is a position in this table.
 table Stage     | seconds: Int | if_shaky: Int | title: Str {
@@ -192,8 +192,6 @@ pub fn aliyot_of(lessons: [Lesson]) -> List<Aliyah> {
   aliyot
 }
 
-fn number_in(text: Str) -> Int { text.trim().to_int() else panic("\"{text}\" is a number") }
-
 // Reads the lessons from what `plan` prints, and checks that they divide the reading at its breaks.
 pub fn Reading.lessons_in(self, overview: Str) -> List<Lesson> {
   var lessons = List<Lesson>(), next = 0, heard = Set.of([0])
@@ -268,10 +266,10 @@ pub fn Diary.note_day_missed(edit self, day: Int) {
 
 // Notes that she did all that these sheets have for the day.
 pub fn Diary.follow(edit self, day: Int, sheets: Str, lessons: [Lesson]) {
-  for (_, what) in work_on(sheets).get(name_of(day)) else [] {
-    if aliyah_in_line(what, lessons) is some(aliyah) {
+  for line in work_on(sheets).get(name_of(day)) else [] {
+    if aliyah_in_line(line.what, lessons) is some(aliyah) {
       @note_aliyah(day, aliyah, lessons, :done)
-    } else if what.cut_text(": ") is (name, some(title)) {
+    } else if line.what.cut_text(": ") is (name, some(title)) {
       @note(day, lessons[number_in(name.trim_prefix("Lesson")) - 1], :done, title)
     } else {
       @rehearsals[day] = :done
@@ -338,27 +336,6 @@ pub fn Diary.expect_uncounted(self, note: Text?, lessons: [Lesson], first: Int) 
   expect Set.of(lessons_named(list)) == named and text.contains("starting {name_of(day)},")
 }
 
-// The lines under each day's heading, as their minutes and their words.
-fn work_on(sheets: Str) -> Map<Text, List<(Int, Text)>> {
-  var work = Map<Text, List<(Int, Text)>>(), totals = Map<Text, Int>(), day = ""
-  for line in sheets.lines() {
-    if line.strip_prefix("  [ ] ") is some(task)
-        and task.cut_text(" min  ") is (minutes, some(what)) {
-      work.get_or_insert(day, []).push((number_in(minutes), what))
-    } else if line.cut_text(": ") is (name, some(total)) and weekdays.has(name.cut(' ').0) {
-      day = copy name
-      expect work.put(day, []) is none
-      totals[day] = if total == "nothing to practice" { 0 } else { number_in(total.cut(' ').0) }
-    }
-  }
-
-  for name, total in totals {
-    expect work.get(name).map(lines => lines.sum(line => line.0)) == total
-  }
-
-  work
-}
-
 // The positions of the lessons in a list such as "lessons 1, 4-6".
 fn lessons_named(list: Str) -> List<Int> {
   var positions = List<Int>()
@@ -385,7 +362,7 @@ fn aliyah_in_line(what: Str, lessons: [Lesson]) -> Aliyah? {
 // in order, and then the closing paragraph. It has neither if they name none.
 pub fn expect_lesson_list(sheet: Str, lessons: [Lesson]) {
   lines = work_on(sheet).values().flat_map(day => day)
-  named = Set.of(lines.flat_map(line => lessons_in_line(line.1)))
+  named = Set.of(lines.flat_map(line => lessons_in_line(line.what)))
   aliyot = aliyot_of(lessons).filter(each => sheet.contains("{each.name}: {run_through}"))
   var ending = ""
   for aliyah in aliyot {
@@ -421,7 +398,7 @@ pub fn Reading.expect_aliyah_table(self, overview: Str, lessons: [Lesson], sheet
     (first, last) = (aliyah.lessons[0] + 1, aliyah.lessons[0] + aliyah.lessons.size)
     numbers = if first == last { "{first}" } else { "{first}-{last}" }
     days = work_on(sheets).filter_map((day, lines) => {
-      if lines.any(line => line.1 == "{aliyah.name}: {run_through}") { day } else { none }
+      if lines.any(line => line.what == "{aliyah.name}: {run_through}") { day } else { none }
     })
 
     rows.add(
@@ -442,22 +419,26 @@ pub fn Reading.expect_aliyah_table(self, overview: Str, lessons: [Lesson], sheet
 // has the days since each lesson was practiced.
 fn Reading.with_upkeep(
   self,
-  learning: [(Int, Text)],
+  learning: [Line],
   minutes: Int,
   lessons: [Lesson],
   stages: [Stage],
   idle: [Int],
-) -> List<(Int, Text)> {
-  first_new = learning.find_where(line => line.1.ends_with(Stage.learn.title))
+) -> List<Line> {
+  first_new = learning.find_where(line => line.what.ends_with(Stage.learn.title))
   split = first_new.map(at => at + 1) else learning.size
   var lines = copy learning[..split], refreshed = Set<Int>()
   aliyot = aliyot_of(lessons)
     .filter(aliyah => aliyah.lessons.all(at => stages[at].is_reviewed()))
     .sorted_by(aliyah => (aliyah.lessons.map(at => -idle[at]).min() else 0, aliyah.lessons[0]))
-  run_throughs = aliyot.map(each => (@minutes_for(3 * each.words), "{each.name}: {run_through}"))
+  run_throughs = aliyot.map(each => Line {
+    minutes: @minutes_for(3 * each.words),
+    what: "{each.name}: {run_through}",
+  })
+
   for at, aliyah in aliyot {
     is_due = aliyah.lessons.any(lesson => idle[lesson] >= 7)
-    if is_due and lines.sum(line => line.0) + run_throughs[at].0 <= minutes {
+    if is_due and lines.sum(line => line.minutes) + run_throughs[at].minutes <= minutes {
       lines.push(run_throughs[at])
       refreshed.extend(aliyah.lessons)
     }
@@ -468,13 +449,13 @@ fn Reading.with_upkeep(
   for at in List.filled_by(lessons.size, each => Int(each)).sorted_by(each => early_by[each]) {
     needed = @minutes_for(5 * lessons[at].words)
     is_due = stages[at].is_reviewed() and early_by[at] <= 0 and not refreshed.has(at)
-    if is_due and lines.sum(line => line.0) + needed <= minutes {
-      lines.push((needed, "Lesson {at + 1}: {Stage.refresh.title}"))
+    if is_due and lines.sum(line => line.minutes) + needed <= minutes {
+      lines.push(Line { minutes: needed, what: "Lesson {at + 1}: {Stage.refresh.title}" })
     }
   }
 
   lines.extend(learning[split..])
-  if lines.is_empty() and run_throughs.first_where(line => line.0 <= minutes) is some(line) {
+  if lines.is_empty() and run_throughs.first_where(line => line.minutes <= minutes) is some(line) {
     lines.push(line)
   }
 
@@ -498,15 +479,15 @@ pub fn Reading.check_days(
   for day in 0..ceremony {
     expect work.has(name_of(day)) == (diary.is_ahead(day, today) and @minutes_on(day) > 0)
     lines = work.get(name_of(day)) else continue
-    expect lines.sum(line => line.0) <= @minutes_on(day)
-    expect lines.count(line => line.1.starts_with("FINAL REHEARSAL"))
+    expect lines.sum(line => line.minutes) <= @minutes_on(day)
+    expect lines.count(line => line.what.starts_with("FINAL REHEARSAL"))
       == Int(rehearsal_days.has(day))
-    if @can_rehearse_on(day) and not lines.any(line => line.1.starts_with("FINAL REHEARSAL")) {
+    if @can_rehearse_on(day) and not lines.any(line => line.what.starts_with("FINAL REHEARSAL")) {
       spare_days.push(name_of(day))
     }
 
     learning = lines.filter(
-      line => not line.1.ends_with(Stage.refresh.title) and not line.1.ends_with(run_through)
+      line => not line.what.ends_with(Stage.refresh.title) and not line.what.ends_with(run_through)
     )
     expect lines
       == if rehearsal_days.has(day) {
@@ -516,7 +497,7 @@ pub fn Reading.check_days(
       }
 
     morning = copy stages
-    for (minutes, what) in lines {
+    for Line { minutes, what } in lines {
       if what.starts_with("FINAL REHEARSAL") {
         expect minutes == @rehearsal_minutes()
         expect_marks_where_needed(what, morning)

@@ -27,7 +27,7 @@ test "done credits only what's on her paper, and is refused just when that's out
       if visit.weeks_printed > 0 {
         printing = run_command("sheets maya --weeks {visit.weeks_printed} --today {today}")
         expect printing.stderr == ""
-        for day, sheet in paper.days_on(printing.stdout) { held[day] = sheet }
+        for day, sheet in paper.work_by_phrases(printing.stdout) { held[day] = sheet }
       }
 
       today = today.plus_days(visit.days_passed) else panic("it's in 2027")
@@ -87,7 +87,7 @@ fn replanned(reports: Progress, date: Date) -> Set<Text>? {
   var earlier = copy reports
   earlier.days.retain((reported, _) => reported < date)
   copy_maya("scratch", earlier)
-  paper.days_on(run_command("sheets scratch --weeks 1 --today {date}").stdout)
+  paper.work_by_phrases(run_command("sheets scratch --weeks 1 --today {date}").stdout)
     .get(calendar.short_date(date))
 }
 
