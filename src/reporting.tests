@@ -1,24 +1,26 @@
 import ./replies { describe }
-import ./samples { course_with, date, lessons_with }
+import ./samples { course_with, date, lessons_with, outdated }
 
-// The first day's sheet has lessons 1 and 2, and the rehearsals are on March 7, 9 and 11.
-fn three_lessons() -> Course {
-  course_with("practice: Sun Tue Thu 20\nknows: a\n" + lessons_with(["a", "a", "a"]))
+// A course that she practices for on three days a week, with these phrases and settings.
+fn thrice_weekly(lines: Str) -> Course {
+  course_with("practice: Sun Tue Thu 20\nknows: a\n" + lines)
 }
 
+// The first day's sheet has lessons 1 and 2, and the rehearsals are on March 7, 9 and 11.
+fn three_lessons() -> Course { thrice_weekly(lessons_with(["a", "a", "a"])) }
+
 // Reports on the eve of the ceremony, and returns the record of those days or the refusal.
-fn Progress.say(edit self, on: Str, outcome: Outcome, items: [Item] = []) -> Text {
-  sample = three_lessons()
+fn Progress.say(
+  edit self,
+  on: Str,
+  outcome: Outcome,
+  items: [Item] = [],
+  sample: Course = three_lessons(),
+  sheets: Printed = Printed {},
+) -> Text {
   dates = Dates.parse(on) else panic("the test's dates are valid")
-  recorded = record(
-    edit self,
-    sample,
-    Printed {},
-    date("2027-03-12"),
-    dates,
-    outcome,
-    items,
-  ) catch refusal {
+  eve = date("2027-03-12")
+  recorded = record(edit self, sample, sheets, eve, dates, outcome, items) catch refusal {
     return refusal.message
   }
 
@@ -127,22 +129,21 @@ test "replanning keeps the rules, and changes nothing while she follows the shee
 
 fn outline(day: schedule.Day) -> Text { "{day.date} {day.minutes} {day.tasks}" }
 
-// Prints every sheet for one reading, and reports these days as done by another.
-fn done_after_edit(before: Str, after: Str, on: Str) -> Text {
-  first = course_with("practice: Sun Tue Thu 20\nknows: a\n" + before)
-  edited = course_with("practice: Sun Tue Thu 20\nknows: a\n" + after)
+// Prints every sheet for one reading and follows them on the days in `followed`, if any. Then it
+// reports `on` as done by another reading.
+fn done_after_edit(before: Str, after: Str, on: Str, followed: Str? = none) -> Text {
+  (first, edited) = (thrice_weekly(before), thrice_weekly(after))
   var saved = Progress {}, sheets = Printed {}
-  sheets.remember(first, planning.make(first, saved.status(first, first.start)).days)
-  dates = Dates.parse(on) else panic("the test's dates are valid")
-  recorded = record(edit saved, edited, sheets, dates.last, dates, :done, []) catch refusal {
-    return refusal.message
+  sheets.remember(first, saved.plan(first, first.start).days)
+  if followed is some(days) {
+    earlier = Dates.parse(days) else panic("the test's dates are valid")
+    _ = record(edit saved, first, sheets, earlier.last, earlier, :done, [])
+
+    // A day that was empty needs a report if the edit gives it a run-through.
+    _ = record(edit saved, edited, sheets, earlier.last, earlier, :missed, [])
   }
 
-  recorded.map(each => describe(saved, edited, each)).join("\n")
-}
-
-fn outdated(on: Str) -> Text {
-  "the printed sheet for {on} is outdated. Name the lessons that she did"
+  saved.say(on, :done, [], edited, sheets)
 }
 
 const phrases_pqr: Str = "p | 4 | a\nq | 4 | a\nr | 4 | a\nbreak\n"
@@ -165,13 +166,12 @@ test "a sheet is outdated by a lesson more or less, other phrases or a rehearsal
     (phrases_pqr, phrases_pqr + "rehearsals: 27"),
     (phrases_pqr, phrases_pqr + "on: 2027-01-10 1"),  // This one has nothing to practice.
   )
-  expect done_after_edit(one, other, "2027-01-10") == outdated("2027-01-10")
-  expect done_after_edit(other, one, "2027-01-10") == outdated("2027-01-10")
+  expect done_after_edit(one, other, "2027-01-10") == outdated("01-10")
+  expect done_after_edit(other, one, "2027-01-10") == outdated("01-10")
 }
 
 test "a sheet is outdated by another step of the same lesson" {
-  expect done_after_edit(phrase_s, phrase_s + "off: 2027-01-10", "2027-01-12")
-    == outdated("2027-01-12")
+  expect done_after_edit(phrase_s, phrase_s + "off: 2027-01-10", "2027-01-12") == outdated("01-12")
 }
 
 test "a day off and a day that was never printed aren't outdated" {
@@ -256,37 +256,22 @@ test "whichever booked rehearsals she has lost, following the sheets outdates no
 // Once its two lessons have had their reviews, it's run through on each practice day.
 const one_aliyah = "aliyah: A\np | 6 | a\nbreak\nq | 6 | a\nbreak\nr | 6 | a\n"
 
-// Prints every sheet for one reading and follows them, and reports February 2 by another.
-fn run_through_after_edit(before: Str, after: Str) -> Text {
-  first = course_with("practice: Sun Tue Thu 20\nknows: a\n" + before)
-  edited = course_with("practice: Sun Tue Thu 20\nknows: a\n" + after)
-  var saved = Progress {}, sheets = Printed {}
-  today = date("2027-02-02")
-  sheets.remember(first, planning.make(first, saved.status(first, first.start)).days)
-  earlier = Dates { first: first.start, last: date("2027-02-01") }
-  _ = record(edit saved, first, sheets, today, earlier, :done, [])
-
-  // A day that was empty needs a report if the edit gives it a run-through.
-  _ = record(edit saved, edited, sheets, today, earlier, :missed, [])
-  dates = Dates { first: today, last: today }
-  _ = record(edit saved, edited, sheets, today, dates, :done, []) catch refusal {
-    return refusal.message
-  }
-
-  describe(saved, edited, today)
-}
+const until_february_2: Str = "2027-01-10..2027-02-01"
 
 test "a printed run-through stays good if its aliyah is renamed or cut into other lessons" {
-  expect run_through_after_edit(
-    one_aliyah,
-    one_aliyah.replace("aliyah: A", each("aliyah: A", "aliyah: Other")),
-  ) == "Tue 2 Feb: lessons 1-2 done"
-  expect run_through_after_edit(one_aliyah, one_aliyah + "lesson words: 6")
-    == "Tue 2 Feb: lessons 1-3 done"
+  (after, lessons) = each<(Text, Str)>(
+    (one_aliyah, "1-2"),
+    (one_aliyah.replace("aliyah: A", "aliyah: Other"), "1-2"),
+    (one_aliyah + "lesson words: 6", "1-3"),
+  )
+  expect done_after_edit(one_aliyah, after, "2027-02-02", followed: until_february_2)
+    == "Tue 2 Feb: lessons {lessons} done"
 }
 
 test "a sheet is outdated by a run-through more or less, or one with other phrases" {
   other = each(one_aliyah.replace("aliyah: A", ""), one_aliyah.replace("r |", "aliyah: B\nr |"))
-  expect run_through_after_edit(one_aliyah, other) == outdated("2027-02-02")
-  expect run_through_after_edit(other, one_aliyah) == outdated("2027-02-02")
+  expect done_after_edit(one_aliyah, other, "2027-02-02", followed: until_february_2)
+    == outdated("02-02")
+  expect done_after_edit(other, one_aliyah, "2027-02-02", followed: until_february_2)
+    == outdated("02-02")
 }

@@ -21,6 +21,11 @@ pub fn lessons_with(melodies: [Str]) -> Text {
   lines
 }
 
+// The refusal for an outdated sheet, on a day of 2027 such as "01-10".
+pub fn outdated(day: Str) -> Text {
+  "the printed sheet for 2027-{day} is outdated. Name the lessons that she did"
+}
+
 // She has three short lessons, and practices on three days a week.
 pub const ruth: Str = """
   student: Ruth

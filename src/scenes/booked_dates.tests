@@ -1,7 +1,7 @@
 // Final rehearsals on booked dates, and the ones that are planned again when those are lost.
 import server/scenarios { CommandResult, write_file }
-import ../samples
-import ./commands { first_line, outdated, refused, run_on, with_student }
+import ../samples { outdated }
+import ./commands { first_line, refused, run_on, with_student }
 
 test "a booked date has one of the rehearsals, and the days until the next are ordinary ones"
     with scenarios {
@@ -200,7 +200,7 @@ test "adding or removing a booking outdates the days that it changes, and she ke
     write_file("leah/reading.txt", samples.leah(before))
     expect run_on("02-25", "sheets leah").exit_code == 0
     write_file("leah/reading.txt", samples.leah(after))
-    expect run_on("02-25", "done leah") == outdated("02-25")
+    expect run_on("02-25", "done leah") == refused(outdated("02-25"))
     expect run_on("02-25", "sheets leah").stdout
       .contains("Ready: now\nFinal rehearsals: {dates}, Wed 10 Mar, Thu 11 Mar\n")
     expect run_on("02-25", "done leah").exit_code == 0
@@ -269,7 +269,7 @@ test "a printed day is outdated if it gains or loses a rehearsal that's planned 
     expect run_on("02-25", "{before} tali rehearsal").exit_code == 0
     expect run_on("02-25", "sheets tali").stderr == ""
     expect run_on("02-25", "{after} tali rehearsal").exit_code == 0
-    expect run_on("03-11", "done tali --on 2027-02-26..2027-03-11") == outdated("03-09")
+    expect run_on("03-11", "done tali --on 2027-02-26..2027-03-11") == refused(outdated("03-09"))
 
     expect run_on("02-25", "sheets tali").exit_code == 0
     expect run_on("03-11", "done tali --on 2027-02-26..2027-03-11").stdout

@@ -52,10 +52,6 @@ pub fn refused(message: Str) -> CommandResult {
   CommandResult { exit_code: 2, stderr: "leyn: {message}\n" }
 }
 
-pub fn outdated(date: Str) -> CommandResult {
-  refused("the printed sheet for 2027-{date} is outdated. Name the lessons that she did")
-}
-
 pub fn saved_progress(folder: Str) -> Progress {
   saved = read_file("{folder}/progress.json") else return Progress {}
   json.decode<Progress>(saved) catch e { panic("{e}") }

@@ -5,8 +5,8 @@ import server/scenarios { CommandResult, read_file, run_command, write_file }
 import ../calendar { Dates }
 import ../paper
 import ../progress { DayReport, Progress }
-import ../samples
-import ./commands { outdated, saved_progress, with_student }
+import ../samples { outdated }
+import ./commands { refused, saved_progress, with_student }
 
 type Said = done | missed | first_is_shaky | did_second | nothing
 type FewDays = Int where 0 <= it <= 4
@@ -75,7 +75,7 @@ fn first_refusal(held: Map<Text, Set<Text>>, dates: Dates) -> CommandResult? {
     result = run_command("done unprinted --on {date} --today {dates.last}")
     if result.exit_code != 0 { return result }
     if now is some(work) and held.get(calendar.short_date(date)) is some(sheet) and sheet != work {
-      return outdated("{date}"[5..])
+      return refused(outdated("{date}"[5..]))
     }
   }
 

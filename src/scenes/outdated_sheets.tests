@@ -1,7 +1,7 @@
 // `done` with no lessons is refused for a day whose printed sheet is outdated.
 import server/scenarios { CommandResult, read_file, write_file }
-import ../samples
-import ./commands { outdated, run_on, with_student }
+import ../samples { outdated }
+import ./commands { refused, run_on, with_student }
 
 test "after a missed day, she's credited only with the lessons that are named" with scenarios {
   with_student(samples.maya, () => {
@@ -114,7 +114,7 @@ test "after a missed day, she's credited only with the lessons that are named" w
         """,
     }
 
-    expect run_on("01-15", "done maya --on 2027-01-13..2027-01-14") == outdated("01-13")
+    expect run_on("01-15", "done maya --on 2027-01-13..2027-01-14") == refused(outdated("01-13"))
     expect run_on("01-15", "done maya 2 --on 2027-01-13") == CommandResult {
       stdout: """
         Wed 13 Jan: lesson 2 done
@@ -203,10 +203,10 @@ test "an edit can outdate a sheet, and then none of a range is recorded" with sc
   with_student(samples.edited_reading(:shorter_lessons), () => {
     _ = run_on("01-10", "sheets maya --weeks 1")
     write_file("maya/reading.txt", samples.edited_reading(:faster))
-    expect run_on("01-11", "done maya --on 2027-01-10..2027-01-11") == outdated("01-10")
+    expect run_on("01-11", "done maya --on 2027-01-10..2027-01-11") == refused(outdated("01-10"))
 
     write_file("maya/reading.txt", samples.edited_reading(:shorter_lessons) + "on: 2027-01-13 1")
-    expect run_on("01-14", "done maya --on 2027-01-10..2027-01-14") == outdated("01-13")
+    expect run_on("01-14", "done maya --on 2027-01-10..2027-01-14") == refused(outdated("01-13"))
     expect read_file("maya/progress.json") is none
 
     _ = run_on("01-10", "sheets maya --weeks 1")
@@ -238,7 +238,7 @@ test "a sheet that an earlier version printed with a rehearsal in February is ou
         """,
     )
     expect run_on("02-15", "done noa --on 2027-01-10..2027-02-15").exit_code == 0
-    expect run_on("02-16", "done noa") == outdated("02-16")
+    expect run_on("02-16", "done noa") == refused(outdated("02-16"))
     expect run_on("02-16", "done noa 17 18 19 21").stdout
       .starts_with("Tue 16 Feb: lessons 17-19, 21 done\n")
   })
