@@ -1,5 +1,4 @@
-import ./samples { course_with, date, lessons_with }
-import ./steps { Standing }
+import ./samples { course_with, date, lessons_with, unstarted }
 
 fn twelve_lessons(minutes: Int) -> Course {
   course_with(
@@ -7,12 +6,8 @@ fn twelve_lessons(minutes: Int) -> Course {
   )
 }
 
-fn unstarted(on: Str) -> Status {
-  Status { date: date(on), today: date(on), standings: List.filled(12, Standing {}) }
-}
-
 test "a tutor who takes the advice gets a plan that's on track, and less wouldn't do" {
-  status = unstarted("2027-01-10")
+  status = unstarted(twelve_lessons(10), date("2027-01-10"))
   extra = extra_minutes(twelve_lessons(10), status) else panic("there's time")
   expect planning.make(twelve_lessons(10 + extra), status).is_on_track()
   for less in extras.filter(each => each < extra) {
@@ -21,5 +16,6 @@ test "a tutor who takes the advice gets a plan that's on track, and less wouldn'
 }
 
 test "longer days don't help when there are too few of them" {
-  expect extra_minutes(twelve_lessons(each(10, 1440)), unstarted("2027-02-21")) is none
+  sample = twelve_lessons(each(10, 1440))
+  expect extra_minutes(sample, unstarted(sample, date("2027-02-21"))) is none
 }

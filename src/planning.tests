@@ -1,12 +1,8 @@
-import ./samples { course_with, date, lessons_with }
+import ./samples { course_with, date, lessons_with, unstarted }
 
 fn fresh_plan(lines: Str, from: Str = "2027-01-10") -> Plan {
   sample = course_with(lines)
-  make(sample, Status {
-    date: date(from),
-    today: date(from),
-    standings: List.filled(sample.lessons.size, Standing {}),
-  })
+  make(sample, unstarted(sample, date(from)))
 }
 
 fn rehearsal_dates(plan: Plan) -> Text {
@@ -103,15 +99,11 @@ fn Drawn.course(self) -> Course {
   course_with(lines)
 }
 
-fn Drawn.status(self, sample: Course) -> Status {
-  today = sample.start.plus_days(@days_lost) else panic("it's in 2027")
-  Status { date: today, today, standings: List.filled(sample.lessons.size, Standing {}) }
-}
-
 // This counts each lesson's sessions, and knows nothing of the steps but their titles.
 test "a plan keeps the rules, as a tutor would check them" (drawn: Drawn) {
   sample = drawn.course()
-  plan = make(sample, drawn.status(sample))
+  today = sample.start.plus_days(drawn.days_lost) else panic("it's in 2027")
+  plan = make(sample, unstarted(sample, today))
   var sessions = List.filled(sample.lessons.size, List<Date>()), ready_on: Date? = none
   for day in plan.days {
     if day.rehearsal is some(rehearsal) {

@@ -66,9 +66,9 @@ test "a missed rehearsal is a warning until it's made up" {
   var saved = Progress {}
   _ = saved.say("2027-01-10..2027-03-07", :done)
   _ = saved.say("2027-03-09", :missed)
-  expect planning.make(sample, saved.status(sample, date("2027-03-10"))).missing_rehearsals == 1
+  expect saved.plan(sample, date("2027-03-10")).missing_rehearsals == 1
   expect saved.say("2027-03-10", :done, [:rehearsal]) == "Wed 10 Mar: rehearsal done"
-  expect planning.make(sample, saved.status(sample, date("2027-03-10"))).is_on_track()
+  expect saved.plan(sample, date("2027-03-10")).is_on_track()
 }
 
 type Habit = follows_sheet | skips | first_is_shaky | does_only_first
@@ -83,7 +83,7 @@ test "replanning keeps the rules, and changes nothing while she follows the shee
   var saved = Progress {}, good_days_with_marks = List.filled(melodies.size, 0)
   var expected: Text? = none, held = 0
   for index, practice in sample.calendar.practice_days(sample.start, sample.ceremony) {
-    plan = planning.make(sample, saved.status(sample, practice.date))
+    plan = saved.plan(sample, practice.date)
     if expected is some(rest) { expect plan.days.map(outline).join("\n") == rest }
     day = plan.days[0]
     expect (day.rehearsal is not none) == (day.date >= date("2027-03-07"))
@@ -213,9 +213,7 @@ test "whatever came before, no sheet is outdated while she follows them" (
   }
 
   for (days, reprints) in [(1, true)] + visits + [(60, false)] {
-    if reprints {
-      sheets.remember(sample, planning.make(sample, saved.status(sample, today)).days)
-    }
+    if reprints { sheets.remember(sample, saved.plan(sample, today).days) }
 
     last = min(today.plus_days(days) else panic("it's in 2027"), date("2027-03-12"))
     _ = record(edit saved, sample, sheets, last, Dates { first: today, last }, :done, [])

@@ -2,6 +2,8 @@
 import time { Date }
 import ./course { Course }
 import ./course_file
+import ./planning { Status }
+import ./steps { Standing }
 
 pub fn date(text: Str) -> Date { Date.parse(text) else panic("the test's date is valid") }
 
@@ -12,6 +14,12 @@ pub const heading: Str =
 // A course with the usual heading and these lines.
 pub fn course_with(lines: Str) -> Course {
   course_file.parse(heading + lines) catch mistake { panic("{mistake.message}") }
+}
+
+// She has begun no lesson by this morning. Unlike `Progress.status`, it counts no day as
+// unreported, and the day may be the ceremony's.
+pub fn unstarted(sample: Course, today: Date) -> Status {
+  Status { date: today, today, standings: List.filled(sample.lessons.size, Standing {}) }
 }
 
 // A lesson of twelve words for each of these melodies.

@@ -1,6 +1,5 @@
-import ./planning { Status }
-import ./samples { course_with, date, lessons_with }
-import ./steps { Standing }
+import ./planning
+import ./samples { course_with, date, unstarted }
 
 fn sheets_from(from: Str, most_sheets: Int? = none) -> List<Text> {
   sample = course_with("""
@@ -11,8 +10,7 @@ fn sheets_from(from: Str, most_sheets: Int? = none) -> List<Text> {
     break
     1:2 | 7 | etnachta | Veha'aretz
     """)
-  status = Status { date: date(from), today: date(from), standings: List.filled(2, Standing {}) }
-  weekly(sample, planning.make(sample, status), most_sheets).text
+  weekly(sample, planning.make(sample, unstarted(sample, date(from))), most_sheets).text
     .split_text("\u{c}\n")
     .map(each => copy each)
 }
