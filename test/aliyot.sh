@@ -2,25 +2,9 @@
 # Runs each command on a reading as long as the whole Torah, in its 378 aliyot, with ten years to
 # learn it.
 set -eu
+. "$(dirname "$0")/whole_torah.sh"
 
-# Runs a command that should print a plan with a warning.
-expect_behind() {
-  code=0
-  "$PROGRAM" "$@" || code=$?
-  [ "$code" = 1 ]
-}
-
-mkdir all
-{
-  printf 'student: Maya\nreading: The whole Torah\nstart: 2027-01-10\nceremony: 2037-01-10\n'
-  printf 'practice: Sun Mon Tue Wed Thu Fri 60\non: 2037-01-05..2037-01-07 1440\npace: 30\n'
-  awk 'BEGIN {
-    for (i = 0; i < 20000; i++) {
-      if (i % 53 == 0) printf "aliyah: A%d\n", i / 53 + 1
-      printf "p%d | 4 | m%d\nbreak\n", i + 1, i % 27
-    }
-  }'
-} > all/reading.txt
+an_hour_a_day | write_whole_torah 53
 
 # The table's rows look like "A2  28-45  212  4  Sun 14 Mar".
 expect_behind plan all --today 2027-01-10 > plan

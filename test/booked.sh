@@ -2,25 +2,16 @@
 # Runs each command on a reading as long as the whole Torah, with 3,360 rehearsals booked over ten
 # years.
 set -eu
+. "$(dirname "$0")/whole_torah.sh"
 
-# Runs a command that should print a plan with a warning.
-expect_behind() {
-  code=0
-  "$PROGRAM" "$@" || code=$?
-  [ "$code" = 1 ]
-}
-
-mkdir all
 {
-  printf 'student: Maya\nreading: The whole Torah\nstart: 2027-01-01\nceremony: 2037-01-10\n'
-  printf 'practice: Sun Mon Tue Wed Thu Fri Sat 1260\npace: 30\nrehearsals: 3362\n'
+  printf 'start: 2027-01-01\npractice: Sun Mon Tue Wed Thu Fri Sat 1260\nrehearsals: 3362\n'
   awk 'BEGIN {
     for (year = 2036; year >= 2027; year--)
       for (month = 1; month <= 12; month++)
         for (day = 1; day <= 28; day++) printf "booked: %d-%02d-%02d\n", year, month, day
-    for (i = 1; i <= 20000; i++) printf "p%d | 4 | m%d\nbreak\n", i, i % 27
   }'
-} > all/reading.txt
+} | write_whole_torah
 
 expect_behind plan all --today 2027-01-01 > plan
 [ "$(grep -o '(booked)' plan | wc -l)" -eq 3360 ]

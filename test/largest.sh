@@ -2,20 +2,9 @@
 # Runs each command on a reading as long as the whole Torah, with ten years to learn it. That
 # isn't enough, which is the slowest case, since the search for advice plans it again and again.
 set -eu
+. "$(dirname "$0")/whole_torah.sh"
 
-# Runs a command that should print a plan with a warning.
-expect_behind() {
-  code=0
-  "$PROGRAM" "$@" || code=$?
-  [ "$code" = 1 ]
-}
-
-mkdir all
-{
-  printf 'student: Maya\nreading: The whole Torah\nstart: 2027-01-10\nceremony: 2037-01-10\n'
-  printf 'practice: Sun Mon Tue Wed Thu Fri 60\non: 2037-01-05..2037-01-07 1440\npace: 30\n'
-  awk 'BEGIN { for (i = 1; i <= 20000; i++) printf "p%d | 4 | m%d\nbreak\n", i, i % 27 }'
-} > all/reading.txt
+an_hour_a_day | write_whole_torah
 
 expect_behind plan all --today 2027-01-10 > plan
 grep -q 'Final rehearsals: Mon 5 Jan, Tue 6 Jan, Wed 7 Jan' plan
