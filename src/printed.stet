@@ -7,31 +7,34 @@ import ./schedule { Day, Task }
 import ./steps { Step }
 
 // A lesson's step, or an aliyah's run-through. `phrases` is sorted, and `title` is the printed one.
-pub data SheetLesson { phrases: List<Text>, title: Text }
+pub data SheetLine { phrases: List<Text>, title: Text }
 
 // A day's work without its order or its minutes, so two sheets agree if they're equal.
-pub data DaySheet { lessons: Set<SheetLesson>, has_rehearsal: Bool }
+pub data DaySheet { lines: Set<SheetLine>, has_rehearsal: Bool }
 
 pub data Printed { days: Map<Date, DaySheet> = Map() }
 
 pub Printed is Json { is_saved = true }
 
+// printed.json keeps the name that it had before there were run-throughs.
+pub DaySheet is Json { lines as "lessons" }
+
 pub spec fn has_phrase(sheet: DaySheet, phrase: Text) -> Bool {
-  any lesson in sheet.lessons { lesson.phrases.has(phrase) }
+  any line in sheet.lines { line.phrases.has(phrase) }
 }
 
 // The line has just these phrases, in any order, and this step.
-pub spec fn is_line_for(line: SheetLesson, phrases: [Text], step: Step) -> Bool {
+pub spec fn is_line_for(line: SheetLine, phrases: [Text], step: Step) -> Bool {
   line.phrases == phrases.sorted() and line.title == step.title
 }
 
 // The line is a run-through that takes in all these phrases.
-pub spec fn runs_through(line: SheetLesson, phrases: [Text]) -> Bool {
+pub spec fn runs_through(line: SheetLine, phrases: [Text]) -> Bool {
   line.title == steps.run_through_title and every phrase in phrases { line.phrases.has(phrase) }
 }
 
 // The line has the task's title, and just the phrases of its lesson or its aliyah.
-pub spec fn stands_for(line: SheetLesson, course: Course, task: Task) -> Bool {
+pub spec fn stands_for(line: SheetLine, course: Course, task: Task) -> Bool {
   match task.work {
     :lesson(index, step) =>
       course.lessons.get(index) is some(lesson) and is_line_for(line, course.names_in(lesson), step)
@@ -44,15 +47,15 @@ pub spec fn stands_for(line: SheetLesson, course: Course, task: Task) -> Bool {
 }
 
 // A run-through goes by its phrases alone, so its aliyah can be renamed or cut into other lessons.
-fn line_for(course: Course, task: Task) -> SheetLesson {
+fn line_for(course: Course, task: Task) -> SheetLine {
   claim stands_for(result, course, task)
 
   match task.work {
-    :lesson(index, step) => SheetLesson {
+    :lesson(index, step) => SheetLine {
       phrases: course.phrase_names(course.lessons[index]).sorted(),
       title: step.title,
     }
-    :run_through(aliyah) => SheetLesson {
+    :run_through(aliyah) => SheetLine {
       phrases: course.lessons[aliyah.first..aliyah.end]
         .flat_map(lesson => course.phrase_names(lesson))
         .sorted(),
@@ -64,10 +67,10 @@ fn line_for(course: Course, task: Task) -> SheetLesson {
 pub fn sheet_for(course: Course, day: Day) -> DaySheet {
   // It has a line for each task, and no others.
   claim every task in day.tasks {
-    any line in result.lessons { stands_for(line, course, task) }
+    any line in result.lines { stands_for(line, course, task) }
   }
 
-  claim every line in result.lessons {
+  claim every line in result.lines {
     any task in day.tasks { stands_for(line, course, task) }
   }
 
@@ -81,7 +84,7 @@ pub fn sheet_for(course: Course, day: Day) -> DaySheet {
   }
 
   lines = day.tasks.map(task => line_for(course, task))
-  DaySheet { lessons: Set.of(lines), has_rehearsal: day.rehearsal is not none }
+  DaySheet { lines: Set.of(lines), has_rehearsal: day.rehearsal is not none }
 }
 
 pub fn Printed.remember(edit self, course: Course, days: [Day]) {

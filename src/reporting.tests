@@ -221,7 +221,7 @@ test "whatever came before, no sheet is outdated while she follows them" (
   }
 
   for on, sheet in sheets.days {
-    expect (saved.days.get(on)?.sessions.size else 0) == sheet.lessons.size
+    expect (saved.days.get(on)?.sessions.size else 0) == sheet.lines.size
   }
 }
 

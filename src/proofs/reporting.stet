@@ -26,7 +26,7 @@ proof fn next_task_is_on_sheet(
     is_step_after(history, course.names_in(lesson), morning[at].step)
   }
 
-  require any line in sheet.lessons { printed.stands_for(line, course, task) }
+  require any line in sheet.lines { printed.stands_for(line, course, task) }
   claim sheet_has_task(sheet, history, course, task)
 }
 

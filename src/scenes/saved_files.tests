@@ -25,13 +25,13 @@ test "sheets remembers just the dates that it prints, and plan saves nothing" wi
 
     _ = run_on("01-07", "sheets ruth --weeks 1")
     expect saved_sheets().days.size == 3
-    expect sheet_of("01-10")?.lessons
-      == Set.of([printed.SheetLesson { phrases: ["1:1a", "1:1b"], title: "Learn with marks" }])
+    expect sheet_of("01-10")?.lines
+      == Set.of([printed.SheetLine { phrases: ["1:1a", "1:1b"], title: "Learn with marks" }])
 
     _ = run_on("01-07", "sheets ruth")
     first = saved_sheets()
-    expect sheet_of("03-04") == printed.DaySheet { lessons: Set(), has_rehearsal: false }
-    expect sheet_of("03-07") == printed.DaySheet { lessons: Set(), has_rehearsal: true }
+    expect sheet_of("03-04") == printed.DaySheet { lines: Set(), has_rehearsal: false }
+    expect sheet_of("03-07") == printed.DaySheet { lines: Set(), has_rehearsal: true }
 
     expect run_on("03-01", "sheets ruth --weeks 1").exit_code == 1
     changed = saved_sheets().days

@@ -249,7 +249,7 @@ spec fn sheet_has_step(
   step: Step,
 ) -> Bool {
   is_step_after(history, phrases, step)
-    and any line in sheet.lessons { printed.is_line_for(line, phrases, step) }
+    and any line in sheet.lines { printed.is_line_for(line, phrases, step) }
 }
 
 // The sheet has a run-through that takes in these phrases, and the step is a refresh, which is next
@@ -263,5 +263,5 @@ spec fn sheet_has_run_through(
   step is :refresh
     and (is_step_after(history, phrases, :refresh)
       or is_step_after(history, phrases, :later_refresh))
-    and any line in sheet.lessons { printed.runs_through(line, phrases) }
+    and any line in sheet.lines { printed.runs_through(line, phrases) }
 }
