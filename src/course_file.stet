@@ -13,6 +13,16 @@ pub data Mistake { line: Int? = none, message: Text }
 // An `aliyah` line that no phrase has followed yet.
 data AliyahLine { name: Text, line: Int }
 
+// A phrase as the tutor wrote it. Which of its melodies are new depends on the whole file.
+data PhraseLine {
+  name: Text,
+  words: WordCount,
+  melodies: List<Text>,
+  opening: Text,
+  may_break_after: Bool = false,
+  begins_aliyah: Text?,
+}
+
 // What the lines so far have said.
 type Draft {
   student: Text? = none,
@@ -21,7 +31,7 @@ type Draft {
   ceremony: Date? = none,
   calendar: Calendar = Calendar {},
   known_melodies: List<Text> = [],
-  phrases: List<Phrase> = [],  // Here `new_melodies` still has all of a phrase's melodies.
+  phrases: List<PhraseLine> = [],
   phrase_names: Set<Text> = Set(),
   next_aliyah: AliyahLine? = none,
   aliyah_keys: Set<Text> = Set(),
@@ -32,7 +42,9 @@ type Draft {
   settings_given: Set<Text> = Set(),
 }
   claim every phrase in @phrases { @phrase_names.has(phrase.name) }
-  claim has_distinct_names(@phrases)
+  claim every later, phrase in @phrases {
+    every at in 0..later { @phrases[at].name != phrase.name }
+  }
 
 spec fn has_distinct_names(phrases: [Phrase]) -> Bool {
   every later, phrase in phrases {
@@ -76,7 +88,7 @@ pub fn parse(text: Str) -> Course {
     fail Mistake { message: "the start has to be before the ceremony" }
   }
 
-  phrases = with_only_new_melodies(draft.phrases, draft.known_melodies)
+  phrases = to_phrases(draft.phrases, draft.known_melodies)
   all_lessons = lessons.cut(phrases, draft.limits)
   parsed = Course {
     student,
@@ -127,20 +139,32 @@ fn without_phrases(aliyah: AliyahLine) -> Mistake {
   Mistake { line: aliyah.line, message: "the aliyah {aliyah.name} has no phrase" }
 }
 
-fn with_only_new_melodies(take phrases: List<Phrase>, known: [Text]) -> List<Phrase> {
+// A melody is new only where it first appears, and never if she knows it.
+fn to_phrases(take lines: List<PhraseLine>, known: [Text]) -> List<Phrase> {
   // No word or break is lost on the way to the lessons.
-  claim result.size == old phrases.size and every at, was in old phrases {
-    result[at] == Phrase { ..was, new_melodies: result[at].new_melodies }
+  claim result.size == old lines.size and every at, line in old lines {
+    result[at].name == line.name
+      and result[at].words == line.words
+      and result[at].opening == line.opening
+      and result[at].may_break_after == line.may_break_after
+      and result[at].begins_aliyah == line.begins_aliyah
   }
 
-  var seen = Set.of(known.map(melody => unicode.name_key(melody)))
-  for edit phrase in phrases {
-    var unfamiliar = List<Text>()
-    for melody in phrase.new_melodies {
-      if seen.add(unicode.name_key(melody)) { unfamiliar.push(melody) }
+  var phrases = List<Phrase>(), seen = Set.of(known.map(melody => unicode.name_key(melody)))
+  for line in take lines {
+    var new_melodies = List<Text>()
+    for melody in line.melodies {
+      if seen.add(unicode.name_key(melody)) { new_melodies.push(melody) }
     }
 
-    phrase.new_melodies = unfamiliar
+    phrases.push(Phrase {
+      name: line.name,
+      words: line.words,
+      new_melodies,
+      opening: line.opening,
+      may_break_after: line.may_break_after,
+      begins_aliyah: line.begins_aliyah,
+    })
   }
 
   phrases
@@ -204,10 +228,10 @@ fn Draft.add_phrase(edit self, line: Str) {
 
   name = fields[0]
   if not @phrase_names.add(name) { fail Mistake { message: "another phrase is named {name}" } }
-  @phrases.push(Phrase {
+  @phrases.push(PhraseLine {
     name,
     words: number(fields[1], "a word count", 1, lessons.max_words),
-    new_melodies: melodies(fields[2]),
+    melodies: melodies(fields[2]),
     opening: fields.get(3) else "",
     begins_aliyah: @next_aliyah?.name,
   })
