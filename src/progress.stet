@@ -291,9 +291,15 @@ fn apply_day(
   }
 }
 
-// Where she stands on the morning of `date`, going by the reports for earlier days.
-pub fn Progress.on_morning(self, course: Course, date: Date) -> Status {
-  claim result.date == date and @accounts_for(course, result.standings, date)
+// Where her reports for earlier days leave her.
+pub data Morning {
+  standings: List<Standing>,  // One for each lesson.
+  rehearsals_held: Size,
+  unknown_phrases: List<Text>,  // She reported these, but they aren't in the reading.
+}
+
+pub fn Progress.on_morning(self, course: Course, date: Date) -> Morning {
+  claim @accounts_for(course, result.standings, date)
   claim result.rehearsals_held == @rehearsal_days(course, date)
 
   // Nor is any session left out, so a shaky one sends her back.
@@ -345,9 +351,7 @@ pub fn Progress.on_morning(self, course: Course, date: Date) -> Status {
   proof count_before(@days.keys(), dates, date, day => @has_final_rehearsal(course, day))
   prove reflects(by_phrase, @history(date))
   names = Set.of(course.phrases.map(phrase => phrase.name))
-  Status {
-    date,
-    today: date,
+  Morning {
     standings: course.lessons.map(lesson => weakest(by_phrase, course.phrase_names(lesson))),
     rehearsals_held,
     unknown_phrases: by_phrase.keys().filter(name => not names.has(name)),
@@ -410,11 +414,14 @@ pub fn Progress.status(self, course: Course, today: Date) -> Status {
   }
 
   from = @first_open_day(today)
+  morning = @on_morning(course, from)
   Status {
-    ..@on_morning(course, from),
     date: max(from, course.start),
     today,
+    standings: morning.standings,
+    rehearsals_held: morning.rehearsals_held,
     unreported: @unreported_before(course, today),
+    unknown_phrases: morning.unknown_phrases,
   }
 }
 
