@@ -55,6 +55,13 @@ pub fn slots_from(course: Course, from: Date, held: Size) -> List<Slot> {
   rehearsals.reserve(days, rehearsal_needs(course), course.booked, others)
 }
 
+// The day of the first final rehearsal, going by the tutor's file alone.
+pub fn first_rehearsal(course: Course) -> Date? {
+  // `held` only makes up for booked dates that have passed, and none can be before the start.
+  slots = slots_from(course, course.start, held: 0)
+  slots.first_where(slot => slot.rehearsal_minutes is not none)?.date
+}
+
 // From the first rehearsal that isn't booked on, the days that have one are just those that are
 // long enough.
 spec fn has_rehearsals_last(days: [Day], booked: Set<Date>) -> Bool {

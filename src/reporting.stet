@@ -273,8 +273,7 @@ fn lessons_run_through(course: Course, named: [Aliyah], report: DayReport) -> Li
 
 // An early rehearsal doesn't count, or it would hide the loss of a final rehearsal.
 fn is_rehearsal_time(course: Course, date: Date) -> Bool {
-  planning.slots_from(course, course.start, held: 0)
-    .any(slot => slot.rehearsal_minutes is not none and slot.date <= date)
+  planning.first_rehearsal(course) is some(first) and first <= date
 }
 
 // Marks as done what the day's sheet had, apart from what she has reported already. Returns none if
