@@ -153,11 +153,11 @@ Each lesson goes through these steps, in order.
 | 4. Two reviews | 2, then 4 | 10 | step 3 |
 | 5. Refresh | 7, then every 14 | 5 | step 3 |
 
-She's ready when every lesson has had both reviews, and on track if that's before the first final rehearsal. A lesson with a new melody waits until the earlier such lessons are learned with marks.
+She's ready when every lesson has had both reviews, and on track if that's before the next final rehearsal, or before the ceremony if none is left. A lesson with a new melody waits until the earlier such lessons are learned with marks.
 
 ### Run-throughs
 
-Once all of an aliyah's lessons have had both reviews, she can **run through** it, at 3 seconds a word and never in parts. That's the day's refresh for each of its lessons. It's due 7 days after its least recently practiced lesson was practiced. Those that are due and fit come after the day's one new lesson and before refreshing, with the longest wait first. A day that would be empty gets the first that fits, due or not, and a rehearsal day gets none. `plan` shows each aliyah's next run-through.
+Once all of an aliyah's lessons have had both reviews, she can **run through** it, at 3 seconds a word and never in parts. A lesson that was shaky needs both reviews again first. That's the day's refresh for each of its lessons. It's due 7 days after its least recently practiced lesson was practiced. Those that are due and fit come after the day's one new lesson and before refreshing, with the longest wait first. A day that would be empty gets the first that fits, due or not, and a rehearsal day gets none. `plan` shows each aliyah's next run-through.
 
 ### Final rehearsals
 
@@ -173,7 +173,7 @@ If she's behind, the rehearsals stay, and she uses the marks where she still nee
 
 A report is for today, unless `--on` gives another date or a range. A day with no report counts as missed.
 
-- `done` with no lessons records the whole of the day's sheet, and `missed` with no lessons records that she did nothing.
+- `done` with no lessons records the day's sheet, as replanned from her earlier reports, apart from what she has already reported for that day. `missed` with no lessons records that she did nothing.
 - `done` and `missed` can also name lessons, aliyot or `rehearsal`, as in `leyn done dina Rishon 7`. `shaky` always names lessons.
 - To correct a report, give it again with its date alone. A range leaves out each day that already has a report, and the reply says how many.
 
