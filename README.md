@@ -157,7 +157,9 @@ She's ready when every lesson has had both reviews, and on track if that's befor
 
 ### Run-throughs
 
-Once all of an aliyah's lessons have had both reviews, she can **run through** it, at 3 seconds a word and never in parts. A lesson that was shaky needs both reviews again first. That's the day's refresh for each of its lessons. It's due 7 days after its least recently practiced lesson was practiced. Those that are due and fit come after the day's one new lesson and before refreshing, with the longest wait first. A day that would be empty gets the first that fits, due or not, and a rehearsal day gets none. `plan` shows each aliyah's next run-through.
+Once all of an aliyah's lessons have had both reviews, she can **run through** it, at 3 seconds a word and never in parts. A lesson that was shaky needs both reviews again first.
+
+A run-through is the day's refresh for each of its lessons. It's due 7 days after its least recently practiced lesson was practiced. Those that are due and fit come after the day's one new lesson and before refreshing, with the longest wait first. A day that would be empty gets the first that fits, due or not, and a rehearsal day gets none. `plan` shows each aliyah's next run-through.
 
 ### Final rehearsals
 
